@@ -1,5 +1,6 @@
 // Small choirs for the other tests to use.
 import time { Date }
+import ./roster { Member, Roster, read_name, read_names }
 import ./routes { Person }
 
 pub fn march(day: Int) -> Date { Date.of(2025, 3, day) else panic("March has that day") }
@@ -34,4 +35,22 @@ pub fn grown_from(seeds: [Seed]) -> List<Person> {
   }
 
   people
+}
+
+pub fn member(name: Str, day: Int, invited_by: Str = "", is_founder: Bool = false) -> Member {
+  Member {
+    name: read_name(name) else panic("that's a name"),
+    joined: march(day),
+    invited_by: read_names(invited_by),
+    is_founder,
+  }
+}
+
+pub fn roster_of(members: [Member]) -> Roster {
+  var choir = Roster("Test choir")
+  for each_member in members {
+    choir.add(each_member) catch _ { panic("the names differ") }
+  }
+
+  choir
 }
