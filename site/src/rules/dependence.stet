@@ -1,0 +1,62 @@
+// Who depends on whom, and whose absence would cost the most.
+import ./routes { Person, melted_by }
+
+// Each list has an item for each person. Their `dependents` would melt without them, and their
+// `holder` is the nearest person on whom they depend, whose lump they sit in.
+pub type Dependence { pub readonly dependents: List<List<Size>>, pub readonly holders: List<Size?> }
+
+pub fn Dependence.new(people: [Person], absent: [Size]) -> Dependence {
+  claim result.dependents.size == people.size
+  claim every person in 0..people.size {
+    result.dependents[person] == melted_by(people, absent, person)
+  }
+
+  dependents = List.filled_by(people.size, person => melted_by(people, absent, person))
+  Dependence { holders: nearest_holders(dependents), dependents }
+}
+
+// All who hold someone up lie along one route, so the nearest is the one who holds up the fewest.
+fn nearest_holders(dependents: [List<Size>]) -> List<Size?> {
+  var holders = List<Size?>.filled(dependents.size, none)
+  for holder, held in dependents {
+    for person in held {
+      if holders[person] is some(other) and dependents[other].size < held.size { continue }
+      holders[person] = holder
+    }
+  }
+
+  holders
+}
+
+// How many of the first `joined` people would melt without this one.
+pub fn Dependence.cost(self, person: Size, joined: Size) -> Size {
+  require person < @dependents.size
+  claim result == @dependents[person].filter(dependent => dependent < joined).size
+
+  @dependents[person].count(dependent => dependent < joined)
+}
+
+pub data Standing { key person: Size, cost: Size }
+
+// Everyone among the first `joined` people whose absence would cost somebody, costliest first.
+pub fn Dependence.ranking(self, joined: Size) -> List<Standing> {
+  require joined <= @dependents.size
+  claim every it in result {
+    it.person < joined and it.cost == @cost(it.person, joined) and it.cost > 0
+  }
+
+  claim every person in 0..joined {
+    @cost(person, joined) == 0 or result.has(Standing { person, cost: @cost(person, joined) })
+  }
+
+  claim every place in 1..result.size { result[place - 1].cost >= result[place].cost }
+
+  var standings = List<Standing>()
+  for person in 0..joined {
+    cost = @cost(person, joined)
+    if cost > 0 { standings.push(Standing { person, cost }) }
+  }
+
+  standings.sort_by(it => -it.cost)
+  standings
+}
