@@ -39,6 +39,11 @@ pub fn Roster.add(edit self, member: Member) {
   claim if fails { identical(self, old self) } else { @members.size == (old @members).size + 1 }
 
   if @find(member.name) is some(other) { fail NameTaken { name: other.name } }
+  @put(member)
+}
+
+// Adds a member, or replaces the one who has their name.
+pub fn Roster.put(edit self, member: Member) {
   @members[name_key(member.name)] = Member { ..member, invited_by: distinct(member.invited_by) }
 }
 

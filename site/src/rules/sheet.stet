@@ -1,0 +1,117 @@
+// Reads a roster from a spreadsheet's rows, and writes one back.
+import csv
+import time { Date }
+import ./roster { Member, Roster, read_name, read_names }
+
+pub data Unreadable { reason: Text }
+
+const headings: List<Text> = ["Name", "Joined", "Invited by", "Founder"]
+
+// Columns are found by their headings if there are any, and are otherwise in the order above.
+pub fn read(text: Str, title: Str) -> Roster {
+  var choir = Roster(title), columns = headings.map(it => it.lower_ascii())
+  for position, (line, cells) in rows_of(text) {
+    words = cells.map(it => it.lower_ascii())
+    if position == 0 and words.has("name") {
+      if not (words.has("joined") and words.has("invited by")) {
+        fail on_line(line, "the headings need to include Name, Joined and Invited by")
+      }
+
+      columns = words
+      continue
+    }
+
+    if cells.size > columns.size and cells[columns.size..].any(it => not it.is_empty()) {
+      fail on_line(line, "there are too many cells. Put semicolons between inviters")
+    }
+
+    merge(edit choir, read_member(cells, columns, line), line)
+  }
+
+  if choir.members.is_empty() {
+    fail Unreadable { reason: "There are no members in that list." }
+  }
+
+  supply_founder(edit choir)
+  choir
+}
+
+fn on_line(line: Size, reason: Str) -> Unreadable {
+  Unreadable { reason: "Line {line}: {reason}." }
+}
+
+// The rows that aren't blank, each with the number of its line.
+fn rows_of(text: Str) -> List<(Size, List<Text>)> {
+  var reader = csv.reader(text, separator_of(text)), rows = List<(Size, List<Text>)>()
+  while (reader.next() catch e { fail on_line(e.line, e.kind.message().text()) }) {
+    cells = reader.row.map(cell => csv.unescape_formula(cell.trim()))
+    if cells.any(cell => not cell.is_empty()) { rows.push((reader.line, cells)) }
+  }
+
+  rows
+}
+
+// The first separator settles it. A count would be misled by the semicolons between inviters.
+fn separator_of(text: Str) -> csv.Separator {
+  match text.bytes.first_where(byte => byte is ',' | ';' | '\t') else ',' {
+    '\t' => '\t'
+    ';' => ';'
+    else => ','
+  }
+}
+
+fn read_member(cells: [Text], columns: [Text], line: Size) -> Member {
+  name = read_name(cell_under("name", cells, columns))
+    else fail on_line(line, "a name can't be blank, or have a comma or a semicolon")
+  joined = Date.parse(cell_under("joined", cells, columns))
+    else fail on_line(line, "{name} needs a date that's written like 2026-03-14")
+  is_founder = match cell_under("founder", cells, columns).lower_ascii() {
+    "yes" | "y" | "x" | "true" | "founder" => true
+    "" | "no" | "n" | "false" => false
+    else => fail on_line(line, "Founder has to be yes or blank. Put semicolons between inviters")
+  }
+
+  Member {
+    name,
+    joined,
+    is_founder,
+    invited_by: read_names(cell_under("invited by", cells, columns)),
+  }
+}
+
+fn cell_under(heading: Str, cells: [Text], columns: [Text]) -> Text {
+  position = columns.find(heading) else return ""
+  cells.get(position) else ""
+}
+
+// Some lists have a row for each invitation, so the rows for one person make one member.
+fn merge(edit choir: Roster, member: Member, line: Size) {
+  var merged = copy (choir.find(member.name) else member)
+  if merged.joined != member.joined {
+    fail on_line(line, "{merged.name} already joined on {merged.joined}. Two people need two names")
+  }
+
+  merged.invited_by += member.invited_by
+  merged.is_founder = merged.is_founder or member.is_founder
+  choir.put(merged)
+}
+
+// If nobody is marked as a founder, it's the first member whom nobody invited.
+fn supply_founder(edit choir: Roster) {
+  members = choir.in_order_of_joining()
+  if members.any(it => it.is_founder) { return }
+  first = members.first_where(it => it.invited_by.is_empty()) else return
+  choir.put(Member { ..first, is_founder: true })
+}
+
+pub fn write(choir: Roster) -> Text {
+  var writer = csv.Writer.for_people(',')
+  writer.write_row(headings)
+  for member in choir.in_order_of_joining() {
+    founder = if member.is_founder { "yes" } else { "" }
+    writer.write_row([member.name, "{member.joined}", member.invited_by.join("; "), founder])
+  }
+
+  // Excel needs this mark to read accents.
+  "\u{feff}{writer.take_text()}"
+}

@@ -1,0 +1,53 @@
+import ./choirs { member, roster_of }
+import ./sample
+
+fn members_in(text: Str) -> List<Member> { read(text, "").in_order_of_joining() }
+
+fn refusal(text: Str) -> Text {
+  _ = read(text, "") catch e { return e.reason }
+  "none"
+}
+
+test "a list reads the same however it's laid out" {
+  text = each(
+    "Ann, 2025-03-01\n\nBo, 2025-03-02, Ann; Cy\n,,,",
+    "Ann\t2025-03-01\t\tyes\r\nBo\t2025-03-02\tAnn, Cy\r\n",
+    "Ann;2025-03-01\nBo;2025-03-02;\"Ann; Cy\"",
+    "Voice,INVITED BY,Name,Joined\nAlto,Ann; Cy,Bo,2025-03-02\nBass,,Ann,2025-03-01",
+    "Ann,2025-03-01\nBo,2025-03-02,Ann\nbo,2025-03-02,Cy\nBo,2025-03-02,Ann",
+  )
+  expect members_in(text) == [member("Ann", 1, is_founder: true), member("Bo", 2, "Ann; Cy")]
+}
+
+test "nobody is made a founder if one is marked" {
+  expect members_in("Ann,2025-03-01\nBo,2025-03-02,,Yes").map(it => it.is_founder) == [false, true]
+}
+
+test "a mistake is reported with its line" {
+  expect refusal(" \n") == "There are no members in that list."
+  expect refusal("Ann,2025-03-01\n\nBo,3/2/25")
+    == "Line 3: Bo needs a date that's written like 2026-03-14."
+  expect refusal("Ann,2025-03-01\nann,2025-03-02")
+    == "Line 2: Ann already joined on 2025-03-01. Two people need two names."
+  expect refusal(",2025-03-01").starts_with("Line 1: a name can't be blank")
+  expect refusal("Cy,2025-03-01,Ann,Bo").starts_with("Line 1: Founder has to be yes or blank")
+  expect refusal("Name,Joined,Invited by\nCy,2025-03-01,Ann,Bo")
+    .starts_with("Line 2: there are too many")
+  expect refusal("Name,Joined,Inviter\nCy,2025-03-01,Ann").starts_with("Line 1: the headings")
+  expect refusal("\"Ann,2025-03-01").starts_with("Line 1: ")
+}
+
+test "what's written reads back" {
+  odd = roster_of([
+    member("=1+1", 1, is_founder: true),
+    member("Jo \"Basso\"", 2, "=1+1; 't Hart"),
+    member("'t Hart", 2),
+  ])
+  choir = each(odd, sample.choir())
+  expect read(write(choir), choir.title) == choir
+}
+
+test "no text makes the reader panic" (text: Text) {
+  _ = refusal(text)
+  _ = refusal("Ann,2025-03-01,{text}")
+}
