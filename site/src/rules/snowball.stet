@@ -1,0 +1,103 @@
+// All that the page knows about a choir while some of its members are lifted out.
+import time { Date }
+import ./dependence { Dependence }
+import ./lineage { Lineage }
+import ./routes { Person, carries_credit, has_route, reached }
+
+// Someone who's `loose` never had a route from a founder, so they never stuck to the ball.
+pub type Fate = packed | lifted | melted | loose
+
+// `first_routes` are those that people have when nobody is lifted out, and `routes` those that
+// remain. `heads` has the head of each branch.
+pub type Snowball {
+  pub readonly people: List<Person>,
+  pub readonly lifted: List<Size>,
+  pub readonly fates: List<Fate>,
+  pub readonly first_routes: Lineage,
+  pub readonly routes: Lineage,
+  pub readonly heads: List<Size>,
+  pub readonly dependence: Dependence,
+}
+
+pub fn Snowball.new(people: [Person], lifted: [Size]) -> Snowball {
+  claim result.people == people and result.fates.size == people.size
+  claim every person in 0..people.size {
+    (result.fates[person] == :packed) == has_route(people, lifted, person)
+  }
+
+  claim every person in 0..people.size {
+    (result.fates[person] == :melted)
+      == (not lifted.has(person)
+        and has_route(people, [], person)
+        and not has_route(people, lifted, person))
+  }
+
+  first_routes = Lineage(people, [])
+  Snowball {
+    people,
+    lifted,
+    fates: fates_of(people, lifted),
+    routes: Lineage(people, lifted),
+    heads: everyone(people.size).filter(it => first_routes.head(it) == it),
+    first_routes,
+    dependence: Dependence(people, lifted),
+  }
+}
+
+fn fates_of(people: [Person], lifted: [Size]) -> List<Fate> {
+  was_in = reached(people, [])
+  is_in = reached(people, lifted)
+  List.filled_by(people.size, it => fate(lifted.has(it), was_in[it], is_in[it]))
+}
+
+table fate(is_lifted: Bool, was_in: Bool, is_in: Bool) -> Fate {
+  _     | _     | true  => :packed
+  true  | _     | false => :lifted
+  false | true  | false => :melted
+  false | false | false => :loose
+}
+
+pub fn everyone(count: Size) -> List<Size> { List.filled_by(count, it => it) }
+
+// Those among the first `joined` people who have this fate.
+pub fn Snowball.those(self, wanted: Fate, joined: Size) -> List<Size> {
+  require joined <= @fates.size
+  claim every person in 0..joined { result.has(person) == (@fates[person] == wanted) }
+  claim result.size == @fates[..joined].count(it => it == wanted)
+
+  var found = List<Size>()
+  for person in 0..joined {
+    if @fates[person] == wanted { found.push(person) }
+  }
+
+  found
+}
+
+// The number of the branch that colors someone. Those who have left keep the one that they had.
+pub fn Snowball.branch(self, person: Size) -> Size? {
+  head = if @fates[person] == :packed { @routes.head(person) } else { @first_routes.head(person) }
+  @heads.find(try head)
+}
+
+// Those among the first `joined` people whom this one invited, leaving out what's flagged.
+pub fn Snowball.invited_by(self, inviter: Size, joined: Size) -> List<Size> {
+  everyone(joined).filter(it => {
+    it != inviter
+      and @people[it].inviters.has(inviter)
+      and carries_credit(@people[inviter], @people[it])
+  })
+}
+
+// A day on which somebody joined, and how many had joined by its end.
+pub data Stop { date: Date, joined: Size }
+
+pub fn stops_of(people: [Person]) -> List<Stop> {
+  var stops = List<Stop>()
+  for position, person in people {
+    if people.get(position + 1)?.joined != person.joined {
+      stops.push(Stop { date: person.joined, joined: position + 1 })
+    }
+  }
+
+  stops
+}
