@@ -1,0 +1,39 @@
+// Where the hill and the ball are on the canvas, in CSS pixels.
+import ./geometry { Circle, Point }
+
+const steepness = 0.19
+
+// The ball rolls this far from one date to the next.
+pub const stride = 62.0
+
+// `travel` counts the stops that the ball has rolled past. `reach` is its radius, as a share of
+// the finished ball's, and `turn` is the angle through which it has rolled.
+pub data Stage { width: F64, height: F64, travel: F64 = 0.0, reach: F64 = 1.0, turn: F64 = 0.0 }
+
+pub fn Stage.slope(self) -> F64 { steepness }
+
+// The camera follows the ball, so it always touches the hill here.
+fn Stage.foot(self) -> Point { Point { x: @width * 0.36, y: @height * 0.77 } }
+
+pub fn Stage.ground_at(self, x: F64) -> Point {
+  Point { x, y: @foot().y + (x - @foot().x) * @slope() }
+}
+
+// The radius of the finished ball's layers.
+pub fn Stage.scale(self) -> F64 { min(@width * 0.3, @height * 0.3) }
+
+// The ball, with its crust of plain snow.
+pub fn Stage.ball(self) -> Circle {
+  radius = (@reach + 0.05) * @scale()
+  Circle { center: @foot().moved(0.0, -radius * 0.98), radius }
+}
+
+// Where a point of the ball is drawn.
+pub fn Stage.place(self, point: Point) -> Point {
+  @ball().center.plus(point.turned(@turn).times(@scale()))
+}
+
+// The front of the ball touches a stop's place on the hill just as that date comes.
+pub fn Stage.stop_at(self, stop: Size) -> Point {
+  @ground_at(@foot().x + @ball().radius * 0.4 + 22.0 + (F64(stop) - @travel) * stride)
+}

@@ -1,0 +1,78 @@
+// The snowball itself: its crust, its layers and the light on it.
+import browser
+import math { tau }
+import ../layout/geometry { Circle, Point, polar }
+import ../layout/motion { Motion }
+import ../layout/scene { Scene }
+import ../layout/stage { Stage }
+import ./colors { tint_of }
+import ./strokes { Pen, faded, fill, fill_circle, scatter, snow, stroke, trace_line }
+
+pub fn paint_shadow(pen: Pen, stage: Stage) {
+  ball = stage.ball()
+  under = stage.ground_at(ball.center.x - ball.radius * stage.slope())
+  pen.begin_path()
+  pen.ellipse(
+    under.x,
+    under.y + ball.radius * 0.04,
+    ball.radius * 0.6,
+    ball.radius * 0.04,
+    stage.slope().atan(),
+    0,
+    tau,
+  )
+  fill(pen, "#6573b844")
+}
+
+// The crust is a little uneven, which shows that it's turning.
+fn trace_crust(pen: Pen, stage: Stage) {
+  ball = stage.ball()
+  trace_line(pen, List.filled_by(120, step => {
+    angle = tau * F64(step) / 120.0
+    bump = 0.004 * (angle * 7.0).sin()
+      + 0.003 * (angle * 12.0 + 1.0).sin()
+      + 0.003 * (angle * 23.0).sin()
+    ball.center.plus(polar(angle + stage.turn, ball.radius * (1.0 + bump)))
+  }))
+}
+
+pub fn paint_crust(pen: Pen, stage: Stage) {
+  trace_crust(pen, stage)
+  fill(pen, snow)
+}
+
+pub fn paint_layers(pen: Pen, scene: Scene, motion: Motion) {
+  stage = motion.stage
+  pen.save()
+  pen.translate(stage.ball().center.x, stage.ball().center.y)
+  pen.rotate(stage.turn)
+  pen.scale(stage.scale(), stage.scale())
+  for person, layer in scene.layers[..scene.joined] {
+    trace_line(pen, layer.edge)
+    fill(pen, tint_of(scene.branches[person]).color(0.83 + 0.025 * F64(person % 3), strength: 0.62))
+    stroke(pen, snow, 1.0 / stage.scale())
+  }
+
+  pen.restore()
+}
+
+// The frost and the shading that make a disc look like a ball.
+pub fn paint_frost(pen: Pen, stage: Stage) {
+  Circle { center, radius } = stage.ball()
+  lit = center.moved(-radius * 0.35, -radius * 0.4)
+  light = pen.create_radial_gradient(lit.x, lit.y, 0, lit.x, lit.y, radius * 1.55)
+  light.add_color_stop(0, "#ffffffb0")
+  light.add_color_stop(0.45, "#ffffff10")
+  light.add_color_stop(0.7, "#6672c422")
+  light.add_color_stop(1, "#4a55a888")
+  trace_crust(pen, stage)
+  pen.fill_style = light
+  pen.fill()
+
+  for grain in 0..110 {
+    at = center.plus(
+      polar(scatter(grain, 9) * tau + stage.turn, radius * 0.97 * scatter(grain, 10).sqrt())
+    )
+    fill_circle(pen, at, radius * (0.003 + 0.008 * scatter(grain, 11)), "#ffffffb0")
+  }
+}

@@ -1,0 +1,58 @@
+// The picture, with the figures and the controls that go round it.
+import icons { Icon }
+import locale
+import ../state/explorer
+import ../state/timeline
+import ./hillside { Hillside }
+
+pub view Theater() {
+  <section class="theater" aria-label="The snowball">
+    <div class="picture">
+      <Hillside/>
+      <Tally/>
+    </div>
+    <Timeline/>
+  </section>
+}
+
+view Tally() {
+  date = timeline.date else return
+
+  <div class="tally">
+    <p class="date">{locale.date(date)}</p>
+    <p><strong>"{explorer.packed.size}"</strong>" in the ball"</p>
+  </div>
+}
+
+view Timeline() {
+  date = timeline.date else return
+
+  <div class="timeline">
+    <button disabled={timeline.last_stop == 0} on.click={timeline.roll_or_pause()}>
+      if timeline.is_rolling {
+        <Icon name={icons.pause}/>"Pause"
+      } else if timeline.is_at_end {
+        <Icon name={icons.rotate_ccw}/>"Replay"
+      } else {
+        <Icon name={icons.play}/>"Play"
+      }
+    </button>
+    <input
+      type="range"
+      aria-label="Date"
+      aria-valuetext={locale.date(date)}
+      min="0"
+      max={timeline.last_stop}
+      value={timeline.stop}
+      on.input={timeline.go_to(value)}
+    />
+    <button
+      class="ghost icon"
+      aria-label="Skip to the end"
+      disabled={timeline.is_at_end}
+      on.click={timeline.go_to_end()}
+    >
+      <Icon name={icons.skip_forward}/>
+    </button>
+  </div>
+}
