@@ -19,3 +19,17 @@ test "picking a date stops the ball there" {
   wait(2s)
   expect tab.texts(css(".tally p")) == ["Sep 19, 2023", "3 in the ball"]
 }
+
+test "each date says who joined, and credits only the invitations that count" {
+  tab = open_tab("/")
+  for (stop, news) in [
+    ("0", "Miriam gets the ball rolling."),
+    ("1", "Priya and Theo join."),
+    ("5", "Sam joins, invited by Priya and Marcus."),
+    ("28", "Walt turns up, with no route from a founder."),
+    ("30", "Nell joins, invited by Bea."),
+  ] {
+    tab.type("Date", stop)
+    expect tab.texts(css(".news")) == [news]
+  }
+}

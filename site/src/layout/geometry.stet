@@ -33,3 +33,9 @@ pub fn Circle.toward(self, other: Circle, share: F64) -> Circle {
 pub fn Circle.gap_to(self, point: Point) -> F64 { @center.distance(point) - @radius }
 
 pub fn mix(from: F64, to: F64, share: F64) -> F64 { from + (to - from) * share }
+
+// Goes from 0 to 1 as `share` does, but starts and stops gently.
+pub fn eased(share: F64) -> F64 {
+  part = share.clamp(0.0, 1.0)
+  part * part * (3.0 - 2.0 * part)
+}

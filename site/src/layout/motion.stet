@@ -1,15 +1,71 @@
 // Moves the picture toward its scene, a frame at a time.
-import ./geometry { mix }
+import math { pi }
+import ./geometry { Circle, Point, eased, mix }
+import ./places { Place, places_of }
 import ./scene { Scene }
 import ./stage { Stage, stride }
 
-pub data Motion { stage: Stage = Stage { width: 1.0, height: 1.0, reach: 0.0 } }
+const hop_seconds = 0.45
+
+// The radius of a head that's outside the ball, in pixels.
+const free_head_radius = 10.0
+
+// A person is `away` by 0 at their `seat` in the ball, and by 1 at their `perch` outside it.
+pub data Figure { seat: Circle = Circle {}, perch: Point = Point {}, away: F64 = 0.0 }
+
+pub data Motion {
+  stage: Stage = Stage { width: 1.0, height: 1.0, reach: 0.0 },
+  figures: List<Figure> = [],
+}
 
 pub fn Motion.advance(edit self, scene: Scene, travel: F64, seconds: F64) {
-  // This much of each remaining distance is covered, which is the same at any frame rate.
-  share = 1.0 - (-6.0 * seconds).exp()
+  @move_ball(scene, travel, share_covered(seconds))
+
+  wanted = places_of(scene, @stage)
+  if @figures.size != wanted.size { @figures = wanted.map(resting_at) }
+  for person, place in wanted { @figures[person].approach(place, seconds) }
+}
+
+// How much of a remaining distance is covered in this time. It suits any frame rate.
+fn share_covered(seconds: F64) -> F64 { 1.0 - (-6.0 * seconds).exp() }
+
+fn Motion.move_ball(edit self, scene: Scene, travel: F64, share: F64) {
   rolled = (travel - @stage.travel) * share
   @stage.travel += rolled
   @stage.reach = mix(@stage.reach, scene.reach(), share)
   @stage.turn += rolled * stride / @stage.ball().radius
+}
+
+fn resting_at(place: Place) -> Figure {
+  match place {
+    :seat(seat) => Figure { seat }
+    :standing(perch) => Figure { perch, away: 1.0 }
+  }
+}
+
+fn Figure.approach(edit self, place: Place, seconds: F64) {
+  match place {
+    :seat(seat) => {
+      @seat = if @away == 1.0 { seat } else { @seat.toward(seat, share_covered(seconds)) }
+      @away = max(@away - seconds / hop_seconds, 0.0)
+    }
+    :standing(perch) => {
+      @perch = perch
+      @away = min(@away + seconds / hop_seconds, 1.0)
+    }
+  }
+}
+
+// Where each person's head is now, in pixels.
+pub fn Motion.heads(self) -> List<Circle> {
+  @figures.map(figure => {
+    seated = Circle {
+      center: @stage.place(figure.seat.center),
+      radius: figure.seat.radius * @stage.scale(),
+    }
+
+    head =
+      seated.toward(Circle { center: figure.perch, radius: free_head_radius }, eased(figure.away))
+    Circle { ..head, center: head.center.moved(0.0, -24.0 * (pi * figure.away).sin()) }
+  })
 }

@@ -37,3 +37,8 @@ pub fn Stage.place(self, point: Point) -> Point {
 pub fn Stage.stop_at(self, stop: Size) -> Point {
   @ground_at(@foot().x + @ball().radius * 0.4 + 22.0 + (F64(stop) - @travel) * stride)
 }
+
+pub fn Stage.shows(self, circle: Circle) -> Bool {
+  -circle.radius < circle.center.x < @width + circle.radius
+    and -circle.radius < circle.center.y < @height + circle.radius
+}

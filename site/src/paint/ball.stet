@@ -47,10 +47,15 @@ pub fn paint_layers(pen: Pen, scene: Scene, motion: Motion) {
   pen.translate(stage.ball().center.x, stage.ball().center.y)
   pen.rotate(stage.turn)
   pen.scale(stage.scale(), stage.scale())
-  for person, layer in scene.layers[..scene.joined] {
-    trace_line(pen, layer.edge)
-    fill(pen, tint_of(scene.branches[person]).color(0.83 + 0.025 * F64(person % 3), strength: 0.62))
-    stroke(pen, snow, 1.0 / stage.scale())
+  for person, layer in scene.layers {
+    faded(pen, 1.0 - motion.figures[person].away, () => {
+      trace_line(pen, layer.edge)
+      fill(
+        pen,
+        tint_of(scene.branches[person]).color(0.89 - 0.025 * F64(person % 3), strength: 0.58),
+      )
+      stroke(pen, snow, 1.0 / stage.scale())
+    })
   }
 
   pen.restore()

@@ -81,11 +81,14 @@ pub fn Snowball.branch(self, person: Size) -> Size? {
 
 // Those among the first `joined` people whom this one invited, leaving out what's flagged.
 pub fn Snowball.invited_by(self, inviter: Size, joined: Size) -> List<Size> {
-  everyone(joined).filter(it => {
-    it != inviter
-      and @people[it].inviters.has(inviter)
-      and carries_credit(@people[inviter], @people[it])
-  })
+  everyone(joined).filter(it => @inviters_of(it).has(inviter))
+}
+
+// Those who invited this person, leaving out what's flagged.
+pub fn Snowball.inviters_of(self, invited: Size) -> List<Size> {
+  @people[invited].inviters.filter(
+    it => it != invited and carries_credit(@people[it], @people[invited])
+  )
 }
 
 // A day on which somebody joined, and how many had joined by its end.

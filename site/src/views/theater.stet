@@ -4,6 +4,7 @@ import locale
 import ../state/explorer
 import ../state/timeline
 import ./hillside { Hillside }
+import ./wording
 
 pub view Theater() {
   <section class="theater" aria-label="The snowball">
@@ -21,6 +22,7 @@ view Tally() {
   <div class="tally">
     <p class="date">{locale.date(date)}</p>
     <p><strong>"{explorer.packed.size}"</strong>" in the ball"</p>
+    <div class="news">{wording.news(explorer.ball, timeline.joined)}</div>
   </div>
 }
 

@@ -1,0 +1,55 @@
+// Finds room for names beside the heads. A name that has none is left out.
+import ./geometry { Circle, Point }
+
+const label_height = 12.0
+
+pub data Label { person: Size, width: F64, prefers_above: Bool = false, center: Point = Point {} }
+
+// Those that come first in `wanted` get the first choice of room.
+pub fn arrange(wanted: [Label], heads: [Circle], stage_width: F64) -> List<Label> {
+  var placed = List<Label>()
+  for label in wanted {
+    choice = label.choices(heads[label.person]).first_where(it => {
+      it.width / 2.0 <= it.center.x <= stage_width - it.width / 2.0
+        and not placed.any(other => it.overlaps(other))
+        and not heads.any(head => it.covers(head))
+    })
+
+    if choice is some(it) { placed.push(it) }
+  }
+
+  placed
+}
+
+fn Label.choices(self, head: Circle) -> List<Label> {
+  down = if @prefers_above {
+    -head.radius - label_height
+  } else {
+    head.radius + label_height / 2.0 + 2.0
+  }
+
+  across = head.radius + @width / 2.0 + 3.0
+  aside = @width / 2.0
+  offsets = [
+    (0.0, down),
+    (0.0, -down),
+    (across, 0.0),
+    (-across, 0.0),
+    (aside, down),
+    (-aside, down),
+    (aside, -down),
+    (-aside, -down),
+  ]
+  offsets.map(((x, y)) => Label { ..self, center: head.center.moved(x, y) })
+}
+
+fn Label.overlaps(self, other: Label) -> Bool {
+  apart = @center.minus(other.center)
+  apart.y.abs() < label_height and apart.x.abs() < (@width + other.width) / 2.0 + 4.0
+}
+
+fn Label.covers(self, head: Circle) -> Bool {
+  across = max((@center.x - head.center.x).abs() - @width / 2.0, 0.0)
+  down = max((@center.y - head.center.y).abs() - label_height / 2.0, 0.0)
+  across * across + down * down < head.radius * head.radius
+}

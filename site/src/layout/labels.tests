@@ -1,0 +1,23 @@
+test "no name covers a head or another name, or runs off the side" (spots: List<(u8, u8)>) {
+  heads = spots.map(((x, y)) => Circle { center: Point { x: F64(x), y: F64(y) }, radius: 8.0 })
+  placed =
+    arrange(List.filled_by(heads.size, it => Label { person: it, width: 40.0 }), heads, 255.0)
+  for label in placed {
+    is_over = heads.any(
+      it => (it.center.x - label.center.x).abs() < 25.0
+        and (it.center.y - label.center.y).abs() < 11.0
+    )
+    expect not is_over and 20.0 <= label.center.x <= 235.0
+    expect placed.count(
+      it => (it.center.x - label.center.x).abs() < 40.0
+        and (it.center.y - label.center.y).abs() < 12.0
+    ) == 1
+  }
+}
+
+test "a name goes above its head if the room below is taken" {
+  heads = [100.0, 120.0].map(x => Circle { center: Point { x, y: 50.0 }, radius: 8.0 })
+  wanted = [Label { person: 1, width: 40.0 }, Label { person: 0, width: 40.0 }]
+  expect arrange(wanted, heads, 300.0).map(it => it.center)
+    == [Point { x: 120.0, y: 66.0 }, Point { x: 100.0, y: 34.0 }]
+}

@@ -1,0 +1,39 @@
+// The names beside the heads.
+import browser
+import ../layout/geometry { Circle }
+import ../layout/labels { Label, arrange }
+import ../layout/motion { Motion }
+import ../layout/scene { Scene }
+import ../rules/snowball { everyone }
+import ./strokes { Pen, font, ink, write }
+
+// More than this couldn't be read, and would be slow to find room for.
+const most_names = 120
+const widest_name = 130.0
+
+pub fn paint(pen: Pen, scene: Scene, motion: Motion, heads: [Circle]) {
+  var named = everyone(heads.size)
+    .filter(it => motion.figures[it].away == 1.0 and motion.stage.shows(heads[it]))
+  named.truncate(most_names)
+
+  pen.font = font(12.0)
+  wanted = named.map(person => Label {
+    person,
+    width: min(pen.measure_text(scene.ball.people[person].name).width, widest_name),
+    prefers_above: motion.figures[person].away == 1.0,
+  })
+
+  for label in arrange(wanted, heads, motion.stage.width) {
+    paint_name(pen, scene.ball.people[label.person].name, label)
+  }
+}
+
+// Those above their heads are outside the ball, and have to show against the night.
+fn paint_name(pen: Pen, name: Str, label: Label) {
+  (color, halo) = if label.prefers_above { ("white", "#1d244799") } else { (ink, "#ffffffcc") }
+  pen.stroke_style = halo
+  pen.line_width = 3
+  pen.stroke_text(name, label.center.x, label.center.y, widest_name)
+  pen.fill_style = color
+  pen.fill_text(name, label.center.x, label.center.y, widest_name)
+}
