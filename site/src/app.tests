@@ -3,7 +3,9 @@ import test_tabs { css, open_tab, wait }
 with test_tabs
 
 test "the ball rolls by itself to the last date, and can be rolled again" {
+  set_time_limit(120s)
   tab = open_tab("/")
+  tab.resize(390, 800)
   tab.set_frame_rate(4)
   expect tab.texts(css(".tally p")) == ["Sep 12, 2023", "1 in the ball"]
   wait(26s)

@@ -40,6 +40,8 @@ pub fn layers_of(ball: Snowball) -> List<Layer> {
   })
 }
 
+pub fn head_radius(people: Size) -> F64 { min(0.075, 0.27 / F64(people).sqrt()) }
+
 fn spoke_angle(spoke: Int) -> F64 { tau * F64(spoke) / F64(spokes) }
 
 fn on_spoke(spoke: Int, square: F64) -> Point { polar(spoke_angle(spoke), square.sqrt()) }

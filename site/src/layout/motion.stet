@@ -1,11 +1,12 @@
 // Moves the picture toward its scene, a frame at a time.
-import math { pi }
+import math { pi, tau }
 import ./geometry { Circle, Point, eased, mix }
 import ./places { Place, places_of }
 import ./scene { Scene }
 import ./stage { Stage, stride }
 
 const hop_seconds = 0.45
+const opening_seconds = 1.4
 
 // The radius of a head that's outside the ball, in pixels.
 const free_head_radius = 10.0
@@ -19,6 +20,8 @@ pub data Motion {
 }
 
 pub fn Motion.advance(edit self, scene: Scene, travel: F64, seconds: F64) {
+  opened = if scene.mode == :whole { -seconds } else { seconds }
+  @stage.opening = (@stage.opening + opened / opening_seconds).clamp(0.0, 1.0)
   @move_ball(scene, travel, share_covered(seconds))
 
   wanted = places_of(scene, @stage)
@@ -33,7 +36,13 @@ fn Motion.move_ball(edit self, scene: Scene, travel: F64, share: F64) {
   rolled = (travel - @stage.travel) * share
   @stage.travel += rolled
   @stage.reach = mix(@stage.reach, scene.reach(), share)
-  @stage.turn += rolled * stride / @stage.ball().radius
+
+  // An open ball turns back by the shorter way, so that it always lies the same way up.
+  @stage.turn = if scene.mode == :whole {
+    (@stage.turn + rolled * stride / @stage.ball().radius + pi).floor_mod(tau) - pi
+  } else {
+    mix(@stage.turn, 0.0, share)
+  }
 }
 
 fn resting_at(place: Place) -> Figure {

@@ -1,5 +1,6 @@
 // Where each person belongs in the picture.
 import ./geometry { Circle, Point }
+import ./layers { head_radius }
 import ./scene { Scene }
 import ./stage { Stage, stride }
 
@@ -10,12 +11,15 @@ pub const standing_height = 30.0
 pub type Place = seat(Circle) | standing(Point)
 
 pub fn places_of(scene: Scene, stage: Stage) -> List<Place> {
-  head_radius = min(0.075, 0.26 / F64(scene.layers.size).sqrt())
-  var places = scene.layers.map(it => Place.seat(Circle { center: it.middle, radius: head_radius }))
-  for person, spot in spots_on_hill(scene, stage) {
-    if person >= scene.joined or scene.ball.fates[person] == :loose {
-      places[person] = :standing(spot)
-    }
+  radius = head_radius(scene.layers.size)
+  var places = scene.layers.map(it => Place.seat(Circle { center: it.middle, radius }))
+  spots = spots_on_hill(scene, stage)
+  for person in scene.joined..places.size { places[person] = :standing(spots[person]) }
+
+  loose = scene.ball.those(:loose, scene.joined)
+  for number, person in loose {
+    places[person] =
+      :standing(spots[person].toward(spot_aside(stage, number, loose.size), stage.rest()))
   }
 
   places
@@ -34,4 +38,11 @@ fn spots_on_hill(scene: Scene, stage: Stage) -> List<Point> {
   }
 
   spots
+}
+
+// Those who never stuck are left behind on the hill, and come to watch when the ball is opened.
+fn spot_aside(stage: Stage, number: Size, count: Size) -> Point {
+  gap = min(44.0, stage.width * 0.18 / F64(count))
+  x = stage.width * 0.95 - gap * F64(count - 1 - number)
+  stage.ground_at(x).moved(0.0, -standing_height)
 }

@@ -1,26 +1,46 @@
 // Where the hill and the ball are on the canvas, in CSS pixels.
-import ./geometry { Circle, Point }
+import ./geometry { Circle, Point, eased, mix }
 
 const steepness = 0.19
+
+// The depth of the level ground in front of the open ball.
+pub const foreground = 84.0
 
 // The ball rolls this far from one date to the next.
 pub const stride = 62.0
 
 // `travel` counts the stops that the ball has rolled past. `reach` is its radius, as a share of
-// the finished ball's, and `turn` is the angle through which it has rolled.
-pub data Stage { width: F64, height: F64, travel: F64 = 0.0, reach: F64 = 1.0, turn: F64 = 0.0 }
+// the finished ball's, and `turn` is the angle through which it has rolled. `opening` goes from 0
+// on the hill to 1 when the ball lies open on level ground.
+pub data Stage {
+  width: F64,
+  height: F64,
+  travel: F64 = 0.0,
+  reach: F64 = 1.0,
+  turn: F64 = 0.0,
+  opening: F64 = 0.0,
+}
 
-pub fn Stage.slope(self) -> F64 { steepness }
+// The ball first comes to rest in the middle, and is then cut.
+pub fn Stage.rest(self) -> F64 { eased(@opening * 2.0) }
+pub fn Stage.cut(self) -> F64 { eased(@opening * 1.8 - 0.8) }
+
+pub fn Stage.slope(self) -> F64 { steepness * (1.0 - @rest()) }
 
 // The camera follows the ball, so it always touches the hill here.
-fn Stage.foot(self) -> Point { Point { x: @width * 0.36, y: @height * 0.77 } }
+fn Stage.foot(self) -> Point {
+  on_hill = Point { x: @width * 0.36, y: @height * 0.77 }
+  on_hill.toward(Point { x: @width / 2.0, y: @height - foreground }, @rest())
+}
 
 pub fn Stage.ground_at(self, x: F64) -> Point {
   Point { x, y: @foot().y + (x - @foot().x) * @slope() }
 }
 
 // The radius of the finished ball's layers.
-pub fn Stage.scale(self) -> F64 { min(@width * 0.3, @height * 0.3) }
+pub fn Stage.scale(self) -> F64 {
+  mix(min(@width, @height) * 0.3, min(@width, @height - foreground) * 0.465, @rest())
+}
 
 // The ball, with its crust of plain snow.
 pub fn Stage.ball(self) -> Circle {

@@ -61,12 +61,32 @@ pub fn paint_layers(pen: Pen, scene: Scene, motion: Motion) {
   pen.restore()
 }
 
+// The near side of the ball. When it's cut, its halves turn white and fall away to each side.
+pub fn paint_shell(pen: Pen, stage: Stage) {
+  cut = stage.cut()
+  if cut == 0.0 { return paint_frost(pen, stage) }
+
+  Circle { center, radius } = stage.ball()
+  for side in [-1.0, 1.0] {
+    faded(pen, 3.0 * (1.0 - cut), () => {
+      pen.translate(center.x + side * cut * radius * 0.6, center.y + radius)
+      pen.rotate(side * cut * 0.9)
+      pen.begin_path()
+      pen.rect(0, radius, side * radius * 2.0, -radius * 4.0)
+      pen.clip()
+      pen.translate(-center.x, -center.y - radius)
+      faded(pen, cut * 8.0, () => paint_crust(pen, stage))
+      paint_frost(pen, stage)
+    })
+  }
+}
+
 // The frost and the shading that make a disc look like a ball.
-pub fn paint_frost(pen: Pen, stage: Stage) {
+fn paint_frost(pen: Pen, stage: Stage) {
   Circle { center, radius } = stage.ball()
   lit = center.moved(-radius * 0.35, -radius * 0.4)
   light = pen.create_radial_gradient(lit.x, lit.y, 0, lit.x, lit.y, radius * 1.55)
-  light.add_color_stop(0, "#ffffffb0")
+  light.add_color_stop(0, "#ffffff70")
   light.add_color_stop(0.45, "#ffffff10")
   light.add_color_stop(0.7, "#6672c422")
   light.add_color_stop(1, "#4a55a888")

@@ -35,3 +35,9 @@ pub fn paint_dates(pen: Pen, stage: Stage, stops: [Stop]) {
     }
   }
 }
+
+pub fn paint_loose_sign(pen: Pen, stage: Stage) {
+  pen.font = font(12.0, weight: 500)
+  pen.text_align = :right
+  write(pen, "No route in", stage.ground_at(stage.width * 0.95 + 10.0).moved(0.0, 12.0), "#556199")
+}

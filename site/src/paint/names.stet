@@ -12,8 +12,8 @@ const most_names = 120
 const widest_name = 130.0
 
 pub fn paint(pen: Pen, scene: Scene, motion: Motion, heads: [Circle]) {
-  var named = everyone(heads.size)
-    .filter(it => motion.figures[it].away == 1.0 and motion.stage.shows(heads[it]))
+  var named =
+    everyone(heads.size).filter(it => is_named(scene, motion, it) and motion.stage.shows(heads[it]))
   named.truncate(most_names)
 
   pen.font = font(12.0)
@@ -26,6 +26,14 @@ pub fn paint(pen: Pen, scene: Scene, motion: Motion, heads: [Circle]) {
   for label in arrange(wanted, heads, motion.stage.width) {
     paint_name(pen, scene.ball.people[label.person].name, label)
   }
+}
+
+fn is_named(scene: Scene, motion: Motion, person: Size) -> Bool {
+  if scene.mode == :whole {
+    return motion.stage.opening == 0.0 and motion.figures[person].away == 1.0
+  }
+
+  motion.stage.cut() > 0.8 and person < scene.joined
 }
 
 // Those above their heads are outside the ball, and have to show against the night.

@@ -7,6 +7,7 @@ import ./backdrop
 import ./ball
 import ./colors { tint_of }
 import ./hill
+import ./invitations
 import ./names
 import ./singers
 import ./strokes { Pen, faded }
@@ -23,17 +24,25 @@ pub fn paint(pen: Pen, scene: Scene, motion: Motion, seconds: F64) {
   hill.paint(pen, stage)
   if scene.joined == 0 { return }
 
-  hill.paint_dates(pen, stage, scene.stops)
+  faded(pen, 1.0 - stage.rest(), () => hill.paint_dates(pen, stage, scene.stops))
+  if scene.ball.fates[..scene.joined].has(:loose) {
+    faded(pen, stage.cut(), () => hill.paint_loose_sign(pen, stage))
+  }
+
   ball.paint_shadow(pen, stage)
   ball.paint_crust(pen, stage)
   ball.paint_layers(pen, scene, motion)
-  ball.paint_frost(pen, stage)
 
   heads = motion.heads()
+  faded(pen, stage.cut() * 2.0, () => invitations.paint(pen, scene, heads))
   for person, head in heads {
-    if stage.shows(head) { paint_person(pen, scene, motion, person, head) }
+    opacity = if person < scene.joined { 1.0 } else { 1.0 - stage.rest() }
+    if stage.shows(head) {
+      faded(pen, opacity, () => paint_person(pen, scene, motion, person, head))
+    }
   }
 
+  ball.paint_shell(pen, stage)
   names.paint(pen, scene, motion, heads)
 }
 

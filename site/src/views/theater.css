@@ -1,4 +1,5 @@
 .theater {
+  position: relative;
   display: grid;
   grid-template: minmax(0, 1fr) / minmax(0, 1fr);
   overflow: hidden;
@@ -6,6 +7,9 @@
   border-radius: 16px;
   background: var(--card);
 }
+
+.modes { position: absolute; z-index: 1; top: 14px; right: 14px; }
+.modes button[aria-pressed="true"] { background: #f8faff; color: #1d2447; }
 
 .picture { position: relative; }
 .picture :global(canvas) { position: absolute; width: 100%; height: 100%; }
@@ -20,6 +24,9 @@
 .timeline input { flex: 1; min-width: 0; }
 
 @media (width < 900px) {
+  .theater { grid-template-rows: none; }
+  .modes { position: static; display: flex; width: auto; margin: 8px; }
+  .modes button { flex: 1; }
   .picture { height: min(140vw, 640px); }
   .tally { top: 12px; left: 14px; font-size: 0.85rem; }
   .tally strong { font-size: 1.8rem; }

@@ -1,6 +1,7 @@
 // The picture, with the figures and the controls that go round it.
 import icons { Icon }
 import locale
+import ../layout/scene { Mode }
 import ../state/explorer
 import ../state/timeline
 import ./hillside { Hillside }
@@ -8,6 +9,7 @@ import ./wording
 
 pub view Theater() {
   <section class="theater" aria-label="The snowball">
+    <Modes/>
     <div class="picture">
       <Hillside/>
       <Tally/>
@@ -16,13 +18,26 @@ pub view Theater() {
   </section>
 }
 
+view Modes() {
+  <div class="modes segmented" role="group" aria-label="View">
+    <ModeButton mode={:whole}><Icon name={icons.mountain_snow}/>"Roll"</ModeButton>
+    <ModeButton mode={:sliced}><Icon name={icons.slice}/>"Slice"</ModeButton>
+  </div>
+}
+
+view ModeButton(mode: Mode, children: view()) {
+  <button aria-pressed={explorer.mode == mode} on.click={explorer.show(mode)}>children()</button>
+}
+
 view Tally() {
   date = timeline.date else return
 
   <div class="tally">
     <p class="date">{locale.date(date)}</p>
     <p><strong>"{explorer.packed.size}"</strong>" in the ball"</p>
-    <div class="news">{wording.news(explorer.ball, timeline.joined)}</div>
+    if explorer.mode == :whole {
+      <div class="news">{wording.news(explorer.ball, timeline.joined)}</div>
+    }
   </div>
 }
 

@@ -1,0 +1,34 @@
+// These read colors back from the canvas.
+import test_tabs { BrowserTab, TestColor }
+import ./layout/geometry { Point }
+import ./layout/threads { Thread }
+import ./visits { color_at, let_it_draw, open_still, seat_of }
+
+with test_tabs
+
+fn hat(tab: BrowserTab, name: Str) -> TestColor {
+  color_at(tab, seat_of(tab, name).moved(0.0, -6.0))
+}
+
+fn has_thread(tab: BrowserTab, inviter: Str, invited: Str) -> Bool {
+  (from, to) = (seat_of(tab, inviter), seat_of(tab, invited))
+  color = color_at(tab, Thread { inviter: 0, invited: 1, kind: :route }.point_along(from, to, 0.5))
+  color.r + color.g + color.b < 450
+}
+
+test "members wear the color of their route back to the founder" {
+  tab = open_still()
+  tab.click("Slice")
+  let_it_draw()
+  heads = ["Priya", "Theo", "Marcus", "Dot", "Kofi", "Wen"].map(it => hat(tab, it))
+  expect Set.of(heads).size == 6
+  expect ["Quinn", "Nell", "Omar", "Maya", "Nico", "Sol"].map(it => hat(tab, it)) == heads
+}
+
+test "the slice has a thread where there was an invitation" {
+  tab = open_still()
+  tab.click("Slice")
+  let_it_draw()
+  expect has_thread(tab, "Miriam", "Kofi") and has_thread(tab, "Noor", "Idris")
+  expect not has_thread(tab, "Quinn", "Sol")
+}

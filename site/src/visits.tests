@@ -1,0 +1,34 @@
+// Helpers for the page tests.
+import test_tabs { BrowserTab, TestColor, css, open_blank_tab, wait }
+import ./layout/geometry { Point }
+import ./layout/layers { layers_of }
+import ./layout/stage { Stage }
+import ./rules/network { Network }
+import ./rules/sample
+import ./rules/snowball { Snowball }
+
+// With reduced motion the ball starts at the last date, and each change shows in the next frame.
+pub fn open_still() -> BrowserTab {
+  tab = open_blank_tab()
+  tab.set_reduced_motion(true)
+  tab.resize(1400, 900)
+  tab.visit("/")
+  tab.set_frame_rate(4)
+  tab
+}
+
+pub fn let_it_draw() { wait(600ms) }
+
+pub fn color_at(tab: BrowserTab, at: Point) -> TestColor { tab.color_at(css("canvas"), at.x, at.y) }
+
+pub fn open_stage(tab: BrowserTab) -> Stage {
+  box = tab.bounding_box(css("canvas"))
+  Stage { width: box.width, height: box.height, opening: 1.0 }
+}
+
+// Where one of the sample's members sits in the slice.
+pub fn seat_of(tab: BrowserTab, name: Str) -> Point {
+  choir = Network(sample.choir())
+  person = choir.find(name) else panic("that's one of the sample's members")
+  open_stage(tab).place(layers_of(Snowball(choir.people, []))[person].middle)
+}
