@@ -12,11 +12,17 @@ const opening_seconds = 1.4
 const free_head_radius = 10.0
 
 // A person is `away` by 0 at their `seat` in the ball, and by 1 at their `perch` outside it.
-pub data Figure { seat: Circle = Circle {}, perch: Point = Point {}, away: F64 = 0.0 }
+pub data Figure {
+  seat: Circle = Circle {},
+  perch: Point = Point {},
+  away: F64 = 0.0,
+  lump: Circle = Circle {},
+}
 
 pub data Motion {
   stage: Stage = Stage { width: 1.0, height: 1.0, reach: 0.0 },
   figures: List<Figure> = [],
+  lumpiness: F64 = 0.0,
 }
 
 pub fn Motion.advance(edit self, scene: Scene, travel: F64, seconds: F64) {
@@ -27,6 +33,20 @@ pub fn Motion.advance(edit self, scene: Scene, travel: F64, seconds: F64) {
   wanted = places_of(scene, @stage)
   if @figures.size != wanted.size { @figures = wanted.map(resting_at) }
   for person, place in wanted { @figures[person].approach(place, seconds) }
+  @shape_lumps(scene, share_covered(seconds / 2.0))
+}
+
+// A lump swells out of its owner's head, and shrinks back into it.
+fn Motion.shape_lumps(edit self, scene: Scene, share: F64) {
+  @lumpiness = mix(@lumpiness, if scene.lumps is none { 0.0 } else { 1.0 }, share)
+  for person, edit figure in @figures {
+    var wanted = Circle { center: figure.seat.center }
+    if scene.lumps is some(it) and it.cells[person].lump.radius > 0.0 {
+      wanted = it.cells[person].lump
+    }
+
+    figure.lump = figure.lump.toward(wanted, share)
+  }
 }
 
 // How much of a remaining distance is covered in this time. It suits any frame rate.
@@ -55,7 +75,7 @@ fn resting_at(place: Place) -> Figure {
 fn Figure.approach(edit self, place: Place, seconds: F64) {
   match place {
     :seat(seat) => {
-      @seat = if @away == 1.0 { seat } else { @seat.toward(seat, share_covered(seconds)) }
+      @seat = if @away == 1.0 { seat } else { @seat.toward(seat, share_covered(seconds / 2.0)) }
       @away = max(@away - seconds / hop_seconds, 0.0)
     }
     :standing(perch) => {

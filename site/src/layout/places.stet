@@ -11,8 +11,7 @@ pub const standing_height = 30.0
 pub type Place = seat(Circle) | standing(Point)
 
 pub fn places_of(scene: Scene, stage: Stage) -> List<Place> {
-  radius = head_radius(scene.layers.size)
-  var places = scene.layers.map(it => Place.seat(Circle { center: it.middle, radius }))
+  var places = seats_of(scene).map(it => Place.seat(it))
   spots = spots_on_hill(scene, stage)
   for person in scene.joined..places.size { places[person] = :standing(spots[person]) }
 
@@ -23,6 +22,12 @@ pub fn places_of(scene: Scene, stage: Stage) -> List<Place> {
   }
 
   places
+}
+
+fn seats_of(scene: Scene) -> List<Circle> {
+  if scene.lumps is some(packed) { return packed.cells.map(it => it.head()) }
+
+  scene.layers.map(it => Circle { center: it.middle, radius: head_radius(scene.layers.size) })
 }
 
 // Everyone waits at the date on which they joined, side by side with any who share it.

@@ -1,9 +1,10 @@
 // What the picture is to show, once everything in it has come to rest.
 import ../rules/snowball { Snowball, Stop }
 import ./layers { Layer }
+import ./lumps { Lumps }
 import ./threads { Thread }
 
-pub type Mode = whole | sliced
+pub type Mode = whole | sliced | lumpy
 
 // `branches` and `layers` have an item for each person, of whom the first `joined` have joined.
 pub data Scene {
@@ -12,10 +13,12 @@ pub data Scene {
   branches: List<Size?>,
   layers: List<Layer>,
   threads: List<Thread>,
+  lumps: Lumps?,  // These are only worked out while they show.
   stops: List<Stop>,
   joined: Size,
 }
 
 pub fn Scene.reach(self) -> F64 {
+  if @lumps is some(it) { return it.reach }
   if @joined == 0 { 0.0 } else { @layers[@joined - 1].reach }
 }

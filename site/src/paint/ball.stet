@@ -5,8 +5,9 @@ import ../layout/geometry { Circle, Point, polar }
 import ../layout/motion { Motion }
 import ../layout/scene { Scene }
 import ../layout/stage { Stage }
+import ../rules/snowball { everyone }
 import ./colors { tint_of }
-import ./strokes { Pen, faded, fill, fill_circle, scatter, snow, stroke, trace_line }
+import ./strokes { Pen, faded, fill, fill_circle, scatter, snow, stroke, trace_circle, trace_line }
 
 pub fn paint_shadow(pen: Pen, stage: Stage) {
   ball = stage.ball()
@@ -59,6 +60,26 @@ pub fn paint_layers(pen: Pen, scene: Scene, motion: Motion) {
   }
 
   pen.restore()
+}
+
+pub fn paint_lumps(pen: Pen, scene: Scene, motion: Motion) {
+  for owner in everyone(motion.figures.size).sorted_by(it => -motion.figures[it].lump.radius) {
+    lump = motion.figures[owner].lump
+    (center, radius) = (motion.stage.place(lump.center), lump.radius * motion.stage.scale())
+    if radius < 1.0 { break }
+
+    // Each lump is a shade deeper than the one that it's in.
+    depth = F64(min(scene.ball.dependence.holders_of(owner).size, 5))
+    tint = tint_of(scene.branches[owner])
+    lit = center.moved(-radius * 0.3, -radius * 0.4)
+    shade = pen.create_radial_gradient(lit.x, lit.y, radius * 0.3, lit.x, lit.y, radius * 1.5)
+    shade.add_color_stop(0, tint.color(0.975 - 0.025 * depth, strength: 0.15 + 0.12 * depth))
+    shade.add_color_stop(1, tint.color(0.9 - 0.03 * depth, strength: 0.45 + 0.1 * depth))
+    trace_circle(pen, Circle { center, radius })
+    pen.fill_style = shade
+    pen.fill()
+    stroke(pen, tint.color(0.74, strength: 0.8), 1.0)
+  }
 }
 
 // The near side of the ball. When it's cut, its halves turn white and fall away to each side.

@@ -5,9 +5,9 @@ const first_hues = [25.0, 170.0, 300.0, 70.0, 245.0, 345.0, 130.0, 205.0]
 
 pub data Tint { hue: F64, chroma: F64 }
 
-// Founders belong to no branch, and are the gray of plain snow.
+// Founders belong to no branch, and are the blue-gray of snow in shadow.
 pub fn tint_of(branch: Size?) -> Tint {
-  number = branch else return Tint { hue: 265.0, chroma: 0.03 }
+  number = branch else return Tint { hue: 265.0, chroma: 0.055 }
   Tint { hue: first_hues.get(number) else (F64(number) * 137.5).floor_mod(360.0), chroma: 0.15 }
 }
 

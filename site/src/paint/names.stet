@@ -14,18 +14,26 @@ const widest_name = 130.0
 pub fn paint(pen: Pen, scene: Scene, motion: Motion, heads: [Circle]) {
   var named =
     everyone(heads.size).filter(it => is_named(scene, motion, it) and motion.stage.shows(heads[it]))
+  named.sort_by(it => -scene.ball.dependence.dependents[it].size)
   named.truncate(most_names)
 
   pen.font = font(12.0)
   wanted = named.map(person => Label {
     person,
-    width: min(pen.measure_text(scene.ball.people[person].name).width, widest_name),
+    width: min(pen.measure_text(caption(scene, person)).width, widest_name),
     prefers_above: motion.figures[person].away == 1.0,
   })
 
   for label in arrange(wanted, heads, motion.stage.width) {
-    paint_name(pen, scene.ball.people[label.person].name, label)
+    paint_name(pen, caption(scene, label.person), label)
   }
+}
+
+// A lump's owner also has the number of those in it.
+fn caption(scene: Scene, person: Size) -> Text {
+  name = scene.ball.people[person].name
+  cost = scene.ball.dependence.cost(person, scene.joined)
+  if scene.mode == :lumpy and cost > 0 { "{name} +{cost}" } else { name }
 }
 
 fn is_named(scene: Scene, motion: Motion, person: Size) -> Bool {

@@ -31,10 +31,15 @@ pub fn paint(pen: Pen, scene: Scene, motion: Motion, seconds: F64) {
 
   ball.paint_shadow(pen, stage)
   ball.paint_crust(pen, stage)
-  ball.paint_layers(pen, scene, motion)
+  faded(pen, 1.0 - motion.lumpiness * 3.0, () => ball.paint_layers(pen, scene, motion))
+  faded(pen, motion.lumpiness * 2.0, () => ball.paint_lumps(pen, scene, motion))
 
   heads = motion.heads()
-  faded(pen, stage.cut() * 2.0, () => invitations.paint(pen, scene, heads))
+  faded(
+    pen,
+    min(stage.cut() * 2.0, 1.0 - motion.lumpiness * 2.0),
+    () => invitations.paint(pen, scene, heads),
+  )
   for person, head in heads {
     opacity = if person < scene.joined { 1.0 } else { 1.0 - stage.rest() }
     if stage.shows(head) {

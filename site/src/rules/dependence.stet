@@ -28,6 +28,13 @@ fn nearest_holders(dependents: [List<Size>]) -> List<Size?> {
   holders
 }
 
+// Everyone on whom this person depends, nearest first.
+pub fn Dependence.holders_of(self, person: Size) -> List<Size> {
+  var found = List<Size>()
+  while @holders[found.last() else person] is some(holder) { found.push(holder) }
+  found
+}
+
 // How many of the first `joined` people would melt without this one.
 pub fn Dependence.cost(self, person: Size, joined: Size) -> Size {
   require person < @dependents.size

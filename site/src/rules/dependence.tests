@@ -26,11 +26,7 @@ test "a lump holds exactly those who would melt without its owner" (seeds: List<
   for owner in 0..people.size {
     var inside = List<Size>()
     for person in 0..people.size {
-      var next = dependence.holders[person]
-      while next is some(holder) {
-        if holder == owner { inside.push(person) }
-        next = dependence.holders[holder]
-      }
+      if dependence.holders_of(person).has(owner) { inside.push(person) }
     }
 
     expect inside == melted_by(people, absent, owner)

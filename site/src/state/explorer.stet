@@ -1,5 +1,6 @@
 // What the visitor is doing with the ball. None of it changes the record.
 import ../layout/layers { layers_of }
+import ../layout/lumps { lumps_of }
 import ../layout/scene { Mode, Scene }
 import ../layout/threads { threads_of }
 import ../rules/snowball { Snowball, everyone }
@@ -21,6 +22,7 @@ pub live scene = Scene {
   branches: @branches,
   layers: @layers,
   threads: @all_threads.filter(it => max(it.inviter, it.invited) < timeline.joined),
+  lumps: if @mode == :lumpy { lumps_of(@ball, timeline.joined) } else { none },
   stops: timeline.stops,
   joined: timeline.joined,
 }

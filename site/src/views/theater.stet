@@ -22,6 +22,7 @@ view Modes() {
   <div class="modes segmented" role="group" aria-label="View">
     <ModeButton mode={:whole}><Icon name={icons.mountain_snow}/>"Roll"</ModeButton>
     <ModeButton mode={:sliced}><Icon name={icons.slice}/>"Slice"</ModeButton>
+    <ModeButton mode={:lumpy}><Icon name={icons.bubbles}/>"Lumps"</ModeButton>
   </div>
 }
 
