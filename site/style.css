@@ -19,6 +19,8 @@
   --font-heading: "Iowan Old Style", "Palatino Linotype", Palatino, Charter, serif;
 }
 
+h2 { margin: 0; font: 700 1.5rem / 1.2 var(--font-heading); }
+
 main { max-width: 1560px; margin-inline: auto; padding: 0 20px 48px; }
 
 .masthead { display: flex; flex-wrap: wrap; align-items: baseline; gap: 2px 18px; padding-block: 14px; }

@@ -1,4 +1,5 @@
 import ./state/record
+import ./views/sidebar { Sidebar }
 import ./views/theater { Theater }
 
 view Page() {
@@ -11,6 +12,7 @@ view Page() {
     </header>
     <div class="explorer">
       <Theater/>
+      <Sidebar/>
     </div>
   </main>
 }

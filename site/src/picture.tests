@@ -1,8 +1,9 @@
 // These read colors back from the canvas.
 import test_tabs { BrowserTab, TestColor }
 import ./layout/geometry { Point }
+import ./layout/places { spot_in_puddle }
 import ./layout/threads { Thread }
-import ./visits { color_at, let_it_draw, open_still, seat_of }
+import ./visits { color_at, let_it_draw, open_stage, open_still, seat_of }
 
 with test_tabs
 
@@ -31,4 +32,14 @@ test "the slice has a thread where there was an invitation" {
   let_it_draw()
   expect has_thread(tab, "Miriam", "Kofi") and has_thread(tab, "Noor", "Idris")
   expect not has_thread(tab, "Quinn", "Sol")
+}
+
+test "those who melt leave bare snow and a drop, and those who are saved change color" {
+  tab = open_still()
+  tab.click("Lift Marcus")
+  let_it_draw()
+  expect color_at(tab, seat_of(tab, "Felix")) == TestColor { r: 248, g: 250, b: 255, a: 255 }
+  drop = spot_in_puddle(open_stage(tab), 0, 1).moved(0.0, -5.0)
+  expect color_at(tab, drop) == TestColor { r: 228, g: 245, b: 255, a: 255 }
+  expect hat(tab, "Jonas") == hat(tab, "Kofi") and hat(tab, "Remy") == hat(tab, "Priya")
 }

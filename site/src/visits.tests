@@ -32,3 +32,11 @@ pub fn seat_of(tab: BrowserTab, name: Str) -> Point {
   person = choir.find(name) else panic("that's one of the sample's members")
   open_stage(tab).place(layers_of(Snowball(choir.people, []))[person].middle)
 }
+
+// Each row of the ranking, as in "Dot 12".
+pub fn ranking(tab: BrowserTab) -> List<Text> {
+  (names, costs) = (tab.texts(css(".ranking .name")), tab.texts(css(".ranking .cost")))
+  List.filled_by(names.size, it => "{names[it]} {costs[it]}")
+}
+
+pub fn tally(tab: BrowserTab) -> List<Text> { tab.texts(css(".tally p:not(.date)")) }

@@ -1,9 +1,13 @@
 // Finds room for names beside the heads. A name that has none is left out.
 import ./geometry { Circle, Point }
+import ./places { standing_height }
 
 const label_height = 12.0
 
-pub data Label { person: Size, width: F64, prefers_above: Bool = false, center: Point = Point {} }
+// Which side of its head a name tries first.
+pub type Side = below | above | underfoot
+
+pub data Label { person: Size, width: F64, side: Side = :below, center: Point = Point {} }
 
 // Those that come first in `wanted` get the first choice of room.
 pub fn arrange(wanted: [Label], heads: [Circle], stage_width: F64) -> List<Label> {
@@ -22,10 +26,10 @@ pub fn arrange(wanted: [Label], heads: [Circle], stage_width: F64) -> List<Label
 }
 
 fn Label.choices(self, head: Circle) -> List<Label> {
-  down = if @prefers_above {
-    -head.radius - label_height
-  } else {
-    head.radius + label_height / 2.0 + 2.0
+  down = match @side {
+    :below => head.radius + label_height / 2.0 + 2.0
+    :above => -head.radius - label_height
+    :underfoot => standing_height + label_height
   }
 
   across = head.radius + @width / 2.0 + 3.0

@@ -6,7 +6,8 @@ import ./scene { Scene }
 import ./stage { Stage, stride }
 
 const hop_seconds = 0.45
-const opening_seconds = 1.4
+pub const opening_seconds = 1.4
+pub const melting_seconds = 1.8
 
 // The radius of a head that's outside the ball, in pixels.
 const free_head_radius = 10.0
@@ -32,7 +33,30 @@ pub fn Motion.advance(edit self, scene: Scene, travel: F64, seconds: F64) {
 
   wanted = places_of(scene, @stage)
   if @figures.size != wanted.size { @figures = wanted.map(resting_at) }
-  for person, place in wanted { @figures[person].approach(place, seconds) }
+
+  // Those in the ball keep still until the last drop has fallen.
+  @move_outsiders(wanted, seconds, is_opening: scene.mode != :whole and @stage.opening < 1.0)
+  is_melting = any person, place in wanted { place is :puddle(_) and @figures[person].away < 1.0 }
+  if not is_melting { @move_insiders(scene, wanted, seconds) }
+}
+
+// Nobody starts to melt while the ball is being opened, and they don't all go at one speed.
+fn Motion.move_outsiders(edit self, wanted: [Place], seconds: F64, is_opening: Bool) {
+  for person, edit figure in @figures {
+    place = wanted[person]
+    if place is :seat(_) or (place is :puddle(_) and is_opening and figure.away == 0.0) { continue }
+    figure.approach(place, seconds * (1.0 + 0.12 * F64(person % 5)))
+  }
+}
+
+fn Motion.move_insiders(edit self, scene: Scene, wanted: [Place], seconds: F64) {
+  for person, place in wanted {
+    if place is :seat(_) { @figures[person].approach(place, seconds) }
+  }
+
+  // The crust grows ahead of what's in it, and shrinks along with it.
+  crust_seconds = if scene.reach() > @stage.reach { seconds } else { seconds / 2.0 }
+  @stage.reach = mix(@stage.reach, scene.reach(), share_covered(crust_seconds))
   @shape_lumps(scene, share_covered(seconds / 2.0))
 }
 
@@ -55,7 +79,6 @@ fn share_covered(seconds: F64) -> F64 { 1.0 - (-6.0 * seconds).exp() }
 fn Motion.move_ball(edit self, scene: Scene, travel: F64, share: F64) {
   rolled = (travel - @stage.travel) * share
   @stage.travel += rolled
-  @stage.reach = mix(@stage.reach, scene.reach(), share)
 
   // An open ball turns back by the shorter way, so that it always lies the same way up.
   @stage.turn = if scene.mode == :whole {
@@ -68,7 +91,7 @@ fn Motion.move_ball(edit self, scene: Scene, travel: F64, share: F64) {
 fn resting_at(place: Place) -> Figure {
   match place {
     :seat(seat) => Figure { seat }
-    :standing(perch) => Figure { perch, away: 1.0 }
+    :standing(perch) | :aloft(perch) | :puddle(perch) => Figure { perch, away: 1.0 }
   }
 }
 
@@ -82,7 +105,14 @@ fn Figure.approach(edit self, place: Place, seconds: F64) {
       @perch = perch
       @away = min(@away + seconds / hop_seconds, 1.0)
     }
+    :aloft(perch) => @drift_to(perch, seconds, hop_seconds * 2.0)
+    :puddle(perch) => @drift_to(perch, seconds, melting_seconds)
   }
+}
+
+fn Figure.drift_to(edit self, perch: Point, seconds: F64, duration: F64) {
+  @perch = if @away == 0.0 { perch } else { @perch.toward(perch, share_covered(seconds)) }
+  @away = min(@away + seconds / duration, 1.0)
 }
 
 // Where each person's head is now, in pixels.

@@ -2,13 +2,13 @@
 import ./geometry { Circle, Point }
 import ./layers { head_radius }
 import ./scene { Scene }
-import ./stage { Stage, stride }
+import ./stage { Stage, foreground, stride }
 
 // A standing singer's head is this far above the ground, in pixels.
 pub const standing_height = 30.0
 
 // A `seat` is in the ball's own coordinates, and the others are in pixels.
-pub type Place = seat(Circle) | standing(Point)
+pub type Place = seat(Circle) | standing(Point) | aloft(Point) | puddle(Point)
 
 pub fn places_of(scene: Scene, stage: Stage) -> List<Place> {
   var places = seats_of(scene).map(it => Place.seat(it))
@@ -19,6 +19,18 @@ pub fn places_of(scene: Scene, stage: Stage) -> List<Place> {
   for number, person in loose {
     places[person] =
       :standing(spots[person].toward(spot_aside(stage, number, loose.size), stage.rest()))
+  }
+
+  lifted = scene.ball.lifted.filter(it => it < scene.joined)
+  for number, person in lifted {
+    places[person] = :aloft(spot_aloft(stage, number, lifted.size))
+  }
+
+  melted = scene.ball.those(:melted, scene.joined)
+  for number, person in melted {
+    on_hill = spots[person].moved(0.0, standing_height - 8.0)
+    places[person] =
+      :puddle(on_hill.toward(spot_in_puddle(stage, number, melted.size), stage.rest()))
   }
 
   places
@@ -50,4 +62,28 @@ fn spot_aside(stage: Stage, number: Size, count: Size) -> Point {
   gap = min(44.0, stage.width * 0.18 / F64(count))
   x = stage.width * 0.95 - gap * F64(count - 1 - number)
   stage.ground_at(x).moved(0.0, -standing_height)
+}
+
+fn spot_aloft(stage: Stage, number: Size, count: Size) -> Point {
+  gap = min(46.0, stage.width * 0.25 / F64(count))
+  top = (stage.width * 0.22).clamp(76.0, 160.0)
+  Point { x: stage.width * 0.92 - gap * F64(number), y: top - 14.0 * F64(number % 2) }
+}
+
+fn puddle_rows(stage: Stage, count: Size) -> Int {
+  (F64(count) * 44.0 / (stage.width * 0.8)).ceil().to_int_clamped(1, 2)
+}
+
+pub fn puddle_width(stage: Stage, count: Size) -> F64 {
+  min(F64(count.ceil_div(puddle_rows(stage, count))) * 44.0, stage.width * 0.8)
+}
+
+pub fn puddle_center(stage: Stage) -> Point {
+  Point { x: stage.width / 2.0, y: stage.height - foreground * 0.46 }
+}
+
+pub fn spot_in_puddle(stage: Stage, number: Size, count: Size) -> Point {
+  rows = puddle_rows(stage, count)
+  across = ((F64(number) + 0.5) / F64(count) - 0.5) * puddle_width(stage, count)
+  puddle_center(stage).moved(across, (F64(number % rows) - F64(rows - 1) / 2.0) * 35.0 - 5.0)
 }

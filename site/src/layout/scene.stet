@@ -1,5 +1,5 @@
 // What the picture is to show, once everything in it has come to rest.
-import ../rules/snowball { Snowball, Stop }
+import ../rules/snowball { Fate, Snowball, Stop }
 import ./layers { Layer }
 import ./lumps { Lumps }
 import ./threads { Thread }
@@ -22,3 +22,6 @@ pub fn Scene.reach(self) -> F64 {
   if @lumps is some(it) { return it.reach }
   if @joined == 0 { 0.0 } else { @layers[@joined - 1].reach }
 }
+
+// This is none for someone who has yet to join.
+pub fn Scene.fate(self, person: Size) -> Fate? { @ball.fates[..@joined].get(person) }

@@ -1,6 +1,8 @@
 // The slope, with the dates marked along it.
 import browser
 import locale
+import math { tau }
+import ../layout/places { puddle_center, puddle_width }
 import ../layout/stage { Stage, stride }
 import ../rules/snowball { Stop }
 import ./strokes { Pen, fill, font, snow, stroke, trace_line, write }
@@ -40,4 +42,19 @@ pub fn paint_loose_sign(pen: Pen, stage: Stage) {
   pen.font = font(12.0, weight: 500)
   pen.text_align = :right
   write(pen, "No route in", stage.ground_at(stage.width * 0.95 + 10.0).moved(0.0, 12.0), "#556199")
+}
+
+// The puddle spreads as its `drops` fall, and `fallen` is the share of them that have.
+pub fn paint_puddle(pen: Pen, stage: Stage, drops: Size, fallen: F64) {
+  reach = (puddle_width(stage, drops) * 0.56 + 30.0) * fallen
+  trace_line(pen, List.filled_by(90, step => {
+    angle = tau * F64(step) / 90.0
+    bulge = angle.sin().abs().pow(0.6).copysign(angle.sin())
+    depth = bulge * (33.0 + (angle * 7.0).sin() * 1.5) * fallen.sqrt()
+    puddle_center(stage).moved(angle.cos() * reach, depth)
+  }))
+
+  pen.close_path()
+  fill(pen, "#9fd0f5")
+  stroke(pen, "#cbe8ff", 3.0)
 }

@@ -1,10 +1,10 @@
 // The names beside the heads.
 import browser
 import ../layout/geometry { Circle }
-import ../layout/labels { Label, arrange }
+import ../layout/labels { Label, Side, arrange }
 import ../layout/motion { Motion }
-import ../layout/scene { Scene }
-import ../rules/snowball { everyone }
+import ../layout/scene { Mode, Scene }
+import ../rules/snowball { Fate, everyone }
 import ./strokes { Pen, font, ink, write }
 
 // More than this couldn't be read, and would be slow to find room for.
@@ -21,7 +21,7 @@ pub fn paint(pen: Pen, scene: Scene, motion: Motion, heads: [Circle]) {
   wanted = named.map(person => Label {
     person,
     width: min(pen.measure_text(caption(scene, person)).width, widest_name),
-    prefers_above: motion.figures[person].away == 1.0,
+    side: side_for(scene.fate(person), scene.mode),
   })
 
   for label in arrange(wanted, heads, motion.stage.width) {
@@ -41,12 +41,21 @@ fn is_named(scene: Scene, motion: Motion, person: Size) -> Bool {
     return motion.stage.opening == 0.0 and motion.figures[person].away == 1.0
   }
 
-  motion.stage.cut() > 0.8 and person < scene.joined
+  is_falling = 0.0 < motion.figures[person].away < 1.0
+  motion.stage.cut() > 0.8 and person < scene.joined and not is_falling
 }
 
-// Those above their heads are outside the ball, and have to show against the night.
+table side_for(fate: Fate?, mode: Mode) -> Side {
+  some(:lifted) | _      => :underfoot
+  some(:packed) | _      => :below
+  some(:melted) | :whole => :above
+  some(:melted) | _      => :below
+  _             | _      => :above
+}
+
+// A name that's below its head is on snow or water, and the others show against the night.
 fn paint_name(pen: Pen, name: Str, label: Label) {
-  (color, halo) = if label.prefers_above { ("white", "#1d244799") } else { (ink, "#ffffffcc") }
+  (color, halo) = if label.side != :below { ("white", "#1d244799") } else { (ink, "#ffffffcc") }
   pen.stroke_style = halo
   pen.line_width = 3
   pen.stroke_text(name, label.center.x, label.center.y, widest_name)

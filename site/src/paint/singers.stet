@@ -61,3 +61,24 @@ pub fn paint_coat(pen: Pen, head: Point, tint: Tint) {
   ])
   fill(pen, tint.color(0.68))
 }
+
+pub fn paint_balloon(pen: Pen, head: Point, tint: Tint, sway: F64) {
+  top = head.moved(sway * 4.0, -46.0)
+  trace_line(pen, [head, top])
+  stroke(pen, "#ffffffaa", 1.0)
+  pen.begin_path()
+  pen.ellipse(top.x, top.y, 14, 17, sway * 0.1, 0, tau)
+  fill(pen, tint.color(0.72))
+  fill_circle(pen, top.moved(-5.0, -7.0), 3.0, "#ffffff88")
+}
+
+pub fn paint_drop(pen: Pen, head: Circle) {
+  pen.translate(head.center.x, head.center.y)
+  pen.scale(head.radius * 0.9, head.radius * 0.9)
+  trace_line(pen, [Point { y: -1.8 }])
+  pen.arc(0, 0, 1, -0.55, pi + 0.55)
+  pen.close_path()
+  fill(pen, "#e4f5ff")
+  stroke(pen, "#3f8fd0", 0.13)
+  paint_face(pen)
+}

@@ -79,6 +79,11 @@ pub fn Snowball.branch(self, person: Size) -> Size? {
   @heads.find(try head)
 }
 
+// Whether someone is still in the ball, though their first route has been cut.
+pub fn Snowball.is_rerouted(self, person: Size) -> Bool {
+  @fates[person] == :packed and @first_routes.route(person).any(it => @lifted.has(it))
+}
+
 // Those among the first `joined` people whom this one invited, leaving out what's flagged.
 pub fn Snowball.invited_by(self, inviter: Size, joined: Size) -> List<Size> {
   everyone(joined).filter(it => @inviters_of(it).has(inviter))

@@ -1,6 +1,7 @@
 // What the visitor is doing with the ball. None of it changes the record.
 import ../layout/layers { layers_of }
 import ../layout/lumps { lumps_of }
+import ../layout/motion { melting_seconds, opening_seconds }
 import ../layout/scene { Mode, Scene }
 import ../layout/threads { threads_of }
 import ../rules/snowball { Snowball, everyone }
@@ -9,9 +10,17 @@ import ./timeline
 
 pub var mode = Mode.whole
 
-pub live ball = Snowball(record.invitations.people, [])
+// People are remembered by name, since their positions change when the record does.
+var lifted_names = List<Text>()
+
+live lifted = @lifted_names.filter_map(it => record.invitations.find(it))
+
+pub live ball = Snowball(record.invitations.people, @lifted)
 pub live branches = everyone(@ball.people.size).map(it => @ball.branch(it))
 pub live packed = @ball.those(:packed, timeline.joined)
+pub live melted = @ball.those(:melted, timeline.joined)
+pub live ranking = @ball.dependence.ranking(timeline.joined)
+pub live contenders = @ranking.filter(it => not @ball.people[it.person].is_founder)
 
 live layers = layers_of(@ball)
 live all_threads = threads_of(@ball, @layers)
@@ -29,6 +38,38 @@ pub live scene = Scene {
 
 // Someone who opens a rolling ball wants to see all of it, but a date that they picked is kept.
 pub fn show(wanted: Mode) {
+  rearrange_after.stop()
   if timeline.is_rolling and @mode == :whole and wanted != :whole { timeline.go_to_end() }
   @mode = wanted
+}
+
+// Lifts someone out, lets the melting be seen, and then rearranges what's left into lumps.
+pub fn lift(person: Size) {
+  if @ball.fates.get(person) != :packed { return }
+
+  @lifted_names.push(@ball.people[person].name)
+  var seconds = melting_seconds + 0.4
+  if @mode == :whole {
+    show(:sliced)
+    seconds += opening_seconds
+  }
+
+  rearrange_after(Duration.from_ms((seconds * 1000.0).to_int_clamped()))
+}
+
+action rearrange_after(delay: Duration) {
+  restart if running
+
+  await sleep(delay)
+  @mode = :lumpy
+}
+
+pub fn put_back(person: Size) {
+  @lifted_names = @lifted.filter(it => it != person).map(it => @ball.people[it].name)
+  if @lifted_names.is_empty() { rearrange_after.stop() }
+}
+
+pub fn put_everyone_back() {
+  @lifted_names.clear()
+  rearrange_after.stop()
 }

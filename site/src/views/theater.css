@@ -16,6 +16,7 @@
 
 .tally { position: absolute; top: 16px; left: 20px; color: #dfe4ff; pointer-events: none; }
 .tally p { margin: 0; font-variant-numeric: tabular-nums; }
+.melted { color: #9fd0f5; font-weight: 600; }
 .news { max-width: 20rem; margin-top: 4px; }
 .tally strong { color: white; font: 700 2.6rem / 1.1 var(--font-heading); }
 

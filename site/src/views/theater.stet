@@ -36,6 +36,7 @@ view Tally() {
   <div class="tally">
     <p class="date">{locale.date(date)}</p>
     <p><strong>"{explorer.packed.size}"</strong>" in the ball"</p>
+    if not explorer.ball.lifted.is_empty() { <p class="melted">"{explorer.melted.size} melted"</p> }
     if explorer.mode == :whole {
       <div class="news">{wording.news(explorer.ball, timeline.joined)}</div>
     }

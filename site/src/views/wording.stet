@@ -21,6 +21,8 @@ pub fn news(ball: Snowball, joined: Size) -> Text {
   newest = ball.people[joined - 1]
   party = snowball.everyone(joined).filter(it => ball.people[it].joined == newest.joined)
   if party.size > 1 { return "{listed(ball.people, party)} join." }
+  if ball.fates[joined - 1] == :lifted { return "{newest.name} has been lifted out." }
+  if ball.fates[joined - 1] == :melted { return "Nobody is left to invite {newest.name}." }
   if newest.is_founder { return "{newest.name} gets the ball rolling." }
   if ball.fates[joined - 1] == :loose {
     return "{newest.name} turns up, with no route from a founder."

@@ -1,0 +1,65 @@
+import test_tabs { css, wait }
+import ./visits { open_still, ranking, tally }
+
+with test_tabs
+
+test "the most missed member isn't the one who invited the most" {
+  tab = open_still()
+  expect ranking(tab)[..6] == ["Dot 12", "Ines 11", "Priya 5", "Kofi 5", "Wen 5", "Theo 4"]
+  expect ranking(tab).last() == "Miriam 53"
+  marcus = ranking(tab).find("Marcus 1") else panic("only Felix depends on Marcus")
+  invited = tab.texts(css(".ranking small"))
+  expect invited[0] == "invited 1" and invited[marcus] == "invited 9"
+}
+
+test "the ranking follows the date" {
+  tab = open_still()
+  tab.type("Date", "10")
+  expect ranking(tab) == ["Dot 2", "Priya 1", "Theo 1", "Ines 1", "Miriam 11"]
+}
+
+test "lifting someone melts their followers, and the rest settle into lumps" {
+  tab = open_still()
+  tab.click("Lift Kofi")
+  expect tally(tab) == ["48 in the ball", "5 melted"]
+  expect tab.texts(css(".aftermath p")) == ["5 members melt: Abena, Kwame, Esme, Hana and Nico."]
+  wait(4s)
+  expect tab.attribute("Lumps", "aria-pressed") == "true"
+
+  // Hugo, Jonas, Zara and Felix now have only Marcus.
+  expect ranking(tab).has("Marcus 4")
+  tab.click("Put Kofi back")
+  expect tally(tab) == ["54 in the ball"]
+}
+
+test "two people together can cost more than each does alone" {
+  tab = open_still()
+  tab.click("Lift Marcus")
+  expect tab.texts(css(".aftermath p")) == [
+    "1 member melts: Felix.",
+    "Saved by another route: Omar, Hugo, Pia, Rosa, Jonas, Levi, Zara, Remy and Milo.",
+  ]
+  tab.click("Lift Priya")
+  expect tally(tab) == ["41 in the ball", "11 melted"]
+  tab.click("Put Marcus back")
+  expect tally(tab) == ["48 in the ball", "5 melted"]
+}
+
+test "without the founder there's no ball" {
+  tab = open_still()
+  tab.click("Lift Dot")
+  tab.click("Lift Miriam")
+  wait(3s)
+  expect tally(tab) == ["0 in the ball", "52 melted"] and ranking(tab).is_empty()
+  tab.click("Put everyone back")
+  expect tally(tab) == ["54 in the ball"]
+}
+
+test "a view that's picked during the melting is kept" {
+  tab = open_still()
+  tab.click("Slice it open")
+  tab.click("What if Dot had never come?")
+  tab.click("Roll")
+  wait(4s)
+  expect tab.attribute("Roll", "aria-pressed") == "true"
+}

@@ -1,0 +1,84 @@
+// Says what the picture is showing, and what to try next.
+import icons { Icon }
+import ../state/explorer
+import ./wording { listed }
+
+pub view Guide() {
+  <section class="guide" aria-label="Guide" tabindex="-1">
+    if not explorer.ball.lifted.is_empty() {
+      <Aftermath/>
+    } else {
+      match explorer.mode {
+        :whole => <AboutRolling/>
+        :sliced => <AboutSlicing/>
+        :lumpy => <AboutLumps/>
+      }
+    }
+  </section>
+}
+
+view AboutRolling() {
+  <h2>"Word gets around"</h2>
+  <p>"Each member adds one layer of snow, colored by their route back to a founder."</p>
+  <button class="primary" on.click={explorer.show(:sliced)}>
+    <Icon name={icons.slice}/>"Slice it open"
+  </button>
+}
+
+view AboutSlicing() {
+  <h2>"Who invited whom"</h2>
+  <ul class="key">
+    <li class="route">"The shortest route from a founder"</li>
+    <li class="spare">"Another invitation"</li>
+    <li class="late">"From a later joiner, so no credit"</li>
+  </ul>
+  <LiftTheLeader/>
+}
+
+view AboutLumps() {
+  <h2>"Who depends on whom"</h2>
+  <p>"Each lump belongs to the person at its top, and holds all who would melt without them."</p>
+  <LiftTheLeader/>
+}
+
+view LiftTheLeader() {
+  leader = explorer.contenders.first() else return
+
+  <button class="primary" on.click={explorer.lift(leader.person)}>
+    <Icon name={icons.arrow_up_from_dot}/>
+    "What if {explorer.ball.people[leader.person].name} had never come?"
+  </button>
+}
+
+view Aftermath() {
+  people = explorer.ball.people
+  rerouted = explorer.packed.filter(it => explorer.ball.is_rerouted(it))
+
+  <div class="aftermath" role="status">
+    <h2>"Without {listed(people, explorer.ball.lifted)}"</h2>
+    if explorer.melted.is_empty() {
+      <p><b>"Nobody melts."</b></p>
+    } else {
+      <p>
+        <b>"{explorer.melted.size.with_noun("member melts", "members melt")}: "</b>
+        "{listed(people, explorer.melted, most: 12)}."
+      </p>
+    }
+    if not rerouted.is_empty() {
+      <p><b>"Saved by another route: "</b>"{listed(people, rerouted, most: 12)}."</p>
+    }
+  </div>
+  if explorer.mode == :lumpy and not explorer.packed.is_empty() {
+    <p>"Each lump now holds those who depend on the person at its top."</p>
+  }
+  <div class="row">
+    for person in explorer.ball.lifted {
+      <button on.click={explorer.put_back(person)}>
+        <Icon name={icons.arrow_down_to_dot}/>"Put {people[person].name} back"
+      </button>
+    }
+    if explorer.ball.lifted.size > 1 {
+      <button class="ghost" on.click={explorer.put_everyone_back()}>"Put everyone back"</button>
+    }
+  </div>
+}
