@@ -1,9 +1,17 @@
+import ./state/handling
 import ./state/record
+import ./state/selection
 import ./views/sidebar { Sidebar }
 import ./views/theater { Theater }
 
 view Page() {
-  <main class="dark">
+  <main
+    class="dark"
+    on.keydown.escape={
+      handling.let_go()
+      selection.clear()
+    }
+  >
     <header class="masthead">
       <h1>"The Word of Mouth Snowball"</h1>
       <p>

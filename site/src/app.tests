@@ -35,3 +35,10 @@ test "each date says who joined, and credits only the invitations that count" {
     expect tab.texts(css(".news")) == [news]
   }
 }
+
+test "someone with two inviters is counted under one route" {
+  tab = open_tab("/")
+  tab.type("Date", "5")
+  expect tab.texts(css(".branches li"))
+    == ["via Priya 2", "via Theo 2", "via Marcus 1", "via Dot 1"]
+}

@@ -1,5 +1,6 @@
 // Moves the picture toward its scene, a frame at a time.
 import math { pi, tau }
+import ../rules/snowball { everyone }
 import ./geometry { Circle, Point, eased, mix }
 import ./places { Place, places_of }
 import ./scene { Scene }
@@ -20,10 +21,14 @@ pub data Figure {
   lump: Circle = Circle {},
 }
 
+// Someone who is being dragged, and where the pointer has them.
+pub data Grip { person: Size, at: Point }
+
 pub data Motion {
   stage: Stage = Stage { width: 1.0, height: 1.0, reach: 0.0 },
   figures: List<Figure> = [],
   lumpiness: F64 = 0.0,
+  grip: Grip? = none,
 }
 
 pub fn Motion.advance(edit self, scene: Scene, travel: F64, seconds: F64) {
@@ -31,7 +36,8 @@ pub fn Motion.advance(edit self, scene: Scene, travel: F64, seconds: F64) {
   @stage.opening = (@stage.opening + opened / opening_seconds).clamp(0.0, 1.0)
   @move_ball(scene, travel, share_covered(seconds))
 
-  wanted = places_of(scene, @stage)
+  var wanted = places_of(scene, @stage)
+  if @grip is some(it) and it.person < wanted.size { wanted[it.person] = :held(it.at) }
   if @figures.size != wanted.size { @figures = wanted.map(resting_at) }
 
   // Those in the ball keep still until the last drop has fallen.
@@ -91,7 +97,7 @@ fn Motion.move_ball(edit self, scene: Scene, travel: F64, share: F64) {
 fn resting_at(place: Place) -> Figure {
   match place {
     :seat(seat) => Figure { seat }
-    :standing(perch) | :aloft(perch) | :puddle(perch) => Figure { perch, away: 1.0 }
+    :standing(perch) | :aloft(perch) | :puddle(perch) | :held(perch) => Figure { perch, away: 1.0 }
   }
 }
 
@@ -105,6 +111,7 @@ fn Figure.approach(edit self, place: Place, seconds: F64) {
       @perch = perch
       @away = min(@away + seconds / hop_seconds, 1.0)
     }
+    :held(perch) => (@perch, @away) = (perch, 1.0)
     :aloft(perch) => @drift_to(perch, seconds, hop_seconds * 2.0)
     :puddle(perch) => @drift_to(perch, seconds, melting_seconds)
   }
@@ -127,4 +134,11 @@ pub fn Motion.heads(self) -> List<Circle> {
       seated.toward(Circle { center: figure.perch, radius: free_head_radius }, eased(figure.away))
     Circle { ..head, center: head.center.moved(0.0, -24.0 * (pi * figure.away).sin()) }
   })
+}
+
+// The person whose head is nearest to a point, among the first `shown`, if it's near enough.
+pub fn Motion.person_at(self, point: Point, shown: Size) -> Size? {
+  all = @heads()
+  nearest = try everyone(min(shown, all.size)).min_by(it => all[it].gap_to(point))
+  if all[nearest].gap_to(point) < 10.0 { nearest } else { none }
 }

@@ -8,7 +8,7 @@ import ./stage { Stage, foreground, stride }
 pub const standing_height = 30.0
 
 // A `seat` is in the ball's own coordinates, and the others are in pixels.
-pub type Place = seat(Circle) | standing(Point) | aloft(Point) | puddle(Point)
+pub type Place = seat(Circle) | standing(Point) | aloft(Point) | puddle(Point) | held(Point)
 
 pub fn places_of(scene: Scene, stage: Stage) -> List<Place> {
   var places = seats_of(scene).map(it => Place.seat(it))

@@ -4,14 +4,22 @@ import ../layout/geometry { Circle, Point }
 import ../layout/scene { Scene }
 import ../layout/threads { Thread }
 import ./colors { tint_of }
-import ./strokes { Pen, fill, stroke, trace_line }
+import ./strokes { Pen, faded, fill, stroke, trace_line }
 
 const spare_color = "#4a5488"
 const late_color = "#d81e3f"
 
-pub fn paint(pen: Pen, scene: Scene, heads: [Circle]) {
+// With someone in the spotlight, only their route and their own invitations stay bright.
+pub fn paint(pen: Pen, scene: Scene, heads: [Circle], spotlit: Size?) {
+  route = spotlit.map(it => scene.ball.routes.route(it)) else []
   for thread in scene.threads {
-    paint_thread(pen, scene, thread, heads[thread.inviter], heads[thread.invited])
+    is_bright = spotlit is none
+      or spotlit == thread.inviter
+      or spotlit == thread.invited
+      or (thread.kind == :route and route.has(thread.invited))
+    faded(pen, if is_bright { 1.0 } else { 0.2 }, () => {
+      paint_thread(pen, scene, thread, heads[thread.inviter], heads[thread.invited])
+    })
   }
 }
 

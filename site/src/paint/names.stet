@@ -11,10 +11,10 @@ import ./strokes { Pen, font, ink, write }
 const most_names = 120
 const widest_name = 130.0
 
-pub fn paint(pen: Pen, scene: Scene, motion: Motion, heads: [Circle]) {
-  var named =
-    everyone(heads.size).filter(it => is_named(scene, motion, it) and motion.stage.shows(heads[it]))
-  named.sort_by(it => -scene.ball.dependence.dependents[it].size)
+pub fn paint(pen: Pen, scene: Scene, motion: Motion, heads: [Circle], spotlit: Size?) {
+  var named = everyone(heads.size)
+    .filter(it => (it == spotlit or is_named(scene, motion, it)) and motion.stage.shows(heads[it]))
+  named.sort_by(it => (it != spotlit, -scene.ball.dependence.dependents[it].size))
   named.truncate(most_names)
 
   pen.font = font(12.0)

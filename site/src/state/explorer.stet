@@ -6,6 +6,7 @@ import ../layout/scene { Mode, Scene }
 import ../layout/threads { threads_of }
 import ../rules/snowball { Snowball, everyone }
 import ./record
+import ./selection
 import ./timeline
 
 pub var mode = Mode.whole
@@ -47,6 +48,7 @@ pub fn show(wanted: Mode) {
 pub fn lift(person: Size) {
   if @ball.fates.get(person) != :packed { return }
 
+  selection.clear()
   @lifted_names.push(@ball.people[person].name)
   var seconds = melting_seconds + 0.4
   if @mode == :whole {

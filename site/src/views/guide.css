@@ -1,7 +1,26 @@
-.guide, .aftermath { display: grid; grid-template-columns: minmax(0, 1fr); gap: 10px; outline: none; }
+.guide, .aftermath { display: flex; flex-direction: column; gap: 10px; outline: none; }
 p { margin: 0; color: var(--muted-foreground); }
 b { color: var(--foreground); }
+.hint { font-size: 0.85rem; text-align: center; }
 button { height: auto; white-space: normal; }
+
+.guide { min-height: 100%; }
+.guide > button, .guide > .row { margin-top: auto; }
+
+.branches {
+  display: grid;
+  grid-template-columns: 1fr 1fr;
+  gap: 2px 12px;
+  max-height: 6rem;
+  margin: 0;
+  padding: 0;
+  overflow: auto;
+  color: var(--muted-foreground);
+  list-style: none;
+}
+
+.branches li { margin: 0; }
+.branches li::before { content: "●" / ""; margin-inline-end: 8px; color: var(--tint); }
 
 .key { margin: 0; padding: 0; color: var(--muted-foreground); list-style: none; }
 .key li { display: flex; align-items: center; gap: 10px; margin: 0; }

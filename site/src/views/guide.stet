@@ -1,5 +1,6 @@
 // Says what the picture is showing, and what to try next.
 import icons { Icon }
+import ../paint/colors { tint_of }
 import ../state/explorer
 import ./wording { listed }
 
@@ -20,9 +21,23 @@ pub view Guide() {
 view AboutRolling() {
   <h2>"Word gets around"</h2>
   <p>"Each member adds one layer of snow, colored by their route back to a founder."</p>
+  <Branches/>
   <button class="primary" on.click={explorer.show(:sliced)}>
     <Icon name={icons.slice}/>"Slice it open"
   </button>
+}
+
+view Branches() {
+  <ul class="branches" aria-label="Routes">
+    for branch, head in explorer.ball.heads key head {
+      size = explorer.packed.count(it => explorer.branches[it] == branch)
+      if size == 0 { continue }
+      tint = tint_of(branch)
+      <li style.--tint="oklch(0.76 {tint.chroma} {tint.hue})">
+        "via {explorer.ball.people[head].name} " <b>"{size}"</b>
+      </li>
+    }
+  </ul>
 }
 
 view AboutSlicing() {
@@ -48,6 +63,7 @@ view LiftTheLeader() {
     <Icon name={icons.arrow_up_from_dot}/>
     "What if {explorer.ball.people[leader.person].name} had never come?"
   </button>
+  <p class="hint">"Or pick anyone, or drag them out of the ball."</p>
 }
 
 view Aftermath() {

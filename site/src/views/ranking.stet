@@ -3,6 +3,7 @@ import icons { Icon }
 import ../paint/colors { tint_of }
 import ../rules/dependence { Standing }
 import ../state/explorer
+import ../state/selection
 import ../state/timeline
 
 pub view Ranking() {
@@ -33,9 +34,13 @@ view Rank(standing: Standing, percent: Int) {
   person = explorer.ball.people.get(standing.person) else return
   tint = tint_of(explorer.branches[standing.person])
 
-  <li style.--tint="oklch(0.76 {tint.chroma} {tint.hue})">
+  <li
+    style.--tint="oklch(0.76 {tint.chroma} {tint.hue})"
+    on.pointermove={if not event.touch { selection.hover(standing.person) }}
+    on.pointerleave={selection.hover(none)}
+  >
     <span class="cost">"{standing.cost}"</span>
-    <span class="name">{person.name}</span>
+    <button class="name plain" on.click={selection.choose(standing.person)}>{person.name}</button>
     <small>"invited {explorer.ball.invited_by(standing.person, timeline.joined).size}"</small>
     <span class="bar" style.width="{percent}%"></span>
     // The rows move up after a lift, so the second half of a double click would lift someone else.

@@ -1,7 +1,9 @@
-aside { display: grid; grid-template: minmax(0, auto) minmax(200px, 1fr) / minmax(0, 1fr); gap: 16px; }
+/* The top panel has room for most of what it shows, so the list seldom moves under the pointer. */
+aside { display: grid; grid-template: minmax(272px, max-content) minmax(200px, 1fr) / minmax(0, 1fr); gap: 16px; }
 
 .panel {
   overflow: auto;
+  outline: none;
   padding: 16px 18px;
   border: 1px solid var(--border);
   border-radius: 16px;
@@ -10,5 +12,6 @@ aside { display: grid; grid-template: minmax(0, auto) minmax(200px, 1fr) / minma
 }
 
 @media (width < 900px) {
+  aside { grid-template-rows: none; }
   .lists { max-height: 28rem; }
 }

@@ -12,7 +12,6 @@
 .modes button[aria-pressed="true"] { background: #f8faff; color: #1d2447; }
 
 .picture { position: relative; }
-.picture :global(canvas) { position: absolute; width: 100%; height: 100%; }
 
 .tally { position: absolute; top: 16px; left: 20px; color: #dfe4ff; pointer-events: none; }
 .tally p { margin: 0; font-variant-numeric: tabular-nums; }

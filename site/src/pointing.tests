@@ -1,0 +1,79 @@
+import test_tabs { BrowserTab, TestColor, css }
+import ./layout/geometry { Point }
+import ./visits { color_at, let_it_draw, open_still, seat_of, tally }
+
+with test_tabs
+
+const sky = Point { x: 60.0, y: 300.0 }
+
+fn open_sliced() -> BrowserTab {
+  tab = open_still()
+  tab.click("Slice")
+  let_it_draw()
+  tab
+}
+
+fn point(tab: BrowserTab, at: Point) { tab.point_at(css("canvas"), at.x, at.y) }
+
+fn carry(tab: BrowserTab, from: Point, to: Point) {
+  point(tab, from)
+  tab.pointer_down()
+  point(tab, to)
+}
+
+test "picking someone shows their route, and leaves out an invitation that's late" {
+  tab = open_sliced()
+  carry(tab, seat_of(tab, "Nell"), seat_of(tab, "Nell"))
+  tab.pointer_up()
+  expect tab.texts(css(".profile dd"))
+    == ["Apr 1, 2025", "Bea", "nobody", "Miriam → Theo → Lena → Bea → Nell"]
+  tab.click("Lift Nell out")
+  expect tally(tab) == ["53 in the ball", "0 melted"] and tab.is_visible("Nobody melts.")
+}
+
+test "those who'd melt are named and ringed, and someone with another route isn't" {
+  tab = open_sliced()
+  tab.click(css(".ranking .name", text: "Ravi"))
+  let_it_draw()
+  expect tab.texts(css(".profile p")) == ["Carla, Faye and Alba would melt without Ravi."]
+  ring = TestColor { r: 31, g: 86, b: 196, a: 255 }
+  ringed = ["Alba", "Tomás", "Ines"].filter(
+    it => color_at(tab, seat_of(tab, it).moved(13.0, -4.0)) == ring
+  )
+  expect ringed == ["Alba"]
+}
+
+test "dragging someone out lifts them, and dragging them in puts them back" {
+  tab = open_sliced()
+  carry(tab, seat_of(tab, "Dot"), sky)
+  tab.pointer_up()
+  expect tally(tab) == ["41 in the ball", "12 melted"]
+  let_it_draw()
+  aloft = Point { x: tab.bounding_box(css("canvas")).width * 0.92, y: 160.0 }
+  carry(tab, aloft, seat_of(tab, "Miriam"))
+  tab.pointer_up()
+  expect tally(tab) == ["54 in the ball"]
+}
+
+test "a drag that ends in the ball, or is escaped, lifts nobody" {
+  tab = open_sliced()
+  carry(tab, seat_of(tab, "Dot"), seat_of(tab, "Wen"))
+  tab.pointer_up()
+  carry(tab, seat_of(tab, "Theo"), sky)
+  tab.press("escape")
+  point(tab, sky.moved(9.0, 9.0))
+  tab.pointer_up()
+  expect tally(tab) == ["54 in the ball"]
+}
+
+test "a finger can drag someone out, unless its touch is canceled" {
+  tab = open_sliced()
+  dot = seat_of(tab, "Dot")
+  for is_canceled in [true, false] {
+    tab.finger_down(css("canvas"), dot.x, dot.y)
+    tab.finger_move(css("canvas"), dot.x, dot.y + 280.0)
+    if is_canceled { tab.cancel_touch() } else { tab.finger_up() }
+    let_it_draw()
+    expect tab.is_visible("Without Dot") == not is_canceled
+  }
+}

@@ -1,0 +1,60 @@
+// The moving picture, and what a mouse or a finger does to it.
+import extra/gestures
+import ../layout/geometry { Point }
+import ../layout/motion { Grip, Motion }
+import ./explorer
+import ./selection
+import ./timeline
+
+pub var moving = Motion {}
+
+var pointers = gestures.Pointers.new()
+
+// The person under a press, if they can be dragged.
+pub var pressed: Size? = none
+
+pub fn advance(width: F64, height: F64, seconds: F64) {
+  (@moving.stage.width, @moving.stage.height) = (width, height)
+  @moving.advance(explorer.scene, timeline.travel, seconds)
+}
+
+fn point_of(event: PointerEvent) -> Point { Point { x: event.x, y: event.y } }
+
+fn person_under(event: PointerEvent) -> Size? {
+  @moving.person_at(point_of(event), timeline.joined)
+}
+
+pub fn press(event: PointerEvent) {
+  @pointers.press(event)
+  let_go()
+  person = person_under(event) else return
+  if event.button == 0
+      and @pointers.count() == 1
+      and explorer.ball.fates[person] is :packed | :lifted {
+    @pressed = person
+  }
+}
+
+pub fn move(event: PointerEvent) {
+  if @pointers.count() == 0 { return selection.hover(person_under(event)) }
+  if @pointers.move(event) is none { return }
+  if @pressed is some(person) { @moving.grip = Grip { person, at: point_of(event) } }
+}
+
+pub fn release(event: PointerEvent) {
+  if @pointers.lift(event) { selection.choose(person_under(event)) }
+  if @moving.grip is some(grip) {
+    selection.clear()
+    is_outside = @moving.stage.ball().gap_to(grip.at) > 0.0
+    if is_outside { explorer.lift(grip.person) } else { explorer.put_back(grip.person) }
+  }
+
+  let_go()
+}
+
+pub fn cancel(event: PointerEvent) {
+  @pointers.cancel(event)
+  let_go()
+}
+
+pub fn let_go() { (@pressed, @moving.grip) = (none, none) }

@@ -1,0 +1,27 @@
+// Whom the visitor is looking at.
+import ./record
+import ./timeline
+
+var chosen_name: Text? = none
+var hovered_name: Text? = none
+
+pub live chosen = present(@chosen_name)
+pub live hovered = present(@hovered_name)
+pub live spotlit = if @chosen is none { @hovered } else { @chosen }
+
+// Where this person is in the list, if they're still in the record and have joined by now.
+fn present(name: Text?) -> Size? {
+  person = try record.invitations.find(try name)
+  if person < timeline.joined { person } else { none }
+}
+
+pub fn hover(person: Size?) {
+  @hovered_name = person.map(it => record.invitations.people[it].name)
+}
+
+pub fn choose(person: Size?) {
+  if person is some(it) and it >= timeline.joined { timeline.go_to_end() }
+  @chosen_name = person.map(it => record.invitations.people[it].name)
+}
+
+pub fn clear() { (@chosen_name, @hovered_name) = (none, none) }

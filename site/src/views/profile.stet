@@ -1,0 +1,60 @@
+// One person's place in the ball.
+import icons { Icon }
+import locale
+import ../state/explorer
+import ../state/selection
+import ../state/timeline
+import ./wording { listed }
+
+pub view Profile(person: Size) {
+  ball = explorer.ball
+  member = ball.people.get(person) else return
+
+  <section class="profile" aria-label="About {member.name}">
+    <header>
+      <h2>{member.name}</h2>
+      <button class="ghost icon small" aria-label="Close" on.click={selection.clear()}>
+        <Icon name={icons.x}/>
+      </button>
+    </header>
+    <dl>
+      <dt>"Joined"</dt>
+      <dd>
+        {locale.date(member.joined)} if member.is_founder { ", as a founder" }
+      </dd>
+      <dt>"Invited by"</dt>
+      <dd>{listed(ball.people, ball.inviters_of(person), most: 12)}</dd>
+      <dt>"Invited"</dt>
+      <dd>{listed(ball.people, ball.invited_by(person, timeline.joined), most: 12)}</dd>
+      if ball.fates[person] == :packed and not member.is_founder {
+        <dt>"Route"</dt>
+        <dd>{ball.routes.route(person).map(it => ball.people[it].name).join(" → ")}</dd>
+      }
+    </dl>
+    match ball.fates[person] {
+      :packed => <Stakes person={person} name={member.name}/>
+      :lifted => <button on.click={explorer.put_back(person)}>"Put {member.name} back"</button>
+      :melted => <p>"{member.name} has melted, with no route left from a founder."</p>
+      :loose => <p>"{member.name} has no route from a founder, so never stuck to the ball."</p>
+    }
+  </section>
+}
+
+view Stakes(person: Size, name: Str) {
+  dependents = explorer.ball.dependence.dependents.get(person) else return
+  at_stake = dependents.filter(it => it < timeline.joined)
+
+  <p>
+    <b>
+      if at_stake.is_empty() {
+        "Nobody"
+      } else {
+        {listed(explorer.ball.people, at_stake, most: 12)}
+      }
+    </b>
+    " would melt without {name}."
+  </p>
+  <button class="primary" on.click={explorer.lift(person)}>
+    <Icon name={icons.arrow_up_from_dot}/>"Lift {name} out"
+  </button>
+}
