@@ -1,4 +1,5 @@
 import test_tabs { css, open_tab, wait }
+import ./visits { open_still }
 
 with test_tabs
 
@@ -41,4 +42,23 @@ test "someone with two inviters is counted under one route" {
   tab.type("Date", "5")
   expect tab.texts(css(".branches li"))
     == ["via Priya 2", "via Theo 2", "via Marcus 1", "via Dot 1"]
+}
+
+test "late invitations are flagged, and those with no route are named" {
+  tab = open_still()
+  tab.click("Flagged (2)")
+  expect tab.texts(css(".flags li")) == [
+    "Zara gets no credit for Nell. Nell joined on Apr 1, 2025, and Zara not until Oct 7, 2025.",
+    "Lucy gets no credit for Ivo. Ivo joined on Jan 27, 2026, and Lucy not until Apr 14, 2026.",
+  ]
+  expect tab.texts(css(".loose")) == ["No route in: Walt, Gus and Ivo."]
+}
+
+test "the nesting puts Tomás under Ines, where his two routes meet" {
+  tab = open_still()
+  tab.click("Nesting")
+  tab.click(css("[role=treeitem]", showing: "Dot"))
+  tab.click(css("[role=treeitem]", showing: "Ines"))
+  expect tab.texts(css("[role=treeitem][aria-level='4']")) == ["Ravi +3", "Tomás +3", "Noor +2"]
+  expect tab.is_visible("Lift Ines out")
 }

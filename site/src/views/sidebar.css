@@ -11,6 +11,10 @@ aside { display: grid; grid-template: minmax(272px, max-content) minmax(200px, 1
   overflow-wrap: anywhere;
 }
 
+.lists { display: grid; grid-template: auto minmax(0, 1fr) / minmax(0, 1fr); padding: 6px 0 0; }
+.lists :global([role="tablist"]) { margin: 0; padding-inline: 18px; }
+.listing { overflow: auto; margin: 0; padding: 12px 18px; }
+
 @media (width < 900px) {
   aside { grid-template-rows: none; }
   .lists { max-height: 28rem; }

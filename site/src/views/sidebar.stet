@@ -1,14 +1,45 @@
 // The panels beside the picture.
+import widgets/tabs
+import ../state/record
 import ../state/selection
+import ./flags { Flags }
 import ./guide { Guide }
+import ./outline { Outline }
 import ./profile { Profile }
 import ./ranking { Ranking }
 
+table Topic | title: Str {
+  ranking   | "Most missed"
+  outline   | "Nesting"
+  flags     | "Flagged"
+}
+
 pub view Sidebar() {
+  var topic = Topic.ranking
+
   <aside>
     <div class="panel" tabindex="-1">
       if selection.chosen is some(person) { <Profile person={person}/> } else { <Guide/> }
     </div>
-    <div class="panel lists"><Ranking/></div>
+    <div class="panel lists">
+      <tabs.Tabs
+        id="lists"
+        aria-label="Lists"
+        items={Topic.all}
+        selected={@topic}
+        on.select={@topic = value}
+      >
+        view label(tab) {
+          if tab == :flags { "{tab.title} ({record.invitations.flags.size})" } else { {tab.title} }
+        }
+      </tabs.Tabs>
+      <tabs.Panel id="lists" class="listing">
+        match @topic {
+          :ranking => <Ranking/>
+          :outline => <Outline/>
+          :flags => <Flags/>
+        }
+      </tabs.Panel>
+    </div>
   </aside>
 }

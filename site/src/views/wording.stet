@@ -1,4 +1,6 @@
 // Sentences about the people in the ball.
+import locale
+import ../rules/network { Flag }
 import ../rules/routes { Person, carries_credit }
 import ../rules/snowball { Snowball }
 
@@ -29,4 +31,15 @@ pub fn news(ball: Snowball, joined: Size) -> Text {
   }
 
   "{newest.name} joins, invited by {listed(ball.people, ball.inviters_of(joined - 1))}."
+}
+
+pub fn explained(people: [Person], flag: Flag) -> Text {
+  invited = people[flag.invited]
+  reason = match flag.fault {
+    :late(joined) => "{invited.name} joined on {locale.date(invited.joined)}, and {flag.inviter} not until {locale.date(joined)}."
+    :unlisted => "{flag.inviter} isn't in the record."
+    :own => "People can't invite themselves."
+  }
+
+  "{flag.inviter} gets no credit for {invited.name}. {reason}"
 }

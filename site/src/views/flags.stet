@@ -1,0 +1,24 @@
+// The invitations that carry no credit, and the members who have no route. These are about the
+// whole record, whatever date the ball is at.
+import icons { Icon }
+import ../state/explorer
+import ../state/record
+import ./wording { explained, listed }
+
+pub view Flags() {
+  people = explorer.ball.people
+  loose = explorer.ball.those(:loose, people.size)
+
+  if record.invitations.flags.is_empty() { <p class="muted">"No invitation is flagged."</p> }
+  <ul class="flags">
+    for number, flag in record.invitations.flags key number {
+      <li><Icon name={icons.flag}/><span>{explained(people, flag)}</span></li>
+    }
+  </ul>
+  if not loose.is_empty() {
+    <p class="loose"><b>"No route in: "</b>"{listed(people, loose, most: loose.size)}."</p>
+    <p class="muted">
+      "No chain of invitations reaches them from a founder, so the ball rolls past."
+    </p>
+  }
+}
