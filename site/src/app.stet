@@ -1,6 +1,9 @@
+import widgets/toasts
+import widgets/tooltips
 import ./state/handling
 import ./state/record
 import ./state/selection
+import ./views/ledger { Ledger }
 import ./views/sidebar { Sidebar }
 import ./views/theater { Theater }
 
@@ -17,10 +20,19 @@ view Page() {
       <p>
         "Who brought whom to " <b>{record.choir.title}</b> ", and who would be missed the most?"
       </p>
+      <a class="button" href="#record">"Edit the record"</a>
     </header>
+    if record.is_unreadable {
+      <p class="alert warning" role="alert">
+        "The saved record couldn't be read, so this is the sample."
+      </p>
+    }
     <div class="explorer">
       <Theater/>
       <Sidebar/>
     </div>
+    <Ledger/>
+    <toasts.ToastList/>
+    <tooltips.Tooltips/>
   </main>
 }

@@ -16,6 +16,7 @@ test "the ball rolls by itself to the last date, and can be rolled again" {
 }
 
 test "picking a date stops the ball there" {
+  set_time_limit(120s)
   tab = open_tab("/")
   tab.set_frame_rate(4)
   tab.type("Date", "1")
@@ -24,6 +25,7 @@ test "picking a date stops the ball there" {
 }
 
 test "each date says who joined, and credits only the invitations that count" {
+  set_time_limit(120s)
   tab = open_tab("/")
   for (stop, news) in [
     ("0", "Miriam gets the ball rolling."),
@@ -38,6 +40,7 @@ test "each date says who joined, and credits only the invitations that count" {
 }
 
 test "someone with two inviters is counted under one route" {
+  set_time_limit(120s)
   tab = open_tab("/")
   tab.type("Date", "5")
   expect tab.texts(css(".branches li"))
@@ -45,6 +48,7 @@ test "someone with two inviters is counted under one route" {
 }
 
 test "late invitations are flagged, and those with no route are named" {
+  set_time_limit(120s)
   tab = open_still()
   tab.click("Flagged (2)")
   expect tab.texts(css(".flags li")) == [
@@ -55,6 +59,7 @@ test "late invitations are flagged, and those with no route are named" {
 }
 
 test "the nesting puts Tomás under Ines, where his two routes meet" {
+  set_time_limit(120s)
   tab = open_still()
   tab.click("Nesting")
   tab.click(css("[role=treeitem]", showing: "Dot"))

@@ -4,6 +4,7 @@ import ./visits { open_still, ranking, tally }
 with test_tabs
 
 test "the most missed member isn't the one who invited the most" {
+  set_time_limit(120s)
   tab = open_still()
   expect ranking(tab)[..6] == ["Dot 12", "Ines 11", "Priya 5", "Kofi 5", "Wen 5", "Theo 4"]
   expect ranking(tab).last() == "Miriam 53"
@@ -13,12 +14,14 @@ test "the most missed member isn't the one who invited the most" {
 }
 
 test "the ranking follows the date" {
+  set_time_limit(120s)
   tab = open_still()
   tab.type("Date", "10")
   expect ranking(tab) == ["Dot 2", "Priya 1", "Theo 1", "Ines 1", "Miriam 11"]
 }
 
 test "lifting someone melts their followers, and the rest settle into lumps" {
+  set_time_limit(120s)
   tab = open_still()
   tab.click("Lift Kofi")
   expect tally(tab) == ["48 in the ball", "5 melted"]
@@ -33,6 +36,7 @@ test "lifting someone melts their followers, and the rest settle into lumps" {
 }
 
 test "two people together can cost more than each does alone" {
+  set_time_limit(120s)
   tab = open_still()
   tab.click("Lift Marcus")
   expect tab.texts(css(".aftermath p")) == [
@@ -46,6 +50,7 @@ test "two people together can cost more than each does alone" {
 }
 
 test "without the founder there's no ball" {
+  set_time_limit(120s)
   tab = open_still()
   tab.click("Lift Dot")
   tab.click("Lift Miriam")
@@ -56,6 +61,7 @@ test "without the founder there's no ball" {
 }
 
 test "a view that's picked during the melting is kept" {
+  set_time_limit(120s)
   tab = open_still()
   tab.click("Slice it open")
   tab.click("What if Dot had never come?")

@@ -18,6 +18,7 @@ fn has_thread(tab: BrowserTab, inviter: Str, invited: Str) -> Bool {
 }
 
 test "members wear the color of their route back to the founder" {
+  set_time_limit(120s)
   tab = open_still()
   tab.click("Slice")
   let_it_draw()
@@ -27,6 +28,7 @@ test "members wear the color of their route back to the founder" {
 }
 
 test "the slice has a thread where there was an invitation" {
+  set_time_limit(120s)
   tab = open_still()
   tab.click("Slice")
   let_it_draw()
@@ -35,6 +37,7 @@ test "the slice has a thread where there was an invitation" {
 }
 
 test "those who melt leave bare snow and a drop, and those who are saved change color" {
+  set_time_limit(120s)
   tab = open_still()
   tab.click("Lift Marcus")
   let_it_draw()

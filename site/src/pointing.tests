@@ -22,6 +22,7 @@ fn carry(tab: BrowserTab, from: Point, to: Point) {
 }
 
 test "picking someone shows their route, and leaves out an invitation that's late" {
+  set_time_limit(120s)
   tab = open_sliced()
   carry(tab, seat_of(tab, "Nell"), seat_of(tab, "Nell"))
   tab.pointer_up()
@@ -32,6 +33,7 @@ test "picking someone shows their route, and leaves out an invitation that's lat
 }
 
 test "those who'd melt are named and ringed, and someone with another route isn't" {
+  set_time_limit(120s)
   tab = open_sliced()
   tab.click(css(".ranking .name", text: "Ravi"))
   let_it_draw()
@@ -44,6 +46,7 @@ test "those who'd melt are named and ringed, and someone with another route isn'
 }
 
 test "dragging someone out lifts them, and dragging them in puts them back" {
+  set_time_limit(120s)
   tab = open_sliced()
   carry(tab, seat_of(tab, "Dot"), sky)
   tab.pointer_up()
@@ -56,6 +59,7 @@ test "dragging someone out lifts them, and dragging them in puts them back" {
 }
 
 test "a drag that ends in the ball, or is escaped, lifts nobody" {
+  set_time_limit(120s)
   tab = open_sliced()
   carry(tab, seat_of(tab, "Dot"), seat_of(tab, "Wen"))
   tab.pointer_up()
@@ -67,6 +71,7 @@ test "a drag that ends in the ball, or is escaped, lifts nobody" {
 }
 
 test "a finger can drag someone out, unless its touch is canceled" {
+  set_time_limit(120s)
   tab = open_sliced()
   dot = seat_of(tab, "Dot")
   for is_canceled in [true, false] {

@@ -1,5 +1,5 @@
 // Helpers for the page tests.
-import test_tabs { BrowserTab, TestColor, css, open_blank_tab, wait }
+import test_tabs { BrowserTab, TestColor, css, open_blank_tab, role, wait }
 import ./layout/geometry { Point }
 import ./layout/layers { layers_of }
 import ./layout/stage { Stage }
@@ -12,8 +12,8 @@ pub fn open_still() -> BrowserTab {
   tab = open_blank_tab()
   tab.set_reduced_motion(true)
   tab.resize(1400, 900)
-  tab.visit("/")
   tab.set_frame_rate(4)
+  tab.visit("/")
   tab
 }
 
@@ -40,3 +40,10 @@ pub fn ranking(tab: BrowserTab) -> List<Text> {
 }
 
 pub fn tally(tab: BrowserTab) -> List<Text> { tab.texts(css(".tally p:not(.date)")) }
+
+// Fills in the form for a member, which has to be open already.
+pub fn fill_in(tab: BrowserTab, name: Str, joined: Str, inviters: [Str]) {
+  tab.type(role(:field, "Name"), name)
+  tab.type("Joined on", joined)
+  for inviter in inviters { tab.type("Everyone who invited them", "{inviter},") }
+}

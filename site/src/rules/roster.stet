@@ -58,6 +58,11 @@ pub fn Roster.correct(edit self, name: Str, member: Member) {
   @replace_inviter(name, member.name)
 }
 
+// Corrects `original`, or adds a new member if there's none.
+pub fn Roster.save(edit self, original: Member?, member: Member) {
+  if original is some(it) { @correct(it.name, member) } else { @add(member) }
+}
+
 // Deletes a member, along with the invitations that they sent.
 pub fn Roster.delete(edit self, name: Str) {
   _ = @members.swap_remove(name_key(name))

@@ -1,6 +1,38 @@
-// The choir that the page is showing.
+// The choir that the page is showing, which is kept in this browser.
+import storage
+import extra/undo { History }
 import ../rules/network { Network }
+import ../rules/roster { Roster }
 import ../rules/sample
 
-pub var choir = sample.choir()
+var history = History<Roster>.new(max_steps: 100)
+
+// Once another tab has changed the record, an undo here would erase its work.
+live saved = storage.slot("choir", sample.choir(), on.outside_change: @history.clear())
+
+pub live choir = @saved.value
 pub live invitations = Network(@choir)
+pub live is_unreadable = @saved.is_unreadable
+pub live can_undo = @history.can_undo()
+pub live can_redo = @history.can_redo()
+
+pub fn change<E>(make_change: fn(edit Roster) fails E) fails E {
+  var next = newest()
+  @history.change(edit next, make_change)
+  @saved.set(next)
+}
+
+pub fn step_back() {
+  var next = newest()
+  if @history.undo(edit next) { @saved.set(next) }
+}
+
+pub fn step_forward() {
+  var next = newest()
+  if @history.redo(edit next) { @saved.set(next) }
+}
+
+fn newest() -> Roster {
+  @saved.read_again()
+  @saved.value
+}

@@ -1,5 +1,6 @@
 .profile { display: grid; grid-template-columns: minmax(0, 1fr); gap: 10px; }
-header { display: flex; justify-content: space-between; }
+header { display: flex; }
+h2 { flex: 1; }
 dl { display: grid; grid-template-columns: max-content 1fr; gap: 2px 14px; margin: 0; }
 dt { color: var(--muted-foreground); font: inherit; }
 dt, dd, p { margin: 0; }

@@ -4,6 +4,7 @@ import locale
 import ../state/explorer
 import ../state/selection
 import ../state/timeline
+import ./ledger
 import ./wording { listed }
 
 pub view Profile(person: Size) {
@@ -13,6 +14,9 @@ pub view Profile(person: Size) {
   <section class="profile" aria-label="About {member.name}">
     <header>
       <h2>{member.name}</h2>
+      <button class="ghost small" on.click={ledger.correct_member(member.name)}>
+        <Icon name={icons.pencil}/>"Edit"
+      </button>
       <button class="ghost icon small" aria-label="Close" on.click={selection.clear()}>
         <Icon name={icons.x}/>
       </button>

@@ -18,7 +18,7 @@ pub view Sidebar() {
   var topic = Topic.ranking
 
   <aside>
-    <div class="panel" tabindex="-1">
+    <div id="story" class="panel" tabindex="-1">
       if selection.chosen is some(person) { <Profile person={person}/> } else { <Guide/> }
     </div>
     <div class="panel lists">

@@ -1,0 +1,102 @@
+import test_tabs { css, open_tab, role }
+import ./visits { fill_in, let_it_draw, open_still, ranking, tally }
+
+with test_tabs
+
+test "a new member counts once, and is still there after a reload" {
+  set_time_limit(120s)
+  tab = open_still()
+  tab.click("Add a member")
+  fill_in(tab, "Uma", "2027-01-05", ["Alba", "joel", "Joel"])
+  tab.click("Save")
+  tab.reload()
+  expect tally(tab) == ["55 in the ball"] and ranking(tab)[..2] == ["Dot 13", "Ines 12"]
+  expect tab.texts(css("tbody tr:has([aria-label='Find Uma']) .badge")) == ["Alba", "Joel"]
+}
+
+test "the form warns of a late invitation, which then carries no credit" {
+  set_time_limit(120s)
+  tab = open_still()
+  tab.click("Add a member")
+  fill_in(tab, "Uma", "2026-11-30", ["Milo"])
+  expect tab.is_visible(
+    "Milo gets no credit for Uma. Uma joined on Nov 30, 2026, and Milo not until Dec 1, 2026."
+  )
+  tab.click("Save")
+  expect tally(tab) == ["54 in the ball"] and tab.is_visible("Milo, who joined later")
+
+  tab.click("Edit Uma")
+  tab.type("Joined on", "2026-12-01")
+  tab.click("Save")
+  expect tally(tab) == ["55 in the ball"] and tab.is_visible("Flagged (2)")
+}
+
+test "a name that's taken or blank is refused, and an abandoned form leaves nothing" {
+  set_time_limit(120s)
+  tab = open_still()
+  tab.click("Add a member")
+  fill_in(tab, " dot ", "2027-01-05", [])
+  tab.click("Save")
+  expect tab.is_visible("Dot is already in the record. If this is someone else, add an initial.")
+  fill_in(tab, " ", "2027-01-05", [])
+  tab.click("Save")
+  expect tab.is_visible("Give a date, and a name that has no comma or semicolon.")
+  tab.click("Cancel")
+  expect tab.is_disabled("Undo")
+  tab.click("Add a member")
+  expect tab.value(role(:field, "Name")) == ""
+}
+
+test "someone who is renamed keeps their followers" {
+  set_time_limit(120s)
+  tab = open_still()
+  tab.click(css(".ranking .name", text: "Dot"))
+  tab.click("Edit")
+  tab.type(role(:field, "Name"), "Dorothy")
+  tab.click("Save")
+  expect ranking(tab)[0] == "Dorothy 12"
+}
+
+test "the same person stays lifted when an earlier member is added" {
+  set_time_limit(120s)
+  tab = open_still()
+  tab.click("Lift Dot")
+  tab.click("Add a member")
+  fill_in(tab, "Abe", "2023-09-13", ["Miriam"])
+  tab.click("Save")
+  expect tab.is_visible("Without Dot") and tally(tab) == ["42 in the ball", "12 melted"]
+}
+
+test "a deletion can be undone and redone, even of the person who is picked" {
+  set_time_limit(120s)
+  tab = open_still()
+  tab.click("Find Faye")
+  tab.click("Delete Faye")
+  let_it_draw()
+  expect tally(tab) == ["52 in the ball"] and not tab.is_visible("Lift Faye out")
+  tab.click("Undo")
+  expect tally(tab) == ["54 in the ball"] and tab.is_visible("Lift Faye out")
+  tab.click("Redo")
+  expect ranking(tab)[0] == "Dot 10"
+}
+
+test "two tabs keep each other's changes, and can't undo them" {
+  set_time_limit(120s)
+  (one, other) = (open_still(), open_still())
+  one.click("Delete Sol")
+  one.click("Add a member")
+  fill_in(one, "Uma", "2027-01-05", ["Dot"])
+  other.click("Delete Milo")
+  one.click("Save")
+  let_it_draw()
+  expect tally(one) == ["53 in the ball"] and tally(other) == ["53 in the ball"]
+  expect other.is_disabled("Undo")
+}
+
+test "a damaged record is reported" {
+  set_time_limit(120s)
+  tab = open_still()
+  tab.store(:local, "choir", "nonsense")
+  tab.reload()
+  expect tab.is_visible("The saved record couldn't be read, so this is the sample.")
+}

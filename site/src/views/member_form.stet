@@ -1,0 +1,98 @@
+// The dialog in which a member is added or corrected.
+import locale
+import text_search
+import time { Date }
+import widgets/combobox { MultiSelect, Option }
+import widgets/dialog
+import ../rules/network { Network }
+import ../rules/roster { Member, is_same_name, read_name, read_names }
+import ../state/record
+import ./wording { explained }
+
+const most_suggestions = 50
+
+fn as_option(name: Str) -> Option { Option { value: name, label: name } }
+
+// What would be flagged if this member were saved.
+fn warnings(original: Member?, member: Member) -> List<Text> {
+  var trial = copy record.choir
+  trial.save(original, member) catch _ { return [] }
+  outcome = Network(trial)
+  outcome.flags
+    .filter(it => outcome.find(member.name) == it.invited)
+    .map(it => explained(outcome.people, it))
+}
+
+// `original` is none for a new member.
+pub view MemberForm(original: Member?, on.close) {
+  var name: Text = original?.name else ""
+  var joined: Date? = if original is some(it) { it.joined } else { locale.local_date(Clock.now()) }
+  var inviters = (original?.invited_by else []).map(it => as_option(it))
+  var is_founder = original?.is_founder else record.choir.members.is_empty()
+  var search = ""
+  var problem = ""
+
+  live suggestions = {
+    var names = record.invitations.people.map(it => it.name)
+    names.retain(it => text_search.contains(it, @search) and not is_same_name(it, @name))
+    names.sort()
+    names.truncate(most_suggestions)
+    names.map(it => as_option(it))
+  }
+
+  fn entered() -> Member? {
+    Member {
+      name: try read_name(@name),
+      joined: try @joined,
+      invited_by: @inviters.flat_map(it => read_names(it.value)),
+      is_founder: @is_founder,
+    }
+  }
+
+  fn save() {
+    member = entered() else {
+      @problem = "Give a date, and a name that has no comma or semicolon."
+      return
+    }
+
+    record.change((edit choir) => choir.save(original, member)) catch taken {
+      @problem = "{taken.name} is already in the record. If this is someone else, add an initial."
+      return
+    }
+
+    on.close()
+  }
+
+  <dialog.AlertDialog aria-label="Member" on.close={on.close()}>
+    <form on.submit={save()} on.input={@problem = ""}>
+      <h2>
+        if original is some(it) { "Edit {it.name}" } else { "A new member" }
+      </h2>
+      <label>"Name" <input required autofocus autocomplete="off" value={edit @name}/></label>
+      <label>"Joined on" <input type="date" required value={edit @joined}/></label>
+      <div class="stack" style.--gap="6px">
+        <label for="inviters">"Everyone who invited them"</label>
+        <MultiSelect
+          id="inviters"
+          allows_custom={true}
+          no_options=""
+          chosen={@inviters}
+          options={@suggestions}
+          on.search={@search = value}
+          on.change={@inviters = value}
+        />
+      </div>
+      <label>
+        <input type="checkbox" checked={edit @is_founder}/>"A founder, who needed no invitation"
+      </label>
+      if entered() is some(member) {
+        for warning in warnings(original, member) { <p class="alert warning">{warning}</p> }
+      }
+      if not @problem.is_empty() { <p class="alert danger" role="alert">{@problem}</p> }
+      <footer>
+        <button type="button" on.click={on.close()}>"Cancel"</button>
+        <button class="primary">"Save"</button>
+      </footer>
+    </form>
+  </dialog.AlertDialog>
+}
