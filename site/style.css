@@ -26,7 +26,7 @@ main { max-width: 1560px; margin-inline: auto; padding: 0 20px 48px; }
 .masthead { display: flex; flex-wrap: wrap; align-items: baseline; gap: 2px 18px; padding-block: 14px; }
 .masthead h1 { font-size: 1.75rem; }
 .masthead p { color: var(--muted-foreground); overflow-wrap: anywhere; }
-.masthead a { margin-inline-start: auto; }
+.masthead .row { margin-inline-start: auto; }
 .masthead b { color: var(--foreground); }
 
 .explorer {
@@ -39,5 +39,6 @@ main { max-width: 1560px; margin-inline: auto; padding: 0 20px 48px; }
 @media (width < 900px) {
   main { padding-inline: 10px; }
   .masthead h1 { font-size: 1.5rem; }
+  .masthead .row { flex-direction: row-reverse; margin: 6px 0 0; }
   .explorer { grid-template: auto / minmax(0, 1fr); height: auto; }
 }

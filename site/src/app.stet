@@ -1,3 +1,4 @@
+import widgets/dialog
 import widgets/toasts
 import widgets/tooltips
 import ./state/handling
@@ -15,13 +16,7 @@ view Page() {
       selection.clear()
     }
   >
-    <header class="masthead">
-      <h1>"The Word of Mouth Snowball"</h1>
-      <p>
-        "Who brought whom to " <b>{record.choir.title}</b> ", and who would be missed the most?"
-      </p>
-      <a class="button" href="#record">"Edit the record"</a>
-    </header>
+    <Masthead/>
     if record.is_unreadable {
       <p class="alert warning" role="alert">
         "The saved record couldn't be read, so this is the sample."
@@ -32,7 +27,22 @@ view Page() {
       <Sidebar/>
     </div>
     <Ledger/>
+    <dialog.ConfirmDialog/>
     <toasts.ToastList/>
     <tooltips.Tooltips/>
   </main>
+}
+
+view Masthead() {
+  <header id="top" class="masthead">
+    <h1>"The Word of Mouth Snowball"</h1>
+    <p>
+      "Who brought whom to " <b>{record.choir.title}</b> "? "
+      if record.is_sample { <span class="badge">"Sample"</span> }
+    </p>
+    <div class="row">
+      <a class="button ghost" href="#record">"Edit the record"</a>
+      <button on.click={ledger.start_choir()}>"Use your own choir"</button>
+    </div>
+  </header>
 }

@@ -1,9 +1,10 @@
-// What the visitor is doing with the ball. None of it changes the record.
+// What the visitor is doing with the ball. 
 import ../layout/layers { layers_of }
 import ../layout/lumps { lumps_of }
 import ../layout/motion { melting_seconds, opening_seconds }
 import ../layout/scene { Mode, Scene }
 import ../layout/threads { threads_of }
+import ../rules/roster { Roster }
 import ../rules/snowball { Snowball, everyone }
 import ./record
 import ./selection
@@ -74,4 +75,13 @@ pub fn put_back(person: Size) {
 pub fn put_everyone_back() {
   @lifted_names.clear()
   rearrange_after.stop()
+}
+
+// Replaces the record, and rolls the new one from the top of the hill.
+pub fn start_over(choir: Roster) {
+  record.change((edit it) => it = choir)
+  put_everyone_back()
+  selection.clear()
+  @mode = :whole
+  timeline.restart()
 }

@@ -12,6 +12,7 @@ live saved = storage.slot("choir", sample.choir(), on.outside_change: @history.c
 
 pub live choir = @saved.value
 pub live invitations = Network(@choir)
+pub live is_sample = @choir == sample.choir()
 pub live is_unreadable = @saved.is_unreadable
 pub live can_undo = @history.can_undo()
 pub live can_redo = @history.can_redo()

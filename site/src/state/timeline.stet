@@ -47,3 +47,8 @@ pub fn go_to(wanted: Int) {
 }
 
 pub fn go_to_end() { go_to(@last_stop) }
+
+pub fn restart() {
+  if prefers_stillness() { return go_to_end() }
+  (@progress, @is_rolling) = (0.0, true)
+}

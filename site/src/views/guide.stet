@@ -2,11 +2,14 @@
 import icons { Icon }
 import ../paint/colors { tint_of }
 import ../state/explorer
+import ./ledger
 import ./wording { listed }
 
 pub view Guide() {
   <section class="guide" aria-label="Guide" tabindex="-1">
-    if not explorer.ball.lifted.is_empty() {
+    if not explorer.ball.people.any(it => it.is_founder) {
+      <NoFounder/>
+    } else if not explorer.ball.lifted.is_empty() {
       <Aftermath/>
     } else {
       match explorer.mode {
@@ -16,6 +19,12 @@ pub view Guide() {
       }
     }
   </section>
+}
+
+view NoFounder() {
+  <h2>"It starts with one person"</h2>
+  <p>"A snowball needs a founder at its heart. Add one, or edit a member to mark them as one."</p>
+  <button class="primary" on.click={ledger.add_member()}><Icon name={icons.crown}/>"Add the founder"</button>
 }
 
 view AboutRolling() {

@@ -1,18 +1,33 @@
 // The part of the page where the record is kept.
+import browser
 import icons { Icon }
+import widgets/menus { Menu, MenuItem }
 import ../rules/roster { Member }
+import ../rules/sample
+import ../rules/sheet
 import ../state/record
+import ./choir_forms { NewChoirForm, RenameForm, replace_record }
 import ./member_form { MemberForm }
 import ./members { Members }
 
-type Chore = idle | adding | correcting(Member)
+type Chore = idle | adding | correcting(Member) | starting | renaming
 
 var chore = Chore.idle
 
 pub fn add_member() { @chore = :adding }
 
+pub fn start_choir() { @chore = :starting }
+
 pub fn correct_member(name: Str) {
   if record.choir.find(name) is some(member) { @chore = :correcting(member) }
+}
+
+fn download() { Files.download(File([sheet.write(record.choir)], "{record.choir.title}.csv")) }
+
+action load_sample() {
+  skip if running
+
+  _ = await replace_record(sample.choir())
 }
 
 pub view Ledger() {
@@ -30,6 +45,8 @@ pub view Ledger() {
   </section>
   match @chore {
     :idle => {}
+    :starting => <NewChoirForm on.close={@chore = :idle}/>
+    :renaming => <RenameForm on.close={@chore = :idle}/>
     :adding => <MemberForm original={none} on.close={@chore = :idle}/>
     :correcting(member) => <MemberForm original={member} on.close={@chore = :idle}/>
   }
@@ -55,6 +72,12 @@ view Tools() {
     >
       <Icon name={icons.redo_2}/>
     </button>
+    <Menu aria-label="More" class="ghost icon">
+      view label() { <Icon name={icons.ellipsis}/> }
+      <MenuItem on.click={@chore = :renaming}>"Rename the choir"</MenuItem>
+      <MenuItem on.click={download()}>"Download as CSV"</MenuItem>
+      <MenuItem on.click={load_sample()}>"Go back to the sample"</MenuItem>
+    </Menu>
     <button class="primary" on.click={add_member()}>
       <Icon name={icons.user_plus}/>"Add a member"
     </button>

@@ -16,8 +16,16 @@
 .tally { position: absolute; top: 16px; left: 20px; color: #dfe4ff; pointer-events: none; }
 .tally p { margin: 0; font-variant-numeric: tabular-nums; }
 .melted { color: #9fd0f5; font-weight: 600; }
-.news { max-width: 20rem; margin-top: 4px; }
 .tally strong { color: white; font: 700 2.6rem / 1.1 var(--font-heading); }
+
+.news {
+  position: absolute;
+  inset: auto 30% 16px 20px;
+  margin: 0;
+  color: #2c356b;
+  font: italic clamp(1rem, 1.7vw, 1.5rem) / 1.2 var(--font-heading);
+  pointer-events: none;
+}
 
 .timeline { display: flex; align-items: center; gap: 14px; padding: 10px 14px; }
 .timeline button:first-child { min-width: 6.5rem; }

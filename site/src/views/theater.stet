@@ -13,6 +13,9 @@ pub view Theater() {
     <div class="picture">
       <Hillside/>
       <Tally/>
+      if explorer.mode == :whole and timeline.joined > 0 {
+        <p class="news">{wording.news(explorer.ball, timeline.joined)}</p>
+      }
     </div>
     <Timeline/>
   </section>
@@ -37,9 +40,6 @@ view Tally() {
     <p class="date">{locale.date(date)}</p>
     <p><strong>"{explorer.packed.size}"</strong>" in the ball"</p>
     if not explorer.ball.lifted.is_empty() { <p class="melted">"{explorer.melted.size} melted"</p> }
-    if explorer.mode == :whole {
-      <div class="news">{wording.news(explorer.ball, timeline.joined)}</div>
-    }
   </div>
 }
 

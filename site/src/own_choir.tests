@@ -1,0 +1,81 @@
+import test_tabs { BrowserTab, css }
+import ./visits { fill_in, let_it_draw, open_still, ranking, tally }
+
+with test_tabs
+
+const trio = "Ann, 2026-01-06\nBo, 2026-01-20, Ann\nCy, 9999-12-31, Bo"
+
+fn start_with(tab: BrowserTab, list: Str) {
+  tab.click("Use your own choir")
+  tab.type("Its members", list)
+  tab.click("Start")
+  let_it_draw()
+}
+
+test "a choir can be built from nothing, and every view works on the way" {
+  set_time_limit(120s)
+  tab = open_still()
+  start_with(tab, "")
+  tab.click("Lumps")
+  let_it_draw()
+  tab.click("Add the founder")
+  fill_in(tab, "Ann", "2026-01-06", [])
+  tab.click("Save")
+  let_it_draw()
+  expect tally(tab) == ["1 in the ball"]
+
+  // An inviter who is typed and never entered still counts.
+  tab.click("Add a member")
+  fill_in(tab, "Bo", "2026-01-06", [])
+  tab.type("Everyone who invited them", "Ann")
+  tab.click("Save")
+  tab.click("Slice")
+  let_it_draw()
+  expect ranking(tab) == ["Ann 1"]
+}
+
+test "a pasted list starts afresh, and downloads as it was given" {
+  set_time_limit(120s)
+  tab = open_still()
+  tab.click("Lift Dot")
+  start_with(tab, trio.replace("Cy", "Dot"))
+  expect tally(tab) == ["3 in the ball"] and ranking(tab) == ["Bo 1", "Ann 2"]
+
+  tab.click("More")
+  tab.click("Rename the choir")
+  tab.type("What it's called", "The Larks")
+  tab.click("Save")
+  tab.click("More")
+  tab.click("Download as CSV")
+  expect tab.downloads().map(it => it.name) == ["The Larks.csv"]
+  expect tab.downloads()[0]
+    .text()
+    .ends_with("Ann,2026-01-06,,yes\r\nBo,2026-01-20,Ann,\r\nDot,9999-12-31,Bo,\r\n")
+}
+
+test "a list with a mistake replaces nothing, and a dropped file can take its place" {
+  set_time_limit(120s)
+  tab = open_still()
+  start_with(tab, "Ann, last May")
+  expect tab.is_visible("Line 1: Ann needs a date that's written like 2026-03-14.")
+  expect tab.stored(:local, "choir") is none
+  tab.add_file("choir.csv", "text/csv", trio)
+  tab.drop_files(css(".drop-zone"), ["choir.csv"])
+  tab.click("Start")
+  expect tally(tab) == ["3 in the ball"]
+}
+
+test "a record of one's own is only replaced after a question, and Undo brings it back" {
+  set_time_limit(120s)
+  tab = open_still()
+  start_with(tab, trio)
+  for (answer, count) in [("Cancel", 3), ("Replace", 54)] {
+    tab.click("More")
+    tab.click("Go back to the sample")
+    tab.click(answer)
+    expect tally(tab) == ["{count} in the ball"]
+  }
+
+  tab.click("Undo")
+  expect tally(tab) == ["3 in the ball"]
+}

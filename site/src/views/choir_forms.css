@@ -1,0 +1,1 @@
+textarea { min-height: 8rem; max-height: 14rem; font-family: ui-monospace, monospace; }
