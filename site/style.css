@@ -2,17 +2,17 @@
 
 @palette { color: #8fb4ff }
 
-/* It's always a winter evening here, so the page takes its colors from the picture's sky. */
+/* It's always a winter evening here, in the colors of the picture's sky. Light is for paper. */
 :root, .dark {
-  --background: #0d1230;
-  --card: #171d44;
-  --popover: #1c2350;
-  --muted: #232b5c;
-  --accent: #2a3369;
-  --secondary: #2a3369;
-  --input: #6f7ab5;
-  --border: #2b3366;
-  --muted-foreground: #aeb7e0;
+  --background: light-dark(white, #0d1230);
+  --card: light-dark(white, #171d44);
+  --popover: light-dark(white, #1c2350);
+  --muted: light-dark(#f3f5fc, #232b5c);
+  --accent: light-dark(#f3f5fc, #2a3369);
+  --secondary: light-dark(#f3f5fc, #2a3369);
+  --input: light-dark(#6f7ab5, #7984bf);
+  --border: light-dark(#d9def2, #2b3366);
+  --muted-foreground: light-dark(#4a5488, #aeb7e0);
   --radius: 10px;
   --font-size: 15px;
   --font-sans: ui-rounded, "Segoe UI", Roboto, "Helvetica Neue", Arial, sans-serif;
