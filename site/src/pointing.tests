@@ -82,3 +82,21 @@ test "a finger can drag someone out, unless its touch is canceled" {
     expect tab.is_visible("Without Dot") == not is_canceled
   }
 }
+
+test "people can be picked and dragged while the picture is zoomed" {
+  set_time_limit(120s)
+  tab = open_sliced()
+  tab.click("Zoom in")
+  let_it_draw()
+  box = tab.bounding_box(css("canvas"))
+  theo = Point { x: box.width / 2.0, y: box.height / 2.0 }.toward(seat_of(tab, "Theo"), 2.0)
+
+  // The ball now covers what was sky, so he's dropped back into it.
+  carry(tab, theo, sky)
+  tab.pointer_up()
+  let_it_draw()
+  carry(tab, theo, theo)
+  tab.pointer_up()
+  tab.click("Lift Theo out")
+  expect tab.is_disabled("Zoom out")
+}

@@ -29,7 +29,7 @@ fn Label.choices(self, head: Circle) -> List<Label> {
   down = match @side {
     :below => head.radius + label_height / 2.0 + 2.0
     :above => -head.radius - label_height
-    :underfoot => standing_height + label_height
+    :underfoot => head.radius * 3.0 + label_height
   }
 
   across = head.radius + @width / 2.0 + 3.0

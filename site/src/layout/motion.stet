@@ -122,7 +122,7 @@ fn Figure.drift_to(edit self, perch: Point, seconds: F64, duration: F64) {
   @away = min(@away + seconds / duration, 1.0)
 }
 
-// Where each person's head is now, in pixels.
+// Where each person's head is on the screen.
 pub fn Motion.heads(self) -> List<Circle> {
   @figures.map(figure => {
     seated = Circle {
@@ -132,7 +132,8 @@ pub fn Motion.heads(self) -> List<Circle> {
 
     head =
       seated.toward(Circle { center: figure.perch, radius: free_head_radius }, eased(figure.away))
-    Circle { ..head, center: head.center.moved(0.0, -24.0 * (pi * figure.away).sin()) }
+    hop = 24.0 * (pi * figure.away).sin()
+    @stage.magnified(Circle { ..head, center: head.center.moved(0.0, -hop) })
   })
 }
 

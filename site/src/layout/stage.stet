@@ -1,4 +1,5 @@
 // Where the hill and the ball are on the canvas, in CSS pixels.
+import extra/zoomable/zoom { Extent, Zoom, drawn_at }
 import ./geometry { Circle, Point, eased, mix }
 
 const steepness = 0.19
@@ -19,6 +20,7 @@ pub data Stage {
   reach: F64 = 1.0,
   turn: F64 = 0.0,
   opening: F64 = 0.0,
+  zoom: Zoom = Zoom.new(),
 }
 
 // The ball first comes to rest in the middle, and is then cut.
@@ -62,3 +64,14 @@ pub fn Stage.shows(self, circle: Circle) -> Bool {
   -circle.radius < circle.center.x < @width + circle.radius
     and -circle.radius < circle.center.y < @height + circle.radius
 }
+
+// Where something is on the screen, once the visitor's zoom has been applied to the whole picture.
+pub fn Stage.magnified(self, circle: Circle) -> Circle {
+  x = drawn_at(circle.center.x / @width, @zoom.x, @zoom.scale, Extent(@width, @width))
+  y = drawn_at(circle.center.y / @height, @zoom.y, @zoom.scale, Extent(@height, @height))
+  Circle { center: Point { x, y }, radius: circle.radius * @zoom.scale }
+}
+
+pub fn Stage.corner(self) -> Point { @magnified(Circle {}).center }
+
+pub fn Stage.unmagnified(self, point: Point) -> Point { point.minus(@corner()).times(1.0 / @zoom.scale) }

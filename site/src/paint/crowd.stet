@@ -35,16 +35,15 @@ fn paint_person(pen: Pen, scene: Scene, away: F64, person: Size, head: Circle, s
   fate = scene.fate(person)
   wetness = if fate == :melted { away * 5.0 } else { 0.0 }
 
+  pen.translate(head.center.x, head.center.y)
+  pen.scale(head.radius, head.radius)
   if fate == :lifted {
     sway = (seconds * 1.3 + F64(person)).sin()
-    faded(pen, away * 4.0, () => singers.paint_balloon(pen, head.center, tint, sway))
+    faded(pen, away * 4.0, () => singers.paint_balloon(pen, tint, sway))
   }
 
-  faded(pen, away * 3.0 - 2.0 - wetness, () => singers.paint_coat(pen, head.center, tint))
-  faded(
-    pen,
-    1.0 - wetness,
-    () => singers.paint_head(pen, head, tint, scene.ball.people[person].is_founder),
-  )
-  faded(pen, wetness, () => singers.paint_drop(pen, head))
+  faded(pen, away * 3.0 - 2.0 - wetness, () => singers.paint_coat(pen, tint))
+  is_founder = scene.ball.people[person].is_founder
+  faded(pen, 1.0 - wetness, () => singers.paint_head(pen, tint, is_founder, head.radius < 4.0))
+  faded(pen, wetness, () => singers.paint_drop(pen))
 }

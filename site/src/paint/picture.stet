@@ -2,6 +2,7 @@
 import browser
 import ../layout/motion { Motion }
 import ../layout/scene { Scene }
+import ../layout/stage { Stage }
 import ./backdrop
 import ./ball
 import ./crowd
@@ -18,16 +19,25 @@ pub fn paint(pen: Pen, scene: Scene, motion: Motion, spotlit: Size?, seconds: F6
   pen.line_cap = :round
   pen.line_join = :round
 
-  paint_setting(pen, scene, motion, seconds)
+  magnified(pen, stage, () => paint_setting(pen, scene, motion, seconds))
   if scene.joined == 0 { return }
 
   heads = motion.heads()
   threads_opacity = min(stage.cut() * 2.0, 1.0 - motion.lumpiness * 2.0)
-  paint_cut_face(pen, scene, motion)
+  magnified(pen, stage, () => paint_cut_face(pen, scene, motion))
   faded(pen, threads_opacity, () => invitations.paint(pen, scene, heads, spotlit))
   crowd.paint(pen, scene, motion, spotlit, seconds)
-  ball.paint_shell(pen, stage)
+  magnified(pen, stage, () => ball.paint_shell(pen, stage))
   names.paint(pen, scene, motion, heads, spotlit)
+}
+
+// People, threads and names are placed by their heads instead, so that the names keep their size.
+fn magnified(pen: Pen, stage: Stage, paint_part: fn()) {
+  pen.save()
+  pen.translate(stage.corner().x, stage.corner().y)
+  pen.scale(stage.zoom.scale, stage.zoom.scale)
+  paint_part()
+  pen.restore()
 }
 
 fn paint_setting(pen: Pen, scene: Scene, motion: Motion, seconds: F64) {

@@ -1,12 +1,16 @@
 // The moving picture, and what a mouse or a finger does to it.
 import extra/gestures
+import extra/zoomable/zoom { Extent, Zoom }
 import ../layout/geometry { Point }
 import ../layout/motion { Grip, Motion }
 import ./explorer
 import ./selection
 import ./timeline
 
+pub const most_zoom = 16.0
+
 pub var moving = Motion {}
+pub live magnification = @moving.stage.zoom.scale
 
 var pointers = gestures.Pointers.new()
 
@@ -37,8 +41,9 @@ pub fn press(event: PointerEvent) {
 
 pub fn move(event: PointerEvent) {
   if @pointers.count() == 0 { return selection.hover(person_under(event)) }
-  if @pointers.move(event) is none { return }
-  if @pressed is some(person) { @moving.grip = Grip { person, at: point_of(event) } }
+  gesture = @pointers.move(event) else return
+  person = @pressed else return follow(gesture)
+  @moving.grip = Grip { person, at: @moving.stage.unmagnified(point_of(event)) }
 }
 
 pub fn release(event: PointerEvent) {
@@ -58,3 +63,31 @@ pub fn cancel(event: PointerEvent) {
 }
 
 pub fn let_go() { (@pressed, @moving.grip) = (none, none) }
+
+fn follow(gesture: gestures.Motion) {
+  (width, height) = (@moving.stage.width, @moving.stage.height)
+  @moving.stage.zoom.follow(gesture, Extent(width, width), Extent(height, height), most_zoom)
+}
+
+// A plain turn of the wheel is left to scroll the page.
+pub fn turn_wheel(event: PointerEvent) {
+  if not event.ctrl and not event.meta { return }
+  event.prevent_default()
+  follow(gestures.wheel(event))
+}
+
+pub fn zoom_by(factor: F64) {
+  if factor == 0.0 { return zoom_out() }
+  follow(gestures.Motion { x: @moving.stage.width / 2.0, y: @moving.stage.height / 2.0, scale: factor })
+}
+
+fn zoom_out() { @moving.stage.zoom = Zoom.new() }
+
+live lifted_count = explorer.ball.lifted.size
+
+// Cutting, melting and rearranging happen all over the ball, and would be missed from close up.
+task stand_back {
+  restart on explorer.mode, @lifted_count
+
+  zoom_out()
+}

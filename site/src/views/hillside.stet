@@ -1,5 +1,6 @@
 // The canvas, and the loop that paints it.
 import browser
+import extra/zoomable/buttons
 import ../paint/picture
 import ../state/explorer
 import ../state/handling
@@ -46,14 +47,17 @@ pub view Hillside() {
     role="img"
     aria-label="A snowball of {explorer.packed.size.with_noun("member", "members")}"
     class.over-someone={selection.hovered is not none}
+    class.zoomed={handling.magnification > 1.0}
     class.holding={handling.moving.grip is not none}
     on.mount={await animate(element)}
     on.pointerdown={handling.press(event)}
     on.pointermove={handling.move(event)}
     on.pointerup={handling.release(event)}
     on.pointercancel={handling.cancel(event)}
+    on.wheel={handling.turn_wheel(event)}
     on.pointerleave={selection.hover(none)}
     // A finger on someone drags them, and one anywhere else scrolls the page.
     on.touchstart={if handling.pressed is not none { event.prevent_default() }}
   ></canvas>
+  <buttons.Buttons can_zoom_in={handling.magnification < handling.most_zoom} can_zoom_out={handling.magnification > 1.0} on.zoom={handling.zoom_by(value)}/>
 }

@@ -13,7 +13,17 @@
 
 .picture { position: relative; }
 
-.tally { position: absolute; top: 16px; left: 20px; color: #dfe4ff; pointer-events: none; }
+.tally {
+  position: absolute;
+  top: 0;
+  left: 0;
+  padding: 14px 18px 10px;
+  border-radius: 0 0 16px;
+  background: #171d44e6;
+  color: #dfe4ff;
+  pointer-events: none;
+}
+
 .tally p { margin: 0; font-variant-numeric: tabular-nums; }
 .melted { color: #9fd0f5; font-weight: 600; }
 .tally strong { color: white; font: 700 2.6rem / 1.1 var(--font-heading); }
@@ -36,6 +46,6 @@
   .modes { position: static; display: flex; width: auto; margin: 8px; }
   .modes button { flex: 1; }
   .picture { height: min(140vw, 640px); }
-  .tally { top: 12px; left: 14px; font-size: 0.85rem; }
+  .tally { padding: 6px 12px; font-size: 0.85rem; }
   .tally strong { font-size: 1.8rem; }
 }
