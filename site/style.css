@@ -8,8 +8,8 @@
   --card: light-dark(white, #171d44);
   --popover: light-dark(white, #1c2350);
   --muted: light-dark(#f3f5fc, #232b5c);
-  --accent: light-dark(#f3f5fc, #2a3369);
-  --secondary: light-dark(#f3f5fc, #2a3369);
+  --accent: light-dark(#f3f5fc, #242c5e);
+  --secondary: light-dark(#f3f5fc, #242c5e);
   --input: light-dark(#6f7ab5, #7984bf);
   --border: light-dark(#d9def2, #2b3366);
   --muted-foreground: light-dark(#4a5488, #aeb7e0);

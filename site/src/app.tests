@@ -67,3 +67,13 @@ test "the nesting puts Tomás under Ines, where his two routes meet" {
   expect tab.texts(css("[role=treeitem][aria-level='4']")) == ["Ravi +3", "Tomás +3", "Noor +2"]
   expect tab.is_visible("Lift Ines out")
 }
+
+test "the page fits a phone, and a lift from the list brings the picture into view" {
+  set_time_limit(120s)
+  tab = open_still()
+  tab.resize(360, 740)
+  tab.click("Lift Miriam")
+  wait(1s)
+  expect not tab.overflows_horizontally(css("html"))
+  expect tab.bounding_box(css("canvas")).y > -1.0
+}

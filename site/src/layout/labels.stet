@@ -1,4 +1,4 @@
-// Finds room for names beside the heads. A name that has none is left out.
+// Finds room for names beside the heads. A name that has none is left out, unless it must show.
 import ./geometry { Circle, Point }
 import ./places { standing_height }
 
@@ -7,19 +7,26 @@ const label_height = 12.0
 // Which side of its head a name tries first.
 pub type Side = below | above | underfoot
 
-pub data Label { person: Size, width: F64, side: Side = :below, center: Point = Point {} }
+pub data Label {
+  person: Size,
+  width: F64,
+  side: Side = :below,
+  must_show: Bool = false,
+  center: Point = Point {},
+}
 
 // Those that come first in `wanted` get the first choice of room.
 pub fn arrange(wanted: [Label], heads: [Circle], stage_width: F64) -> List<Label> {
   var placed = List<Label>()
   for label in wanted {
-    choice = label.choices(heads[label.person]).first_where(it => {
+    choices = label.choices(heads[label.person])
+    choice = choices.first_where(it => {
       it.width / 2.0 <= it.center.x <= stage_width - it.width / 2.0
         and not placed.any(other => it.overlaps(other))
         and not heads.any(head => it.covers(head))
     })
 
-    if choice is some(it) { placed.push(it) }
+    if choice is some(it) { placed.push(it) } else if label.must_show { placed.push(choices[0]) }
   }
 
   placed

@@ -74,4 +74,6 @@ pub fn Stage.magnified(self, circle: Circle) -> Circle {
 
 pub fn Stage.corner(self) -> Point { @magnified(Circle {}).center }
 
-pub fn Stage.unmagnified(self, point: Point) -> Point { point.minus(@corner()).times(1.0 / @zoom.scale) }
+pub fn Stage.unmagnified(self, point: Point) -> Point {
+  point.minus(@corner()).times(1.0 / @zoom.scale)
+}

@@ -9,7 +9,7 @@ import ./strokes { Pen, font, ink, write }
 
 // More than this couldn't be read, and would be slow to find room for.
 const most_names = 120
-const widest_name = 130.0
+const longest_name = 20
 
 pub fn paint(pen: Pen, scene: Scene, motion: Motion, heads: [Circle], spotlit: Size?) {
   var named = everyone(heads.size)
@@ -17,10 +17,11 @@ pub fn paint(pen: Pen, scene: Scene, motion: Motion, heads: [Circle], spotlit: S
   named.sort_by(it => (it != spotlit, -scene.ball.dependence.dependents[it].size))
   named.truncate(most_names)
 
-  pen.font = font(12.0)
+  pen.font = font(if motion.stage.width < 500.0 { 10.5 } else { 12.0 })
   wanted = named.map(person => Label {
     person,
-    width: min(pen.measure_text(caption(scene, person)).width, widest_name),
+    width: pen.measure_text(caption(scene, person)).width,
+    must_show: person == spotlit,
     side: side_for(scene.fate(person), scene.mode),
   })
 
@@ -31,9 +32,13 @@ pub fn paint(pen: Pen, scene: Scene, motion: Motion, heads: [Circle], spotlit: S
 
 // A lump's owner also has the number of those in it.
 fn caption(scene: Scene, person: Size) -> Text {
-  name = scene.ball.people[person].name
+  name = shortened(scene.ball.people[person].name)
   cost = scene.ball.dependence.cost(person, scene.joined)
   if scene.mode == :lumpy and cost > 0 { "{name} +{cost}" } else { name }
+}
+
+fn shortened(name: Str) -> Text {
+  if name.char_count() <= longest_name { name } else { "{name.first_bytes(longest_name - 1)}…" }
 }
 
 fn is_named(scene: Scene, motion: Motion, person: Size) -> Bool {
@@ -58,7 +63,7 @@ fn paint_name(pen: Pen, name: Str, label: Label) {
   (color, halo) = if label.side != :below { ("white", "#1d244799") } else { (ink, "#ffffffcc") }
   pen.stroke_style = halo
   pen.line_width = 3
-  pen.stroke_text(name, label.center.x, label.center.y, widest_name)
+  pen.stroke_text(name, label.center.x, label.center.y)
   pen.fill_style = color
-  pen.fill_text(name, label.center.x, label.center.y, widest_name)
+  pen.fill_text(name, label.center.x, label.center.y)
 }

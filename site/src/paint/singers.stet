@@ -1,4 +1,5 @@
-// The members, as small singers in woolly hats. Each is drawn round a head of radius 1 at the origin.
+// The members, as small singers in woolly hats. Each is drawn round a head of radius 1 at the
+// origin.
 import browser
 import math { pi, tau }
 import ../layout/geometry { Circle, Point }
@@ -10,7 +11,9 @@ const gold = "#f7b928"
 
 // A head that's too small for a face is just a bead of its color.
 pub fn paint_head(pen: Pen, tint: Tint, is_founder: Bool, is_tiny: Bool) {
-  if is_tiny { return fill_circle(pen, Point {}, 1.0, if is_founder { gold } else { tint.color(0.6) }) }
+  if is_tiny {
+    return fill_circle(pen, Point {}, 1.0, if is_founder { gold } else { tint.color(0.6) })
+  }
 
   fill_circle(pen, Point {}, 1.0, "white")
   stroke(pen, tint.color(0.52), 0.13)
@@ -72,4 +75,6 @@ pub fn paint_drop(pen: Pen) {
   paint_face(pen)
 }
 
-fn trace_corners(pen: Pen, corners: [(F64, F64)]) { trace_line(pen, corners.map(((x, y)) => Point { x, y })) }
+fn trace_corners(pen: Pen, corners: [(F64, F64)]) {
+  trace_line(pen, corners.map(((x, y)) => Point { x, y }))
+}

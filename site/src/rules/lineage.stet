@@ -31,5 +31,19 @@ pub fn Lineage.route(self, person: Size) -> List<Size> {
   route.reversed()
 }
 
-// A branch is named for its head, whom a founder invited in person.
-pub fn Lineage.head(self, person: Size) -> Size? { @route(person).get(1) }
+// How many invitations from a founder the routes first part. If a founder only ever invited one
+// friend, branches that began any nearer would give the whole ball one color.
+pub fn Lineage.first_fork(self) -> Size {
+  depths = List.filled_by(@sponsors.size, it => @route(it).size - 1)
+  for depth in 1..depths.size {
+    if depths.count(it => it == depth) > 1 { return depth }
+  }
+
+  1
+}
+
+// A branch is named for its head, who is the last on the route up to the fork. A founder has none.
+pub fn Lineage.head(self, person: Size, fork: Size) -> Size? {
+  route = @route(person)
+  if route.size == 1 { none } else { route[min(fork, route.size - 1)] }
+}

@@ -13,7 +13,7 @@ test "the shortest route wins, and then the inviter who joined first" {
   expect Lineage(people, []).route(4) == [0, 3, 4]
   expect Lineage(people, []).route(5) == [0, 1, 5]
   expect Lineage(people, [3]).route(4) == [0, 1, 2, 4]
-  expect Lineage(people, [3]).head(4) == 1 and Lineage(people, []).head(0) is none
+  expect Lineage(people, [3]).head(4, 1) == 1 and Lineage(people, []).head(0, 1) is none
 }
 
 test "everyone in the ball has a real route, and nobody else has one" (

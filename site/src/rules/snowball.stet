@@ -17,6 +17,7 @@ pub type Snowball {
   pub readonly routes: Lineage,
   pub readonly heads: List<Size>,
   pub readonly dependence: Dependence,
+  fork: Size,
 }
 
 pub fn Snowball.new(people: [Person], lifted: [Size]) -> Snowball {
@@ -33,13 +34,15 @@ pub fn Snowball.new(people: [Person], lifted: [Size]) -> Snowball {
   }
 
   first_routes = Lineage(people, [])
+  fork = first_routes.first_fork()
   Snowball {
     people,
     lifted,
     fates: fates_of(people, lifted),
     routes: Lineage(people, lifted),
-    heads: everyone(people.size).filter(it => first_routes.head(it) == it),
+    heads: everyone(people.size).filter(it => first_routes.head(it, fork) == it),
     first_routes,
+    fork,
     dependence: Dependence(people, lifted),
   }
 }
@@ -75,7 +78,12 @@ pub fn Snowball.those(self, wanted: Fate, joined: Size) -> List<Size> {
 
 // The number of the branch that colors someone. Those who have left keep the one that they had.
 pub fn Snowball.branch(self, person: Size) -> Size? {
-  head = if @fates[person] == :packed { @routes.head(person) } else { @first_routes.head(person) }
+  head = if @fates[person] == :packed {
+    @routes.head(person, @fork)
+  } else {
+    @first_routes.head(person, @fork)
+  }
+
   @heads.find(try head)
 }
 

@@ -33,3 +33,8 @@ test "those who joined on one day share a stop" {
   expect stops_of(choir()).map(it => (it.date, it.joined))
     == [(march(1), 1), (march(2), 3), (march(4), 4), (march(5), 6), (march(9), 7)]
 }
+
+test "if a founder invited just one friend, the colors part where the routes do" {
+  ball = Snowball([founder(1), singer(2, [0]), singer(3, [1]), singer(4, [1]), singer(5, [3])], [])
+  expect everyone(5).map(it => ball.branch(it)) == [none, 0, 1, 2, 2]
+}

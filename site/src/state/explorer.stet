@@ -1,4 +1,4 @@
-// What the visitor is doing with the ball. 
+// What the visitor is doing with the ball.
 import ../layout/layers { layers_of }
 import ../layout/lumps { lumps_of }
 import ../layout/motion { melting_seconds, opening_seconds }
@@ -51,6 +51,8 @@ pub fn lift(person: Size) {
 
   selection.clear()
   @lifted_names.push(@ball.people[person].name)
+  Window.scroll_into_view("picture")
+
   var seconds = melting_seconds + 0.4
   if @mode == :whole {
     show(:sliced)

@@ -78,7 +78,11 @@ pub fn turn_wheel(event: PointerEvent) {
 
 pub fn zoom_by(factor: F64) {
   if factor == 0.0 { return zoom_out() }
-  follow(gestures.Motion { x: @moving.stage.width / 2.0, y: @moving.stage.height / 2.0, scale: factor })
+  follow(gestures.Motion {
+    x: @moving.stage.width / 2.0,
+    y: @moving.stage.height / 2.0,
+    scale: factor,
+  })
 }
 
 fn zoom_out() { @moving.stage.zoom = Zoom.new() }

@@ -15,7 +15,9 @@ pub fn replace_record(choir: Roster) -> Bool {
   if not record.is_sample and not record.choir.members.is_empty() {
     detail = "Undo can bring it back until you leave this page. To keep it, download it first."
     question = "Replace {record.choir.title}?"
-    if not await dialog.confirm(question, detail: detail, accept: "Replace", is_destructive: true) { return false }
+    if not await dialog.confirm(question, detail: detail, accept: "Replace", is_destructive: true) {
+      return false
+    }
   }
 
   explorer.start_over(choir)
@@ -57,13 +59,23 @@ pub view NewChoirForm(on.close) {
       <uploads.DropZone class="stack" on.files={for file in value { open_file(file) }}>
         <label>
           "Its members"
-          <textarea aria-label="Its members" spellcheck="false" placeholder={example} value={edit @list} on.input={@problem = ""}></textarea>
+          <textarea
+            aria-label="Its members"
+            spellcheck="false"
+            placeholder={example}
+            value={edit @list}
+            on.input={@problem = ""}
+          ></textarea>
           <small>
             "Give each a line with a name, a date and who invited them. Rows from a spreadsheet "
             "can be pasted. Or leave this blank, and add people one by one."
           </small>
         </label>
-        <uploads.FileButton accept=".csv,.tsv,.txt" multiple={false} on.files={for file in value { open_file(file) }}>
+        <uploads.FileButton
+          accept=".csv,.tsv,.txt"
+          multiple={false}
+          on.files={for file in value { open_file(file) }}
+        >
           <Icon name={icons.file_up}/>"Open a CSV file"
         </uploads.FileButton>
       </uploads.DropZone>
@@ -96,4 +108,6 @@ pub view RenameForm(on.close) {
   </dialog.Dialog>
 }
 
-fn title_from(typed: Str) -> Text { if typed.is_blank() { untitled } else { typed.trim() } }
+fn title_from(typed: Str) -> Text {
+  if typed.is_blank() { untitled } else { typed.trim() }
+}

@@ -24,7 +24,9 @@ pub view Guide() {
 view NoFounder() {
   <h2>"It starts with one person"</h2>
   <p>"A snowball needs a founder at its heart. Add one, or edit a member to mark them as one."</p>
-  <button class="primary" on.click={ledger.add_member()}><Icon name={icons.crown}/>"Add the founder"</button>
+  <button class="primary" on.click={ledger.add_member()}>
+    <Icon name={icons.crown}/>"Add the founder"
+  </button>
 }
 
 view AboutRolling() {

@@ -1,6 +1,5 @@
 // The canvas, and the loop that paints it.
 import browser
-import extra/zoomable/buttons
 import ../paint/picture
 import ../state/explorer
 import ../state/handling
@@ -15,6 +14,8 @@ fn animate(canvas: HTMLCanvasElement) {
   var last_frame = await Window.next_frame()
   loop {
     now = await Window.next_frame()
+    if canvas.get_bounding_client_rect().bottom < 0.0 { continue }
+
     is_still = timeline.prefers_stillness()
     elapsed = if is_still { settling_seconds } else { (now - last_frame) / 1000.0 }
     last_frame = now
@@ -59,5 +60,4 @@ pub view Hillside() {
     // A finger on someone drags them, and one anywhere else scrolls the page.
     on.touchstart={if handling.pressed is not none { event.prevent_default() }}
   ></canvas>
-  <buttons.Buttons can_zoom_in={handling.magnification < handling.most_zoom} can_zoom_out={handling.magnification > 1.0} on.zoom={handling.zoom_by(value)}/>
 }

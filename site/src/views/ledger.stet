@@ -22,7 +22,9 @@ pub fn correct_member(name: Str) {
   if record.choir.find(name) is some(member) { @chore = :correcting(member) }
 }
 
-fn download() { Files.download(File([sheet.write(record.choir)], "{record.choir.title}.csv")) }
+fn download() {
+  Files.download(File([sheet.write(record.choir)], "{record.choir.title}.csv"))
+}
 
 action load_sample() {
   skip if running

@@ -28,7 +28,8 @@ pub view MemberForm(original: Member?, on.close) {
   var name: Text = original?.name else ""
   var joined: Date? = if original is some(it) { it.joined } else { locale.local_date(Clock.now()) }
   var inviters = (original?.invited_by else []).map(it => as_option(it))
-  var is_founder = original?.is_founder else (not record.choir.members.any((_, it) => it.is_founder))
+  var is_founder =
+    original?.is_founder else (not record.choir.members.any((_, it) => it.is_founder))
   var search = ""
   var problem = ""
 

@@ -15,11 +15,11 @@
 
 .tally {
   position: absolute;
-  top: 0;
-  left: 0;
-  padding: 14px 18px 10px;
-  border-radius: 0 0 16px;
-  background: #171d44e6;
+  top: 12px;
+  left: 12px;
+  padding: 8px 14px;
+  border-radius: 12px;
+  background: #242c5ef0;
   color: #dfe4ff;
   pointer-events: none;
 }
@@ -40,12 +40,14 @@
 .timeline { display: flex; align-items: center; gap: 14px; padding: 10px 14px; }
 .timeline button:first-child { min-width: 6.5rem; }
 .timeline input { flex: 1; min-width: 0; }
+.zoom > :global(*) { position: static; }
 
 @media (width < 900px) {
   .theater { grid-template-rows: none; }
   .modes { position: static; display: flex; width: auto; margin: 8px; }
   .modes button { flex: 1; }
+  .zoom { position: absolute; top: 60px; left: 140px; }
   .picture { height: min(140vw, 640px); }
-  .tally { padding: 6px 12px; font-size: 0.85rem; }
+  .tally { left: 8px; padding: 4px 10px; font-size: 0.85rem; }
   .tally strong { font-size: 1.8rem; }
 }

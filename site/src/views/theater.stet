@@ -1,8 +1,10 @@
 // The picture, with the figures and the controls that go round it.
 import icons { Icon }
 import locale
+import extra/zoomable/buttons
 import ../layout/scene { Mode }
 import ../state/explorer
+import ../state/handling
 import ../state/timeline
 import ./hillside { Hillside }
 import ./wording
@@ -10,7 +12,7 @@ import ./wording
 pub view Theater() {
   <section class="theater" aria-label="The snowball">
     <Modes/>
-    <div class="picture">
+    <div id="picture" class="picture">
       <Hillside/>
       <Tally/>
       if explorer.mode == :whole and timeline.joined > 0 {
@@ -73,5 +75,12 @@ view Timeline() {
     >
       <Icon name={icons.skip_forward}/>
     </button>
+    <div class="zoom">
+      <buttons.Buttons
+        can_zoom_in={handling.magnification < handling.most_zoom}
+        can_zoom_out={handling.magnification > 1.0}
+        on.zoom={handling.zoom_by(value)}
+      />
+    </div>
   </div>
 }
