@@ -41,17 +41,16 @@ pub fn Motion.advance(edit self, scene: Scene, travel: F64, seconds: F64) {
   if @figures.size != wanted.size { @figures = wanted.map(resting_at) }
 
   // Those in the ball keep still until the last drop has fallen.
-  @move_outsiders(wanted, seconds, is_opening: scene.mode != :whole and @stage.opening < 1.0)
+  @move_outsiders(wanted, seconds)
   is_melting = any person, place in wanted { place is :puddle(_) and @figures[person].away < 1.0 }
   if not is_melting { @move_insiders(scene, wanted, seconds) }
 }
 
-// Nobody starts to melt while the ball is being opened, and they don't all go at one speed.
-fn Motion.move_outsiders(edit self, wanted: [Place], seconds: F64, is_opening: Bool) {
-  for person, edit figure in @figures {
-    place = wanted[person]
-    if place is :seat(_) or (place is :puddle(_) and is_opening and figure.away == 0.0) { continue }
-    figure.approach(place, seconds * (1.0 + 0.12 * F64(person % 5)))
+// They go at different speeds, so that drops fall one after another.
+fn Motion.move_outsiders(edit self, wanted: [Place], seconds: F64) {
+  for person, place in wanted {
+    pace = 1.0 + 0.12 * F64(person % 5)
+    if place is not :seat(_) { @figures[person].approach(place, seconds * pace) }
   }
 }
 

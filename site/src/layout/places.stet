@@ -26,6 +26,9 @@ pub fn places_of(scene: Scene, stage: Stage) -> List<Place> {
     places[person] = :aloft(spot_aloft(stage, number, lifted.size))
   }
 
+  // Nobody melts until the ball is open, and they can be seen to.
+  if scene.mode == :sliced and stage.opening < 1.0 { return places }
+
   melted = scene.ball.those(:melted, scene.joined)
   for number, person in melted {
     on_hill = spots[person].moved(0.0, standing_height - 8.0)
