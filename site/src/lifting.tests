@@ -69,3 +69,13 @@ test "a view that's picked during the melting is kept" {
   wait(4s)
   expect tab.attribute("Roll", "aria-pressed") == "true"
 }
+
+test "the roll ends by naming the most missed, and all who tie for that" {
+  set_time_limit(120s)
+  tab = open_still()
+  expect tab.texts(css(".verdict p"))[1..] == ["Dot", "12 members have no other way in"]
+  tab.double_click("Lift Dot")
+  tab.click("Roll")
+  expect tab.texts(css(".verdict p"))[1..]
+    == ["Priya, Kofi and Wen", "5 members have no other way in, for each"]
+}

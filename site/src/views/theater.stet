@@ -1,12 +1,13 @@
 // The picture, with the figures and the controls that go round it.
+import extra/zoomable/buttons
 import icons { Icon }
 import locale
-import extra/zoomable/buttons
 import ../layout/scene { Mode }
 import ../state/explorer
 import ../state/handling
 import ../state/timeline
 import ./hillside { Hillside }
+import ./verdict { Verdict }
 import ./wording
 
 pub view Theater() {
@@ -15,7 +16,8 @@ pub view Theater() {
     <div id="picture" class="picture">
       <Hillside/>
       <Tally/>
-      if explorer.mode == :whole and timeline.joined > 0 {
+      if explorer.mode == :whole and timeline.joined > 0 and handling.magnification == 1.0 {
+        if timeline.is_at_end { <Verdict/> }
         <p class="news">{wording.news(explorer.ball, timeline.joined)}</p>
       }
     </div>

@@ -1,0 +1,24 @@
+.verdict {
+  position: absolute;
+  inset: 21% 3% auto 62%;
+  color: #dfe4ff;
+  text-align: center;
+  overflow-wrap: anywhere;
+  pointer-events: none;
+}
+
+p { margin: 0; text-wrap: balance; }
+.who { margin-block: 2px; color: #ffd98a; font: 700 clamp(1.8rem, 4vw, 4rem) / 1.1 var(--font-heading); }
+.who.several { font-size: clamp(1.2rem, 2vw, 2rem); }
+
+@media (width < 600px) {
+  .verdict { inset: 21% 4% auto; }
+}
+
+@media (prefers-reduced-motion: no-preference) {
+  .verdict { animation: rise 1s 0.4s backwards; }
+}
+
+@keyframes rise {
+  from { opacity: 0; translate: 0 14px; }
+}

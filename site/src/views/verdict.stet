@@ -1,0 +1,17 @@
+// The answer that the roll leads up to.
+import ../state/explorer
+import ./wording { listed }
+
+pub view Verdict() {
+  most = explorer.contenders.first()?.cost else return
+  leaders = explorer.contenders.filter(it => it.cost == most).map(it => it.person)
+
+  <div class="verdict" role="status">
+    <p>"Founders aside, the most missed"</p>
+    <p class="who" class.several={leaders.size > 1}>{listed(explorer.ball.people, leaders)}</p>
+    <p>
+      "{most.with_noun("member has", "members have")} no other way in"
+      if leaders.size > 1 { ", for each" }
+    </p>
+  </div>
+}
