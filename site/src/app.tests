@@ -75,5 +75,6 @@ test "the page fits a phone, and a lift from the list brings the picture into vi
   tab.click("Lift Miriam")
   wait(1s)
   expect not tab.overflows_horizontally(css("html"))
+  expect not tab.bounding_box("Edit Milo").overlaps(tab.bounding_box("Delete Milo"))
   expect tab.bounding_box(css("canvas")).y > -1.0
 }

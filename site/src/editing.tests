@@ -71,7 +71,7 @@ test "a deletion can be undone and redone, even of the person who is picked" {
   set_time_limit(120s)
   tab = open_still()
   tab.click("Find Faye")
-  tab.click("Delete Faye")
+  tab.double_click("Delete Faye")
   let_it_draw()
   expect tally(tab) == ["52 in the ball"] and not tab.is_visible("Lift Faye out")
   tab.click("Undo")

@@ -73,12 +73,19 @@ fn spot_aloft(stage: Stage, number: Size, count: Size) -> Point {
   Point { x: stage.width * 0.92 - gap * F64(number), y: top - 14.0 * F64(number % 2) }
 }
 
+const drop_spacing = 44.0
+
+// Whether the drops are too close together for their names to be told apart.
+pub fn is_puddle_crowded(stage: Stage, count: Size) -> Bool {
+  puddle_width(stage, count) * F64(puddle_rows(stage, count)) < F64(count) * drop_spacing
+}
+
 fn puddle_rows(stage: Stage, count: Size) -> Int {
-  (F64(count) * 44.0 / (stage.width * 0.8)).ceil().to_int_clamped(1, 2)
+  (F64(count) * drop_spacing / (stage.width * 0.8)).ceil().to_int_clamped(1, 2)
 }
 
 pub fn puddle_width(stage: Stage, count: Size) -> F64 {
-  min(F64(count.ceil_div(puddle_rows(stage, count))) * 44.0, stage.width * 0.8)
+  min(F64(count.ceil_div(puddle_rows(stage, count))) * drop_spacing, stage.width * 0.8)
 }
 
 pub fn puddle_center(stage: Stage) -> Point {

@@ -3,6 +3,7 @@ import browser
 import ../layout/geometry { Circle }
 import ../layout/labels { Label, Side, arrange }
 import ../layout/motion { Motion }
+import ../layout/places { is_puddle_crowded }
 import ../layout/scene { Mode, Scene }
 import ../rules/snowball { Fate, everyone }
 import ./strokes { Pen, font, ink, write }
@@ -14,6 +15,10 @@ const longest_name = 20
 pub fn paint(pen: Pen, scene: Scene, motion: Motion, heads: [Circle], spotlit: Size?) {
   var named = everyone(heads.size)
     .filter(it => (it == spotlit or is_named(scene, motion, it)) and motion.stage.shows(heads[it]))
+  if scene.mode != :whole and is_puddle_crowded(motion.stage, scene.ball.those(:melted, scene.joined).size) {
+    named.retain(it => it == spotlit or scene.fate(it) != :melted)
+  }
+
   named.sort_by(it => (it != spotlit, -scene.ball.dependence.dependents[it].size))
   named.truncate(most_names)
 

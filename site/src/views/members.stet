@@ -52,22 +52,24 @@ pub view Members(on.pick: Text) {
         "joined" => "{locale.date(entry.joined)}"
         "invited_by" => <Inviters name={entry.name}/>
         "actions" => {
-          <button
-            class="ghost icon small"
-            aria-label="Edit {entry.name}"
-            data-tip="Edit"
-            on.click={on.pick(entry.name)}
-          >
-            <Icon name={icons.pencil}/>
-          </button>
-          <button
-            class="ghost icon small"
-            aria-label="Delete {entry.name}"
-            data-tip="Delete"
-            on.click={if event.click_count < 2 { delete(entry.name) }}
-          >
-            <Icon name={icons.trash_2}/>
-          </button>
+          <span class="actions">
+            <button
+              class="ghost icon small"
+              aria-label="Edit {entry.name}"
+              data-tip="Edit"
+              on.click={on.pick(entry.name)}
+            >
+              <Icon name={icons.pencil}/>
+            </button>
+            <button
+              class="ghost icon small"
+              aria-label="Delete {entry.name}"
+              data-tip="Delete"
+              on.click={delete(entry.name)}
+            >
+              <Icon name={icons.trash_2}/>
+            </button>
+          </span>
         }
         else => "{@table.cell_text(entry, field)}"
       }

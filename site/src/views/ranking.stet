@@ -18,6 +18,8 @@ pub view Ranking() {
           <Rank standing={standing} percent={standing.cost * 100 / leader.cost}/>
         }
       </ol>
+    } else if explorer.packed.is_empty() {
+      <p class="muted">"Nobody is in the ball."</p>
     } else {
       <p class="muted">"Nobody in the ball depends on anyone but a founder."</p>
     }
@@ -43,11 +45,10 @@ view Rank(standing: Standing, percent: Int) {
     <button class="name plain" on.click={selection.choose(standing.person)}>{person.name}</button>
     <small>"invited {explorer.ball.invited_by(standing.person, timeline.joined).size}"</small>
     <span class="bar" style.width="{percent}%"></span>
-    // The rows move up after a lift, so the second half of a double click would lift someone else.
     <button
       class="lift small"
       aria-label="Lift {person.name}"
-      on.click={if event.click_count < 2 { explorer.lift(standing.person) }}
+      on.click={explorer.lift(standing.person)}
     >
       <Icon name={icons.arrow_up_from_dot}/>"Lift"
     </button>

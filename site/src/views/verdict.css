@@ -1,6 +1,6 @@
 .verdict {
   position: absolute;
-  inset: 21% 3% auto 62%;
+  inset: 18% 3% auto 65%;
   color: #dfe4ff;
   text-align: center;
   overflow-wrap: anywhere;
@@ -12,7 +12,7 @@ p { margin: 0; text-wrap: balance; }
 .who.several { font-size: clamp(1.2rem, 2vw, 2rem); }
 
 @media (width < 600px) {
-  .verdict { inset: 21% 4% auto; }
+  .verdict { inset: 15% 4% auto 25%; }
 }
 
 @media (prefers-reduced-motion: no-preference) {
