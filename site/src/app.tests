@@ -78,3 +78,10 @@ test "the page fits a phone, and a lift from the list brings the picture into vi
   expect not tab.bounding_box("Edit Milo").overlaps(tab.bounding_box("Delete Milo"))
   expect tab.bounding_box(css("canvas")).y > -1.0
 }
+
+test "nothing that a visitor does at random breaks the page" {
+  set_time_limit(120s)
+  tab = open_tab("/")
+  tab.set_frame_rate(2)
+  tab.run_random_steps(80)
+}

@@ -1,8 +1,13 @@
 // These read colors back from the canvas.
 import test_tabs { BrowserTab, TestColor }
 import ./layout/geometry { Point }
+import ./layout/layers { layers_of }
+import ./layout/lumps { lumps_of }
 import ./layout/places { spot_in_puddle }
-import ./layout/threads { Thread }
+import ./layout/threads { Thread, threads_of }
+import ./rules/network { Network }
+import ./rules/sample
+import ./rules/snowball { Snowball }
 import ./visits { color_at, let_it_draw, open_stage, open_still, seat_of }
 
 with test_tabs
@@ -45,4 +50,38 @@ test "those who melt leave bare snow and a drop, and those who are saved change 
   drop = spot_in_puddle(open_stage(tab), 0, 1).moved(0.0, -5.0)
   expect color_at(tab, drop) == TestColor { r: 228, g: 245, b: 255, a: 255 }
   expect hat(tab, "Jonas") == hat(tab, "Kofi") and hat(tab, "Remy") == hat(tab, "Priya")
+}
+
+test "a late invitation is drawn in red, even to someone who never stuck" {
+  set_time_limit(120s)
+  tab = open_still()
+  tab.click("Slice")
+  let_it_draw()
+  shown = open_stage(tab)
+  (lucy, ivo) = (seat_of(tab, "Lucy"), shown.ground_at(shown.width * 0.95).moved(0.0, -30.0))
+  ball = Snowball(Network(sample.choir()).people, [])
+  thread = threads_of(ball, layers_of(ball))
+      .first_where(it => ball.people[it.invited].name == "Ivo")
+    else panic("Lucy invited Ivo")
+
+  // The line is dashed, so this looks along a short stretch of it.
+  seen =
+    List.filled_by(8, it => color_at(tab, thread.point_along(lucy, ivo, 0.5 + 0.004 * F64(it))))
+  expect seen.any(it => it.r > 180 and it.g < 70)
+}
+
+test "the lumps are drawn one inside another, each a shade deeper" {
+  set_time_limit(120s)
+  tab = open_still()
+  tab.click("Lumps")
+  let_it_draw()
+  choir = Network(sample.choir())
+  cells = lumps_of(Snowball(choir.people, []), choir.people.size).cells
+  blues = ["Dot", "Ines", "Ravi", "Carla"].map(name => {
+    head = cells[choir.find(name) else panic("they're in the sample")].head()
+    color_at(tab, open_stage(tab).place(head.center.moved(head.radius * 1.4, 0.0))).b
+  })
+
+  // Their branch is amber, which deepens by losing blue.
+  expect 230 > blues[0] > blues[1] > blues[2] > blues[3]
 }
