@@ -1,7 +1,7 @@
 // The picture, with the figures and the controls that go round it.
-import extra/zoomable/buttons
 import icons { Icon }
 import locale
+import extra/zoomable/buttons
 import ../layout/scene { Mode }
 import ../state/explorer
 import ../state/handling
