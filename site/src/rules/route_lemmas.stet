@@ -95,11 +95,6 @@ proof fn only_later_members_depend(people: [Person], absent: [Size], lifted: Siz
       and people[lifted].joined <= people[person].joined
   }
 
-  spec at_once = Steps { count: 0 }
-  prove if is_within(people, absent + [lifted], person, at_once.count) {
-    has_route(people, absent + [lifted], person)
-  }
-
   if lifted >= people.size or people[lifted].joined > people[person].joined {
     prove every steps: Steps {
       if is_within(people, absent, person, steps.count) {

@@ -45,22 +45,19 @@ pub fn reached(people: [Person], absent: [Size]) -> List<Bool> {
   // People who joined on one day can invite each other in any order, so one pass may not be enough.
   loop {
     invariant is_in.size == people.size and steps >= 0
-    invariant every p in 0..people.size {
-      if is_in[p] { is_within(people, absent, p, steps) }
-    }
 
     var has_grown = false
     for person in 0..people.size {
-      invariant is_in.size == people.size and steps >= 0
+      // Everyone who is marked has a route.
       invariant every p in 0..people.size {
         if is_in[p] { is_within(people, absent, p, steps) }
       }
 
+      // A pass that marks nobody has found nobody else who could get in.
       invariant has_grown
         or every p in 0..person { is_in[p] or not can_enter(people, absent, is_in, p) }
 
       if not is_in[person] and can_enter(people, absent, is_in, person) {
-        prove is_within(people, absent, person, steps + 1)
         prove every p in 0..people.size {
           if is_in[p] { is_within(people, absent, p, steps + 1) }
         } by {
@@ -142,6 +139,8 @@ pub proof fn late_and_repeated_invitations_change_nothing(
     is_within(one, absent, person, steps.count) == is_within(other, absent, person, steps.count)
   } by {
     routes_carry_over(one, other, absent, person, steps.count)
+
+    // The same lemma gives the other direction.
     routes_carry_over(other, one, absent, person, steps.count)
   }
 }
