@@ -79,3 +79,15 @@ test "the roll ends by naming the most missed, and all who tie for that" {
   expect tab.texts(css(".verdict p"))[1..]
     == ["Priya, Kofi and Wen", "5 members have no other way in, for each"]
 }
+
+test "a replay without someone doesn't gather those who melted" {
+  set_time_limit(120s)
+  tab = open_still()
+  tab.click("Lift Yuki")
+  tab.click("Roll")
+  tab.type("Date", "25")
+  expect tab.texts(css(".news")) == ["The ball rolls past Ada and Ben."]
+  expect tally(tab) == ["25 in the ball", "2 melted"]
+  tab.type("Date", "24")
+  expect tally(tab) == ["25 in the ball", "0 melted"]
+}

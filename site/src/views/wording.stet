@@ -1,8 +1,8 @@
 // Sentences about the people in the ball.
 import locale
 import ../rules/network { Flag }
-import ../rules/routes { Person, carries_credit }
-import ../rules/snowball { Snowball }
+import ../rules/routes { Person }
+import ../rules/snowball { Snowball, everyone }
 
 // Gives "Ann, Bo and Cy", or "Ann, Bo and 7 others" if there are more than `most`.
 pub fn listed(people: [Person], which: [Size], most: Size = 4) -> Text {
@@ -21,16 +21,25 @@ pub fn news(ball: Snowball, joined: Size) -> Text {
   require joined > 0
 
   newest = ball.people[joined - 1]
-  party = snowball.everyone(joined).filter(it => ball.people[it].joined == newest.joined)
-  if party.size > 1 { return "{listed(ball.people, party)} join." }
-  if ball.fates[joined - 1] == :lifted { return "{newest.name} has been lifted out." }
-  if ball.fates[joined - 1] == :melted { return "Nobody is left to invite {newest.name}." }
-  if newest.is_founder { return "{newest.name} gets the ball rolling." }
-  if ball.fates[joined - 1] == :loose {
-    return "{newest.name} turns up, with no route from a founder."
-  }
+  party = everyone(joined).filter(it => ball.people[it].joined == newest.joined)
+  if party.size > 1 { return news_of_party(ball, party) }
 
-  "{newest.name} joins, invited by {listed(ball.people, ball.inviters_of(joined - 1))}."
+  match ball.fates[joined - 1] {
+    :lifted => "{newest.name} has been lifted out."
+    :melted => "Nobody is left to invite {newest.name}."
+    :loose => "{newest.name} turns up, with no route from a founder."
+    :packed if newest.is_founder => "{newest.name} gets the ball rolling."
+    :packed => "{newest.name} joins, invited by {listed(ball.people, ball.inviters_of(joined - 1))}."
+  }
+}
+
+fn news_of_party(ball: Snowball, party: [Size]) -> Text {
+  gathered = party.filter(it => ball.fates[it] == :packed)
+  match gathered.size {
+    0 => "The ball rolls past {listed(ball.people, party)}."
+    1 => "{listed(ball.people, gathered)} joins."
+    else => "{listed(ball.people, gathered)} join."
+  }
 }
 
 pub fn explained(people: [Person], flag: Flag) -> Text {
