@@ -18,6 +18,8 @@ test "the ranking follows the date" {
   tab = open_still()
   tab.type("Date", "10")
   expect ranking(tab) == ["Dot 2", "Priya 1", "Theo 1", "Ines 1", "Miriam 11"]
+  bars = tab.bounding_boxes(css(".ranking .bar"))
+  expect (bars[0].width / bars[1].width).is_near(2.0, 0.01)
 }
 
 test "lifting someone melts their followers, and the rest settle into lumps" {

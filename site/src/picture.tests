@@ -4,6 +4,7 @@ import ./layout/geometry { Point }
 import ./layout/layers { layers_of }
 import ./layout/lumps { lumps_of }
 import ./layout/places { spot_in_puddle }
+import ./layout/stage { Stage }
 import ./layout/threads { Thread, threads_of }
 import ./rules/network { Network }
 import ./rules/sample
@@ -84,4 +85,27 @@ test "the lumps are drawn one inside another, each a shade deeper" {
 
   // Their branch is amber, which deepens by losing blue.
   expect 230 > blues[0] > blues[1] > blues[2] > blues[3]
+}
+
+test "an earlier slice has layers in their members' colors, and nothing of those yet to join" {
+  set_time_limit(120s)
+  tab = open_still()
+  tab.type("Date", "53")
+  tab.click("Slice")
+  let_it_draw()
+
+  // Only Milo, whom Rosa invited, is still to come.
+  layers = layers_of(Snowball(Network(sample.choir()).people, []))
+  whole = open_stage(tab)
+  sunk = Stage { ..whole, reach: layers[55].reach }.ball().center.minus(whole.ball().center)
+  expect color_at(tab, seat_of(tab, "Milo").plus(sunk))
+    == TestColor { r: 248, g: 250, b: 255, a: 255 }
+
+  // A thread to him would end where he waits, unseen, on the hill.
+  waiting = Stage { ..whole, reach: layers[55].reach, travel: 53.0 }.stop_at(54).moved(0.0, -30.0)
+  expect color_at(tab, waiting).g > 120
+
+  blue = color_at(tab, seat_of(tab, "Kofi").plus(sunk).moved(-16.0, 0.0))
+  amber = color_at(tab, seat_of(tab, "Dot").plus(sunk).moved(16.0, 0.0))
+  expect blue.b > blue.r + 40 and amber.r > amber.b + 40
 }

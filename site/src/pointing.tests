@@ -100,3 +100,15 @@ test "people can be picked and dragged while the picture is zoomed" {
   tab.click("Lift Theo out")
   expect tab.is_disabled("Zoom out")
 }
+
+test "a profile follows the date, and shows the route that's left after a lift" {
+  set_time_limit(120s)
+  tab = open_still()
+  tab.click("Lift Marcus")
+  tab.click(css(".ranking .name", text: "Hugo"))
+  expect tab.texts(css(".profile dd")).last() == "Miriam → Kofi → Hugo"
+  tab.type("Date", "10")
+  tab.click(css(".ranking .name", text: "Ines"))
+  expect tab.texts(css(".profile dd"))[2] == "Ravi"
+  expect tab.texts(css(".profile p")) == ["Ravi would melt without Ines."]
+}
