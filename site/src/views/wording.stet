@@ -29,7 +29,8 @@ pub fn news(ball: Snowball, joined: Size) -> Text {
     :melted => "Nobody is left to invite {newest.name}."
     :loose => "{newest.name} turns up, with no route from a founder."
     :packed if newest.is_founder => "{newest.name} gets the ball rolling."
-    :packed => "{newest.name} joins, invited by {listed(ball.people, ball.inviters_of(joined - 1))}."
+    :packed =>
+      "{newest.name} joins, invited by {listed(ball.people, ball.inviters_of(joined - 1))}."
   }
 }
 
