@@ -4,7 +4,7 @@ import ./places { standing_height }
 
 const label_height = 12.0
 
-// Which side of its head a name tries first.
+// Which side of its head a name prefers.
 pub type Side = below | above | underfoot
 
 pub data Label {
@@ -41,16 +41,9 @@ fn Label.choices(self, head: Circle) -> List<Label> {
 
   across = head.radius + @width / 2.0 + 3.0
   aside = @width / 2.0
-  offsets = [
-    (0.0, down),
-    (0.0, -down),
-    (across, 0.0),
-    (-across, 0.0),
-    (aside, down),
-    (-aside, down),
-    (aside, -down),
-    (-aside, -down),
-  ]
+
+  // A name never goes on the opposite side, where it would seem to belong to the next head along.
+  offsets = [(0.0, down), (across, 0.0), (-across, 0.0), (aside, down), (-aside, down)]
   offsets.map(((x, y)) => Label { ..self, center: head.center.moved(x, y) })
 }
 

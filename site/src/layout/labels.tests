@@ -15,9 +15,9 @@ test "no name covers a head or another name, or runs off the side" (spots: List<
   }
 }
 
-test "a name goes above its head if the room below is taken" {
+test "a name goes beside its head if the room below is taken" {
   heads = [100.0, 120.0].map(x => Circle { center: Point { x, y: 50.0 }, radius: 8.0 })
   wanted = [Label { person: 1, width: 40.0 }, Label { person: 0, width: 40.0 }]
   expect arrange(wanted, heads, 300.0).map(it => it.center)
-    == [Point { x: 120.0, y: 66.0 }, Point { x: 100.0, y: 34.0 }]
+    == [Point { x: 120.0, y: 66.0 }, Point { x: 69.0, y: 50.0 }]
 }
