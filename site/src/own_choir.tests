@@ -1,4 +1,6 @@
+import json
 import test_tabs { BrowserTab, css }
+import ./rules/choirs { member, roster_of }
 import ./visits { fill_in, let_it_draw, open_still, ranking, tally }
 
 with test_tabs
@@ -78,4 +80,60 @@ test "a record of one's own is only replaced after a question, and Undo brings i
 
   tab.click("Undo")
   expect tally(tab) == ["3 in the ball"]
+}
+
+fn without_route(tab: BrowserTab) -> List<Text> {
+  tab.click("Flagged (0)")
+  tab.texts(css(".loose"))
+}
+
+const first_night = "Miriam,2026-01-06\nAlan,2026-01-06\nBo,2026-01-13,Miriam\nCy,2026-01-20,Bo"
+
+test "someone who walked in on the first night isn't taken for the founder" {
+  set_time_limit(120s)
+  tab = open_still()
+  start_with(tab, first_night)
+  expect tally(tab) == ["3 in the ball"] and ranking(tab) == ["Bo 1", "Miriam 2"]
+  expect without_route(tab) == ["No route in: Alan."]
+}
+
+test "a marked founder is the only one, wherever they're listed" {
+  set_time_limit(120s)
+  tab = open_still()
+  start_with(tab, first_night.replace("Alan,2026-01-06", "Alan,2026-01-06,,yes"))
+  expect tally(tab) == ["1 in the ball"]
+  expect without_route(tab) == ["No route in: Miriam, Bo and Cy."]
+}
+
+test "the founder is still the founder in a downloaded file" {
+  set_time_limit(120s)
+  tab = open_still()
+  start_with(tab, "Walt,2026-02-03\nZoe,2026-01-06\nAbe,2026-01-06\nBo,2026-01-13,Zoe")
+  expect tally(tab) == ["2 in the ball"] and without_route(tab) == ["No route in: Abe and Walt."]
+
+  tab.click("More")
+  tab.click("Download as CSV")
+  tab.add_file("choir.csv", "text/csv", tab.downloads()[0].body)
+  tab.click("Use your own choir")
+  tab.drop_files(css(".drop-zone"), ["choir.csv"])
+  tab.click("Start")
+  tab.click("Replace")
+  expect tally(tab) == ["2 in the ball"] and without_route(tab) == ["No route in: Abe and Walt."]
+}
+
+test "someone whose invitation is on a later row isn't taken for the founder" {
+  set_time_limit(120s)
+  tab = open_still()
+  start_with(tab, "Tom,2026-01-06\nMiriam,2026-01-06\nAlan,2026-01-06\ntom,2026-01-06,Miriam")
+  expect tally(tab) == ["2 in the ball"] and ranking(tab) == ["Miriam 1"]
+  expect without_route(tab) == ["No route in: Alan."]
+}
+
+test "a saved record keeps its founder, even one whom its list wouldn't give" {
+  set_time_limit(120s)
+  tab = open_still()
+  saved = roster_of([member("Miriam", 1), member("Alan", 1, is_founder: true)])
+  tab.store(:local, "choir", json.encode(saved))
+  tab.reload()
+  expect without_route(tab) == ["No route in: Miriam."]
 }

@@ -23,6 +23,19 @@ test "nobody is made a founder if one is marked" {
   expect members_in("Ann,2025-03-01\nBo,2025-03-02,,Yes").map(it => it.is_founder) == [false, true]
 }
 
+fn founders_in(text: Str) -> List<Text> {
+  members_in(text).filter(it => it.is_founder).map(it => it.name)
+}
+
+test "of the earliest whom nobody invited, the founder is the one who's listed first" {
+  expect founders_in("Walt,2026-02-03\nZoe,2026-01-06\nAbe,2026-01-06") == ["Zoe"]
+  expect founders_in("Zoe,2026-01-06\nAbe,2026-01-06\nzoe,2026-01-06") == ["Zoe"]
+}
+
+test "writing a record that has no founder doesn't hand the crown to the first in the alphabet" {
+  expect founders_in(write(roster_of([member("Zoe", 1), member("Abe", 1)]))) == ["Zoe"]
+}
+
 test "a mistake is reported with its line" {
   expect refusal(" \n") == "There are no members in that list."
   expect refusal("Ann,2025-03-01\n\nBo,3/2/25")
