@@ -96,8 +96,28 @@ fn merge(edit choir: Roster, member: Member, line: Size) {
   choir.put(merged)
 }
 
-// If nobody is marked as a founder, it's the first member whom nobody invited.
+// Whether nobody invited this member, and any other such member joined later or is listed later
+// for the same day.
+spec fn is_first_uninvited(listed: [Member], place: Int) -> Bool {
+  listed[place].invited_by.is_empty() and every other, rival in listed {
+    not rival.invited_by.is_empty()
+      or listed[place].joined < rival.joined
+      or (listed[place].joined == rival.joined and place <= other)
+  }
+}
+
+// The members have to be in the order of their first rows, as `merge` leaves them.
 fn supply_founder(edit choir: Roster) {
+  spec listed = (old choir).members.values()
+  claim choir.members.size == listed.size
+  claim if listed.any(it => it.is_founder) {
+    identical(choir, old choir)
+  } else {
+    every place, member in listed {
+      choir.find(member.name)?.is_founder == is_first_uninvited(listed, place)
+    }
+  }
+
   members = choir.in_order_of_joining()
   if members.any(it => it.is_founder) { return }
   first = members.first_where(it => it.invited_by.is_empty()) else return

@@ -36,6 +36,51 @@ test "writing a record that has no founder doesn't hand the crown to the first i
   expect founders_in(write(roster_of([member("Zoe", 1), member("Abe", 1)]))) == ["Zoe"]
 }
 
+// There are few people and days, so that many rows share one. `role` gives an inviter or a mark.
+data Row { person: u8, role: u8 }
+
+const cast: List<Text> = ["Abe", "Kim", "Mo", "Pat", "Uma", "Zoe"]
+
+fn Row.who(self) -> Size { Int(@person) % cast.size }
+fn Row.day(self) -> Int { 1 + @who() % 2 }
+fn Row.is_invited(self) -> Bool { @role % 4 == 1 }
+fn Row.is_marked(self) -> Bool { @role % 32 == 18 }
+
+fn list_of(rows: [Row], names: [Text]) -> Text {
+  rows
+    .map(row => {
+      inviter = if row.is_invited() { names[Int(row.role) / 4 % names.size] } else { "" }
+      "{names[row.who()]},2025-03-0{row.day()},{inviter},{if row.is_marked() { "yes" } else { "" }}"
+    })
+    .join("\n")
+}
+
+// The rule as README.md gives it. It never sees a name.
+fn rightful_founders(rows: [Row]) -> List<Size> {
+  marked = rows.filter(it => it.is_marked()).map(it => it.who())
+  if not marked.is_empty() { return marked }
+  for day in 1..=2 {
+    for row in rows {
+      is_invited = rows.any(it => it.who() == row.who() and it.is_invited())
+      if row.day() == day and not is_invited { return [row.who()] }
+    }
+  }
+
+  []
+}
+
+test "the rows settle who the founders are, whatever anyone is called" (
+  first: Row,
+  rest: List<Row>,
+) {
+  rows: List<Row> = [first] + rest
+  for turn in 0..cast.size {
+    names = cast[turn..] + cast[..turn]
+    expect Set.of(founders_in(list_of(rows, names)))
+      == Set.of(rightful_founders(rows).map(it => names[it]))
+  }
+}
+
 test "a mistake is reported with its line" {
   expect refusal(" \n") == "There are no members in that list."
   expect refusal("Ann,2025-03-01\n\nBo,3/2/25")
