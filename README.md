@@ -24,7 +24,9 @@ It opens on an invented choir, where the member who invited the most people is f
     Bo,2026-01-20,Ann,
     Cy,2026-02-03,Ann; Bo,
 
-The headings and the last column may be left out, but dates have to be written that way. If nobody is marked, the founder is the first member whom nobody invited. Several rows for one person make one member, and have to agree on the date.
+The headings and the last column may be left out, but dates have to be written that way. Several rows for one person make one member, and have to agree on the date.
+
+When nobody is marked, the founder is the earliest joiner among those whom nobody invited. If several share that day, it's the one whose first row comes first in the list. Any name under Invited by counts here, even one that gets flagged. The founder is then marked, so a saved or downloaded record keeps them.
 
 ## The rules
 

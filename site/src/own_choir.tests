@@ -137,3 +137,14 @@ test "a saved record keeps its founder, even one whom its list wouldn't give" {
   tab.reload()
   expect without_route(tab) == ["No route in: Miriam."]
 }
+
+test "the dialog says who'll be the founder, and its example marks one" {
+  set_time_limit(120s)
+  tab = open_still()
+  tab.click("Use your own choir")
+  expect tab.has_text(css("dialog"), "The founder is the earliest joiner whom nobody invited")
+  example = tab.texts(css("dialog code"))[0]
+  tab.type("Its members", "Walt,2020-01-01\n{example}")
+  tab.click("Start")
+  expect without_route(tab) == ["No route in: Walt."]
+}

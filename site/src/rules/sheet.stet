@@ -118,16 +118,26 @@ fn supply_founder(edit choir: Roster) {
     }
   }
 
-  members = choir.in_order_of_joining()
+  members = choir.members.values()
   if members.any(it => it.is_founder) { return }
-  first = members.first_where(it => it.invited_by.is_empty()) else return
+
+  // The uninvited sort first, and `min_by` takes the first of any that tie.
+  first = members.min_by(it => (not it.invited_by.is_empty(), it.joined)) else return
+  if not first.invited_by.is_empty() { return }
   choir.put(Member { ..first, is_founder: true })
 }
 
 pub fn write(choir: Roster) -> Text {
+  // With nobody marked, the order of the rows will pick the founder, so it mustn't go by name.
+  members = if choir.members.any((_, it) => it.is_founder) {
+    choir.in_order_of_joining()
+  } else {
+    choir.members.values().sorted_by(it => it.joined)
+  }
+
   var writer = csv.Writer.for_people(',')
   writer.write_row(headings)
-  for member in choir.in_order_of_joining() {
+  for member in members {
     founder = if member.is_founder { "yes" } else { "" }
     writer.write_row([member.name, "{member.joined}", member.invited_by.join("; "), founder])
   }

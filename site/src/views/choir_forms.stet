@@ -70,6 +70,11 @@ pub view NewChoirForm(on.close) {
             "Give each a line with a name, a date and who invited them. Rows from a spreadsheet "
             "can be pasted. Or leave this blank, and add people one by one."
           </small>
+          <small>
+            "The founder is the earliest joiner whom nobody invited, or the first listed if several "
+            "share that day. To mark a founder yourself, put yes in a fourth column: "
+            <code>"Ann,2026-01-06,,yes"</code>
+          </small>
         </label>
         <uploads.FileButton
           accept=".csv,.tsv,.txt"
