@@ -1,18 +1,11 @@
 import json
 import test_tabs { BrowserTab, css }
 import ./rules/choirs { member, roster_of }
-import ./visits { fill_in, let_it_draw, open_still, ranking, tally }
+import ./visits { fill_in, let_it_draw, open_still, ranking, start_with, tally }
 
 with test_tabs
 
 const trio = "Ann, 2026-01-06\nBo, 2026-01-20, Ann\nCy, 9999-12-31, Bo"
-
-fn start_with(tab: BrowserTab, list: Str) {
-  tab.click("Use your own choir")
-  tab.type("Its members", list)
-  tab.click("Start")
-  let_it_draw()
-}
 
 test "a choir can be built from nothing, and every view works on the way" {
   set_time_limit(120s)

@@ -4,6 +4,7 @@ import ./layout/geometry { Point }
 import ./layout/layers { layers_of }
 import ./layout/stage { Stage }
 import ./rules/network { Network }
+import ./rules/roster { Roster }
 import ./rules/sample
 import ./rules/snowball { Snowball }
 
@@ -19,6 +20,22 @@ pub fn open_still() -> BrowserTab {
 
 pub fn let_it_draw() { wait(600ms) }
 
+pub fn start_with(tab: BrowserTab, list: Str) {
+  tab.click("Use your own choir")
+  tab.type("Its members", list)
+  tab.click("Start")
+  let_it_draw()
+}
+
+pub const friends: List<Text> = [
+  "Ann", "Bo", "Cy", "Di", "Ed", "Flo", "Gil", "Hal", "Ida", "Jo", "Kit", "Lou",
+]
+
+// A list in which the founder invited everyone, so that each of them is a route.
+pub fn miriam_and(invited: [Text]) -> Text {
+  "Miriam,2026-01-06,,yes\n" + invited.map(it => "{it},2026-01-13,Miriam\n").join("")
+}
+
 pub fn color_at(tab: BrowserTab, at: Point) -> TestColor { tab.color_at(css("canvas"), at.x, at.y) }
 
 pub fn open_stage(tab: BrowserTab) -> Stage {
@@ -26,10 +43,10 @@ pub fn open_stage(tab: BrowserTab) -> Stage {
   Stage { width: box.width, height: box.height, opening: 1.0 }
 }
 
-// Where one of the sample's members sits in the slice.
-pub fn seat_of(tab: BrowserTab, name: Str) -> Point {
-  choir = Network(sample.choir())
-  person = choir.find(name) else panic("that's one of the sample's members")
+// Where a member sits in the slice.
+pub fn seat_of(tab: BrowserTab, name: Str, among: Roster = sample.choir()) -> Point {
+  choir = Network(among)
+  person = choir.find(name) else panic("that's one of the members")
   open_stage(tab).place(layers_of(Snowball(choir.people, []))[person].middle)
 }
 

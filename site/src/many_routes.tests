@@ -1,0 +1,50 @@
+import colors { Color }
+import test_tabs { BrowserTab, css }
+import ./layout/geometry { Point }
+import ./paint/likeness { broad_gap, lookalikes, parsed, small_gap }
+import ./rules/sheet
+import ./visits {
+  color_at, friends, let_it_draw, miriam_and, open_still, seat_of, start_with, tally,
+}
+
+with test_tabs
+
+fn paint_at(tab: BrowserTab, at: Point) -> Color {
+  seen = color_at(tab, at)
+  colors.rgb(u8(seen.r), u8(seen.g), u8(seen.b))
+}
+
+fn tint_in(tab: BrowserTab, selector: Str) -> Color {
+  style = tab.attribute(css(selector), "style") else panic("it has a tint")
+  parsed(style.replace("--tint:", "").replace(";", "").trim())
+}
+
+test "twelve routes and their founder all differ on the layers and the hats" {
+  set_time_limit(120s)
+  tab = open_still()
+  start_with(tab, miriam_and(friends))
+  tab.click("Slice")
+  let_it_draw()
+  expect tally(tab) == ["13 in the ball"]
+
+  choir = sheet.read(miriam_and(friends), "")
+  seats = (friends + ["Miriam"]).map(it => seat_of(tab, it, among: choir))
+  expect lookalikes(seats.map(it => paint_at(tab, it.moved(0.0, -15.0))), small_gap) == []
+
+  // This looks to one side of each thread, and above the head, where there's no name.
+  layers = seats[..12].map(seat => {
+    outward = seat.minus(seats[12])
+    aside = Point { x: outward.y, y: -outward.x }.times(32.0 / outward.length())
+    paint_at(tab, if aside.y < 0.0 { seat.plus(aside) } else { seat.minus(aside) })
+  })
+
+  expect lookalikes(layers + [paint_at(tab, seats[12].moved(0.0, -60.0))], broad_gap) == []
+}
+
+test "twelve routes and their founder all differ in the lists" {
+  set_time_limit(120s)
+  tab = open_still()
+  start_with(tab, miriam_and(friends))
+  dots = List.filled_by(12, it => tint_in(tab, ".branches li:nth-child({it + 1})"))
+  expect lookalikes(dots + [tint_in(tab, "[aria-label=Founders] li")], small_gap) == []
+}
