@@ -51,10 +51,7 @@ pub fn paint_layers(pen: Pen, scene: Scene, motion: Motion) {
   for person, layer in scene.layers {
     faded(pen, 1.0 - motion.figures[person].away, () => {
       trace_line(pen, layer.edge)
-      fill(
-        pen,
-        tint_of(scene.branches[person]).color(0.89 - 0.025 * F64(person % 3), strength: 0.58),
-      )
+      fill(pen, tint_of(scene.branches[person]).on_layer(person))
       stroke(pen, snow, 1.0 / stage.scale())
     })
   }

@@ -32,7 +32,7 @@ fn paint_hat(pen: Pen, tint: Tint) {
   fill_circle(pen, Point { y: -1.1 }, 0.27, tint.color(0.55))
   pen.begin_path()
   pen.arc(0, 0, 1.06, pi + 0.15, tau - 0.15)
-  fill(pen, tint.color(0.62))
+  fill(pen, tint.on_hat())
 }
 
 fn paint_crown(pen: Pen) {

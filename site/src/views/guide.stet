@@ -43,8 +43,7 @@ view Branches() {
     for branch, head in explorer.ball.heads key head {
       size = explorer.packed.count(it => explorer.branches[it] == branch)
       if size == 0 { continue }
-      tint = tint_of(branch)
-      <li style.--tint="oklch(0.76 {tint.chroma} {tint.hue})">
+      <li style.--tint="{tint_of(branch).in_list()}">
         "via {explorer.ball.people[head].name} " <b>"{size}"</b>
       </li>
     }

@@ -37,7 +37,7 @@ view Rank(standing: Standing, percent: Int) {
   tint = tint_of(explorer.branches[standing.person])
 
   <li
-    style.--tint="oklch(0.76 {tint.chroma} {tint.hue})"
+    style.--tint="{tint.in_list()}"
     on.pointermove={if not event.touch { selection.hover(standing.person) }}
     on.pointerleave={selection.hover(none)}
   >
