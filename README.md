@@ -42,6 +42,7 @@ Where the brief is silent, the page decides as follows.
 - An invitation from oneself, or from a name that isn't in the record, is flagged too.
 - Names are compared without regard to case, and can't have a comma or a semicolon.
 - A member's color comes from their shortest route, and a tie goes to the inviter who joined first. The colors part where the routes first fork.
+- Up to twelve routes each have a color that can be told from the others and from a founder's. Routes take their colors in order of joining, and from the thirteenth on the colors repeat.
 - The dates on the hill are evenly spaced, however long the gaps between them were.
 
 ## What's proved
