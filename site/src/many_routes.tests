@@ -1,8 +1,9 @@
 import colors { Color }
-import test_tabs { BrowserTab, css }
+import test_tabs { BoundingBox, BrowserTab, css }
 import ./layout/geometry { Point }
 import ./paint/likeness { broad_gap, lookalikes, parsed, small_gap }
 import ./rules/sheet
+import ./rules/snowball { everyone }
 import ./visits {
   color_at, friends, let_it_draw, miriam_and, open_still, seat_of, start_with, tally,
 }
@@ -47,4 +48,40 @@ test "twelve routes and their founder all differ in the lists" {
   start_with(tab, miriam_and(friends))
   dots = List.filled_by(12, it => tint_in(tab, ".branches li:nth-child({it + 1})"))
   expect lookalikes(dots + [tint_in(tab, "[aria-label=Founders] li")], small_gap) == []
+}
+
+// The rows of the key that aren't cut off by any box that they're in.
+fn routes_on_show(tab: BrowserTab) -> List<Text> {
+  (rows, boxes) = (tab.texts(css(".branches li")), tab.bounding_boxes(css(".branches li")))
+  frames = [".branches", "#story", ".explorer"].map(it => tab.bounding_boxes(css(it)))
+  everyone(rows.size)
+    .filter(row => frames.all(kind => kind.any(frame => holds(frame, boxes[row]))))
+    .map(it => rows[it])
+}
+
+// This allows half a pixel for rounding.
+fn holds(outer: BoundingBox, inner: BoundingBox) -> Bool {
+  -0.5 <= inner.x - outer.x <= outer.width - inner.width + 0.5
+    and -0.5 <= inner.y - outer.y <= outer.height - inner.height + 0.5
+}
+
+test "the key shows all of twelve routes" {
+  set_time_limit(120s)
+  tab = open_still()
+  start_with(tab, miriam_and(friends))
+  expect routes_on_show(tab) == friends.map(it => "via {it} 1")
+}
+
+test "the key says how many more of twenty routes there are, and leads to them" {
+  set_time_limit(120s)
+  tab = open_still()
+  twenty = friends + ["Max", "Nan", "Oz", "Pat", "Quin", "Ray", "Sue", "Ted"]
+  start_with(tab, miriam_and(twenty))
+  expect tally(tab) == ["21 in the ball"] and routes_on_show(tab).size == 12
+  tab.click("8 more routes")
+  expect routes_on_show(tab) == twenty.map(it => "via {it} 1")
+
+  // Routes that have yet to begin aren't counted.
+  tab.type("Date", "0")
+  expect routes_on_show(tab) == [] and not tab.has_text(css(".guide"), "more route")
 }
