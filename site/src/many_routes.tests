@@ -85,3 +85,21 @@ test "the key says how many more of twenty routes there are, and leads to them" 
   tab.type("Date", "0")
   expect routes_on_show(tab) == [] and not tab.has_text(css(".guide"), "more route")
 }
+
+test "in any window, and with any names, each route is on show or counted and within reach" {
+  set_time_limit(180s)
+  (count, surname) = each((9, ""), (12, " Featherstonehaugh-Cholmondeley"), (13, " Lee"), (60, ""))
+  tab = open_still()
+  start_with(tab, miriam_and(List.filled_by(count, it => "Singer {it}{surname}")))
+  for (width, height) in [(1400, 900), (1000, 500), (390, 800), (320, 600)] {
+    tab.resize(width, height)
+    offer = tab.texts(css(".guide summary")).first()
+    more = offer.map(it => it.cut(' ').0.to_int() else panic("it starts with a number")) else 0
+    expect routes_on_show(tab).size + more == count
+    if offer is some(label) {
+      tab.click(label)
+      expect routes_on_show(tab).size == count
+      tab.click(label)
+    }
+  }
+}
