@@ -11,7 +11,7 @@ A web page that rolls a choir's record of invitations downhill as a growing snow
 
 It opens on an invented choir, where the member who invited the most people is far from the most missed.
 
-- **Roll** gathers the members date by date. Each adds one layer, colored by their route back to a founder. The slider sets the date for every view.
+- **Roll** gathers the members date by date. Each adds one layer, colored by their route back to a founder. The key shows up to twelve routes, and a line such as "8 more routes" opens the rest. The slider sets the date for every view.
 - **Slice** cuts the ball open to show the invitations. Point at someone to ring those who'd melt without them, or pick them to read their story.
 - **Lift** someone by dragging them out of the ball, or with a Lift button. Their followers melt into a puddle, and anyone who's saved by another route takes that route's color. You can lift several people, and replay the roll without them. Lifting never changes the record.
 - **Lumps** is what the ball settles into after a lift. Each lump holds the person at its top, and all who depend on them.

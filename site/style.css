@@ -29,16 +29,18 @@ main { max-width: 1560px; margin-inline: auto; padding: 0 20px 48px; }
 .masthead .row { margin-inline-start: auto; }
 .masthead b { color: var(--foreground); }
 
-.explorer {
-  display: grid;
-  grid-template: minmax(0, 1fr) / minmax(0, 1fr) 350px;
-  gap: 16px;
-  height: clamp(580px, 100dvh - 80px, 940px);
+.explorer { display: grid; grid-template-columns: minmax(0, 1fr) 350px; gap: 16px; }
+
+@media (width >= 900px) {
+  .explorer > * { height: clamp(580px, 100dvh - 80px, 940px); }
+
+  /* A key that scrolled would look complete when it isn't, so the sidebar grows to hold it. */
+  .explorer > :has(.branches) { height: auto; }
 }
 
 @media (width < 900px) {
   main { padding-inline: 10px; }
   .masthead h1 { font-size: 1.5rem; }
   .masthead .row { flex-direction: row-reverse; margin: 6px 0 0; }
-  .explorer { grid-template: auto / minmax(0, 1fr); height: auto; }
+  .explorer { grid-template-columns: minmax(0, 1fr); }
 }

@@ -83,13 +83,14 @@ test "the key says how many more of twenty routes there are, and leads to them" 
 
   // Routes that have yet to begin aren't counted.
   tab.type("Date", "0")
-  expect routes_on_show(tab) == [] and not tab.has_text(css(".guide"), "more route")
+  expect tab.count(css(".branches li")) == 0 and not tab.has_text(css(".guide"), "more route")
 }
 
 test "in any window, and with any names, each route is on show or counted and within reach" {
   set_time_limit(180s)
   (count, surname) = each((9, ""), (12, " Featherstonehaugh-Cholmondeley"), (13, " Lee"), (60, ""))
   tab = open_still()
+  tab.set_frame_rate(1)
   start_with(tab, miriam_and(List.filled_by(count, it => "Singer {it}{surname}")))
   for (width, height) in [(1400, 900), (1000, 500), (390, 800), (320, 600)] {
     tab.resize(width, height)

@@ -11,16 +11,22 @@ button { height: auto; white-space: normal; }
   display: grid;
   grid-template-columns: 1fr 1fr;
   gap: 2px 12px;
-  max-height: 6rem;
   margin: 0;
   padding: 0;
-  overflow: auto;
   color: var(--muted-foreground);
   list-style: none;
 }
 
 .branches li { margin: 0; }
-.branches li::before { content: "●" / ""; margin-inline-end: 8px; color: var(--tint); }
+
+.branches li::before {
+  content: "";
+  display: inline-block;
+  margin-inline-end: 8px;
+  border: 7px solid var(--tint);
+  border-radius: 50%;
+  vertical-align: -2px;
+}
 
 .key { margin: 0; padding: 0; color: var(--muted-foreground); list-style: none; }
 .key li { display: flex; align-items: center; gap: 10px; margin: 0; }

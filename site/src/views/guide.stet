@@ -38,13 +38,34 @@ view AboutRolling() {
   </button>
 }
 
+data Branch { key head: Text, number: Size, size: Size }
+
+// The key always shows this many routes, and has the rest behind their count.
+const routes_on_show = 12
+
 view Branches() {
+  live branches = List
+    .filled_by(explorer.ball.heads.size, number => Branch {
+      head: explorer.ball.people[explorer.ball.heads[number]].name,
+      number,
+      size: explorer.packed.count(it => explorer.branches[it] == number),
+    })
+    .filter(it => it.size > 0)
+
+  <BranchList branches={@branches[..min(@branches.size, routes_on_show)]}/>
+  if @branches.size > routes_on_show {
+    <details>
+      <summary>{(@branches.size - routes_on_show).with_noun("more route", "more routes")}</summary>
+      <BranchList branches={@branches[routes_on_show..]}/>
+    </details>
+  }
+}
+
+view BranchList(branches: [Branch]) {
   <ul class="branches" aria-label="Routes">
-    for branch, head in explorer.ball.heads key head {
-      size = explorer.packed.count(it => explorer.branches[it] == branch)
-      if size == 0 { continue }
-      <li style.--tint="{tint_of(branch).in_list()}">
-        "via {explorer.ball.people[head].name} " <b>"{size}"</b>
+    for branch in branches {
+      <li style.--tint="{tint_of(branch.number).in_list()}">
+        "via {branch.head} " <b>"{branch.size}"</b>
       </li>
     }
   </ul>

@@ -15,6 +15,11 @@ aside { display: grid; grid-template: minmax(272px, max-content) minmax(200px, 1
 .lists :global([role="tablist"]) { margin: 0; padding-inline: 18px; }
 .listing { overflow: auto; margin: 0; padding: 12px 18px; }
 
+/* The lists take the room that's left, however long they are. */
+@media (width >= 900px) {
+  .lists { contain: size; }
+}
+
 @media (width < 900px) {
   aside { grid-template-rows: none; }
   .lists { max-height: 28rem; }
