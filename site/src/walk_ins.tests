@@ -1,0 +1,79 @@
+import test_tabs { BrowserTab, TestColor, css }
+import ./layout/geometry { Point }
+import ./visits {
+  color_at, friends, let_it_draw, miriam_and, open_stage, open_still, start_with, tally,
+}
+
+with test_tabs
+
+const white = TestColor { r: 255, g: 255, b: 255, a: 255 }
+
+fn open_with_guests(more_rows: Str = "") -> BrowserTab {
+  tab = open_still()
+  guests = List.filled_by(25, it => "Guest {it + 1},2026-01-20\n")
+  start_with(tab, miriam_and(friends) + guests.join("") + more_rows)
+  tab
+}
+
+// Where the heads are, from left to right, when this many fill the room beside the ball.
+fn row_of(tab: BrowserTab, count: Size) -> List<Point> {
+  shown = open_stage(tab)
+  List.filled_by(count, it => {
+    shown.ground_at(shown.width * (0.77 + 0.18 * F64(it + 1) / F64(count))).moved(0.0, -30.0)
+  })
+}
+
+fn has_whole_face(tab: BrowserTab, head: Point) -> Bool {
+  has_mouth = color_at(tab, head.moved(0.0, 5.0)).r < 60
+  has_mouth and [-6.0, 6.0].all(cheek => color_at(tab, head.moved(cheek, 3.0)) == white)
+}
+
+fn pick(tab: BrowserTab, at: Point) -> List<Text> {
+  tab.point_at(css("canvas"), at.x, at.y)
+  tab.pointer_down()
+  tab.pointer_up()
+  tab.texts(css(".profile h2"))
+}
+
+test "each walk-in who's drawn beside the ball has a whole face, and can be picked" {
+  set_time_limit(120s)
+  (width, height, drawn) = each((1400, 900, 8), (390, 800, 3))
+  tab = open_with_guests()
+  tab.resize(width, height)
+  tab.click(each("Slice", "Lumps"))
+  let_it_draw()
+  heads = row_of(tab, drawn)
+  expect tally(tab) == ["13 in the ball"] and heads.all(it => has_whole_face(tab, it))
+  expect heads.flat_map(it => pick(tab, it))
+    == [1, 10, 11, 12, 13, 14, 15, 16][..drawn].map(it => "Guest {it}")
+}
+
+// A test can't read the canvas's lettering. This sees whether there's any, and reads its
+// description.
+fn caption(tab: BrowserTab) -> Text? {
+  shown = open_stage(tab)
+  end = shown.ground_at(shown.width * 0.95).moved(0.0, 12.0)
+  is_lettered = any left in 0..16 { color_at(tab, end.moved(-F64(left), 0.0)).r < 150 }
+  description = tab.attribute(css("canvas"), "aria-description")
+  expect is_lettered == (description is not none)
+  description
+}
+
+test "the caption counts all who have no route by the date shown, and the list names them" {
+  set_time_limit(120s)
+  (width, height) = each((1400, 900), (390, 800))
+  tab = open_with_guests()
+  tab.resize(width, height)
+  for mode in ["Slice", "Lumps"] {
+    tab.click(mode)
+    tab.type("Date", "2")
+    let_it_draw()
+    expect caption(tab) == "No route in: 25" and has_whole_face(tab, row_of(tab, 1)[0])
+    tab.type("Date", "1")
+    let_it_draw()
+    expect caption(tab) is none and not has_whole_face(tab, row_of(tab, 1)[0])
+  }
+
+  tab.click("Flagged (0)")
+  expect tab.texts(css(".loose"))[0].words().list().count(it => it == "Guest") == 25
+}
