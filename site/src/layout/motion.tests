@@ -1,16 +1,21 @@
-import ../rules/choirs { founder, singer }
+import ../rules/choirs { Seed, founder, grown_from, singer }
 import ../rules/snowball { Snowball, stops_of }
 import ./layers { layers_of }
+import ./lumps { lumps_of }
 import ./scene { Mode }
 
 fn scene_of(mode: Mode, lifted: [Size], joined: Size) -> Scene {
-  ball = Snowball([founder(1), singer(2, [0]), singer(3, [1]), singer(4, [0])], lifted)
+  people = [founder(1), singer(2, [0]), singer(3, [1]), singer(4, [0])]
+  scene_with(Snowball(people, lifted), mode, joined)
+}
+
+fn scene_with(ball: Snowball, mode: Mode, joined: Size) -> Scene {
   Scene {
     mode,
     branches: [],
     layers: layers_of(ball),
     threads: [],
-    lumps: none,
+    lumps: if mode == :lumpy { lumps_of(ball, joined) } else { none },
     stops: stops_of(ball.people),
     joined,
     ball,
@@ -29,4 +34,41 @@ test "a lift in the middle of the roll gathers everyone before anyone melts" {
   expect moving.figures.map(it => it.away) == [0.0, 1.0, 0.0, 0.0]
   play(edit moving, scene_of(:sliced, [1], 4), 22)
   expect moving.figures.map(it => it.away) == [0.0, 1.0, 1.0, 0.0]
+}
+
+// A choir with a crowd of walk-ins, at any of its dates, on a canvas of any shape.
+data Outing { seeds: List<Seed>, walk_ins: u8, date: u8, mode: Mode, width: u8, height: u8 }
+
+fn Outing.scene(self) -> Scene {
+  count = Int(@walk_ins) % 64
+  people = grown_from(@seeds) + List.filled_by(count + 1, it => singer(26 + it / 12, []))
+  stops = stops_of(people).reversed()
+  scene_with(Snowball(people, []), @mode, stops[Int(@date) % stops.size].joined)
+}
+
+fn Outing.at_rest(self, shown: Scene) -> Motion {
+  stage = Stage { width: 280.0 + 4.0 * F64(@width), height: 400.0 + 2.0 * F64(@height) }
+  var moving = Motion { stage }
+  for _ in 0..2 { moving.advance(shown, 0.0, 60.0) }
+  moving
+}
+
+test "no standing figure covers another, and each beside the ball can be picked" (outing: Outing) {
+  shown = outing.scene()
+  moving = outing.at_rest(shown)
+  heads = moving.heads()
+  is_open = shown.mode != :whole
+  drawn = everyone(if is_open { shown.joined } else { heads.size })
+  standing = drawn.filter(it => shown.fate(it) != :packed)
+  for person in standing {
+    // A rolling ball passes over those whom it leaves behind, but an open one keeps clear of them.
+    for other in if is_open { drawn } else { standing } {
+      expect other == person or heads[person].gap_to(heads[other].center) >= heads[other].radius
+    }
+
+    if is_open {
+      expect heads[person].center.x + heads[person].radius <= moving.stage.width
+      expect moving.person_at(heads[person].center, shown.joined) == person
+    }
+  }
 }
