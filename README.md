@@ -39,6 +39,7 @@ Where the brief is silent, the page decides as follows.
 - The same day isn't later. So two people can invite each other, but they can't keep each other in the ball.
 - Founders are marked as such, and there may be several. They never melt, and are ranked apart from the others.
 - Someone who never had a route from a founder stands beside the ball, and isn't charged to anyone's absence. Nor does a lifted person count toward their own cost.
+- As many stand beside the open ball as have room for a whole face, earliest first, and the caption counts all who have no route on the date shown. On the hill, each date has room for three. Someone who's left out has no name or invitations in the picture, until Find in the table gives them a neighbor's spot. The Flagged list names all who have no route.
 - An invitation from oneself, or from a name that isn't in the record, is flagged too.
 - Names are compared without regard to case, and can't have a comma or a semicolon.
 - A member's color comes from their shortest route, and a tie goes to the inviter who joined first. The colors part where the routes first fork.

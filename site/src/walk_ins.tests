@@ -1,5 +1,6 @@
 import test_tabs { BrowserTab, TestColor, css }
-import ./layout/geometry { Point }
+import ./layout/geometry { Point, polar }
+import ./layout/stage { Stage }
 import ./visits {
   color_at, friends, let_it_draw, miriam_and, open_stage, open_still, start_with, tally,
 }
@@ -76,4 +77,38 @@ test "the caption counts all who have no route by the date shown, and the list n
 
   tab.click("Flagged (0)")
   expect tab.texts(css(".loose"))[0].words().list().count(it => it == "Guest") == 25
+}
+
+test "someone who's left out has no thread until they're found, and is then drawn" {
+  set_time_limit(120s)
+  late_rows = "Walt,2026-01-21,Zed\nZed,2026-01-27,Miriam"
+  tab = open_with_guests(more_rows: late_rows)
+  tab.click("Slice")
+  let_it_draw()
+  last = row_of(tab, 1)[0]
+  expect not has_red_arrow(tab, last)
+
+  tab.click("Find Walt")
+  let_it_draw()
+  expect has_red_arrow(tab, last) and has_whole_face(tab, last) and pick(tab, last) == ["Walt"]
+  tab.click("Close")
+  let_it_draw()
+  expect pick(tab, last) == ["Guest 16"]
+}
+
+// This looks round the top of a head, just outside its halo.
+fn has_red_arrow(tab: BrowserTab, head: Point) -> Bool {
+  any step in 0..40 {
+    color = color_at(tab, head.plus(polar(-0.08 * F64(step), 20.0 + F64(step % 2))))
+    color.r > color.b + 30 and color.g < 110
+  }
+}
+
+test "walk-ins who share a date have whole faces on the hill too" {
+  set_time_limit(120s)
+  tab = open_with_guests()
+  hill = Stage { ..open_stage(tab), opening: 0.0, travel: 2.0 }
+  for aside in [-20.67, 0.0, 20.67] {
+    expect has_whole_face(tab, hill.ground_at(hill.stop_at(2).x + aside).moved(0.0, -30.0))
+  }
 }

@@ -2,7 +2,7 @@
 import math { pi, tau }
 import ../rules/snowball { everyone }
 import ./geometry { Circle, Point, eased, mix }
-import ./places { Place, places_of }
+import ./places { Place, free_head_radius, places_of }
 import ./scene { Scene }
 import ./stage { Stage, stride }
 
@@ -10,16 +10,17 @@ const hop_seconds = 0.45
 pub const opening_seconds = 1.4
 pub const melting_seconds = 1.8
 
-// The radius of a head that's outside the ball, in pixels.
-const free_head_radius = 10.0
-
 // A person is `away` by 0 at their `seat` in the ball, and by 1 at their `perch` outside it.
 pub data Figure {
   seat: Circle = Circle {},
   perch: Point = Point {},
   away: F64 = 0.0,
   lump: Circle = Circle {},
+  has_room: Bool = true,
 }
+
+// Someone who has no room to stand is only seen as they hop.
+pub fn Figure.is_drawn(self) -> Bool { @has_room or @away < 1.0 }
 
 // Someone who is being dragged, and where the pointer has them.
 pub data Grip { person: Size, at: Point }
@@ -31,14 +32,15 @@ pub data Motion {
   grip: Grip? = none,
 }
 
-pub fn Motion.advance(edit self, scene: Scene, travel: F64, seconds: F64) {
+pub fn Motion.advance(edit self, scene: Scene, travel: F64, seconds: F64, spotlit: Size? = none) {
   opened = if scene.mode == :whole { -seconds } else { seconds }
   @stage.opening = (@stage.opening + opened / opening_seconds).clamp(0.0, 1.0)
   @move_ball(scene, travel, share_covered(seconds))
 
-  var wanted = places_of(scene, @stage)
+  var wanted = places_of(scene, @stage, spotlit)
   if @grip is some(it) and it.person < wanted.size { wanted[it.person] = :held(it.at) }
   if @figures.size != wanted.size { @figures = wanted.map(resting_at) }
+  for person, place in wanted { @figures[person].has_room = place is not :crowded_out(_) }
 
   // Those in the ball keep still until the last drop has fallen.
   @move_outsiders(wanted, seconds)
@@ -96,7 +98,11 @@ fn Motion.move_ball(edit self, scene: Scene, travel: F64, share: F64) {
 fn resting_at(place: Place) -> Figure {
   match place {
     :seat(seat) => Figure { seat }
-    :standing(perch) | :aloft(perch) | :puddle(perch) | :held(perch) => Figure { perch, away: 1.0 }
+    :standing(perch)
+      | :crowded_out(perch)
+      | :aloft(perch)
+      | :puddle(perch)
+      | :held(perch) => Figure { perch, away: 1.0 }
   }
 }
 
@@ -106,7 +112,7 @@ fn Figure.approach(edit self, place: Place, seconds: F64) {
       @seat = if @away == 1.0 { seat } else { @seat.toward(seat, share_covered(seconds / 2.0)) }
       @away = max(@away - seconds / hop_seconds, 0.0)
     }
-    :standing(perch) => {
+    :standing(perch) | :crowded_out(perch) => {
       @perch = perch
       @away = min(@away + seconds / hop_seconds, 1.0)
     }
@@ -139,6 +145,7 @@ pub fn Motion.heads(self) -> List<Circle> {
 // The person whose head is nearest to a point, among the first `shown`, if it's near enough.
 pub fn Motion.person_at(self, point: Point, shown: Size) -> Size? {
   all = @heads()
-  nearest = try everyone(min(shown, all.size)).min_by(it => all[it].gap_to(point))
+  drawn = everyone(min(shown, all.size)).filter(it => @figures[it].is_drawn())
+  nearest = try drawn.min_by(it => all[it].gap_to(point))
   if all[nearest].gap_to(point) < 10.0 { nearest } else { none }
 }

@@ -46,20 +46,31 @@ fn Outing.scene(self) -> Scene {
   scene_with(Snowball(people, []), @mode, stops[Int(@date) % stops.size].joined)
 }
 
-fn Outing.at_rest(self, shown: Scene) -> Motion {
+fn Outing.at_rest(self, shown: Scene, spotlit: Size) -> Motion {
   stage = Stage { width: 280.0 + 4.0 * F64(@width), height: 400.0 + 2.0 * F64(@height) }
   var moving = Motion { stage }
-  for _ in 0..2 { moving.advance(shown, 0.0, 60.0) }
+  for _ in 0..2 { moving.advance(shown, 0.0, 60.0, spotlit: spotlit) }
   moving
 }
 
-test "no standing figure covers another, and each beside the ball can be picked" (outing: Outing) {
+test "no standing figure covers another, and each beside the ball can be picked" (
+  outing: Outing,
+  picked: u8,
+) {
   shown = outing.scene()
-  moving = outing.at_rest(shown)
+  spotlit = Int(picked) % shown.joined
+  moving = outing.at_rest(shown, spotlit)
   heads = moving.heads()
   is_open = shown.mode != :whole
   drawn = everyone(if is_open { shown.joined } else { heads.size })
+    .filter(it => moving.figures[it].is_drawn())
+  expect drawn.has(spotlit) and shown.ball.those(:packed, shown.joined).all(it => drawn.has(it))
+
   standing = drawn.filter(it => shown.fate(it) != :packed)
+  if is_open {
+    expect standing.size >= min(shown.ball.those(:loose, shown.joined).size, 2)
+  }
+
   for person in standing {
     // A rolling ball passes over those whom it leaves behind, but an open one keeps clear of them.
     for other in if is_open { drawn } else { standing } {
@@ -71,4 +82,12 @@ test "no standing figure covers another, and each beside the ball can be picked"
       expect moving.person_at(heads[person].center, shown.joined) == person
     }
   }
+}
+
+test "three who share a date all stand on the hill, a face apart" {
+  outing = Outing { seeds: [], walk_ins: 2, date: 0, mode: :whole, width: 0, height: 0 }
+  moving = outing.at_rest(outing.scene(), 0)
+  heads = moving.heads()
+  expect moving.figures.map(it => it.is_drawn()) == [true, true, true]
+  expect [0, 2].all(it => heads[it].center.distance(heads[1].center) >= 20.0)
 }

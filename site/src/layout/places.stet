@@ -7,10 +7,23 @@ import ./stage { Stage, foreground, stride }
 // A standing singer's head is this far above the ground, in pixels.
 pub const standing_height = 30.0
 
-// A `seat` is in the ball's own coordinates, and the others are in pixels.
-pub type Place = seat(Circle) | standing(Point) | aloft(Point) | puddle(Point) | held(Point)
+// The radius of a head that's outside the ball, in pixels.
+pub const free_head_radius = 10.0
 
-pub fn places_of(scene: Scene, stage: Stage) -> List<Place> {
+// The width that a standing singer takes up, with a little to spare.
+const standing_room = 22.0
+
+// A `seat` is in the ball's own coordinates, and the others are in pixels. Someone who's
+// `crowded_out` would be standing, if there were room for their face.
+pub type Place =
+  | seat(Circle)
+  | standing(Point)
+  | crowded_out(Point)
+  | aloft(Point)
+  | puddle(Point)
+  | held(Point)
+
+pub fn places_of(scene: Scene, stage: Stage, spotlit: Size?) -> List<Place> {
   var places = seats_of(scene).map(it => Place.seat(it))
   spots = spots_on_hill(scene, stage)
   for person in scene.joined..places.size { places[person] = :standing(spots[person]) }
@@ -20,6 +33,8 @@ pub fn places_of(scene: Scene, stage: Stage) -> List<Place> {
     places[person] =
       :standing(spots[person].toward(spot_aside(stage, number, loose.size), stage.rest()))
   }
+
+  thin_out(edit places, spotlit)
 
   lifted = scene.ball.lifted.filter(it => it < scene.joined)
   for number, person in lifted {
@@ -39,6 +54,23 @@ pub fn places_of(scene: Scene, stage: Stage) -> List<Place> {
   places
 }
 
+// People stand from left to right, and this leaves out each who'd cover the face before theirs.
+// Someone in the spotlight takes that neighbor's spot instead, so that anyone can be found.
+fn thin_out(edit places: List<Place>, spotlit: Size?) {
+  var last: (Size, Point)? = none
+  for person in 0..places.size {
+    :standing(spot) = places[person] else continue
+    if last is some((neighbor, taken)) and spot.distance(taken) < 2.0 * free_head_radius {
+      (kept, left_out) = if person == spotlit { (person, neighbor) } else { (neighbor, person) }
+      places[kept] = :standing(taken)
+      places[left_out] = :crowded_out(spot)
+      last = (kept, taken)
+    } else {
+      last = (person, spot)
+    }
+  }
+}
+
 fn seats_of(scene: Scene) -> List<Circle> {
   if scene.lumps is some(packed) { return packed.cells.map(it => it.head()) }
 
@@ -50,7 +82,9 @@ fn spots_on_hill(scene: Scene, stage: Stage) -> List<Point> {
   var spots = List<Point>()
   for number, stop in scene.stops {
     party = stop.joined - spots.size
-    gap = min(22.0, stride * 0.8 / F64(party))
+
+    // Each date has room for three faces.
+    gap = min(standing_room, stride * 2.0 / 3.0 / F64(max(party - 1, 1)))
     for member in 0..party {
       x = stage.stop_at(number).x + (F64(member) - F64(party - 1) / 2.0) * gap
       spots.push(stage.ground_at(x).moved(0.0, -standing_height))
@@ -61,9 +95,12 @@ fn spots_on_hill(scene: Scene, stage: Stage) -> List<Point> {
 }
 
 // Those who never stuck are left behind on the hill, and come to watch when the ball is opened.
+// Any for whom the row has no room share its last spot.
 fn spot_aside(stage: Stage, number: Size, count: Size) -> Point {
-  gap = min(44.0, stage.width * 0.18 / F64(count))
-  x = stage.width * 0.95 - gap * F64(count - 1 - number)
+  room = stage.width * 0.18
+  spots = (room / standing_room).floor().to_int_clamped(1, count)
+  gap = min(44.0, room / F64(spots))
+  x = stage.width * 0.95 - gap * F64(max(spots - 1 - number, 0))
   stage.ground_at(x).moved(0.0, -standing_height)
 }
 

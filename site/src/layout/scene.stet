@@ -25,3 +25,9 @@ pub fn Scene.reach(self) -> F64 {
 
 // This is none for someone who has yet to join.
 pub fn Scene.fate(self, person: Size) -> Fate? { @ball.fates[..@joined].get(person) }
+
+// This counts all who have no route by now, whether or not there's room to draw them.
+pub fn Scene.loose_caption(self) -> Text? {
+  count = @ball.those(:loose, @joined).size
+  if count == 0 { none } else { "No route in: {count}" }
+}

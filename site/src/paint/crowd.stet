@@ -11,7 +11,7 @@ pub fn paint(pen: Pen, scene: Scene, motion: Motion, spotlit: Size?, seconds: F6
   heads = motion.heads()
   if spotlit is some(person) { paint_halos(pen, scene, heads, person) }
   for person, head in heads {
-    if not motion.stage.shows(head) { continue }
+    if not motion.figures[person].is_drawn() or not motion.stage.shows(head) { continue }
 
     // Those who have yet to join only show on the hill.
     opacity = if person < scene.joined { 1.0 } else { 1.0 - motion.stage.rest() }

@@ -5,7 +5,7 @@ import math { tau }
 import ../layout/places { puddle_center, puddle_width }
 import ../layout/stage { Stage, stride }
 import ../rules/snowball { Stop }
-import ./strokes { Pen, fill, font, snow, stroke, trace_line, write }
+import ./strokes { Pen, faded, fill, font, snow, stroke, trace_line, write }
 
 pub fn paint(pen: Pen, stage: Stage) {
   (left, right) = (stage.ground_at(0.0), stage.ground_at(stage.width))
@@ -38,10 +38,17 @@ pub fn paint_dates(pen: Pen, stage: Stage, stops: [Stop]) {
   }
 }
 
-pub fn paint_loose_sign(pen: Pen, stage: Stage) {
-  pen.font = font(12.0, weight: 500)
-  pen.text_align = :right
-  write(pen, "No route in", stage.ground_at(stage.width * 0.95 + 10.0).moved(0.0, 12.0), "#556199")
+// The sign is edged with snow, so that it can be read over a wide puddle's drops.
+pub fn paint_loose_sign(pen: Pen, stage: Stage, caption: Str) {
+  at = stage.ground_at(stage.width * 0.95 + 10.0).moved(0.0, 12.0)
+  faded(pen, stage.cut(), () => {
+    pen.font = font(12.0, weight: 500)
+    pen.text_align = :right
+    pen.stroke_style = "#eaeefd"
+    pen.line_width = 6
+    pen.stroke_text(caption, at.x, at.y)
+    write(pen, caption, at, "#556199")
+  })
 }
 
 // The puddle spreads as its `drops` fall, and `fallen` is the share of them that have.

@@ -1,6 +1,7 @@
 // The branching invitations, on the face of the slice.
 import browser
 import ../layout/geometry { Circle, Point }
+import ../layout/motion { Motion }
 import ../layout/scene { Scene }
 import ../layout/threads { Thread }
 import ./colors { tint_of }
@@ -10,9 +11,11 @@ const spare_color = "#4a5488"
 const late_color = "#d81e3f"
 
 // With someone in the spotlight, only their route and their own invitations stay bright.
-pub fn paint(pen: Pen, scene: Scene, heads: [Circle], spotlit: Size?) {
+pub fn paint(pen: Pen, scene: Scene, motion: Motion, heads: [Circle], spotlit: Size?) {
   route = spotlit.map(it => scene.ball.routes.route(it)) else []
   for thread in scene.threads {
+    if not [thread.inviter, thread.invited].all(it => motion.figures[it].is_drawn()) { continue }
+
     is_bright = spotlit is none
       or spotlit == thread.inviter
       or spotlit == thread.invited

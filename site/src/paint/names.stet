@@ -14,6 +14,7 @@ const longest_name = 20
 
 pub fn paint(pen: Pen, scene: Scene, motion: Motion, heads: [Circle], spotlit: Size?) {
   var named = everyone(heads.size)
+    .filter(it => motion.figures[it].is_drawn())
     .filter(it => (it == spotlit or is_named(scene, motion, it)) and motion.stage.shows(heads[it]))
   if scene.mode != :whole
       and is_puddle_crowded(motion.stage, scene.ball.those(:melted, scene.joined).size) {

@@ -25,9 +25,13 @@ pub fn paint(pen: Pen, scene: Scene, motion: Motion, spotlit: Size?, seconds: F6
   heads = motion.heads()
   threads_opacity = min(stage.cut() * 2.0, 1.0 - motion.lumpiness * 2.0)
   magnified(pen, stage, () => paint_cut_face(pen, scene, motion))
-  faded(pen, threads_opacity, () => invitations.paint(pen, scene, heads, spotlit))
+  faded(pen, threads_opacity, () => invitations.paint(pen, scene, motion, heads, spotlit))
   crowd.paint(pen, scene, motion, spotlit, seconds)
   magnified(pen, stage, () => ball.paint_shell(pen, stage))
+  if scene.loose_caption() is some(caption) {
+    magnified(pen, stage, () => hill.paint_loose_sign(pen, stage, caption))
+  }
+
   names.paint(pen, scene, motion, heads, spotlit)
 }
 
@@ -46,9 +50,6 @@ fn paint_setting(pen: Pen, scene: Scene, motion: Motion, seconds: F64) {
   backdrop.paint_snowfall(pen, stage, seconds)
   hill.paint(pen, stage)
   faded(pen, 1.0 - stage.rest(), () => hill.paint_dates(pen, stage, scene.stops))
-  if scene.ball.fates[..scene.joined].has(:loose) {
-    faded(pen, stage.cut(), () => hill.paint_loose_sign(pen, stage))
-  }
 
   melted = scene.ball.those(:melted, scene.joined)
   if melted.is_empty() { return }

@@ -19,7 +19,7 @@ pub var pressed: Size? = none
 
 pub fn advance(width: F64, height: F64, seconds: F64) {
   (@moving.stage.width, @moving.stage.height) = (width, height)
-  @moving.advance(explorer.scene, timeline.travel, seconds)
+  @moving.advance(explorer.scene, timeline.travel, seconds, spotlit: selection.spotlit)
 }
 
 fn point_of(event: PointerEvent) -> Point { Point { x: event.x, y: event.y } }

@@ -47,6 +47,7 @@ pub view Hillside() {
   <canvas
     role="img"
     aria-label="A snowball of {explorer.packed.size.with_noun("member", "members")}"
+    aria-description={explorer.scene.loose_caption()}
     class.over-someone={selection.hovered is not none}
     class.zoomed={handling.magnification > 1.0}
     class.holding={handling.moving.grip is not none}
