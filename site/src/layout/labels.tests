@@ -21,3 +21,20 @@ test "a name goes beside its head if the room below is taken" {
   expect arrange(wanted, heads, 300.0).map(it => it.center)
     == [Point { x: 120.0, y: 66.0 }, Point { x: 69.0, y: 50.0 }]
 }
+
+// In a row of standing figures, those whose name is nearer to someone else's head than their own.
+fn misnamed(widths: [F64], gap: F64) -> List<Size> {
+  heads = List.filled_by(widths.size, it => Circle {
+    center: Point { x: 100.0 + gap * F64(it), y: 50.0 },
+    radius: 10.0,
+  })
+
+  wanted = List.filled_by(widths.size, it => Label { person: it, width: widths[it], side: :above })
+  arrange(wanted, heads, 1000.0)
+    .filter(label => heads.min_by(it => it.gap_to(label.center)) != heads[label.person])
+    .map(it => it.person)
+}
+
+test "in a full row of guests, no name is over the next guest's head" {
+  expect misnamed([44.0, 50.0, 50.0, 50.0], 22.0) == []
+}
