@@ -38,3 +38,7 @@ fn misnamed(widths: [F64], gap: F64) -> List<Size> {
 test "in a full row of guests, no name is over the next guest's head" {
   expect misnamed([44.0, 50.0, 50.0, 50.0], 22.0) == []
 }
+
+test "in any standing row, each name is nearest to its own head" (widths: List<u8>, spare: u8) {
+  expect misnamed(widths.map(it => 10.0 + F64(it % 120)), 20.0 + F64(spare % 25)) == []
+}
