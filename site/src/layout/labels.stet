@@ -24,6 +24,7 @@ pub fn arrange(wanted: [Label], heads: [Circle], stage_width: F64) -> List<Label
       it.width / 2.0 <= it.center.x <= stage_width - it.width / 2.0
         and not placed.any(other => it.overlaps(other))
         and not heads.any(head => it.covers(head))
+        and not (it.side == :above and it != choices[0] and it.has_strayed(heads))
     })
 
     if choice is some(it) { placed.push(it) } else if label.must_show { placed.push(choices[0]) }
@@ -56,4 +57,10 @@ fn Label.covers(self, head: Circle) -> Bool {
   across = max((@center.x - head.center.x).abs() - @width / 2.0, 0.0)
   down = max((@center.y - head.center.y).abs() - label_height / 2.0, 0.0)
   across * across + down * down < head.radius * head.radius
+}
+
+// A name that's moved along a standing row seems to belong to whichever head is then nearest.
+fn Label.has_strayed(self, heads: [Circle]) -> Bool {
+  own_gap = heads[@person].gap_to(@center)
+  heads.count(it => it.gap_to(@center) <= own_gap) > 1
 }

@@ -39,6 +39,10 @@ test "in a full row of guests, no name is over the next guest's head" {
   expect misnamed([44.0, 50.0, 50.0, 50.0], 22.0) == []
 }
 
+test "a short name doesn't go between two heads, if it would be nearer the wrong one" {
+  expect misnamed([51.0, 12.0, 10.0], 35.0) == []
+}
+
 test "in any standing row, each name is nearest to its own head" (widths: List<u8>, spare: u8) {
   expect misnamed(widths.map(it => 10.0 + F64(it % 120)), 20.0 + F64(spare % 25)) == []
 }
