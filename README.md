@@ -57,12 +57,17 @@ These hold for any list of people, whenever the call returns. That it returns is
 - The inviters who are picked out as late are exactly those who joined later.
 - The ranking has everyone whose absence costs somebody, with that cost, costliest first.
 - A record can't hold two members of the same name.
+- Once a list's rows have been merged into members, a list with a marked founder is left as it is. Otherwise the only founder is the earliest joiner whom nobody invited, and the first listed if several share that day. If everyone was invited, there's none.
 
 ## What's only tested
 
 - Matching the record's names to people, sorting them by date, and turning late inviters into the flags that show.
 - Cutting the results off at a date, picking the route that colors someone, and nesting the lumps. On generated choirs, these are compared with the proved functions.
 - That the layers round the core have equal areas, and that a lump encloses just its owner and those who'd melt without them, also on generated choirs.
+- That merging rows keeps the members in the order of their first rows. Generated lists are read under several sets of names, and have to give the same founder.
+- That twelve routes and a founder differ in color on the layers, the hats and the key. Every pair is measured in Oklab, which stands for ordinary color vision and not for color blindness.
+- That the key shows or counts every route, in four sizes of window.
+- That no standing figure covers another, and that each beside the ball can be picked, on generated choirs and canvases.
 - Reading and writing CSV, editing, undo and saving, with two tabs too.
 - What the page shows. Page tests compare its figures and lists with answers worked out by hand, read colors back from the canvas, and drag with a mouse and a finger. The largest choir tried has 511 members, which animated at 13 to 36 frames a second with no GPU.
 
