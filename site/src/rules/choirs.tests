@@ -54,3 +54,53 @@ pub fn roster_of(members: [Member]) -> Roster {
 
   choir
 }
+
+// Each person's own name, and two other ways to type it.
+const spellings: List<List<Text>> = [
+  ["Ann", "ann", "ANN"],
+  ["Ann Lee", "ann lee", "ANN LEE"],
+  ["Bo", "bo", "bO"],
+  ["Cy", "cy", "CY"],
+  ["Tomás", "TOMÁS", "Toma\u{301}s"],
+  ["Zoe", "zoe", "ZOE"],
+  ["Zoë", "zoë", "ZOE\u{308}"],
+]
+
+// A generated name. A model goes by `who` it means, and so never has to compare names.
+pub data Mention { person: u8, spelling: u8 }
+
+pub fn Mention.who(self) -> Size { Int(@person) % spellings.size }
+pub fn Mention.spelled(self) -> Text { spellings[@who()][Int(@spelling) % 3] }
+
+// A generated member. There are few people and days, so that many invitations are late or tied.
+pub data Entry { person: u8, date: u8, role: u8, invited_by: List<Mention> }
+
+pub fn Entry.who(self) -> Size { Int(@person) % spellings.size }
+pub fn Entry.name(self) -> Text { spellings[@who()][0] }
+pub fn Entry.day(self) -> Int { 1 + Int(@date) % 3 }
+pub fn Entry.is_founder(self) -> Bool { @role % 4 == 1 }
+
+// The first mention of each inviter.
+pub fn Entry.inviters(self) -> List<Mention> {
+  var kept = List<Mention>()
+  for mention in @invited_by {
+    if kept.all(it => it.who() != mention.who()) { kept.push(mention) }
+  }
+
+  kept
+}
+
+pub fn Entry.member(self) -> Member {
+  typed = @invited_by.map(it => it.spelled()).join("; ")
+  member(@name(), @day(), typed, is_founder: @is_founder())
+}
+
+// The first entry for each person.
+pub fn first_entries(entries: [Entry]) -> List<Entry> {
+  var kept = List<Entry>()
+  for entry in entries {
+    if kept.all(it => it.who() != entry.who()) { kept.push(entry) }
+  }
+
+  kept
+}
