@@ -80,6 +80,15 @@ fn Roster.replace_inviter(edit self, name: Str, replacement: Name?) {
 // On one day, founders come first, and the rest go by name.
 pub fn Roster.in_order_of_joining(self) -> List<Member> {
   claim is_permutation(result, @members.values())
+  claim every later in 0..result.size {
+    every earlier in 0..later { result[earlier].joined <= result[later].joined }
+  }
+
+  claim every later in 0..result.size {
+    every earlier in 0..later {
+      name_key(result[earlier].name) != name_key(result[later].name)
+    }
+  }
 
   @members.values().sorted_by(it => (it.joined, not it.is_founder, it.name[..]))
 }

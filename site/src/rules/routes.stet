@@ -7,6 +7,18 @@ part route_lemmas
 
 pub data Person { name: Text, joined: Date, is_founder: Bool, inviters: List<Size> }
 
+pub spec fn is_in_order_of_joining(people: [Person]) -> Bool {
+  every later in 0..people.size {
+    every earlier in 0..later { people[earlier].joined <= people[later].joined }
+  }
+}
+
+pub spec fn are_inviters_listed(people: [Person]) -> Bool {
+  every person in people {
+    every inviter in person.inviters { inviter < people.size }
+  }
+}
+
 // An invitation carries no credit if its sender joined later. The same day isn't later.
 pub fn carries_credit(inviter: Person, invited: Person) -> Bool {
   claim result == not (inviter.joined > invited.joined)
