@@ -45,6 +45,16 @@ pub fn Dependence.cost(self, person: Size, joined: Size) -> Size {
 
 pub data Standing { key person: Size, cost: Size }
 
+// Those who tie have to be in order of joining, so no standing can be there twice.
+pub spec fn is_costliest_first(standings: [Standing]) -> Bool {
+  every place, lower in standings {
+    every above in 0..place {
+      standings[above].cost > lower.cost
+        or (standings[above].cost == lower.cost and standings[above].person < lower.person)
+    }
+  }
+}
+
 // Everyone among the first `joined` people whose absence would cost somebody, costliest first.
 pub fn Dependence.ranking(self, joined: Size) -> List<Standing> {
   require joined <= @dependents.size
@@ -57,13 +67,19 @@ pub fn Dependence.ranking(self, joined: Size) -> List<Standing> {
   }
 
   claim every place in 1..result.size { result[place - 1].cost >= result[place].cost }
+  claim is_costliest_first(result)
 
   var standings = List<Standing>()
   for person in 0..joined {
+    invariant every it in standings { it.person < person }
+    invariant every later in 0..standings.size {
+      every earlier in 0..later { standings[earlier].person != standings[later].person }
+    }
+
     cost = @cost(person, joined)
     if cost > 0 { standings.push(Standing { person, cost }) }
   }
 
-  standings.sort_by(it => -it.cost)
+  standings.sort_by(it => (-it.cost, it.person))
   standings
 }

@@ -125,3 +125,16 @@ proof fn routes_carry_over(
     }
   }
 }
+
+proof fn route_was_there_before(people: [Person], absent: [Size], person: Size, steps: Int) {
+  claim if is_within(people, absent, person, steps) { is_within(people, [], person, steps) }
+  decreases steps
+
+  if steps > 0 and person < people.size {
+    prove every inviter in people[person].inviters {
+      if is_within(people, absent, inviter, steps - 1) { is_within(people, [], inviter, steps - 1) }
+    } by {
+      route_was_there_before(people, absent, inviter, steps - 1)
+    }
+  }
+}

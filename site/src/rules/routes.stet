@@ -136,6 +136,17 @@ pub fn melted_by(people: [Person], absent: [Size], lifted: Size) -> List<Size> {
   melted
 }
 
+// Lifting people out never brings anyone into the ball.
+pub proof fn lifting_lets_nobody_in(people: [Person], absent: [Size], person: Size) {
+  claim if has_route(people, absent, person) { has_route(people, [], person) }
+
+  prove every steps: Steps {
+    if is_within(people, absent, person, steps.count) { is_within(people, [], person, steps.count) }
+  } by {
+    route_was_there_before(people, absent, person, steps.count)
+  }
+}
+
 // Adding invitations from people who joined later, or repeating ones that are there, changes
 // nobody's place in the ball.
 pub proof fn late_and_repeated_invitations_change_nothing(

@@ -1,8 +1,11 @@
 // All that the page knows about a choir while some of its members are lifted out.
 import time { Date }
-import ./dependence { Dependence }
+import ./dependence { Dependence, Standing, is_costliest_first }
 import ./lineage { Lineage }
-import ./routes { Person, carries_credit, has_route, reached }
+import ./routes {
+  Person, are_inviters_listed, carries_credit, has_route, lifting_lets_nobody_in, melted_by,
+  reached,
+}
 
 // Someone who's `loose` never had a route from a founder, so they never stuck to the ball.
 pub type Fate = packed | lifted | melted | loose
@@ -19,9 +22,16 @@ pub type Snowball {
   pub readonly dependence: Dependence,
   fork: Size,
 }
+  // Its dependence is that of its own people and lifts.
+  claim @dependence.dependents.size == @people.size
+  claim every person in 0..@people.size {
+    @dependence.dependents[person] == melted_by(@people, @lifted, person)
+  }
 
 pub fn Snowball.new(people: [Person], lifted: [Size]) -> Snowball {
+  proved require are_inviters_listed(people)
   claim result.people == people and result.fates.size == people.size
+  claim result.lifted == lifted
   claim every person in 0..people.size {
     (result.fates[person] == :packed) == has_route(people, lifted, person)
   }
@@ -31,6 +41,18 @@ pub fn Snowball.new(people: [Person], lifted: [Size]) -> Snowball {
       == (not lifted.has(person)
         and has_route(people, [], person)
         and not has_route(people, lifted, person))
+  }
+
+  claim every person in 0..people.size { (result.fates[person] == :lifted) == lifted.has(person) }
+  claim every person in 0..people.size {
+    (result.fates[person] == :loose)
+      == (not lifted.has(person) and not has_route(people, [], person))
+  }
+
+  prove every person in 0..people.size {
+    if has_route(people, lifted, person) { has_route(people, [], person) }
+  } by {
+    lifting_lets_nobody_in(people, lifted, person)
   }
 
   first_routes = Lineage(people, [])
@@ -74,6 +96,46 @@ pub fn Snowball.those(self, wanted: Fate, joined: Size) -> List<Size> {
   }
 
   found
+}
+
+// How many of the first `joined` people would melt if this one were lifted out too.
+spec fn Snowball.at_stake(self, person: Size, joined: Size) -> Int {
+  melted_by(@people, @lifted, person).filter(it => it < joined).size
+}
+
+// The ranking of the first `joined` people, without the founders.
+pub fn Snowball.contenders(self, joined: Size) -> List<Standing> {
+  require joined <= @people.size
+  claim every it: Standing {
+    result.has(it)
+      == (it.person < joined
+        and not @people[it.person].is_founder
+        and it.cost == @at_stake(it.person, joined)
+        and it.cost > 0)
+  }
+
+  claim is_costliest_first(result)
+
+  @dependence.ranking(joined).filter(it => not @people[it.person].is_founder)
+}
+
+// Founders aside, all whose absence would cost more than nothing, and no less than anyone else's.
+pub fn Snowball.most_missed(self, joined: Size) -> List<Standing> {
+  require joined <= @people.size
+  claim every it: Standing {
+    result.has(it)
+      == (it.person < joined
+        and not @people[it.person].is_founder
+        and it.cost == @at_stake(it.person, joined)
+        and it.cost > 0
+        and every rival in 0..joined {
+          @people[rival].is_founder or @at_stake(rival, joined) <= it.cost
+        })
+  }
+
+  contenders = @contenders(joined)
+  most = contenders.first()?.cost else return []
+  contenders.filter(it => it.cost == most)
 }
 
 // The number of the branch that colors someone. Those who have left keep the one that they had.

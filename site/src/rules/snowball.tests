@@ -38,3 +38,11 @@ test "if a founder invited just one friend, the colors part where the routes do"
   ball = Snowball([founder(1), singer(2, [0]), singer(3, [1]), singer(4, [1]), singer(5, [3])], [])
   expect everyone(5).map(it => ball.branch(it)) == [none, 0, 1, 2, 2]
 }
+
+test "the most missed are all who tie for it by that date, and never a founder" {
+  (whole, without_one) = (Snowball(choir(), []), Snowball(choir(), [1]))
+  expect whole.most_missed(4) == []
+  expect whole.most_missed(6) == [Standing { person: 1, cost: 1 }]
+  expect whole.most_missed(7).map(it => it.person) == [1, 2]
+  expect without_one.most_missed(7) == [Standing { person: 2, cost: 2 }]
+}

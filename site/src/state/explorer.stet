@@ -22,7 +22,8 @@ pub live branches = everyone(@ball.people.size).map(it => @ball.branch(it))
 pub live packed = @ball.those(:packed, timeline.joined)
 pub live melted = @ball.those(:melted, timeline.joined)
 pub live ranking = @ball.dependence.ranking(timeline.joined)
-pub live contenders = @ranking.filter(it => not @ball.people[it.person].is_founder)
+pub live contenders = @ball.contenders(timeline.joined)
+pub live most_missed = @ball.most_missed(timeline.joined)
 
 live layers = layers_of(@ball)
 live all_threads = threads_of(@ball, @layers)

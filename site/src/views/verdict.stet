@@ -3,8 +3,8 @@ import ../state/explorer
 import ./wording { listed }
 
 pub view Verdict() {
-  most = explorer.contenders.first()?.cost else return
-  leaders = explorer.contenders.filter(it => it.cost == most).map(it => it.person)
+  most = explorer.most_missed.first()?.cost else return
+  leaders = explorer.most_missed.map(it => it.person)
 
   <div class="verdict" role="status">
     <p>"Founders aside, the most missed"</p>
