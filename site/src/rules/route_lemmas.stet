@@ -138,3 +138,29 @@ proof fn route_was_there_before(people: [Person], absent: [Size], person: Size, 
     }
   }
 }
+
+proof fn route_is_among_earlier(
+  people: [Person],
+  joined: Size,
+  absent: [Size],
+  person: Size,
+  steps: Int,
+) {
+  require person < joined <= people.size
+  require every later in joined..people.size { people[later].joined > people[person].joined }
+  claim is_within(people, absent, person, steps)
+    == is_within(people[..joined], absent, person, steps)
+  decreases steps
+
+  if steps > 0 {
+    prove every inviter in people[person].inviters {
+      if inviter < people.size and people[inviter].joined <= people[person].joined {
+        inviter < joined
+          and is_within(people, absent, inviter, steps - 1)
+            == is_within(people[..joined], absent, inviter, steps - 1)
+      }
+    } by {
+      route_is_among_earlier(people, joined, absent, inviter, steps - 1)
+    }
+  }
+}

@@ -147,6 +147,26 @@ pub proof fn lifting_lets_nobody_in(people: [Person], absent: [Size], person: Si
   }
 }
 
+// Those who join after a date make no difference to those who had joined by it. That's why the page
+// can work out the whole record once, and cut the answers off at the date that it shows.
+pub proof fn later_joiners_change_nothing(
+  people: [Person],
+  joined: Size,
+  absent: [Size],
+  person: Size,
+) {
+  require person < joined <= people.size
+  require every later in joined..people.size { people[later].joined > people[person].joined }
+  claim has_route(people, absent, person) == has_route(people[..joined], absent, person)
+
+  prove every steps: Steps {
+    is_within(people, absent, person, steps.count)
+      == is_within(people[..joined], absent, person, steps.count)
+  } by {
+    route_is_among_earlier(people, joined, absent, person, steps.count)
+  }
+}
+
 // Adding invitations from people who joined later, or repeating ones that are there, changes
 // nobody's place in the ball.
 pub proof fn late_and_repeated_invitations_change_nothing(

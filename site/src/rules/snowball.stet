@@ -3,8 +3,8 @@ import time { Date }
 import ./dependence { Dependence, Standing, is_costliest_first }
 import ./lineage { Lineage }
 import ./routes {
-  Person, are_inviters_listed, carries_credit, has_route, lifting_lets_nobody_in, melted_by,
-  reached,
+  Person, are_inviters_listed, carries_credit, has_route, is_in_order_of_joining,
+  lifting_lets_nobody_in, melted_by, reached,
 }
 
 // Someone who's `loose` never had a route from a founder, so they never stuck to the ball.
@@ -170,8 +170,28 @@ pub fn Snowball.inviters_of(self, invited: Size) -> List<Size> {
 pub data Stop { date: Date, joined: Size }
 
 pub fn stops_of(people: [Person]) -> List<Stop> {
+  proved require is_in_order_of_joining(people)
+
+  // Each stop takes in exactly those who had joined by its date.
+  claim every stop in result {
+    0 < stop.joined <= people.size
+      and people[stop.joined - 1].joined == stop.date
+      and every position, person in people {
+        (position < stop.joined) == (person.joined <= stop.date)
+      }
+  }
+
+  // Each day on which somebody joined has one stop, in order.
+  claim every person in people { result.any(stop => stop.date == person.joined) }
+  claim every number in 1..result.size { result[number - 1].date < result[number].date }
+
   var stops = List<Stop>()
   for position, person in people {
+    invariant every earlier in 0..position {
+      stops.any(stop => stop.date == people[earlier].joined)
+        or (position < people.size and people[position].joined == people[earlier].joined)
+    }
+
     if people.get(position + 1)?.joined != person.joined {
       stops.push(Stop { date: person.joined, joined: position + 1 })
     }
