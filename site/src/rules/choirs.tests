@@ -104,3 +104,30 @@ pub fn first_entries(entries: [Entry]) -> List<Entry> {
 
   kept
 }
+
+// A generated choir in which nearly everyone has several routes, and up to three are lifted out. It
+// begins with a chain, so that the routes may part some way from the founder.
+pub data Tangle { chain: u8, seeds: List<Seed>, lifts: List<u8> }
+
+pub fn Tangle.people(self) -> List<Person> {
+  var people: List<Person> = [founder(1)], day = 1
+  chain = Int(@chain) % 3
+  for last in 0..chain { people.push(singer(1, [last])) }
+
+  size = min(@seeds.size, 20)
+  for count, seed in @seeds[..size] {
+    day += Int(seed.gap) % 2
+    (first, second, third) = seed.inviters
+    (recent, earlier) = (max(count - Int(first) % 3, 0), Int(second) % (count + 1))
+    var inviters: List<Size> = [chain + recent, chain + earlier, chain + Int(third) % (size + 1)]
+    inviters.truncate([2, 3, 1][Int(seed.role) % 3])
+    people.push(Person { ..singer(day, inviters), is_founder: seed.role % 23 == 22 })
+  }
+
+  people
+}
+
+pub fn Tangle.lifted(self) -> List<Size> {
+  size = @people().size
+  @lifts[..min(@lifts.size, 3)].map(it => Size((Int(it) + 1) % size))
+}

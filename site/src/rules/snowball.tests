@@ -1,4 +1,4 @@
-import ./choirs { founder, march, singer }
+import ./choirs { Tangle, founder, march, singer }
 
 fn choir() -> List<Person> {
   [
@@ -45,4 +45,48 @@ test "the most missed are all who tie for it by that date, and never a founder" 
   expect whole.most_missed(6) == [Standing { person: 1, cost: 1 }]
   expect whole.most_missed(7).map(it => it.person) == [1, 2]
   expect without_one.most_missed(7) == [Standing { person: 2, cost: 2 }]
+}
+
+// Each person's route from a founder as README.md gives it, or an empty list if they have none.
+// This tries every invitation again and again, and keeps any route that's better.
+fn best_routes(people: [Person], lifted: [Size]) -> List<List<Size>> {
+  var best = List.filled(people.size, List<Size>())
+  for _ in people {
+    for invited, person in people {
+      if lifted.has(invited) { continue }
+      inviter = person.inviters
+        .filter(it => people[it].joined <= person.joined and not best[it].is_empty())
+        .min_by(it => (best[it].size, people[it].joined, it))
+      if person.is_founder {
+        best[invited] = [invited]
+      } else if inviter is some(it) {
+        best[invited] = best[it] + [invited]
+      }
+    }
+  }
+
+  best
+}
+
+test "in any choir, a member's color comes from their shortest route, up to the first fork" (
+  tangle: Tangle,
+) {
+  (people, lifted) = (tangle.people(), tangle.lifted())
+  (before, after) = (best_routes(people, []), best_routes(people, lifted))
+  lengths = before.map(it => it.size)
+  forked = lengths.filter(length => length > 1 and lengths.count(it => it == length) > 1)
+  shared = forked.min() else 2
+
+  // Each route that ends by the fork has the next color, in order of joining.
+  heads = everyone(people.size).filter(it => 1 < lengths[it] <= shared)
+  ball = Snowball(people, lifted)
+  expect ball.heads == heads
+  for person, remaining in after {
+    expect remaining.is_empty() or ball.routes.route(person) == remaining
+    expect ball.is_rerouted(person) == (not remaining.is_empty() and remaining != before[person])
+
+    route = if remaining.is_empty() { before[person] } else { remaining }
+    head = if route.size < 2 { none } else { route[..min(shared, route.size)].last() }
+    expect ball.branch(person).map(it => heads[it]) == head
+  }
 }
