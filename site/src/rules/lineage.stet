@@ -1,42 +1,179 @@
 // Picks one route back to a founder for each person, which is the one that colors them.
-import ./routes { Person, carries_credit }
+import ./routes {
+  Person, are_inviters_listed, carries_credit, has_route, is_within, no_route_is_longer,
+  one_more_step,
+}
 
 // A person's sponsor is the inviter on their shortest route. If routes tie, it's the inviter who
-// joined first. Founders have none, and nor do those who have no route.
-pub type Lineage { pub readonly sponsors: List<Size?> }
+// joined first. Founders have none, and nor do those who have no route. A person's depth is the
+// number of invitations on their route.
+pub type Lineage { pub readonly sponsors: List<Size?>, depths: List<Size> }
+  claim @depths.size == @sponsors.size
+  // So a route can't go round in a circle.
+  claim every person in 0..@sponsors.size { is_below_sponsor(@sponsors, @depths, person) }
+
+spec fn is_below_sponsor(sponsors: [Size?], depths: [Size], person: Size) -> Bool {
+  sponsor = sponsors[person] else return depths[person] == 0
+  sponsor < depths.size and depths[person] == depths[sponsor] + 1
+}
+
+// Whether this inviter gives a person a route of at most `steps` invitations.
+spec fn leads_in(
+  people: [Person],
+  absent: [Size],
+  inviter: Size,
+  person: Size,
+  steps: Int,
+) -> Bool {
+  people[person].inviters.has(inviter)
+    and inviter < people.size
+    and people[inviter].joined <= people[person].joined
+    and is_within(people, absent, inviter, steps - 1)
+}
+
+// Whether a person's shortest route has `depth` invitations, and `sponsor` is the first in the list
+// to give them one that short. Only a founder needs none.
+spec fn is_best_way_in(
+  people: [Person],
+  absent: [Size],
+  person: Size,
+  sponsor: Size?,
+  depth: Size,
+) -> Bool {
+  is_within(people, absent, person, depth)
+    and not is_within(people, absent, person, depth - 1)
+    and if sponsor is some(inviter) {
+      leads_in(people, absent, inviter, person, depth)
+        and every earlier in 0..inviter { not leads_in(people, absent, earlier, person, depth) }
+    } else {
+      people[person].is_founder
+    }
+}
+
+pub spec fn Lineage.is_shortest(self, people: [Person], absent: [Size]) -> Bool {
+  @sponsors.size == people.size and every person in 0..people.size {
+    if has_route(people, absent, person) {
+      is_best_way_in(people, absent, person, @sponsors[person], @depths[person])
+    } else {
+      @sponsors[person] is none
+    }
+  }
+}
 
 pub fn Lineage.new(people: [Person], absent: [Size]) -> Lineage {
-  var sponsors = List<Size?>.filled(people.size, none)
+  proved require are_inviters_listed(people)
+  claim result.is_shortest(people, absent)
+
+  var sponsors = List<Size?>.filled(people.size, none), depths = List<Size>.filled(people.size, 0)
   var is_in = List.filled_by(people.size, it => people[it].is_founder and not absent.has(it))
+  var depth: Size = 0
 
   // Each round finds those who are one invitation further from a founder.
   loop {
-    var found = List<Size>()
-    for position, person in people {
-      if is_in[position] or absent.has(position) { continue }
-      sponsors[position] =
-        person.inviters.filter(it => is_in[it] and carries_credit(people[it], person)).min()
-      if sponsors[position] is not none { found.push(position) }
+    invariant sponsors.size == people.size
+      and depths.size == people.size
+      and is_in.size == people.size
+    invariant every p in 0..people.size { is_in[p] == is_within(people, absent, p, depth) }
+    invariant every p in 0..people.size { is_below_sponsor(sponsors, depths, p) }
+    invariant every p in 0..people.size {
+      if sponsors[p] is some(it) { is_in[p] and is_in[it] }
     }
 
-    if found.is_empty() { return Lineage { sponsors } }
-    for position in found { is_in[position] = true }
+    invariant every p in 0..people.size {
+      if is_in[p] {
+        is_best_way_in(people, absent, p, sponsors[p], depths[p])
+          and (depths[p] == depth or is_within(people, absent, p, depth - 1))
+      }
+    }
+
+    was_in = copy is_in
+    for person in 0..people.size {
+      invariant sponsors.size == people.size
+        and depths.size == people.size
+        and is_in.size == people.size
+      invariant every p in 0..person { is_in[p] == is_within(people, absent, p, depth + 1) }
+      invariant every p in person..people.size { is_in[p] == was_in[p] }
+      invariant every p in 0..people.size { is_below_sponsor(sponsors, depths, p) }
+      invariant every p in 0..people.size {
+        if sponsors[p] is some(it) { is_in[p] and was_in[it] }
+      }
+
+      invariant every p in 0..people.size {
+        if was_in[p] {
+          is_in[p] and (depths[p] == depth or is_within(people, absent, p, depth - 1))
+        }
+      }
+
+      invariant every p in 0..people.size {
+        if is_in[p] {
+          is_best_way_in(people, absent, p, sponsors[p], depths[p])
+            and (was_in[p] or depths[p] == depth + 1)
+        }
+      }
+
+      proof one_more_step(people, absent, person, depth)
+      if was_in[person] or absent.has(person) { continue }
+      sponsor = first_inviter(people, was_in, person) else continue
+      prove depths[sponsor] == depth
+      sponsors[person] = sponsor
+      depths[person] = depth + 1
+      is_in[person] = true
+    }
+
+    if is_in == was_in {
+      proof no_route_is_longer(people, absent, is_in, depth)
+      return Lineage { sponsors, depths }
+    }
+
+    depth += 1
   }
+}
+
+// The first in the list who is in, and whose invitation to this person carries credit.
+fn first_inviter(people: [Person], is_in: [Bool], person: Size) -> Size? {
+  proved require person < people.size and is_in.size == people.size and are_inviters_listed(people)
+  claim if result is some(it) {
+    people[person].inviters.has(it) and is_in[it] and people[it].joined <= people[person].joined
+  }
+
+  claim every inviter in people[person].inviters {
+    if is_in[inviter] and people[inviter].joined <= people[person].joined {
+      result is some(it) and it <= inviter
+    }
+  }
+
+  people[person].inviters
+    .filter(it => is_in[it] and carries_credit(people[it], people[person]))
+    .min()
 }
 
 // The people from a founder down to this one.
 pub fn Lineage.route(self, person: Size) -> List<Size> {
+  require person < @sponsors.size
+  claim result.size == @depths[person] + 1 and result.last() == person
+  claim every step, it in result { it < @sponsors.size and @depths[it] == step }
+  claim every step in 1..result.size { @sponsors[result[step]] == result[step - 1] }
+
   var route: List<Size> = [person]
-  while @sponsors[route[route.size - 1]] is some(sponsor) { route.push(sponsor) }
+  while @sponsors[route[route.size - 1]] is some(sponsor) {
+    invariant route.size > 0 and route[0] == person
+    invariant every step, it in route {
+      it < @sponsors.size and @depths[it] + step == @depths[person]
+    }
+
+    invariant every step in 1..route.size { @sponsors[route[step - 1]] == route[step] }
+
+    route.push(sponsor)
+  }
+
   route.reversed()
 }
 
 // How many invitations from a founder the routes first part. If a founder only ever invited one
 // friend, branches that began any nearer would give the whole ball one color.
 pub fn Lineage.first_fork(self) -> Size {
-  depths = List.filled_by(@sponsors.size, it => @route(it).size - 1)
-  for depth in 1..depths.size {
-    if depths.count(it => it == depth) > 1 { return depth }
+  for depth in 1..@depths.size {
+    if @depths.count(it => it == depth) > 1 { return depth }
   }
 
   1

@@ -1,7 +1,7 @@
-// The inductions behind the claims in routes.stet.
+// The inductions behind the claims in routes.stet and lineage.stet.
 part of routes
 
-proof fn one_more_step(people: [Person], absent: [Size], person: Size, steps: Int) {
+pub proof fn one_more_step(people: [Person], absent: [Size], person: Size, steps: Int) {
   claim if is_within(people, absent, person, steps) { is_within(people, absent, person, steps + 1) }
   decreases steps
 
@@ -55,6 +55,18 @@ proof fn settled_is_exact(
   } by {
     settled_has_all(people, absent, is_in, person, steps.count)
   }
+}
+
+// Once one more invitation reaches nobody new, no number of them does.
+pub proof fn no_route_is_longer(people: [Person], absent: [Size], is_in: [Bool], steps: Size) {
+  require is_in.size == people.size
+  require every p in 0..people.size { is_in[p] == is_within(people, absent, p, steps) }
+  require every p in 0..people.size { is_in[p] == is_within(people, absent, p, steps + 1) }
+  claim every p in 0..people.size { is_in[p] == has_route(people, absent, p) } by {
+    settled_is_exact(people, absent, is_in, p, Steps { count: steps })
+  }
+
+  prove is_settled(people, absent, is_in)
 }
 
 proof fn route_avoids_later(

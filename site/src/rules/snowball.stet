@@ -27,6 +27,8 @@ pub type Snowball {
   claim every person in 0..@people.size {
     @dependence.dependents[person] == melted_by(@people, @lifted, person)
   }
+  // So are its routes.
+  claim @first_routes.is_shortest(@people, []) and @routes.is_shortest(@people, @lifted)
 
 pub fn Snowball.new(people: [Person], lifted: [Size]) -> Snowball {
   proved require are_inviters_listed(people)
