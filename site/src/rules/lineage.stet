@@ -1,13 +1,13 @@
 // Picks one route back to a founder for each person, which is the one that colors them.
 import ./routes {
-  Person, are_inviters_listed, carries_credit, has_route, is_within, no_route_is_longer,
-  one_more_step,
+  Person, Steps, are_inviters_listed, carries_credit, has_route, is_within, more_steps,
+  no_route_is_longer, one_more_step, route_was_there_before,
 }
 
 // A person's sponsor is the inviter on their shortest route. If routes tie, it's the inviter who
 // joined first. Founders have none, and nor do those who have no route. A person's depth is the
 // number of invitations on their route.
-pub type Lineage { pub readonly sponsors: List<Size?>, depths: List<Size> }
+pub type Lineage { pub readonly sponsors: List<Size?>, pub readonly depths: List<Size> }
   claim @depths.size == @sponsors.size
   // So a route can't go round in a circle.
   claim every person in 0..@sponsors.size { is_below_sponsor(@sponsors, @depths, person) }
@@ -169,9 +169,15 @@ pub fn Lineage.route(self, person: Size) -> List<Size> {
   route.reversed()
 }
 
+spec fn Lineage.forks_at(self, depth: Int) -> Bool { @depths.count(it => it == depth) >= 2 }
+
 // How many invitations from a founder the routes first part. If a founder only ever invited one
 // friend, branches that began any nearer would give the whole ball one color.
 pub fn Lineage.first_fork(self) -> Size {
+  claim result >= 1 and every nearer in 1..result { not @forks_at(nearer) }
+  claim @forks_at(result)
+    or (result == 1 and every depth in 1..@depths.size { not @forks_at(depth) })
+
   for depth in 1..@depths.size {
     if @depths.count(it => it == depth) > 1 { return depth }
   }
@@ -181,6 +187,32 @@ pub fn Lineage.first_fork(self) -> Size {
 
 // A branch is named for its head, who is the last on the route up to the fork. A founder has none.
 pub fn Lineage.head(self, person: Size, fork: Size) -> Size? {
+  require person < @sponsors.size
+  claim (result is none) == (@sponsors[person] is none)
+  claim if result is some(head) {
+    head < @depths.size and @route(person).has(head) and @depths[head] == min(fork, @depths[person])
+  }
+
+  claim (result == person) == (1 <= @depths[person] <= fork)
+
   route = @route(person)
   if route.size == 1 { none } else { route[min(fork, route.size - 1)] }
+}
+
+pub proof fn lifting_shortens_no_route(
+  people: [Person],
+  absent: [Size],
+  before: Lineage,
+  after: Lineage,
+  person: Size,
+) {
+  require before.is_shortest(people, []) and after.is_shortest(people, absent)
+  require person < people.size and after.depths[person] >= 1
+  claim 1 <= before.depths[person] <= after.depths[person]
+
+  route_was_there_before(people, absent, person, after.depths[person])
+  prove is_within(people, [], person, Steps { count: after.depths[person] }.count)
+  if before.depths[person] > after.depths[person] {
+    more_steps(people, [], person, after.depths[person], before.depths[person] - 1)
+  }
 }

@@ -14,6 +14,17 @@ pub proof fn one_more_step(people: [Person], absent: [Size], person: Size, steps
   }
 }
 
+pub proof fn more_steps(people: [Person], absent: [Size], person: Size, steps: Int, more: Int) {
+  require steps <= more
+  claim if is_within(people, absent, person, steps) { is_within(people, absent, person, more) }
+  decreases more - steps
+
+  if steps < more {
+    more_steps(people, absent, person, steps, more - 1)
+    one_more_step(people, absent, person, more - 1)
+  }
+}
+
 spec fn is_settled(people: [Person], absent: [Size], is_in: [Bool]) -> Bool {
   is_in.size == people.size
     and every p in 0..people.size { is_in[p] or not can_enter(people, absent, is_in, p) }
@@ -138,7 +149,7 @@ proof fn routes_carry_over(
   }
 }
 
-proof fn route_was_there_before(people: [Person], absent: [Size], person: Size, steps: Int) {
+pub proof fn route_was_there_before(people: [Person], absent: [Size], person: Size, steps: Int) {
   claim if is_within(people, absent, person, steps) { is_within(people, [], person, steps) }
   decreases steps
 

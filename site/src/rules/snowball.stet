@@ -1,7 +1,7 @@
 // All that the page knows about a choir while some of its members are lifted out.
 import time { Date }
 import ./dependence { Dependence, Standing, is_costliest_first }
-import ./lineage { Lineage }
+import ./lineage { Lineage, lifting_shortens_no_route }
 import ./routes {
   Person, are_inviters_listed, carries_credit, has_route, is_in_order_of_joining,
   lifting_lets_nobody_in, melted_by, reached,
@@ -29,6 +29,15 @@ pub type Snowball {
   }
   // So are its routes.
   claim @first_routes.is_shortest(@people, []) and @routes.is_shortest(@people, @lifted)
+  // Everyone up to the first fork is the head of a branch.
+  claim @fork >= 1 and @fork == @first_routes.first_fork()
+  claim every person in 0..@people.size {
+    @heads.has(person) == (1 <= @first_routes.depths[person] <= @fork)
+  }
+  claim @fates.size == @people.size
+  claim every person in 0..@people.size {
+    (@fates[person] == :packed) == has_route(@people, @lifted, person)
+  }
 
 pub fn Snowball.new(people: [Person], lifted: [Size]) -> Snowball {
   proved require are_inviters_listed(people)
@@ -142,13 +151,22 @@ pub fn Snowball.most_missed(self, joined: Size) -> List<Standing> {
 
 // The number of the branch that colors someone. Those who have left keep the one that they had.
 pub fn Snowball.branch(self, person: Size) -> Size? {
-  head = if @fates[person] == :packed {
-    @routes.head(person, @fork)
-  } else {
-    @first_routes.head(person, @fork)
+  require person < @people.size
+
+  // Even someone who's been saved by another route has a color, and it's that route's.
+  claim if @fates[person] == :packed {
+    if result is some(number) {
+      @heads[number] == @routes.head(person, @fork) and not @people[person].is_founder
+    } else {
+      @people[person].is_founder
+    }
   }
 
-  @heads.find(try head)
+  if @fates[person] != :packed { return @heads.find(try @first_routes.head(person, @fork)) }
+
+  head = try @routes.head(person, @fork)
+  proof lifting_shortens_no_route(@people, @lifted, @first_routes, @routes, head)
+  @heads.find(head)
 }
 
 // Whether someone is still in the ball, though their first route has been cut.
