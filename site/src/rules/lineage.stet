@@ -86,6 +86,8 @@ pub fn Lineage.new(people: [Person], absent: [Size]) -> Lineage {
       }
     }
 
+    decreases is_in.count(it => not it)
+
     was_in = copy is_in
     for person in 0..people.size {
       invariant sponsors.size == people.size
@@ -110,6 +112,8 @@ pub fn Lineage.new(people: [Person], absent: [Size]) -> Lineage {
             and (was_in[p] or depths[p] == depth + 1)
         }
       }
+
+      invariant is_in == was_in or is_in.count(it => not it) < was_in.count(it => not it)
 
       proof one_more_step(people, absent, person, depth)
       if was_in[person] or absent.has(person) { continue }
@@ -153,6 +157,7 @@ pub fn Lineage.route(self, person: Size) -> List<Size> {
   claim result.size == @depths[person] + 1 and result.last() == person
   claim every step, it in result { it < @sponsors.size and @depths[it] == step }
   claim every step in 1..result.size { @sponsors[result[step]] == result[step - 1] }
+  claim terminates
 
   var route: List<Size> = [person]
   while @sponsors[route[route.size - 1]] is some(sponsor) {
@@ -162,6 +167,8 @@ pub fn Lineage.route(self, person: Size) -> List<Size> {
     }
 
     invariant every step in 1..route.size { @sponsors[route[step - 1]] == route[step] }
+
+    decreases @depths[person] + 1 - route.size
 
     route.push(sponsor)
   }

@@ -59,6 +59,7 @@ pub fn Network.new(roster: Roster) -> Network {
   spec listed = roster.in_order_of_joining()
   claim result.people.size == roster.members.size
   claim stand_for(result.people, listed)
+  claim terminates
 
   // Every invitation that's at fault is flagged, and nothing else is.
   claim every flag: Flag { result.flags.has(flag) == is_due(flag, listed) }

@@ -57,7 +57,9 @@ pub fn reached(people: [Person], absent: [Size]) -> List<Bool> {
   // People who joined on one day can invite each other in any order, so one pass may not be enough.
   loop {
     invariant is_in.size == people.size and steps >= 0
+    decreases is_in.count(it => not it)
 
+    spec left_out = is_in.count(it => not it)
     var has_grown = false
     for person in 0..people.size {
       // Everyone who is marked has a route.
@@ -68,6 +70,8 @@ pub fn reached(people: [Person], absent: [Size]) -> List<Bool> {
       // A pass that marks nobody has found nobody else who could get in.
       invariant has_grown
         or every p in 0..person { is_in[p] or not can_enter(people, absent, is_in, p) }
+
+      invariant is_in.count(it => not it) <= if has_grown { left_out - 1 } else { left_out }
 
       if not is_in[person] and can_enter(people, absent, is_in, person) {
         prove every p in 0..people.size {

@@ -43,6 +43,7 @@ pub fn Snowball.new(people: [Person], lifted: [Size]) -> Snowball {
   proved require are_inviters_listed(people)
   claim result.people == people and result.fates.size == people.size
   claim result.lifted == lifted
+  claim terminates
   claim every person in 0..people.size {
     (result.fates[person] == :packed) == has_route(people, lifted, person)
   }
