@@ -1,4 +1,4 @@
-import ./choirs { member, roster_of }
+import ./choirs { Entry, Mention, member, roster_of }
 
 expect read_name("  Mary   Ann ") == "Mary Ann"
 expect read_name(" ") is none and read_name("Smith, Jo") is none
@@ -35,4 +35,65 @@ test "a deleted member's invitations go with them" {
 
 test "members are in order of joining, with a founder first on their day" {
   expect trio().in_order_of_joining().map(it => it.name) == ["Zoë", "Bo", "Al"]
+}
+
+type Change = add(Entry) | correct(Mention, Entry) | delete(Mention)
+
+// A plain list of entries, in which people are told apart by number.
+data Ledger { entries: List<Entry> = [] }
+
+fn Ledger.has(self, who: Size) -> Bool { @entries.any(it => it.who() == who) }
+
+// Returns false if the change is refused.
+fn Ledger.make(edit self, change: Change) -> Bool {
+  match change {
+    :add(entry) => {
+      if @has(entry.who()) { return false }
+      @entries.push(entry)
+    }
+    :correct(original, entry) => {
+      if entry.who() != original.who() and @has(entry.who()) { return false }
+      @entries.retain(it => it.who() != original.who())
+      @entries.push(entry)
+      for edit invited in @entries {
+        for edit mention in invited.invited_by {
+          if mention.who() == original.who() {
+            mention = Mention { person: entry.person, spelling: 0 }
+          }
+        }
+      }
+    }
+    :delete(deleted) => {
+      @entries.retain(it => it.who() != deleted.who())
+      for edit invited in @entries { invited.invited_by.retain(it => it.who() != deleted.who()) }
+    }
+  }
+
+  true
+}
+
+fn is_accepted(edit choir: Roster, change: Change) -> Bool {
+  match change {
+    :add(entry) => choir.add(entry.member()) catch _ { return false }
+    :correct(original, entry) => choir.correct(original.spelled(), entry.member()) catch _ {
+      return false
+    }
+    :delete(deleted) => choir.delete(deleted.spelled())
+  }
+
+  true
+}
+
+test "any run of edits agrees with a plain list, and keeps each inviter once" (
+  changes: List<Change>,
+) {
+  var choir = Roster(""), ledger = Ledger {}
+  for change in changes {
+    expect is_accepted(edit choir, change) == ledger.make(change)
+    expect choir.members.size == ledger.entries.size
+    for entry in ledger.entries {
+      once_each = Entry { ..entry, invited_by: entry.inviters() }
+      expect choir.find(entry.name()) == once_each.member()
+    }
+  }
 }
