@@ -1,25 +1,10 @@
-import test_tabs { BrowserTab, TestColor, css }
+import test_tabs { TestColor, css }
 import ./layout/geometry { Point }
-import ./visits { color_at, let_it_draw, open_still, seat_of, tally }
+import ./visits { carry, color_at, let_it_draw, open_sliced, open_still, point, seat_of, tally }
 
 with test_tabs
 
 const sky = Point { x: 60.0, y: 300.0 }
-
-fn open_sliced() -> BrowserTab {
-  tab = open_still()
-  tab.click("Slice")
-  let_it_draw()
-  tab
-}
-
-fn point(tab: BrowserTab, at: Point) { tab.point_at(css("canvas"), at.x, at.y) }
-
-fn carry(tab: BrowserTab, from: Point, to: Point) {
-  point(tab, from)
-  tab.pointer_down()
-  point(tab, to)
-}
 
 test "picking someone shows their route, and leaves out an invitation that's late" {
   set_time_limit(120s)

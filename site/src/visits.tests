@@ -18,6 +18,13 @@ pub fn open_still() -> BrowserTab {
   tab
 }
 
+pub fn open_sliced() -> BrowserTab {
+  tab = open_still()
+  tab.click("Slice")
+  let_it_draw()
+  tab
+}
+
 pub fn let_it_draw() { wait(600ms) }
 
 pub fn start_with(tab: BrowserTab, list: Str) {
@@ -48,6 +55,23 @@ pub fn seat_of(tab: BrowserTab, name: Str, among: Roster = sample.choir()) -> Po
   choir = Network(among)
   person = choir.find(name) else panic("that's one of the members")
   open_stage(tab).place(layers_of(Snowball(choir.people, []))[person].middle)
+}
+
+// Clicks a point of the picture, and gives the name on any profile that then shows.
+pub fn pick(tab: BrowserTab, at: Point) -> List<Text> {
+  point(tab, at)
+  tab.pointer_down()
+  tab.pointer_up()
+  tab.texts(css(".profile h2"))
+}
+
+pub fn point(tab: BrowserTab, at: Point) { tab.point_at(css("canvas"), at.x, at.y) }
+
+// This leaves the button held.
+pub fn carry(tab: BrowserTab, from: Point, to: Point) {
+  point(tab, from)
+  tab.pointer_down()
+  point(tab, to)
 }
 
 // Each row of the ranking, as in "Dot 12".

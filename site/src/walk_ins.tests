@@ -2,7 +2,7 @@ import test_tabs { BrowserTab, TestColor, css }
 import ./layout/geometry { Point, polar }
 import ./layout/stage { Stage }
 import ./visits {
-  color_at, friends, let_it_draw, miriam_and, open_stage, open_still, start_with, tally,
+  color_at, friends, let_it_draw, miriam_and, open_stage, open_still, pick, start_with, tally,
 }
 
 with test_tabs
@@ -27,13 +27,6 @@ fn row_of(tab: BrowserTab, count: Size) -> List<Point> {
 fn has_whole_face(tab: BrowserTab, head: Point) -> Bool {
   has_mouth = color_at(tab, head.moved(0.0, 5.0)).r < 60
   has_mouth and [-6.0, 6.0].all(cheek => color_at(tab, head.moved(cheek, 3.0)) == white)
-}
-
-fn pick(tab: BrowserTab, at: Point) -> List<Text> {
-  tab.point_at(css("canvas"), at.x, at.y)
-  tab.pointer_down()
-  tab.pointer_up()
-  tab.texts(css(".profile h2"))
 }
 
 test "each walk-in who's drawn beside the ball has a whole face, and can be picked" {

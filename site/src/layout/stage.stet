@@ -1,4 +1,5 @@
 // Where the hill and the ball are on the canvas, in CSS pixels.
+import extra/gestures
 import extra/zoomable/zoom { Extent, Zoom, drawn_at }
 import ./geometry { Circle, Point, eased, mix }
 
@@ -9,6 +10,8 @@ pub const foreground = 84.0
 
 // The ball rolls this far from one date to the next.
 pub const stride = 62.0
+
+pub const most_zoom = 16.0
 
 // `travel` counts the stops that the ball has rolled past. `reach` is its radius, as a share of
 // the finished ball's, and `turn` is the angle through which it has rolled. `opening` goes from 0
@@ -76,4 +79,15 @@ pub fn Stage.corner(self) -> Point { @magnified(Circle {}).center }
 
 pub fn Stage.unmagnified(self, point: Point) -> Point {
   point.minus(@corner()).times(1.0 / @zoom.scale)
+}
+
+pub fn Stage.follow(edit self, gesture: gestures.Motion) {
+  @zoom.follow(gesture, Extent(@width, @width), Extent(@height, @height), most_zoom)
+}
+
+// Returns false for a plain turn of the wheel, which is left to scroll the page.
+pub fn Stage.turn_wheel(edit self, event: PointerEvent) -> Bool {
+  if not event.ctrl and not event.meta { return false }
+  @follow(gestures.wheel(event))
+  true
 }

@@ -1,13 +1,11 @@
 // The moving picture, and what a mouse or a finger does to it.
 import extra/gestures
-import extra/zoomable/zoom { Extent, Zoom }
+import extra/zoomable/zoom { Zoom }
 import ../layout/geometry { Point }
 import ../layout/motion { Grip, Motion }
 import ./explorer
 import ./selection
 import ./timeline
-
-pub const most_zoom = 16.0
 
 pub var moving = Motion {}
 pub live magnification = @moving.stage.zoom.scale
@@ -42,7 +40,7 @@ pub fn press(event: PointerEvent) {
 pub fn move(event: PointerEvent) {
   if @pointers.count() == 0 { return selection.hover(person_under(event)) }
   gesture = @pointers.move(event) else return
-  person = @pressed else return follow(gesture)
+  person = @pressed else return @moving.stage.follow(gesture)
   @moving.grip = Grip { person, at: @moving.stage.unmagnified(point_of(event)) }
 }
 
@@ -64,21 +62,13 @@ pub fn cancel(event: PointerEvent) {
 
 pub fn let_go() { (@pressed, @moving.grip) = (none, none) }
 
-fn follow(gesture: gestures.Motion) {
-  (width, height) = (@moving.stage.width, @moving.stage.height)
-  @moving.stage.zoom.follow(gesture, Extent(width, width), Extent(height, height), most_zoom)
-}
-
-// A plain turn of the wheel is left to scroll the page.
 pub fn turn_wheel(event: PointerEvent) {
-  if not event.ctrl and not event.meta { return }
-  event.prevent_default()
-  follow(gestures.wheel(event))
+  if @moving.stage.turn_wheel(event) { event.prevent_default() }
 }
 
 pub fn zoom_by(factor: F64) {
   if factor == 0.0 { return zoom_out() }
-  follow(gestures.Motion {
+  @moving.stage.follow(gestures.Motion {
     x: @moving.stage.width / 2.0,
     y: @moving.stage.height / 2.0,
     scale: factor,

@@ -3,6 +3,7 @@ import icons { Icon }
 import locale
 import extra/zoomable/buttons
 import ../layout/scene { Mode }
+import ../layout/stage { most_zoom }
 import ../state/explorer
 import ../state/handling
 import ../state/timeline
@@ -79,7 +80,7 @@ view Timeline() {
     </button>
     <div class="zoom">
       <buttons.Buttons
-        can_zoom_in={handling.magnification < handling.most_zoom}
+        can_zoom_in={handling.magnification < most_zoom}
         can_zoom_out={handling.magnification > 1.0}
         on.zoom={handling.zoom_by(value)}
       />
