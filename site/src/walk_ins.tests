@@ -1,4 +1,4 @@
-import test_tabs { BrowserTab, TestColor, css }
+import test_tabs { BrowserTab, TestColor, css, wait }
 import ./layout/geometry { Point, polar }
 import ./layout/stage { Stage }
 import ./visits {
@@ -8,6 +8,7 @@ import ./visits {
 with test_tabs
 
 const white = TestColor { r: 255, g: 255, b: 255, a: 255 }
+const water = TestColor { r: 159, g: 208, b: 245, a: 255 }
 
 fn open_with_guests(more_rows: Str = "") -> BrowserTab {
   tab = open_still()
@@ -70,6 +71,42 @@ test "the caption counts all who have no route by the date shown, and the list n
 
   tab.click("Flagged (0)")
   expect tab.texts(css(".loose"))[0].words().list().count(it => it == "Guest") == 25
+}
+
+// The dark pixels on a line through the middle of the caption, and on one along its foot.
+fn caption_ink(tab: BrowserTab) -> List<Text> {
+  shown = open_stage(tab)
+  [11.0, 14.0].map(down => {
+    start = shown.ground_at(shown.width * 0.95 - 62.0).moved(0.0, down)
+    List
+      .filled_by(72, it => if color_at(tab, start.moved(F64(it), 0.0)).r < 190 { "#" } else { "." })
+      .join("")
+  })
+}
+
+test "a puddle that reaches the caption neither hides its lettering nor shows through it" {
+  set_time_limit(180s)
+
+  // The first two have as many drops as can be named, and the last has too many.
+  (width, height, drops) = each((1400, 900, 36), (390, 800, 13), (390, 800, 60))
+  tab = open_still()
+  tab.set_frame_rate(1)
+  tab.resize(width, height)
+  rows = List.filled_by(25, it => "Guest {it},2026-01-20\n")
+    + List.filled_by(drops, it => "Follower {it},2026-01-20,Ann\n")
+  tab.click("Use your own choir")
+  tab.paste("Its members", miriam_and(["Ann"]) + rows.join(""))
+  tab.click("Start")
+  tab.click("Lumps")
+  wait(2s)
+  dry = caption_ink(tab)
+  expect dry.all(line => 15 < line.bytes.count(it => it == '#') < 60)
+
+  tab.click("Lift Ann")
+  wait(2s)
+  shore = open_stage(tab).ground_at(open_stage(tab).width * 0.93)
+  expect any down in 24..52 { color_at(tab, shore.moved(0.0, F64(down))) == water }
+  expect caption_ink(tab) == dry
 }
 
 test "someone who's left out has no thread until they're found, and is then drawn" {
