@@ -77,8 +77,11 @@ test "a pinch zooms by as much as the fingers part, either way, and lifts nobody
   set_time_limit(120s)
   tab = open_sliced()
   dot = seat_of(tab, "Dot")
+
+  // The first finger lands on someone, or the second does, or they part the way a page scrolls.
+  (across, down) = (Point { x: 100.0 }, Point { y: 100.0 })
   (held, apart) =
-    each((dot, Point { x: 100.0 }), (Point { x: 150.0, y: 250.0 }, Point { y: 100.0 }))
+    each((dot, across), (dot.minus(across), across), (Point { x: 150.0, y: 250.0 }, down))
   pinch(tab, held, apart, apart.times(1.5))
   expect tally(tab) == ["54 in the ball"] and tab.count(css(".profile")) == 0
   expect is_at(tab, "Theo", held.toward(seat_of(tab, "Theo"), 1.5), 1.5)
