@@ -141,3 +141,30 @@ test "the dialog says who'll be the founder, and its example marks one" {
   tab.click("Start")
   expect without_route(tab) == ["No route in: Walt."]
 }
+
+test "each kind of faulty invitation is flagged in the list and the table, and lets nobody in" {
+  set_time_limit(120s)
+  tab = open_still()
+  start_with(tab, "Cy,2026-01-20,ANN\nBo,2026-01-13,cy; Dee; bo\nAnn,2026-01-06")
+  expect tally(tab) == ["2 in the ball"] and ranking(tab) == ["Ann 1"]
+  tab.click("Flagged (3)")
+  expect tab.texts(css(".flags li")) == [
+    "Cy gets no credit for Bo. Bo joined on Jan 13, 2026, and Cy not until Jan 20, 2026.",
+    "Dee gets no credit for Bo. Dee isn't in the record.",
+    "bo gets no credit for Bo. People can't invite themselves.",
+  ]
+  expect tab.texts(css("tbody .badge.danger"))
+    == ["cy, who joined later", "Dee, who isn't listed", "Themselves"]
+}
+
+test "two founders are ranked apart, and neither melts without the other" {
+  set_time_limit(120s)
+  tab = open_still()
+  start_with(
+    tab,
+    "Ann,2026-01-06,,yes\nBo,2026-01-07,Ann,yes\nCy,2026-01-08,Bo\nDi,2026-01-09,Cy\nEd,2026-01-09,Ann",
+  )
+  expect ranking(tab) == ["Cy 1", "Bo 2", "Ann 1"] and tab.texts(css(".verdict .who")) == ["Cy"]
+  tab.click("Lift Ann")
+  expect tab.texts(css(".aftermath p")) == ["1 member melts: Ed."]
+}

@@ -1,4 +1,4 @@
-import test_tabs { TestColor, css }
+import test_tabs { BrowserTab, TestColor, css }
 import ./layout/geometry { Point }
 import ./visits { carry, color_at, let_it_draw, open_sliced, open_still, point, seat_of, tally }
 
@@ -17,17 +17,30 @@ test "picking someone shows their route, and leaves out an invitation that's lat
   expect tally(tab) == ["53 in the ball", "0 melted"] and tab.is_visible("Nobody melts.")
 }
 
+// Which of three members has a ring. Alba depends on Ravi and Ines, and Tomás only on Ines.
+fn ringed(tab: BrowserTab) -> List<Str> {
+  ring = TestColor { r: 31, g: 86, b: 196, a: 255 }
+  ["Alba", "Tomás", "Ines"].filter(it => color_at(tab, seat_of(tab, it).moved(13.0, -4.0)) == ring)
+}
+
 test "those who'd melt are named and ringed, and someone with another route isn't" {
   set_time_limit(120s)
   tab = open_sliced()
   tab.click(css(".ranking .name", text: "Ravi"))
   let_it_draw()
   expect tab.texts(css(".profile p")) == ["Carla, Faye and Alba would melt without Ravi."]
-  ring = TestColor { r: 31, g: 86, b: 196, a: 255 }
-  ringed = ["Alba", "Tomás", "Ines"].filter(
-    it => color_at(tab, seat_of(tab, it).moved(13.0, -4.0)) == ring
-  )
-  expect ringed == ["Alba"]
+  expect ringed(tab) == ["Alba"]
+}
+
+test "pointing at someone rings those who'd melt, until the pointer moves off" {
+  set_time_limit(120s)
+  tab = open_sliced()
+  point(tab, seat_of(tab, "Ines"))
+  let_it_draw()
+  expect ringed(tab) == ["Alba", "Tomás"]
+  point(tab, sky)
+  let_it_draw()
+  expect ringed(tab) == []
 }
 
 test "dragging someone out lifts them, and dragging them in puts them back" {

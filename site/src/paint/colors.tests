@@ -20,6 +20,10 @@ test "each of twelve routes differs from the rest and from a founder, whoever we
   for earlier in 0..branch { expect can_tell_apart(tint_of(branch), tint_of(earlier)) }
 }
 
+test "from the thirteenth route on, the colors repeat" (branch: u8) {
+  expect tint_of(Size(branch) + 12) == tint_of(Size(branch))
+}
+
 test "with up to twelve routes, two people share a tint just when they share a route" (
   seeds: List<Seed>,
   lifted: u8,
