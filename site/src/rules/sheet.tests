@@ -107,20 +107,39 @@ test "what's written reads back" {
 
 // Pieces that a CSV file or a spreadsheet might take for something other than part of a name.
 const awkward: List<Text> = [
-  "Jo", "'", "\"", "=", "+", "-", "@", " ", "\t", "\n", "1", "Name", "yes", "é", "\u{a0}", "\u{feff}", "＝",
+  "Jo",
+  "'",
+  "\"",
+  "=",
+  "+",
+  "-",
+  "@",
+  " ",
+  "\t",
+  "\n",
+  "1",
+  "Name",
+  "yes",
+  "é",
+  "\u{a0}",
+  "\u{feff}",
+  "＝",
 ]
 
 data Oddity { pieces: (u8, u8, u8), size: u8, joined: Date, inviters: List<u8> }
 
 fn Oddity.typed(self) -> Text {
-  [@pieces.0, @pieces.1, @pieces.2][..=Int(@size) % 3].map(it => awkward[Int(it) % awkward.size]).join("")
+  [@pieces.0, @pieces.1, @pieces.2][..=Int(@size) % 3]
+    .map(it => awkward[Int(it) % awkward.size])
+    .join("")
 }
 
 test "any record with a founder reads back as it was written" (oddities: List<Oddity>) {
   var choir = roster_of([member("Ann", 1, is_founder: true)])
   for oddity in oddities {
     name = read_name(oddity.typed()) else continue
-    invited_by = oddity.inviters.filter_map(it => read_name(oddities[Int(it) % oddities.size].typed()))
+    invited_by =
+      oddity.inviters.filter_map(it => read_name(oddities[Int(it) % oddities.size].typed()))
     choir.put(Member { name, joined: oddity.joined, invited_by })
   }
 
