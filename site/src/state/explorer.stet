@@ -48,6 +48,8 @@ pub fn show(wanted: Mode) {
 
 // Lifts someone out, lets the melting be seen, and then rearranges what's left into lumps.
 pub fn lift(person: Size) {
+  claim never uses Storage.set
+
   if @ball.fates.get(person) != :packed { return }
 
   selection.clear()
@@ -71,11 +73,15 @@ action rearrange_after(delay: Duration) {
 }
 
 pub fn put_back(person: Size) {
+  claim never uses Storage.set
+
   @lifted_names = @lifted.filter(it => it != person).map(it => @ball.people[it].name)
   if @lifted_names.is_empty() { rearrange_after.stop() }
 }
 
 pub fn put_everyone_back() {
+  claim never uses Storage.set
+
   @lifted_names.clear()
   rearrange_after.stop()
 }
