@@ -4,6 +4,22 @@ import ./routes { Person, melted_by }
 // Each list has an item for each person. Their `dependents` would melt without them, and their
 // `holder` is the nearest person on whom they depend, whose lump they sit in.
 pub type Dependence { pub readonly dependents: List<List<Size>>, pub readonly holders: List<Size?> }
+  claim are_nearest(@holders, @dependents)
+
+// Whether everyone who depends on anyone is held by the one of those who holds up the fewest.
+spec fn are_nearest(holders: [Size?], dependents: [List<Size>]) -> Bool {
+  holders.size == dependents.size and every person in 0..holders.size {
+    is_nearest(holders[person], person, dependents, dependents.size)
+  }
+}
+
+// This only weighs the first `count` people.
+spec fn is_nearest(holder: Size?, person: Size, dependents: [List<Size>], count: Int) -> Bool {
+  nearest = holder else return every other in 0..count { not dependents[other].has(person) }
+  nearest < dependents.size and dependents[nearest].has(person) and every other in 0..count {
+    if dependents[other].has(person) { dependents[nearest].size <= dependents[other].size }
+  }
+}
 
 pub fn Dependence.new(people: [Person], absent: [Size]) -> Dependence {
   claim result.dependents.size == people.size
@@ -19,7 +35,16 @@ pub fn Dependence.new(people: [Person], absent: [Size]) -> Dependence {
 fn nearest_holders(dependents: [List<Size>]) -> List<Size?> {
   var holders = List<Size?>.filled(dependents.size, none)
   for holder, held in dependents {
-    for person in held {
+    invariant holders.size == dependents.size
+    invariant every p in 0..holders.size { is_nearest(holders[p], p, dependents, holder) }
+
+    for done, person in held {
+      invariant holders.size == dependents.size
+      invariant every p in 0..holders.size { is_nearest(holders[p], p, dependents, holder) }
+      invariant every p in held[..done] {
+        p < holders.size and holders[p] is some(it) and dependents[it].size <= held.size
+      }
+
       if holders[person] is some(other) and dependents[other].size < held.size { continue }
       holders[person] = holder
     }
