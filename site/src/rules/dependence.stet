@@ -35,11 +35,7 @@ pub fn Dependence.new(people: [Person], absent: [Size]) -> Dependence {
 fn nearest_holders(dependents: [List<Size>]) -> List<Size?> {
   var holders = List<Size?>.filled(dependents.size, none)
   for holder, held in dependents {
-    invariant holders.size == dependents.size
-    invariant every p in 0..holders.size { is_nearest(holders[p], p, dependents, holder) }
-
     for done, person in held {
-      invariant holders.size == dependents.size
       invariant every p in 0..holders.size { is_nearest(holders[p], p, dependents, holder) }
       invariant every p in held[..done] {
         p < holders.size and holders[p] is some(it) and dependents[it].size <= held.size

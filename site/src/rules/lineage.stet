@@ -1,7 +1,7 @@
 // Picks one route back to a founder for each person, which is the one that colors them.
 import ./routes {
-  Person, Steps, are_inviters_listed, carries_credit, has_route, is_within, more_steps,
-  no_route_is_longer, one_more_step, route_was_there_before,
+  Person, are_inviters_listed, carries_credit, has_route, is_within, more_steps,
+  no_route_is_longer, route_was_there_before,
 }
 
 // A person's sponsor is the inviter on their shortest route. If routes tie, it's the inviter who
@@ -70,11 +70,8 @@ pub fn Lineage.new(people: [Person], absent: [Size]) -> Lineage {
 
   // Each round finds those who are one invitation further from a founder.
   loop {
-    invariant sponsors.size == people.size
-      and depths.size == people.size
-      and is_in.size == people.size
+    // Those who are in are just those within `depth` of a founder, and each has their best route.
     invariant every p in 0..people.size { is_in[p] == is_within(people, absent, p, depth) }
-    invariant every p in 0..people.size { is_below_sponsor(sponsors, depths, p) }
     invariant every p in 0..people.size {
       if sponsors[p] is some(it) { is_in[p] and is_in[it] }
     }
@@ -90,21 +87,8 @@ pub fn Lineage.new(people: [Person], absent: [Size]) -> Lineage {
 
     was_in = copy is_in
     for person in 0..people.size {
-      invariant sponsors.size == people.size
-        and depths.size == people.size
-        and is_in.size == people.size
       invariant every p in 0..person { is_in[p] == is_within(people, absent, p, depth + 1) }
-      invariant every p in person..people.size { is_in[p] == was_in[p] }
       invariant every p in 0..people.size { is_below_sponsor(sponsors, depths, p) }
-      invariant every p in 0..people.size {
-        if sponsors[p] is some(it) { is_in[p] and was_in[it] }
-      }
-
-      invariant every p in 0..people.size {
-        if was_in[p] {
-          is_in[p] and (depths[p] == depth or is_within(people, absent, p, depth - 1))
-        }
-      }
 
       invariant every p in 0..people.size {
         if is_in[p] {
@@ -115,10 +99,8 @@ pub fn Lineage.new(people: [Person], absent: [Size]) -> Lineage {
 
       invariant is_in == was_in or is_in.count(it => not it) < was_in.count(it => not it)
 
-      proof one_more_step(people, absent, person, depth)
       if was_in[person] or absent.has(person) { continue }
       sponsor = first_inviter(people, was_in, person) else continue
-      prove depths[sponsor] == depth
       sponsors[person] = sponsor
       depths[person] = depth + 1
       is_in[person] = true
@@ -161,7 +143,6 @@ pub fn Lineage.route(self, person: Size) -> List<Size> {
 
   var route: List<Size> = [person]
   while @sponsors[route[route.size - 1]] is some(sponsor) {
-    invariant route.size > 0 and route[0] == person
     invariant every step, it in route {
       it < @sponsors.size and @depths[it] + step == @depths[person]
     }
@@ -206,6 +187,7 @@ pub fn Lineage.head(self, person: Size, fork: Size) -> Size? {
   if route.size == 1 { none } else { route[min(fork, route.size - 1)] }
 }
 
+// So the head of a route that's left after a lift was already the head of a branch.
 pub proof fn lifting_shortens_no_route(
   people: [Person],
   absent: [Size],
@@ -218,7 +200,6 @@ pub proof fn lifting_shortens_no_route(
   claim 1 <= before.depths[person] <= after.depths[person]
 
   route_was_there_before(people, absent, person, after.depths[person])
-  prove is_within(people, [], person, Steps { count: after.depths[person] }.count)
   if before.depths[person] > after.depths[person] {
     more_steps(people, [], person, after.depths[person], before.depths[person] - 1)
   }

@@ -1,7 +1,7 @@
 // The inductions behind the claims in routes.stet and lineage.stet.
 part of routes
 
-pub proof fn one_more_step(people: [Person], absent: [Size], person: Size, steps: Int) {
+proof fn one_more_step(people: [Person], absent: [Size], person: Size, steps: Int) {
   claim if is_within(people, absent, person, steps) { is_within(people, absent, person, steps + 1) }
   decreases steps
 
@@ -77,6 +77,7 @@ pub proof fn no_route_is_longer(people: [Person], absent: [Size], is_in: [Bool],
     settled_is_exact(people, absent, is_in, p, Steps { count: steps })
   }
 
+  // Anyone else who could get in would be one invitation further on.
   prove is_settled(people, absent, is_in)
 }
 

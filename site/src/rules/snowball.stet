@@ -147,6 +147,17 @@ pub fn Snowball.most_missed(self, joined: Size) -> List<Standing> {
 
   contenders = @contenders(joined)
   most = contenders.first()?.cost else return []
+
+  // Any rival who costs somebody is a contender, and no contender beats the first.
+  prove every it in contenders { it.cost <= most }
+  prove every rival in 0..joined {
+    if not @people[rival].is_founder and @at_stake(rival, joined) > 0 {
+      @at_stake(rival, joined) <= most
+    }
+  } by {
+    prove contenders.has(Standing { person: rival, cost: @dependence.cost(rival, joined) })
+  }
+
   contenders.filter(it => it.cost == most)
 }
 
