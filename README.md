@@ -48,30 +48,68 @@ Where the brief is silent, the page decides as follows.
 
 ## What's proved
 
-These hold for any list of people, whenever the call returns. That it returns is only tested. The claims are in site/src/rules/.
+These hold for any record and any lifts. The claims are in site/src/rules/, but for the last, which is in state/explorer.stet.
 
-- The people in the ball are exactly those with a chain of invitations from a founder that passes through nobody who's lifted out, and has no invitation from a later joiner. The melted are exactly the others who had such a chain before the lifts, and weren't lifted themselves.
-- The lists of those in the ball and those who melted have each person once.
-- The list of who'd melt without someone is exact, and has nobody twice. It never has a founder, or anyone who joined before that person.
-- Adding late invitations, or repeating any, changes nobody's place in the ball.
-- The inviters who are picked out as late are exactly those who joined later.
-- The ranking has everyone whose absence costs somebody, with that cost, costliest first.
+**From the record to the people**
+
 - A record can't hold two members of the same name.
+- Each member becomes one person, with their own name, date and founder's mark, and the people are in order of joining. Their inviters are exactly the members whom their entry names, and looking up a name finds just its owner.
+- An invitation is flagged exactly when it's from a later joiner, from oneself or from a name that isn't listed, and the flag says which.
 - Once a list's rows have been merged into members, a list with a marked founder is left as it is. Otherwise the only founder is the earliest joiner whom nobody invited, and the first listed if several share that day. If everyone was invited, there's none.
+
+**Who's in the ball, and who melts**
+
+- The people in the ball are exactly those with a chain of invitations from a founder that passes through nobody who's lifted out, and has no invitation from a later joiner. The melted are exactly the others who had such a chain before the lifts, and weren't lifted themselves. Those with no route are exactly the unlifted who never had one.
+- The lists of those in the ball, those who melted and those with no route have each person once.
+- The list of who'd melt without someone is exact, and has nobody twice. It never has a founder, or anyone who joined before that person. A ball's lists are always those of its own people and lifts.
+- Adding late invitations, or repeating any, changes nobody's place in the ball. No lift brings in someone who had no route.
+- Each day on which somebody joined has one stop on the slider, which takes in exactly those who had joined by then. Later joiners make no difference to whether any of them has a route.
+
+**Who'd be missed**
+
+- The ranking has everyone whose absence costs somebody, once, with that cost. It has the costliest first, and ties in order of joining.
+- The most missed are exactly those, founders aside, who cost somebody and whom nobody beats.
+- Someone who depends on others is held by the one of them who has the fewest dependents.
+
+**Routes and colors**
+
+- Everyone in the ball is given a shortest route from a founder, before and after the lifts, and a tie goes to the inviter who joined first.
+- Everyone in the ball but a founder belongs to a branch, even if they were saved by another route. Its head is the last person on their route up to the first fork.
+
+**What never happens**
+
+- Matching the names, working out a ball and tracing a route never loop forever.
+- The functions that lift people and put them back never write to the saved record.
+
+### Where the proofs stop
+
+- A claim about an answer says nothing of a call that panics. That none does is only tested. A position in a list that isn't proved to be in range is checked at run time, and so is a saved record when it's read.
+- Two names are the same if Stet's `name_key` says so. That it ignores case is only tested.
+- The proofs end at the rules' answers. Handing the rules the right lifts and date, and showing or drawing what they return, is only tested.
 
 ## What's only tested
 
-- Matching the record's names to people, sorting them by date, and turning late inviters into the flags that show.
-- Cutting the results off at a date, picking the route that colors someone, and nesting the lumps. On generated choirs, these are compared with the proved functions.
-- That the layers round the core have equal areas, and that a lump encloses just its owner and those who'd melt without them, also on generated choirs.
-- That merging rows keeps the members in the order of their first rows. Generated lists are read under several sets of names, and have to give the same founder.
+On generated input:
+
+- That those who share a day go founders first and then by name, and that no invitation is flagged twice. Records are compared with a plain model that tells people apart by number.
+- That adding, correcting and deleting members agrees with a plain list, and that a record with a founder reads back from its CSV, even with awkward names and far-off dates.
+- That branches take their colors in order of joining, that those who've left keep theirs, and who's listed as saved by another route. These are compared with a plain model too.
+- That the layers round the core have equal areas, and that the lumps nest, each enclosing just its owner and those who'd melt without them.
+- That merging rows keeps the members in the order of their first rows. Lists are read under several sets of names, and have to give the same founder.
+- That no standing figure covers another, and that each beside the ball can be picked.
+- That no pan or zoom leaves part of the canvas bare, or sends a press to the wrong place.
+
+On chosen examples:
+
 - That twelve routes and a founder differ in color on the layers, the hats and the key. Every pair is measured in Oklab, which stands for ordinary color vision and not for color blindness.
 - That the key shows or counts every route, in four sizes of window.
-- That no standing figure covers another, and that each beside the ball can be picked, on generated choirs and canvases.
-- Reading and writing CSV, editing, undo and saving, with two tabs too.
+- That a wide puddle doesn't hide the "No route in" caption. Two lines of its pixels are compared with and without the puddle, on a desktop and a phone.
+- Panning with a mouse and a finger, pinching, and that the wheel alone scrolls the page.
+- Zooming with Ctrl or Command and the wheel, but only by handing its rule an event, since a test tab's wheel ignores held keys. Nothing tests that the browser's own zoom is then held back.
+- Reading other layouts of CSV, undo and saving, with two tabs too.
 - What the page shows. Page tests compare its figures and lists with answers worked out by hand, read colors back from the canvas, and drag with a mouse and a finger. The largest choir tried has 511 members, which animated at 13 to 36 frames a second with no GPU.
 
-The lettering on the canvas and the scenery were only looked at. Panning, pinching and the wheel have no test.
+The words of the lettering on the canvas, the even spacing of the dates and the scenery were only looked at.
 
 ## The code
 
