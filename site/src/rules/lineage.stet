@@ -1,7 +1,7 @@
 // Picks one route back to a founder for each person, which is the one that colors them.
 import ./routes {
-  Person, are_inviters_listed, carries_credit, has_route, is_within, more_steps,
-  no_route_is_longer, route_was_there_before,
+  Person, are_inviters_listed, carries_credit, has_route, is_within, more_steps, no_route_is_longer,
+  route_was_there_before,
 }
 
 // A person's sponsor is the inviter on their shortest route. If routes tie, it's the inviter who
