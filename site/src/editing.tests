@@ -93,6 +93,48 @@ test "two tabs keep each other's changes, and can't undo them" {
   expect other.is_disabled("Undo")
 }
 
+test "a form that was left open doesn't erase an invitation from another tab" {
+  set_time_limit(120s)
+  (one, other) = (open_still(), open_still())
+  one.click("Edit Sol")
+  other.click("Edit Sol")
+  other.type("Everyone who invited them", "Dot,")
+  other.click("Save")
+  one.type("Joined on", "2026-11-11")
+  one.click("Save")
+  let_it_draw()
+  expect other.texts(css("tbody tr:has([aria-label='Find Sol']) .badge")) == ["Tess", "Dot"]
+  expect one.texts(css("dialog [role=alert]"))
+    == ["Sol's entry has changed in another tab, so this wasn't saved. Cancel, and edit it afresh."]
+}
+
+test "a form that was left open doesn't list someone twice who was renamed in another tab" {
+  set_time_limit(120s)
+  (one, other) = (open_still(), open_still())
+  one.click("Edit Sol")
+  other.click("Edit Sol")
+  other.type(role(:field, "Name"), "Solveig")
+  other.click("Save")
+  one.click("Save")
+  let_it_draw()
+  expect tally(other) == ["54 in the ball"] and other.is_visible("Find Solveig")
+}
+
+test "a form that was left open doesn't take back a title from another tab" {
+  set_time_limit(120s)
+  (one, other) = (open_still(), open_still())
+  for tab in [one, other] {
+    tab.click("More")
+    tab.click("Rename the choir")
+  }
+
+  other.type("What it's called", "The Larks")
+  other.click("Save")
+  one.click("Save")
+  let_it_draw()
+  expect other.texts(css(".ledger h2")) == ["The Larks"]
+}
+
 test "a damaged record is reported" {
   set_time_limit(120s)
   tab = open_still()
