@@ -60,6 +60,13 @@ pub fn Roster.correct(edit self, name: Str, member: Member) {
 
 // Corrects `original`, or adds a new member if there's none.
 pub fn Roster.save(edit self, original: Member?, member: Member) {
+  // A correction only ever replaces the entry that its writer saw, and adds nobody.
+  claim if succeeds and original is some(seen) {
+    (old self).find(seen.name) == seen and @members.size == (old @members).size
+  }
+
+  claim if fails { identical(self, old self) }
+
   if original is some(it) { @correct(it.name, member) } else { @add(member) }
 }
 
