@@ -24,6 +24,9 @@ pub Member is Json
 
 pub data NameTaken { name: Text }
 
+// The entry has been changed or deleted since it was read.
+pub data Outdated { name: Text }
+
 pub type Roster { pub title: Text, pub readonly members: Map<Text, Member> }
   // Each member is filed under their own name, so nobody can be listed twice.
   claim every filed_as, member in @members { filed_as == name_key(member.name) }
@@ -48,7 +51,7 @@ pub fn Roster.put(edit self, member: Member) {
 }
 
 // Corrects the entry for `name`. The invitations that they sent follow a change of name.
-pub fn Roster.correct(edit self, name: Str, member: Member) {
+fn Roster.correct(edit self, name: Str, member: Member) {
   if not is_same_name(name, member.name) and @find(member.name) is some(other) {
     fail NameTaken { name: other.name }
   }
@@ -67,7 +70,18 @@ pub fn Roster.save(edit self, original: Member?, member: Member) {
 
   claim if fails { identical(self, old self) }
 
-  if original is some(it) { @correct(it.name, member) } else { @add(member) }
+  // Nothing else is refused, but for a name that's someone else's.
+  claim succeeds
+    == if original is some(seen) {
+      (old self).find(seen.name) == seen
+        and (is_same_name(seen.name, member.name) or (old self).find(member.name) is none)
+    } else {
+      (old self).find(member.name) is none
+    }
+
+  entry = original else return @add(member)
+  if @find(entry.name) != entry { fail Outdated { name: entry.name } }
+  @correct(entry.name, member)
 }
 
 // Deletes a member, along with the invitations that they sent.

@@ -95,10 +95,12 @@ pub view NewChoirForm(on.close) {
 
 pub view RenameForm(on.close) {
   var title = record.choir.title
+  var original = record.choir.title
 
+  // A title that wasn't touched here may have been changed in another tab.
   fn save() {
     wanted = title_from(@title)
-    record.change((edit choir) => choir.title = wanted)
+    if wanted != @original { record.change((edit choir) => choir.title = wanted) }
     on.close()
   }
 

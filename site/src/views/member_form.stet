@@ -5,7 +5,7 @@ import time { Date }
 import widgets/combobox { MultiSelect, Option }
 import widgets/dialog
 import ../rules/network { Network }
-import ../rules/roster { Member, is_same_name, read_name, read_names }
+import ../rules/roster { Member, NameTaken, Outdated, is_same_name, read_name, read_names }
 import ../state/record
 import ./wording { explained }
 
@@ -56,8 +56,14 @@ pub view MemberForm(original: Member?, on.close) {
       return
     }
 
-    record.change((edit choir) => choir.save(original, member)) catch taken {
-      @problem = "{taken.name} is already in the record. If this is someone else, add an initial."
+    record.change((edit choir) => choir.save(original, member)) catch refusal {
+      @problem = match refusal {
+        NameTaken(it) =>
+          "{it.name} is already in the record. If this is someone else, add an initial."
+        Outdated(it) =>
+          "{it.name}'s entry has changed in another tab, so this wasn't saved. Cancel, and edit it afresh."
+      }
+
       return
     }
 
