@@ -60,6 +60,24 @@ test "a list with a mistake replaces nothing, and a dropped file can take its pl
   expect tally(tab) == ["3 in the ball"]
 }
 
+test "the dialog says so before it leaves out a second column of inviters" {
+  set_time_limit(120s)
+  tab = open_still()
+  tab.click("Use your own choir")
+  rows = "\nAnn,2026-01-06,,\nBo,2026-01-20,Ann,\nCy,2026-02-03,Bo,Ann"
+  for (heading, column) in [
+    ("", "column 4"),
+    ("Invited by", "column 4 (Invited by)"),
+    ("Also invited by", "column 4 (Also invited by)"),
+  ] {
+    tab.type("Its members", "Name,Joined,Invited by,{heading}{rows}")
+    expect tab.texts(css("dialog .warning b")) == ["This leaves out {column}."]
+  }
+
+  tab.type("Its members", "Name,Joined,Invited by,{rows.replace("Bo,Ann", "Bo; Ann,")}")
+  expect tab.count(css("dialog .warning")) == 0
+}
+
 test "a record of one's own is only replaced after a question, and Undo brings it back" {
   set_time_limit(120s)
   tab = open_still()
