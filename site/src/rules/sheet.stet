@@ -36,6 +36,12 @@ pub fn read(text: Str, title: Str) -> Roster {
   choir
 }
 
+// Columns are numbered from 1, and a heading may be blank.
+pub data Column { number: Size, heading: Text }
+
+// The columns that have something in them which `read` leaves out.
+pub fn unread_columns(_text: Str) -> List<Column> { [] }
+
 fn on_line(line: Size, reason: Str) -> Unreadable {
   Unreadable { reason: "Line {line}: {reason}." }
 }

@@ -95,6 +95,47 @@ test "a mistake is reported with its line" {
   expect refusal("\"Ann,2025-03-01").starts_with("Line 1: ")
 }
 
+// Each heading, and what Ann and Bo have under it.
+const some_columns: List<List<Text>> = [
+  ["Name", "Ann", "Bo"],
+  ["Joined", "2025-03-01", "2025-03-02"],
+  ["Invited by", "", "Ann"],
+  ["INVITED BY", "", "Cy"],
+  ["Invited by 2", "", "Di"],
+  ["Founder", "", "yes"],
+  ["Founder?", "yes", ""],
+  ["", "", "Ed"],
+  ["", "", ""],
+  ["Voice", "", ""],
+]
+
+fn sheet_of(columns: [List<Text>]) -> Text {
+  List.filled_by(3, row => columns.map(it => it[row]).join(",")).join("\n")
+}
+
+fn outcome(text: Str) -> Roster? {
+  read(text, "") catch _ { return none }
+}
+
+test "whatever is written in a column either counts, or is said to be left out" (
+  extras: List<(u8, u8)>,
+) {
+  var columns: List<List<Text>> = some_columns[..3]
+  for (which, place) in extras[..min(extras.size, 6)] {
+    columns.insert(Int(place) % (columns.size + 1), some_columns[Int(which) % some_columns.size])
+  }
+
+  whole = read(sheet_of(columns), "")
+  var lost = List<Size>()
+  for position, column in columns {
+    var erased = copy columns
+    erased[position] = [column[0], "", ""]
+    if erased != columns and outcome(sheet_of(erased)) == whole { lost.push(position + 1) }
+  }
+
+  expect unread_columns(sheet_of(columns)).map(it => it.number) == lost
+}
+
 test "what's written reads back" {
   odd = roster_of([
     member("=1+1", 1, is_founder: true),
