@@ -7,20 +7,34 @@ pub data Unreadable { reason: Text }
 
 const headings: List<Text> = ["Name", "Joined", "Invited by", "Founder"]
 
-// Columns are found by their headings if there are any, and are otherwise in the order above.
-pub fn read(text: Str, title: Str) -> Roster {
-  var choir = Roster(title), columns = headings.map(it => it.lower_ascii())
-  for position, (line, cells) in rows_of(text) {
-    words = cells.map(it => it.lower_ascii())
-    if position == 0 and words.has("name") {
-      if not (words.has("joined") and words.has("invited by")) {
-        fail on_line(line, "the headings need to include Name, Joined and Invited by")
-      }
+// A row that isn't blank.
+data Line { number: Size, cells: List<Text> }
 
-      columns = words
-      continue
+// `columns` has the headings, and `rows` the rest.
+data Sheet { columns: List<Text>, rows: List<Line> }
+
+// Columns are found by their headings if there are any, and are otherwise in the order above.
+fn sheet_in(text: Str) -> Sheet {
+  var sheet = Sheet { columns: headings, rows: rows_of(text) }
+  if sheet.rows.first() is some(first) and column_of("Name", first.cells) is not none {
+    if column_of("Joined", first.cells) is none or column_of("Invited by", first.cells) is none {
+      fail on_line(first.number, "the headings need to include Name, Joined and Invited by")
     }
 
+    sheet.columns = sheet.rows.remove(0).cells
+  }
+
+  sheet
+}
+
+fn column_of(heading: Str, columns: [Text]) -> Size? {
+  columns.find_where(it => it.equals_no_case_ascii(heading))
+}
+
+pub fn read(text: Str, title: Str) -> Roster {
+  Sheet { columns, rows } = sheet_in(text)
+  var choir = Roster(title)
+  for Line { number: line, cells } in rows {
     if cells.size > columns.size and cells[columns.size..].any(it => not it.is_empty()) {
       fail on_line(line, "there are too many cells. Put semicolons between inviters")
     }
@@ -40,18 +54,29 @@ pub fn read(text: Str, title: Str) -> Roster {
 pub data Column { number: Size, heading: Text }
 
 // The columns that have something in them which `read` leaves out.
-pub fn unread_columns(_text: Str) -> List<Column> { [] }
+pub fn unread_columns(text: Str) -> List<Column> {
+  Sheet { columns, rows } = sheet_in(text)
+  used = headings.filter_map(it => column_of(it, columns))
+  var unread = List<Column>()
+  for position, heading in columns {
+    is_filled = rows.any(row => row.cells.get(position) is some(cell) and not cell.is_empty())
+    if is_filled and not used.has(position) {
+      unread.push(Column { number: position + 1, heading })
+    }
+  }
+
+  unread
+}
 
 fn on_line(line: Size, reason: Str) -> Unreadable {
   Unreadable { reason: "Line {line}: {reason}." }
 }
 
-// The rows that aren't blank, each with the number of its line.
-fn rows_of(text: Str) -> List<(Size, List<Text>)> {
-  var reader = csv.reader(text, separator_of(text)), rows = List<(Size, List<Text>)>()
+fn rows_of(text: Str) -> List<Line> {
+  var reader = csv.reader(text, separator_of(text)), rows = List<Line>()
   while (reader.next() catch e { fail on_line(e.line, e.kind.message().text()) }) {
     cells = reader.row.map(cell => csv.unescape_formula(cell.trim()))
-    if cells.any(cell => not cell.is_empty()) { rows.push((reader.line, cells)) }
+    if cells.any(cell => not cell.is_empty()) { rows.push(Line { number: reader.line, cells }) }
   }
 
   rows
@@ -67,11 +92,11 @@ fn separator_of(text: Str) -> csv.Separator {
 }
 
 fn read_member(cells: [Text], columns: [Text], line: Size) -> Member {
-  name = read_name(cell_under("name", cells, columns))
+  name = read_name(cell_under("Name", cells, columns))
     else fail on_line(line, "a name can't be blank, or have a comma or a semicolon")
-  joined = Date.parse(cell_under("joined", cells, columns))
+  joined = Date.parse(cell_under("Joined", cells, columns))
     else fail on_line(line, "{name} needs a date that's written like 2026-03-14")
-  is_founder = match cell_under("founder", cells, columns).lower_ascii() {
+  is_founder = match cell_under("Founder", cells, columns).lower_ascii() {
     "yes" | "y" | "x" | "true" | "founder" => true
     "" | "no" | "n" | "false" => false
     else => fail on_line(line, "Founder has to be yes or blank. Put semicolons between inviters")
@@ -81,12 +106,12 @@ fn read_member(cells: [Text], columns: [Text], line: Size) -> Member {
     name,
     joined,
     is_founder,
-    invited_by: read_names(cell_under("invited by", cells, columns)),
+    invited_by: read_names(cell_under("Invited by", cells, columns)),
   }
 }
 
 fn cell_under(heading: Str, cells: [Text], columns: [Text]) -> Text {
-  position = columns.find(heading) else return ""
+  position = column_of(heading, columns) else return ""
   cells.get(position) else ""
 }
 

@@ -84,6 +84,7 @@ pub view NewChoirForm(on.close) {
           <Icon name={icons.file_up}/>"Open a CSV file"
         </uploads.FileButton>
       </uploads.DropZone>
+      <UnreadColumns list={@list}/>
       if not @problem.is_empty() { <p class="alert danger" role="alert">{@problem}</p> }
       <footer>
         <button type="button" on.click={on.close()}>"Cancel"</button>
@@ -91,6 +92,24 @@ pub view NewChoirForm(on.close) {
       </footer>
     </form>
   </dialog.AlertDialog>
+}
+
+view UnreadColumns(list: Str) {
+  // A list that can't be read at all is reported when it's started.
+  live unread = sheet.unread_columns(list) catch _ { List<sheet.Column>() }
+
+  if @unread.is_empty() { return }
+  names = @unread.map(it => {
+    if it.heading.is_empty() { "column {it.number}" } else { "column {it.number} ({it.heading})" }
+  })
+
+  <p class="alert warning" role="status">
+    <span>
+      <b>"This leaves out {names.join(", ")}."</b>
+      " Only Name, Joined, Invited by and Founder are read, from one column each. "
+      "Put semicolons between inviters."
+    </span>
+  </p>
 }
 
 pub view RenameForm(on.close) {
