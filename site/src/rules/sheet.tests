@@ -19,6 +19,14 @@ test "a list reads the same however it's laid out" {
   expect members_in(text) == [member("Ann", 1, is_founder: true), member("Bo", 2, "Ann; Cy")]
 }
 
+test "a member counts once, whichever kind of space was pasted into their rows" {
+  space = each("\u{a0}", "\u{202f}", "\u{3000}", " \u{a0}")
+  rows = "Ann Lee,2025-03-01\nAnn{space}Lee,2025-03-01\nBo,2025-03-02,Ann{space}Lee"
+  expected = [member("Ann Lee", 1, is_founder: true), member("Bo", 2, "Ann Lee")]
+  expect members_in(rows) == expected
+  expect members_in(rows.replace(",", "{space},{space}")) == expected
+}
+
 test "nobody is made a founder if one is marked" {
   expect members_in("Ann,2025-03-01\nBo,2025-03-02,,Yes").map(it => it.is_founder) == [false, true]
 }
