@@ -149,6 +149,22 @@ test "a saved record keeps its founder, even one whom its list wouldn't give" {
   expect without_route(tab) == ["No route in: Miriam."]
 }
 
+test "a saved inviter whose name has a no-break space is still found after an edit" {
+  set_time_limit(120s)
+  tab = open_still()
+  saved = roster_of([member("Ann Lee", 1, is_founder: true), member("Bo", 2, "Ann Lee")])
+  tab.store(
+    :local,
+    "choir",
+    json.encode(saved).replace("n L", "n\u{a0}L").replace("n l", "n\u{a0}l"),
+  )
+  tab.reload()
+  tab.click("Edit Bo")
+  tab.type("Joined on", "2025-03-03")
+  tab.click("Save")
+  expect tab.texts(css(".tally p")) == ["Mar 3, 2025", "2 in the ball"]
+}
+
 test "the dialog says who'll be the founder, and its example marks one" {
   set_time_limit(120s)
   tab = open_still()

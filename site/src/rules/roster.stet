@@ -10,7 +10,7 @@ fn is_name(text: Str) -> Bool {
   not text.is_blank() and not text.has(',') and not text.has(';')
 }
 
-pub fn read_name(typed: Str) -> Name? { Name.of(unicode.trim(typed).words().list().join(" ")) }
+pub fn read_name(typed: Str) -> Name? { Name.of(unicode.words(typed).join(" ")) }
 
 // Reads a list such as "Ann; Bo, Cy".
 pub fn read_names(typed: Str) -> List<Name> {

@@ -1,6 +1,7 @@
 // Reads a roster from a spreadsheet's rows, and writes one back.
 import csv
 import time { Date }
+import unicode
 import ./roster { Member, Roster, read_name, read_names }
 
 pub data Unreadable { reason: Text }
@@ -75,7 +76,7 @@ fn on_line(line: Size, reason: Str) -> Unreadable {
 fn rows_of(text: Str) -> List<Line> {
   var reader = csv.reader(text, separator_of(text)), rows = List<Line>()
   while (reader.next() catch e { fail on_line(e.line, e.kind.message().text()) }) {
-    cells = reader.row.map(cell => csv.unescape_formula(cell.trim()))
+    cells = reader.row.map(cell => csv.unescape_formula(unicode.trim(cell)))
     if cells.any(cell => not cell.is_empty()) { rows.push(Line { number: reader.line, cells }) }
   }
 

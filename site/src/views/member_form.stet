@@ -5,13 +5,18 @@ import time { Date }
 import widgets/combobox { MultiSelect, Option }
 import widgets/dialog
 import ../rules/network { Network }
-import ../rules/roster { Member, NameTaken, Outdated, is_same_name, read_name, read_names }
+import ../rules/roster { Member, Name, NameTaken, Outdated, is_same_name, read_name, read_names }
 import ../state/record
 import ./wording { explained }
 
 const most_suggestions = 50
 
 fn as_option(name: Str) -> Option { Option { value: name, label: name } }
+
+// A member's name is taken as it stands, since a saved record may have any kind of space in one.
+fn names_in(option: Option) -> List<Name> {
+  if record.choir.find(option.value) is some(member) { [member.name] } else { read_names(option.value) }
+}
 
 // What would be flagged if this member were saved.
 fn warnings(original: Member?, member: Member) -> List<Text> {
@@ -45,7 +50,7 @@ pub view MemberForm(original: Member?, on.close) {
     Member {
       name: try read_name(@name),
       joined: try @joined,
-      invited_by: @inviters.flat_map(it => read_names(it.value)),
+      invited_by: @inviters.flat_map(it => names_in(it)),
       is_founder: @is_founder,
     }
   }
