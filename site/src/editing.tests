@@ -1,4 +1,4 @@
-import test_tabs { css, open_tab, role }
+import test_tabs { BrowserTab, css, open_tab, role }
 import ./visits { fill_in, let_it_draw, open_still, ranking, tally }
 
 with test_tabs
@@ -65,6 +65,39 @@ test "the same person stays lifted when an earlier member is added" {
   fill_in(tab, "Abe", "2023-09-13", ["Miriam"])
   tab.click("Save")
   expect tab.is_visible("Without Dot") and tally(tab) == ["42 in the ball", "12 melted"]
+}
+
+fn rename(tab: BrowserTab, name: Str, new_name: Str) {
+  tab.click("Edit {name}")
+  tab.type(role(:field, "Name"), new_name)
+  tab.click("Save")
+  let_it_draw()
+}
+
+test "someone stays lifted and picked when they're renamed, by Undo or another tab too" {
+  set_time_limit(120s)
+  (tab, other) = (open_still(), open_still())
+  tab.click("Lift Tess")
+  tab.click("Find Tess")
+  lifted: List<Text> = ["52 in the ball", "1 melted"]
+  rename(tab, "Tess", "Tessa")
+  expect tally(tab) == lifted and tab.texts(css(".profile h2")) == ["Tessa"]
+  tab.click("Undo")
+  expect tally(tab) == lifted and tab.texts(css(".profile h2")) == ["Tess"]
+  let_it_draw()
+  rename(other, "Tess", "Teresa")
+  expect tally(tab) == lifted and tab.texts(css(".profile h2")) == ["Teresa"]
+}
+
+test "a newcomer isn't lifted for having the name of someone who was" {
+  set_time_limit(120s)
+  tab = open_still()
+  tab.click("Lift Tess")
+  tab.click("Delete Tess")
+  tab.click("Add a member")
+  fill_in(tab, "Tess", "2027-01-05", ["Dot"])
+  tab.click("Save")
+  expect tally(tab) == ["53 in the ball"]
 }
 
 test "a deletion can be undone and redone, even of the person who is picked" {
