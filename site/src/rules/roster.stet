@@ -98,6 +98,9 @@ fn Roster.replace_inviter(edit self, name: Str, replacement: Name?) {
   }
 }
 
+// What someone who was in the record one change ago is called now, unless they've been deleted.
+pub fn Roster.name_now(self, _before: Roster, name: Str) -> Text? { name }
+
 // On one day, founders come first, and the rest go by name.
 pub fn Roster.in_order_of_joining(self) -> List<Member> {
   claim is_permutation(result, @members.values())

@@ -97,3 +97,27 @@ test "any run of edits agrees with a plain list, and keeps each inviter once" (
     }
   }
 }
+
+// Who someone is after a change that was accepted.
+fn Change.successor_of(self, who: Size) -> Size? {
+  match self {
+    :correct(original, entry) if original.who() == who => entry.who()
+    :delete(deleted) if deleted.who() == who => none
+    else => who
+  }
+}
+
+test "everyone can be followed through any edit, and back through its undoing" (
+  changes: List<Change>,
+) {
+  var choir = Roster(""), ledger = Ledger {}
+  for change in changes {
+    (before, entries) = (copy choir, copy ledger.entries)
+    if not (is_accepted(edit choir, change) and ledger.make(change)) { continue }
+    for entry in entries {
+      successor = ledger.entries.first_where(it => it.who() == change.successor_of(entry.who()))
+      expect choir.name_now(before, entry.name()) == successor?.name()
+      if successor is some(it) { expect before.name_now(choir, it.name()) == entry.name() }
+    }
+  }
+}
