@@ -99,7 +99,17 @@ fn Roster.replace_inviter(edit self, name: Str, replacement: Name?) {
 }
 
 // What someone who was in the record one change ago is called now, unless they've been deleted.
-pub fn Roster.name_now(self, _before: Roster, name: Str) -> Text? { name }
+// A correction is the only edit by which one name goes and another comes.
+pub fn Roster.name_now(self, before: Roster, name: Str) -> Text? {
+  if @find(name) is some(member) { return member.name }
+  [gone] = before.names_missing_from(self) else return none
+  [arrived] = @names_missing_from(before) else return none
+  if is_same_name(gone, name) { arrived } else { none }
+}
+
+fn Roster.names_missing_from(self, other: Roster) -> List<Text> {
+  @members.values().filter(it => other.find(it.name) is none).map(it => it.name)
+}
 
 // On one day, founders come first, and the rest go by name.
 pub fn Roster.in_order_of_joining(self) -> List<Member> {

@@ -15,6 +15,18 @@ pub var mode = Mode.whole
 // People are remembered by name, since their positions change when the record does.
 var lifted_names = List<Text>()
 
+// The record in which those names, and the selection's, were last looked up.
+var followed = record.choir
+
+// A name can be changed by a form, by Undo or Redo, or by another tab.
+task follow_names {
+  restart on record.choir
+
+  @lifted_names = @lifted_names.filter_map(it => record.choir.name_now(@followed, it))
+  selection.follow_name(@followed)
+  @followed = record.choir
+}
+
 live lifted = @lifted_names.filter_map(it => record.invitations.find(it))
 
 pub live ball = Snowball(record.invitations.people, @lifted)

@@ -1,4 +1,5 @@
 // Whom the visitor is looking at.
+import ../rules/roster { Roster }
 import ./record
 import ./timeline
 
@@ -22,6 +23,12 @@ pub fn hover(person: Size?) {
 pub fn choose(person: Size?) {
   if person is some(it) and it >= timeline.joined { timeline.go_to_end() }
   @chosen_name = person.map(it => record.invitations.people[it].name)
+}
+
+// Someone who's been deleted is kept in mind, so that Undo brings their profile back.
+pub fn follow_name(before: Roster) {
+  name = @chosen_name else return
+  @chosen_name = record.choir.name_now(before, name) else name
 }
 
 pub fn clear() { (@chosen_name, @hovered_name) = (none, none) }
