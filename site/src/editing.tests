@@ -100,6 +100,17 @@ test "a newcomer isn't lifted for having the name of someone who was" {
   expect tally(tab) == ["53 in the ball"]
 }
 
+test "the date that was picked is kept when an earlier member is added" {
+  set_time_limit(120s)
+  tab = open_still()
+  tab.type("Date", "5")
+  expect tab.texts(css(".tally p")) == ["Nov 21, 2023", "7 in the ball"]
+  tab.click("Add a member")
+  fill_in(tab, "Abe", "2023-09-13", ["Miriam"])
+  tab.click("Save")
+  expect tab.texts(css(".tally p")) == ["Nov 21, 2023", "8 in the ball"]
+}
+
 test "a deletion can be undone and redone, even of the person who is picked" {
   set_time_limit(120s)
   tab = open_still()
