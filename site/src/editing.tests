@@ -1,5 +1,5 @@
 import test_tabs { BrowserTab, css, open_tab, role }
-import ./visits { fill_in, let_it_draw, open_still, ranking, tally }
+import ./visits { fill_in, let_it_draw, open_still, ranking, start_with, tally }
 
 with test_tabs
 
@@ -109,6 +109,23 @@ test "the date that was picked is kept when an earlier member is added" {
   fill_in(tab, "Abe", "2023-09-13", ["Miriam"])
   tab.click("Save")
   expect tab.texts(css(".tally p")) == ["Nov 21, 2023", "8 in the ball"]
+}
+
+test "whoever comes or goes, the ball has just those who had joined by the date that was picked" {
+  set_time_limit(120s)
+  tab = open_still()
+  days = [10, 12, 14, 16, 18]
+  start_with(tab, days.map(it => "P{it},2026-01-{it},,yes").join("\n"))
+  tab.type("Date", "2")
+  for deleted in days {
+    tab.click("Delete P{deleted}")
+    let_it_draw()
+    left = days.filter(it => it != deleted and it <= 14)
+    expect tab.texts(css(".tally p"))
+      == ["Jan {left[left.size - 1]}, 2026", "{left.size} in the ball"]
+    tab.click("Undo")
+    expect tab.texts(css(".tally p")) == ["Jan 14, 2026", "3 in the ball"]
+  }
 }
 
 test "a deletion can be undone and redone, even of the person who is picked" {
