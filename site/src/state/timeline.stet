@@ -1,4 +1,5 @@
 // How far through the dates the ball has rolled.
+import time { Date }
 import ../rules/snowball { stops_of }
 import ./record
 
@@ -9,12 +10,25 @@ pub fn prefers_stillness() -> Bool { Window.matches_media("(prefers-reduced-moti
 
 pub var is_rolling = not prefers_stillness()
 
-// This counts stops. It's infinite at the foot of the hill, so the ball stays there as it grows.
-var progress = if prefers_stillness() { F64.infinity() } else { 0.0 }
+// The ball is `past` a date by a share of the way to the next. It goes by the date, since an edit
+// can renumber the stops. At the `foot` of the hill, it stays there as the choir grows.
+type Progress = top | past(date: Date, share: F64) | foot
+
+var progress = if prefers_stillness() { Progress.foot } else { Progress.top }
 
 pub live stops = stops_of(record.invitations.people)
 pub live last_stop = max(@stops.size - 1, 0)
-pub live travel = min(@progress, F64(@last_stop))
+
+// This counts stops.
+pub live travel = match @progress {
+  :top => 0.0
+  :past(day, share) => {
+    passed = @stops.count(it => it.date <= day)
+    min(F64(max(passed - 1, 0)) + share, F64(@last_stop))
+  }
+  :foot => F64(@last_stop)
+}
+
 pub live stop = @travel.floor().to_int_clamped(0, @last_stop)
 pub live is_at_end = @stop == @last_stop
 pub live date = @stops.get(@stop)?.date
@@ -29,7 +43,7 @@ task roll {
     speed = max(slowest_stops_a_second, F64(@last_stop) / longest_roll_seconds)
 
     // A hidden tab gets no frames, and the ball shouldn't leap when it's shown again.
-    @progress += speed * min(now - last_frame, 250.0) / 1000.0
+    move_to(@travel + speed * min(now - last_frame, 250.0) / 1000.0)
     last_frame = now
   }
 
@@ -37,18 +51,27 @@ task roll {
 }
 
 pub fn roll_or_pause() {
-  if @is_at_end { @progress = 0.0 }
+  if @is_at_end { @progress = :top }
   @is_rolling = not @is_rolling
 }
 
 pub fn go_to(wanted: Int) {
   @is_rolling = false
-  @progress = if wanted >= @last_stop { F64.infinity() } else { F64(wanted) }
+  move_to(F64(wanted))
+}
+
+fn move_to(wanted: F64) {
+  passed = wanted.floor().to_int_clamped(0, @last_stop)
+  @progress = if passed == @last_stop {
+    :foot
+  } else {
+    :past(@stops[passed].date, wanted - wanted.floor())
+  }
 }
 
 pub fn go_to_end() { go_to(@last_stop) }
 
 pub fn restart() {
   if prefers_stillness() { return go_to_end() }
-  (@progress, @is_rolling) = (0.0, true)
+  (@progress, @is_rolling) = (:top, true)
 }

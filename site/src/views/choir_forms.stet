@@ -99,6 +99,7 @@ view UnreadColumns(list: Str) {
   live unread = sheet.unread_columns(list) catch _ { List<sheet.Column>() }
 
   if @unread.is_empty() { return }
+
   names = @unread.map(it => {
     if it.heading.is_empty() { "column {it.number}" } else { "column {it.number} ({it.heading})" }
   })

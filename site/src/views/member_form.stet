@@ -15,7 +15,11 @@ fn as_option(name: Str) -> Option { Option { value: name, label: name } }
 
 // A member's name is taken as it stands, since a saved record may have any kind of space in one.
 fn names_in(option: Option) -> List<Name> {
-  if record.choir.find(option.value) is some(member) { [member.name] } else { read_names(option.value) }
+  if record.choir.find(option.value) is some(member) {
+    [member.name]
+  } else {
+    read_names(option.value)
+  }
 }
 
 // What would be flagged if this member were saved.
@@ -65,8 +69,7 @@ pub view MemberForm(original: Member?, on.close) {
       @problem = match refusal {
         NameTaken(it) =>
           "{it.name} is already in the record. If this is someone else, add an initial."
-        Outdated(it) =>
-          "{it.name}'s entry has changed in another tab, so this wasn't saved. Cancel, and edit it afresh."
+        Outdated(it) => "{it.name}'s entry has changed in another tab, so this wasn't saved. Cancel, and edit it afresh."
       }
 
       return
