@@ -60,6 +60,15 @@ test "a list with a mistake replaces nothing, and a dropped file can take its pl
   expect tally(tab) == ["3 in the ball"]
 }
 
+test "a press of Escape doesn't throw away a list that's been typed" {
+  set_time_limit(120s)
+  tab = open_still()
+  tab.click("Use your own choir")
+  tab.type("Its members", trio)
+  for _ in 0..4 { tab.press("escape") }
+  expect tab.is_visible("Its members") and tab.value("Its members") == trio
+}
+
 test "the dialog says so before it leaves out a second column of inviters" {
   set_time_limit(120s)
   tab = open_still()
