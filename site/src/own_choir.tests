@@ -69,6 +69,45 @@ test "a press of Escape doesn't throw away a list that's been typed" {
   expect tab.is_visible("Its members") and tab.value("Its members") == trio
 }
 
+type Mishap = escape | cancel | file
+
+fn Mishap.befall(self, tab: BrowserTab) {
+  match self {
+    :escape => tab.press("escape")
+    :cancel => tab.click("Cancel")
+    :file => tab.drop_files(css(".drop-zone"), ["other.csv"])
+  }
+
+  let_it_draw()
+}
+
+test "a list that was typed or opened is only discarded after a yes" {
+  set_time_limit(120s)
+  tab = open_still()
+  tab.add_file("trio.csv", "text/csv", trio)
+  tab.add_file("other.csv", "text/csv", "Zoe,2026-01-06")
+  is_typed = each(true, false)
+  for mishap in Mishap.all {
+    tab.click("Use your own choir")
+    if is_typed {
+      tab.type("Its members", trio)
+    } else {
+      tab.drop_files(css(".drop-zone"), ["trio.csv"])
+    }
+
+    mishap.befall(tab)
+    expect tab.is_visible("Discard this list?")
+    tab.click("Keep it")
+    expect tab.value("Its members") == trio
+
+    mishap.befall(tab)
+    tab.click("Discard")
+    expect tab.is_visible("Its members") == (mishap == :file)
+  }
+
+  expect tab.value("Its members") == "Zoe,2026-01-06"
+}
+
 test "the dialog says so before it leaves out a second column of inviters" {
   set_time_limit(120s)
   tab = open_still()
