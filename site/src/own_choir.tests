@@ -56,6 +56,7 @@ test "a list with a mistake replaces nothing, and a dropped file can take its pl
   expect tab.stored(:local, "choir") is none
   tab.add_file("choir.csv", "text/csv", trio)
   tab.drop_files(css(".drop-zone"), ["choir.csv"])
+  tab.click("Discard")
   tab.click("Start")
   expect tally(tab) == ["3 in the ball"]
 }

@@ -30,12 +30,30 @@ pub view NewChoirForm(on.close) {
   var list = ""
   var problem = ""
 
+  // A list that's been typed here is kept nowhere else.
+  fn may_discard(detail: Str) -> Bool {
+    @list.is_blank()
+      or await dialog.confirm(
+        "Discard this list?",
+        detail: detail,
+        accept: "Discard",
+        decline: "Keep it",
+        is_destructive: true,
+      )
+  }
+
+  action leave() {
+    skip if running
+
+    if await may_discard("It hasn't been saved.") { await on.close() }
+  }
+
   action open_file(file: File) {
     queue if running
 
     text = await Files.read_text(file)
     @problem = if text is none { "That file isn't text. Save it as CSV UTF-8." } else { "" }
-    @list = text else @list
+    if text is some(rows) and await may_discard("The file would take its place.") { @list = rows }
   }
 
   action start() {
@@ -52,7 +70,7 @@ pub view NewChoirForm(on.close) {
     if await replace_record(choir) { await on.close() }
   }
 
-  <dialog.AlertDialog aria-label="Your own choir" on.close={on.close()}>
+  <dialog.AlertDialog aria-label="Your own choir" on.close={leave()}>
     <form on.submit={start()}>
       <h2>"Your own choir"</h2>
       <label>"What it's called" <input autofocus value={edit @title}/></label>
@@ -87,7 +105,7 @@ pub view NewChoirForm(on.close) {
       <UnreadColumns list={@list}/>
       if not @problem.is_empty() { <p class="alert danger" role="alert">{@problem}</p> }
       <footer>
-        <button type="button" on.click={on.close()}>"Cancel"</button>
+        <button type="button" on.click={leave()}>"Cancel"</button>
         <button class="primary">"Start"</button>
       </footer>
     </form>
