@@ -142,6 +142,16 @@ test "a record of one's own is only replaced after a question, and Undo brings i
   expect tally(tab) == ["3 in the ball"]
 }
 
+test "the question before replacing a record says all that would stop Undo from bringing it back" {
+  set_time_limit(120s)
+  tab = open_still()
+  start_with(tab, trio)
+  start_with(tab, "")
+  for limit in ["leave this page", "make 100 more changes", "change the record in another tab"] {
+    expect tab.texts(css("dialog")).any(it => it.contains(limit))
+  }
+}
+
 fn without_route(tab: BrowserTab) -> List<Text> {
   tab.click("Flagged (0)")
   tab.texts(css(".loose"))
