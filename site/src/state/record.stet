@@ -5,7 +5,9 @@ import ../rules/network { Network }
 import ../rules/roster { Roster }
 import ../rules/sample
 
-var history = History<Roster>.new(max_steps: 100)
+pub const undo_steps = 100
+
+var history = History<Roster>.new(max_steps: undo_steps)
 
 // Once another tab has changed the record, an undo here would erase its work.
 live saved = storage.slot("choir", sample.choir(), on.outside_change: @history.clear())

@@ -13,7 +13,8 @@ const example = "Ann, 2026-01-06\nBo, 2026-01-20, Ann\nCy, 2026-02-03, Ann; Bo"
 // Asks first, if there's a record of the visitor's own to lose. Returns whether it went ahead.
 pub fn replace_record(choir: Roster) -> Bool {
   if not record.is_sample and not record.choir.members.is_empty() {
-    detail = "Undo can bring it back until you leave this page. To keep it, download it first."
+    detail = "To keep it, download it first. Undo can bring it back until you leave this page, "
+      + "make {record.undo_steps} more changes or change the record in another tab."
     question = "Replace {record.choir.title}?"
     if not await dialog.confirm(question, detail: detail, accept: "Replace", is_destructive: true) {
       return false
