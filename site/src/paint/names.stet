@@ -1,5 +1,6 @@
 // The names beside the heads.
 import browser
+import unicode
 import ../layout/geometry { Circle }
 import ../layout/labels { Label, Side, arrange }
 import ../layout/motion { Motion }
@@ -45,7 +46,8 @@ fn caption(scene: Scene, person: Size) -> Text {
 }
 
 fn shortened(name: Str) -> Text {
-  if name.char_count() <= longest_name { name } else { "{name.first_bytes(longest_name - 1)}…" }
+  if unicode.grapheme_count(name) <= longest_name { return name }
+  "{unicode.first_graphemes(name, longest_name - 1)}…"
 }
 
 fn is_named(scene: Scene, motion: Motion, person: Size) -> Bool {
