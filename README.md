@@ -7,6 +7,15 @@ A web page that rolls a choir's record of invitations downhill as a growing snow
     stet test           # runs the tests, which need Node 22.15 or later, and Chromium
     stet release        # writes the site to site/dist
 
+## Open questions for the owner
+
+- **Should everyone who melts be named?** The panel names up to twelve, or eleven and a count of the rest. In a crowded puddle the drops overlap and have no names, and on a phone the "No route in" caption covers a few. So after a big lift, people have to be looked up one at a time. The panel could open a full list, as the key does.
+- **Is color enough to tell routes apart?** Colors repeat from the thirteenth route, and weren't chosen for color blindness. A profile gives the route in words. Patterns could be added.
+- **Are O'Neil and O’Neil one person?** They're two, since the apostrophes differ, and an invitation from the wrong one is flagged. Treating them as one would change which saved records can be read.
+- **Should a damaged record be offered for download?** The page says that it can't be read, and shows the sample. The next edit moves it aside in the browser's storage, where the page can't show it.
+- **Should a list that hasn't been started survive a reload?** It doesn't, and nor does a half-filled form for a member, which Escape also closes.
+- **Should the keyboard pan a zoomed picture?** It only zooms toward the middle. The Nesting list and the profiles have the same facts.
+
 ## Using it
 
 It opens on an invented choir, where the member who invited the most people is far from the most missed.
@@ -24,7 +33,9 @@ It opens on an invented choir, where the member who invited the most people is f
     Bo,2026-01-20,Ann,
     Cy,2026-02-03,Ann; Bo,
 
-The headings and the last column may be left out, but dates have to be written that way. Several rows for one person make one member, and have to agree on the date.
+The headings and the last column may be left out, but dates have to be written that way. Several rows for one person make one member, and have to agree on the date. Each of the four headings is read from one column, and the dialog names any other column that has something in it. It asks before it discards a list.
+
+Undo goes back 100 changes, until the page is left or another tab changes the record. A correction is refused if another tab has changed that member since its form was opened.
 
 When nobody is marked, the founder is the earliest joiner among those whom nobody invited. If several share that day, it's the one whose first row comes first in the list. Any name under Invited by counts here, even one that gets flagged. The founder is then marked, so a saved or downloaded record keeps them.
 
@@ -41,7 +52,9 @@ Where the brief is silent, the page decides as follows.
 - Someone who never had a route from a founder stands beside the ball, and isn't charged to anyone's absence. Nor does a lifted person count toward their own cost.
 - As many stand beside the open ball as have room for a whole face, earliest first, and the caption counts all who have no route on the date shown. On the hill, each date has room for three. Someone who's left out has no name or invitations in the picture, until Find in the table gives them a neighbor's spot. The Flagged list names all who have no route.
 - An invitation from oneself, or from a name that isn't in the record, is flagged too.
-- Names are compared without regard to case, and can't have a comma or a semicolon.
+- Names are compared without regard to case, and can't have a comma or a semicolon. Any run of spaces, of any kind, is read as one plain space.
+- Someone who's lifted or picked stays so when they're renamed. Deleting someone ends their lift, even if it's undone.
+- An edit keeps the date that was picked. If nobody is left who joined that day, the ball shows the date before, or else the first.
 - A member's color comes from their shortest route, and a tie goes to the inviter who joined first. The colors part where the routes first fork.
 - Up to twelve routes each have a color that can be told from the others and from a founder's. Routes take their colors in order of joining, and from the thirteenth on the colors repeat.
 - The dates on the hill are evenly spaced, however long the gaps between them were.
@@ -53,6 +66,7 @@ These hold for any record and any lifts. The claims are in site/src/rules/, but 
 **From the record to the people**
 
 - A record can't hold two members of the same name.
+- A correction is saved only if the entry is still as its writer saw it, and the name isn't someone else's. Any such correction is accepted, and leaves as many members as before. One that's refused changes nothing.
 - Each member becomes one person, with their own name, date and founder's mark, and the people are in order of joining. Their inviters are exactly the members whom their entry names, and looking up a name finds just its owner.
 - An invitation is flagged exactly when it's from a later joiner, from oneself or from a name that isn't listed, and the flag says which.
 - Once a list's rows have been merged into members, a list with a marked founder is left as it is. Otherwise the only founder is the earliest joiner whom nobody invited, and the first listed if several share that day. If everyone was invited, there's none.
@@ -85,6 +99,7 @@ These hold for any record and any lifts. The claims are in site/src/rules/, but 
 
 - A claim about an answer says nothing of a call that panics. That none does is only tested. A position in a list that isn't proved to be in range is checked at run time, and so is a saved record when it's read.
 - Two names are the same if Stet's `name_key` says so. That it ignores case is only tested.
+- The proofs begin at the record. That it has what was typed, pasted or corrected is only tested.
 - The proofs end at the rules' answers. Handing the rules the right lifts and date, and showing or drawing what they return, is only tested.
 
 ## What's only tested
@@ -93,6 +108,8 @@ On generated input:
 
 - That those who share a day go founders first and then by name, and that no invitation is flagged twice. Records are compared with a plain model that tells people apart by number.
 - That adding, correcting and deleting members agrees with a plain list, and that a record with a founder reads back from its CSV, even with awkward names and far-off dates.
+- That whatever is written in a column either counts, or is said to be left out.
+- That each member can be followed through an edit and its undoing, which is how a lift stays with them.
 - That branches take their colors in order of joining, that those who've left keep theirs, and who's listed as saved by another route. These are compared with a plain model too.
 - That the layers round the core have equal areas, and that the lumps nest, each enclosing just its owner and those who'd melt without them.
 - That merging rows keeps the members in the order of their first rows. Lists are read under several sets of names, and have to give the same founder.
@@ -105,11 +122,12 @@ On chosen examples:
 - That the key shows or counts every route, in four sizes of window.
 - That a wide puddle doesn't hide the "No route in" caption. Two lines of its pixels are compared with and without the puddle, on a desktop and a phone.
 - Panning with a mouse and a finger, pinching, and that the wheel alone scrolls the page.
-- Zooming with Ctrl or Command and the wheel, but only by handing its rule an event, since a test tab's wheel ignores held keys. Nothing tests that the browser's own zoom is then held back.
+- Zooming with Ctrl or Command and the wheel, but only by handing its rule an event, since a test tab's wheel ignores held keys. That the browser's own zoom is then held back was only tried by hand.
 - Reading other layouts of CSV, undo and saving, with two tabs too.
-- What the page shows. Page tests compare its figures and lists with answers worked out by hand, read colors back from the canvas, and drag with a mouse and a finger. The largest choir tried has 511 members, which animated at 13 to 36 frames a second with no GPU.
+- That the picked date outlasts an edit, and that a list in the dialog is only discarded after a yes.
+- What the page shows. Page tests compare its figures and lists with answers worked out by hand, read colors back from the canvas, and drag with a mouse and a finger. The largest choir in a test has 511 members, which animated at 13 to 36 frames a second with no GPU. By hand, one of 2,000 took about three seconds to load or to lift from, and animated at 5 to 10.
 
-The words of the lettering on the canvas, the even spacing of the dates and the scenery were only looked at.
+But for how a long name is shortened, the words of the lettering on the canvas, the even spacing of the dates and the scenery were only looked at.
 
 ## The code
 
