@@ -199,6 +199,42 @@ test "someone whose invitation is on a later row isn't taken for the founder" {
   expect without_route(tab) == ["No route in: Alan."]
 }
 
+test "an invitation from a later joiner doesn't take the founder's crown away" {
+  set_time_limit(120s)
+  tab = open_still()
+  start_with(tab, "Ann,2026-01-06,Bo\nBo,2026-01-20,Ann\nCy,2026-02-03,\nDi,2026-02-10,Bo")
+  expect tally(tab) == ["3 in the ball"] and ranking(tab) == ["Bo 1", "Ann 2"]
+  expect tab.texts(css("tbody tr:has(.badge.warning) .link")) == ["Ann"]
+  expect tab.texts(css(".verdict .who")) == ["Bo"]
+  tab.click("Flagged (1)")
+  expect tab.texts(css(".flags li"))
+    == ["Bo gets no credit for Ann. Ann joined on Jan 6, 2026, and Bo not until Jan 20, 2026."]
+  expect tab.texts(css(".loose")) == ["No route in: Cy."]
+}
+
+test "nor does one from a stranger or from oneself, which is still flagged" {
+  set_time_limit(120s)
+  tab = open_still()
+  start_with(tab, "Ann,2026-01-06,{each("The vicar", "Ann")}\nBo,2026-01-20,Ann")
+  expect tally(tab) == ["2 in the ball"] and ranking(tab) == ["Ann 1"]
+  expect tab.is_visible("Flagged (1)")
+}
+
+test "a flagged invitation doesn't lose anyone a tie on the first day" {
+  set_time_limit(120s)
+  (pair, ann, cy) = ("Bo,2026-01-06,Zed\nZed,2026-01-06,Cy", "Ann,2026-01-06,", "Cy,2026-02-03,Bo")
+  (list, founder, count, loose) = each(
+    ("{pair}\n{ann}\n{cy}", "Zed", 3, "Ann"),
+    ("{ann}\n{pair}\n{cy}", "Ann", 1, "Bo, Zed and Cy"),
+  )
+  tab = open_still()
+  start_with(tab, list)
+  expect tab.texts(css("tbody tr:has(.badge.warning) .link")) == [founder]
+  expect tally(tab) == ["{count} in the ball"]
+  tab.click("Flagged (1)")
+  expect tab.texts(css(".loose")) == ["No route in: {loose}."]
+}
+
 test "a saved record keeps its founder, even one whom its list wouldn't give" {
   set_time_limit(120s)
   tab = open_still()
