@@ -2,7 +2,7 @@
 import csv
 import time { Date }
 import unicode
-import ./roster { Member, Roster, read_name, read_names }
+import ./roster { Member, Roster, is_same_name, read_name, read_names }
 
 pub data Unreadable { reason: Text }
 
@@ -128,11 +128,20 @@ fn merge(edit choir: Roster, member: Member, line: Size) {
   choir.put(merged)
 }
 
-// Whether nobody invited this member, and any other such member joined later or is listed later
-// for the same day.
-spec fn is_first_uninvited(listed: [Member], place: Int) -> Bool {
-  listed[place].invited_by.is_empty() and every other, rival in listed {
-    not rival.invited_by.is_empty()
+// Whether this member was invited by someone else who's listed, and who didn't join later.
+spec fn has_credit(listed: [Member], place: Int) -> Bool {
+  any other, inviter in listed {
+    other != place
+      and inviter.joined <= listed[place].joined
+      and any name in listed[place].invited_by { is_same_name(name, inviter.name) }
+  }
+}
+
+// Whether this member has no such invitation, and any other who has none joined later or is listed
+// later for the same day.
+spec fn is_first_without_credit(listed: [Member], place: Int) -> Bool {
+  not has_credit(listed, place) and every other, rival in listed {
+    has_credit(listed, other)
       or listed[place].joined < rival.joined
       or (listed[place].joined == rival.joined and place <= other)
   }
@@ -146,7 +155,7 @@ fn supply_founder(edit choir: Roster) {
     identical(choir, old choir)
   } else {
     every place, member in listed {
-      choir.find(member.name)?.is_founder == is_first_uninvited(listed, place)
+      choir.find(member.name)?.is_founder == is_first_without_credit(listed, place)
     }
   }
 

@@ -1,4 +1,5 @@
-import ./choirs { member, roster_of }
+import ./choirs { Entry, first_entries, member, roster_of }
+import ./network { Network }
 import ./sample
 
 fn members_in(text: Str) -> List<Member> { read(text, "").in_order_of_joining() }
@@ -51,16 +52,24 @@ const cast: List<Text> = ["Abe", "Kim", "Mo", "Pat", "Uma", "Zoe"]
 
 fn Row.who(self) -> Size { Int(@person) % cast.size }
 fn Row.day(self) -> Int { 1 + @who() % 2 }
-fn Row.is_invited(self) -> Bool { @role % 4 == 1 }
+
+fn Row.inviter(self) -> Size? {
+  if @role % 2 == 1 { Int(@role) / 2 % cast.size } else { none }
+}
+
 fn Row.is_marked(self) -> Bool { @role % 32 == 18 }
 
 fn list_of(rows: [Row], names: [Text]) -> Text {
   rows
     .map(row => {
-      inviter = if row.is_invited() { names[Int(row.role) / 4 % names.size] } else { "" }
+      inviter = if row.inviter() is some(it) { names[it] } else { "" }
       "{names[row.who()]},2025-03-0{row.day()},{inviter},{if row.is_marked() { "yes" } else { "" }}"
     })
     .join("\n")
+}
+
+fn Row.has_credit(self, rows: [Row]) -> Bool {
+  @inviter() != @who() and rows.any(it => it.who() == @inviter() and it.day() <= @day())
 }
 
 // The rule as README.md gives it. It never sees a name.
@@ -69,8 +78,8 @@ fn rightful_founders(rows: [Row]) -> List<Size> {
   if not marked.is_empty() { return marked }
   for day in 1..=2 {
     for row in rows {
-      is_invited = rows.any(it => it.who() == row.who() and it.is_invited())
-      if row.day() == day and not is_invited { return [row.who()] }
+      has_credit = rows.any(it => it.who() == row.who() and it.has_credit(rows))
+      if row.day() == day and not has_credit { return [row.who()] }
     }
   }
 
@@ -87,6 +96,34 @@ test "the rows settle who the founders are, whatever anyone is called" (
     expect Set.of(founders_in(list_of(rows, names)))
       == Set.of(rightful_founders(rows).map(it => names[it]))
   }
+}
+
+fn unmarked_list(members: [Member]) -> Text {
+  members.map(it => "{it.name},{it.joined},{it.invited_by.join("; ")}").join("\n")
+}
+
+// This goes by the flags that the page shows, and not by the rule for founders.
+test "adding or removing a flagged invitation never changes who is picked as the founder" (
+  first: Entry,
+  rest: List<Entry>,
+) {
+  members = first_entries([first] + rest).map(it => it.member())
+  network = Network(read(unmarked_list(members), ""))
+  founders = founders_in(unmarked_list(members))
+  var remaining = copy members
+  for flag in network.flags {
+    for edit invited in remaining {
+      if network.find(invited.name) == flag.invited {
+        invited.invited_by.retain(it => not is_same_name(it, flag.inviter))
+      }
+    }
+
+    expect founders_in(unmarked_list(remaining)) == founders
+  }
+}
+
+test "there's no founder if everyone has an invitation that carries credit" {
+  expect founders_in("Ann,2026-01-06,Bo\nBo,2026-01-06,Ann; Cy\nCy,2026-01-13,Bo") == []
 }
 
 test "a mistake is reported with its line" {
