@@ -37,7 +37,9 @@ The headings and the last column may be left out, but dates have to be written t
 
 Undo goes back 100 changes, until the page is left or another tab changes the record. A correction is refused if another tab has changed that member since its form was opened.
 
-When nobody is marked, the founder is the earliest joiner among those whom nobody invited. If several share that day, it's the one whose first row comes first in the list. Any name under Invited by counts here, even one that gets flagged. The founder is then marked, so a saved or downloaded record keeps them.
+When nobody is marked, the founder is the earliest joiner who has no invitation that carries credit. An invitation from a later joiner, from oneself or from a name that isn't listed counts for nothing here, and is still kept and flagged. If several share that day, it's the one whose first row comes first in the list, whatever is on that row. If everyone has an invitation that carries credit, there's no founder. The founder is then marked, so a saved or downloaded record keeps them.
+
+That's only a guess, so **mark the founder where it would be wrong,** as when a walk-in is listed above them on the first night, or someone else who joined that day is named as their inviter.
 
 ## The rules
 
@@ -69,7 +71,7 @@ These hold for any record and any lifts. The claims are in site/src/rules/, but 
 - A correction is saved only if the entry is still as its writer saw it, and the name isn't someone else's. Any such correction is accepted, and leaves as many members as before. One that's refused changes nothing.
 - Each member becomes one person, with their own name, date and founder's mark, and the people are in order of joining. Their inviters are exactly the members whom their entry names, and looking up a name finds just its owner.
 - An invitation is flagged exactly when it's from a later joiner, from oneself or from a name that isn't listed, and the flag says which.
-- Once a list's rows have been merged into members, a list with a marked founder is left as it is. Otherwise the only founder is the earliest joiner whom nobody invited, and the first listed if several share that day. If everyone was invited, there's none.
+- Once a list's rows have been merged into members, a list with a marked founder is left as it is. Otherwise the only founder is the earliest joiner who has no invitation that carries credit, and the first listed if several share that day. If everyone has one, there's none.
 
 **Who's in the ball, and who melts**
 
@@ -113,6 +115,7 @@ On generated input:
 - That branches take their colors in order of joining, that those who've left keep theirs, and who's listed as saved by another route. These are compared with a plain model too.
 - That the layers round the core have equal areas, and that the lumps nest, each enclosing just its owner and those who'd melt without them.
 - That merging rows keeps the members in the order of their first rows. Lists are read under several sets of names, and have to give the same founder.
+- That taking away the invitations that are flagged, one by one, never changes the founder.
 - That no standing figure covers another, and that each beside the ball can be picked.
 - That no pan or zoom leaves part of the canvas bare, or sends a press to the wrong place.
 

@@ -1,7 +1,7 @@
 // Reads a roster from a spreadsheet's rows, and writes one back.
 import csv
 import time { Date }
-import unicode
+import unicode { name_key }
 import ./roster { Member, Roster, is_same_name, read_name, read_names }
 
 pub data Unreadable { reason: Text }
@@ -128,20 +128,20 @@ fn merge(edit choir: Roster, member: Member, line: Size) {
   choir.put(merged)
 }
 
-// Whether this member was invited by someone else who's listed, and who didn't join later.
-spec fn has_credit(listed: [Member], place: Int) -> Bool {
-  any other, inviter in listed {
-    other != place
-      and inviter.joined <= listed[place].joined
-      and any name in listed[place].invited_by { is_same_name(name, inviter.name) }
+// Whether someone else in the record, who didn't join later, is named as this member's inviter.
+spec fn has_credit(choir: Roster, member: Member) -> Bool {
+  any _, inviter in choir.members {
+    name_key(inviter.name) != name_key(member.name)
+      and inviter.joined <= member.joined
+      and any name in member.invited_by { name_key(name) == name_key(inviter.name) }
   }
 }
 
 // Whether this member has no such invitation, and any other who has none joined later or is listed
 // later for the same day.
-spec fn is_first_without_credit(listed: [Member], place: Int) -> Bool {
-  not has_credit(listed, place) and every other, rival in listed {
-    has_credit(listed, other)
+spec fn is_first_without_credit(choir: Roster, listed: [Member], place: Int) -> Bool {
+  not has_credit(choir, listed[place]) and every other, rival in listed {
+    has_credit(choir, rival)
       or listed[place].joined < rival.joined
       or (listed[place].joined == rival.joined and place <= other)
   }
@@ -155,17 +155,28 @@ fn supply_founder(edit choir: Roster) {
     identical(choir, old choir)
   } else {
     every place, member in listed {
-      choir.find(member.name)?.is_founder == is_first_without_credit(listed, place)
+      choir.members.get(name_key(member.name))?.is_founder
+        == is_first_without_credit(old choir, listed, place)
     }
   }
 
   members = choir.members.values()
   if members.any(it => it.is_founder) { return }
 
-  // The uninvited sort first, and `min_by` takes the first of any that tie.
-  first = members.min_by(it => (not it.invited_by.is_empty(), it.joined)) else return
-  if not first.invited_by.is_empty() { return }
+  // Those with no credited invitation sort first, and `min_by` takes the first of any that tie.
+  first = members.min_by(it => (is_credited(choir, it), it.joined)) else return
+  if is_credited(choir, first) { return }
   choir.put(Member { ..first, is_founder: true })
+}
+
+fn is_credited(choir: Roster, member: Member) -> Bool {
+  claim result == has_credit(choir, member)
+
+  member.invited_by.any(name => {
+    not is_same_name(name, member.name)
+      and choir.find(name) is some(inviter)
+      and inviter.joined <= member.joined
+  })
 }
 
 pub fn write(choir: Roster) -> Text {

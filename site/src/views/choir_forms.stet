@@ -90,8 +90,10 @@ pub view NewChoirForm(on.close) {
             "can be pasted. Or leave this blank, and add people one by one."
           </small>
           <small>
-            "The founder is the earliest joiner whom nobody invited, or the first listed if several "
-            "share that day. To mark a founder yourself, put yes in a fourth column: "
+            "The founder is the earliest joiner with no invitation that carries credit, or the "
+            "first listed if several share that day. An invitation from a later joiner, from "
+            "oneself or from a name that isn't listed carries none. To mark a founder yourself, "
+            "put yes in a fourth column: "
             <code>"Ann,2026-01-06,,yes"</code>
           </small>
         </label>
