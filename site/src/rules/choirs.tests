@@ -55,12 +55,14 @@ pub fn roster_of(members: [Member]) -> Roster {
   choir
 }
 
-// Each person's own name, and two other ways to type it.
+// Each person's own name, and other ways to type it.
 const spellings: List<List<Text>> = [
   ["Ann", "ann", "ANN"],
   ["Ann Lee", "ann lee", "ANN LEE"],
   ["Bo", "bo", "bO"],
   ["Cy", "cy", "CY"],
+  ["Pat ONeil", "pat oneil", "PAT ONEIL"],
+  ["Pat O’Neil", "Pat O'Neil", "pat o‘neil", "PAT OʼNEIL"],
   ["Tomás", "TOMÁS", "Toma\u{301}s"],
   ["Zoe", "zoe", "ZOE"],
   ["Zoë", "zoë", "ZOE\u{308}"],
@@ -70,7 +72,10 @@ const spellings: List<List<Text>> = [
 pub data Mention { person: u8, spelling: u8 }
 
 pub fn Mention.who(self) -> Size { Int(@person) % spellings.size }
-pub fn Mention.spelled(self) -> Text { spellings[@who()][Int(@spelling) % 3] }
+pub fn Mention.spelled(self) -> Text {
+  ways = spellings[@who()]
+  ways[Int(@spelling) % ways.size]
+}
 
 // A generated member. There are few people and days, so that many invitations are late or tied.
 pub data Entry { person: u8, date: u8, role: u8, invited_by: List<Mention> }

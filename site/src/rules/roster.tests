@@ -1,4 +1,6 @@
-import ./choirs { Entry, Mention, member, roster_of }
+import json
+import unicode
+import ./choirs { Entry, Mention, march, member, roster_of }
 
 expect read_name("  Mary   Ann ") == "Mary Ann"
 expect read_name(" ") is none and read_name("Smith, Jo") is none
@@ -17,6 +19,17 @@ test "a name can't be listed twice, however it's typed" {
   expect choir.add(member("ZOE\u{308}", 9)) fails NameTaken { name: "Zoë" }
   expect choir.correct("Al", member("bo", 2)) fails NameTaken { name: "Bo" }
   expect choir == trio()
+}
+
+const apostrophes: List<Text> = ["'", "’", "‘", "ʼ"]
+
+test "a name is the same with any apostrophes, wherever they are, and differs without them" (
+  pieces: List<(Text, u8, u8)>,
+) {
+  one = pieces.map(it => it.0 + apostrophes[Int(it.1) % 4]).join("")
+  other = pieces.map(it => it.0 + apostrophes[Int(it.2) % 4]).join("")
+  expect is_same_name(one, other)
+  expect is_same_name(one, pieces.map(it => it.0).join("")) == pieces.is_empty()
 }
 
 test "an inviter is kept once" { expect trio().find("al")?.invited_by == ["zoë", "Bo"] }
@@ -120,4 +133,54 @@ test "everyone can be followed through any edit, and back through its undoing" (
       if successor is some(it) { expect before.name_now(choir, it.name()) == entry.name() }
     }
   }
+}
+
+// An entry as the page saved it while each apostrophe made a different name. There are three people
+// with four spellings each, and a fourth who's never listed. The model tells them apart by number.
+data OldEntry { person: u8, mark: u8, date: u8, role: u8, invited_by: List<(u8, u8)> }
+
+fn spelled(who: Int, mark: u8) -> Text { "P{who} O{apostrophes[Int(mark) % 4]}Neil" }
+
+fn OldEntry.who(self) -> Int { Int(@person) % 3 }
+fn OldEntry.name(self) -> Text { spelled(@who(), @mark) }
+fn OldEntry.day(self) -> Int { 1 + Int(@date) % 3 }
+fn OldEntry.is_founder(self) -> Bool { @role % 4 == 1 }
+fn OldEntry.inviters(self) -> List<Int> { @invited_by.map(it => Int(it.0) % 4) }
+
+fn OldEntry.saved(self) -> Text {
+  inviters: List<Text> = @invited_by.map(it => spelled(Int(it.0) % 4, it.1))
+  `"`
+    + unicode.name_key(@name())
+    + `":{"name":`
+    + json.encode(@name())
+    + `,"joined":"`
+    + "{march(@day())}"
+    + `","invited_by":`
+    + json.encode(inviters)
+    + `,"is_founder":`
+    + "{@is_founder()}"
+    + "}"
+}
+
+test "any record from before opens with each person once, and with no invitation lost" (
+  written: List<OldEntry>,
+) {
+  entries = Map.of(written, it => (it.name(), it)).values()
+  saved = `{"title":"The Larks","members":{` + entries.map(it => it.saved()).join(",") + "}}"
+  choir = json.try_decode<Roster>(saved) else panic("it opened before")
+  expect choir.title == "The Larks"
+  expect choir.members.size == Set.of(entries.map(it => it.who())).size
+  for entry in entries {
+    theirs = entries.filter(it => it.who() == entry.who())
+    earliest = theirs.filter(it => theirs.all(other => it.day() <= other.day()))
+    found = choir.find(entry.name()) else panic("nobody is lost")
+    expect earliest.any(it => it.name() == found.name and march(it.day()) == found.joined)
+    expect found.is_founder == theirs.any(it => it.is_founder())
+    for who in 0..4 {
+      is_named = theirs.any(it => it.inviters().has(who))
+      expect found.invited_by.count(it => it.starts_with("P{who} ")) == if is_named { 1 } else { 0 }
+    }
+  }
+
+  expect json.try_decode<Roster>(json.encode(choir)) == choir
 }
