@@ -54,6 +54,8 @@ Where the brief is silent, the page decides as follows.
 - Someone who never had a route from a founder stands beside the ball, and isn't charged to anyone's absence. Nor does a lifted person count toward their own cost.
 - As many stand beside the open ball as have room for a whole face, earliest first, and the caption counts all who have no route on the date shown. On the hill, each date has room for three. Someone who's left out has no name or invitations in the picture, until Find in the table gives them a neighbor's spot. The Flagged list names all who have no route.
 - An invitation from oneself, or from a name that isn't in the record, is flagged too.
+- The marks ' ’ ‘ and ʼ are the same wherever names are compared or searched, and a member is shown as their own entry spells them. ONeil, with no mark, is someone else.
+- A record that was saved or downloaded with someone under several of those spellings opens with one member for them. That member has the earliest entry's date and spelling, everyone who invited any of them, and the crown if any had it. An invitation that this makes late, or one from a spelling to another, is kept and flagged. In any other list, the spellings have to agree on the date.
 - Names are compared without regard to case, and can't have a comma or a semicolon. Any run of spaces, of any kind, is read as one plain space.
 - Someone who's lifted or picked stays so when they're renamed. Deleting someone ends their lift, even if it's undone.
 - An edit keeps the date that was picked. If nobody is left who joined that day, the ball shows the date before, or else the first.
@@ -68,6 +70,7 @@ These hold for any record and any lifts. The claims are in site/src/rules/, but 
 **From the record to the people**
 
 - A record can't hold two members of the same name.
+- Once a record from before apostrophes were matched has been read, bringing it up to date never panics. Each of its entries is then found by its name, with a date that's no later, any crown that it had, and all of its inviters.
 - A correction is saved only if the entry is still as its writer saw it, and the name isn't someone else's. Any such correction is accepted, and leaves as many members as before. One that's refused changes nothing.
 - Each member becomes one person, with their own name, date and founder's mark, and the people are in order of joining. Their inviters are exactly the members whom their entry names, and looking up a name finds just its owner.
 - An invitation is flagged exactly when it's from a later joiner, from oneself or from a name that isn't listed, and the flag says which.
@@ -100,7 +103,7 @@ These hold for any record and any lifts. The claims are in site/src/rules/, but 
 ### Where the proofs stop
 
 - A claim about an answer says nothing of a call that panics. That none does is only tested. A position in a list that isn't proved to be in range is checked at run time, and so is a saved record when it's read.
-- Two names are the same if Stet's `name_key` says so. That it ignores case is only tested.
+- Two names are the same if `member_key` says so. That it ignores case and the kind of apostrophe is only tested.
 - The proofs begin at the record. That it has what was typed, pasted or corrected is only tested.
 - The proofs end at the rules' answers. Handing the rules the right lifts and date, and showing or drawing what they return, is only tested.
 
@@ -110,6 +113,7 @@ On generated input:
 
 - That those who share a day go founders first and then by name, and that no invitation is flagged twice. Records are compared with a plain model that tells people apart by number.
 - That adding, correcting and deleting members agrees with a plain list, and that a record with a founder reads back from its CSV, even with awkward names and far-off dates.
+- That an old record opens, with each person's earliest date and spelling, and with no member, crown or inviter that it didn't have.
 - That whatever is written in a column either counts, or is said to be left out.
 - That each member can be followed through an edit and its undoing, which is how a lift stays with them.
 - That branches take their colors in order of joining, that those who've left keep theirs, and who's listed as saved by another route. These are compared with a plain model too.

@@ -12,6 +12,7 @@ test "a phone's apostrophe doesn't make a second person" {
   tab = open_still()
   start_with(tab, trio)
   expect tally(tab) == ["3 in the ball"] and tab.is_visible("Flagged (0)")
+  expect tab.texts(css("tbody tr:has([aria-label='Find Cy']) .badge")) == ["Pat O'Neil"]
   tab.click("Lift Pat O'Neil")
   expect tab.texts(css(".aftermath p")) == ["1 member melts: Cy."]
 }

@@ -264,7 +264,10 @@ test "the dialog says who'll be the founder, and its example marks one" {
   set_time_limit(120s)
   tab = open_still()
   tab.click("Use your own choir")
-  expect tab.has_text(css("dialog"), "The founder is the earliest joiner with no invitation that carries credit")
+  expect tab.has_text(
+    css("dialog"),
+    "The founder is the earliest joiner with no invitation that carries credit",
+  )
   example = tab.texts(css("dialog code"))[0]
   tab.type("Its members", "Walt,2020-01-01\n{example}")
   tab.click("Start")

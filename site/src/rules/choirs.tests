@@ -72,6 +72,7 @@ const spellings: List<List<Text>> = [
 pub data Mention { person: u8, spelling: u8 }
 
 pub fn Mention.who(self) -> Size { Int(@person) % spellings.size }
+
 pub fn Mention.spelled(self) -> Text {
   ways = spellings[@who()]
   ways[Int(@spelling) % ways.size]

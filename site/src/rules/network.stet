@@ -1,7 +1,6 @@
 // Matches the names in a roster to its members, and flags the invitations that carry no credit.
 import time { Date }
-import unicode { name_key }
-import ./roster { Member, Roster }
+import ./roster { Member, Roster, member_key }
 import ./routes { Person, are_inviters_listed, carries_credit, is_in_order_of_joining }
 
 // What's wrong with an invitation. A late one has the day on which its sender joined.
@@ -18,13 +17,13 @@ pub type Network {
   claim is_in_order_of_joining(@people)
   claim are_inviters_listed(@people)
   // Each name leads to its own person, so nobody is there twice, and no other name leads anywhere.
-  claim every position, person in @people { @positions.get(name_key(person.name)) == position }
+  claim every position, person in @people { @positions.get(member_key(person.name)) == position }
   claim every filed_as, position in @positions {
-    position < @people.size and name_key(@people[position].name) == filed_as
+    position < @people.size and member_key(@people[position].name) == filed_as
   }
 
 spec fn names_as_inviter(member: Member, inviter: Member) -> Bool {
-  any name in member.invited_by { name_key(name) == name_key(inviter.name) }
+  any name in member.invited_by { member_key(name) == member_key(inviter.name) }
 }
 
 // Whether each person has their member's name, date and mark, and just the inviters whom it names.
@@ -49,9 +48,9 @@ spec fn is_due(flag: Flag, members: [Member]) -> Bool {
       other.name == flag.inviter and other.joined == joined and names_as_inviter(invited, other)
     }
     :unlisted => (any name in invited.invited_by { name == flag.inviter })
-      and every other in members { name_key(other.name) != name_key(flag.inviter) }
+      and every other in members { member_key(other.name) != member_key(flag.inviter) }
     :own => (any name in invited.invited_by { name == flag.inviter })
-      and name_key(invited.name) == name_key(flag.inviter)
+      and member_key(invited.name) == member_key(flag.inviter)
   }
 }
 
@@ -82,23 +81,23 @@ pub fn Network.new(roster: Roster) -> Network {
 }
 
 spec fn is_index_of(positions: Map<Text, Size>, members: [Member]) -> Bool {
-  (every position, member in members { positions.get(name_key(member.name)) == position })
+  (every position, member in members { positions.get(member_key(member.name)) == position })
     and every filed_as, position in positions {
-      position < members.size and name_key(members[position].name) == filed_as
+      position < members.size and member_key(members[position].name) == filed_as
     }
 }
 
 fn positions_of(members: [Member]) -> Map<Text, Size> {
   proved require every later in 0..members.size {
     every earlier in 0..later {
-      name_key(members[earlier].name) != name_key(members[later].name)
+      member_key(members[earlier].name) != member_key(members[later].name)
     }
   }
 
   claim is_index_of(result, members)
 
   var positions = Map<Text, Size>()
-  for position, member in members { positions[name_key(member.name)] = position }
+  for position, member in members { positions[member_key(member.name)] = position }
   positions
 }
 
@@ -110,7 +109,7 @@ fn people_of(members: [Member], positions: Map<Text, Size>) -> List<Person> {
     name: member.name,
     joined: member.joined,
     is_founder: member.is_founder,
-    inviters: member.invited_by.filter_map(name => positions.get(name_key(name))),
+    inviters: member.invited_by.filter_map(name => positions.get(member_key(name))),
   })
 }
 
@@ -146,7 +145,7 @@ fn name_flags(members: [Member], invited: Size, positions: Map<Text, Size>) -> L
           and any name in names[..done] { name == flag.inviter })
     }
 
-    position = positions.get(name_key(inviter))
+    position = positions.get(member_key(inviter))
     if position is none { flags.push(Flag { invited, inviter, fault: :unlisted }) }
     if position == invited { flags.push(Flag { invited, inviter, fault: :own }) }
   }
@@ -157,10 +156,10 @@ fn name_flags(members: [Member], invited: Size, positions: Map<Text, Size>) -> L
 pub fn Network.find(self, name: Str) -> Size? {
   claim if result is some(position) { position < @people.size }
   claim every position, person in @people {
-    (result == position) == (name_key(person.name) == name_key(name))
+    (result == position) == (member_key(person.name) == member_key(name))
   }
 
-  @positions.get(name_key(name))
+  @positions.get(member_key(name))
 }
 
 pub fn late_inviters(people: [Person], invited: Size) -> List<Size> {

@@ -17,7 +17,12 @@ pub fn read_names(typed: Str) -> List<Name> {
   typed.replace(",", ";").split(';').list().filter_map(read_name)
 }
 
-pub fn is_same_name(one: Str, other: Str) -> Bool { name_key(one) == name_key(other) }
+// Two names are one person's if they have the same key. Keyboards differ in their apostrophes.
+pub fn member_key(name: Str) -> Text {
+  name_key(name).replace("’", "'").replace("‘", "'").replace("ʼ", "'")
+}
+
+pub fn is_same_name(one: Str, other: Str) -> Bool { member_key(one) == member_key(other) }
 
 pub data Member { name: Name, joined: Date, invited_by: List<Name> = [], is_founder: Bool = false }
 pub Member is Json
@@ -29,16 +34,60 @@ pub data Outdated { name: Text }
 
 pub type Roster { pub title: Text, pub readonly members: Map<Text, Member> }
   // Each member is filed under their own name, so nobody can be listed twice.
-  claim every filed_as, member in @members { filed_as == name_key(member.name) }
+  claim every filed_as, member in @members { filed_as == member_key(member.name) }
 
-pub Roster is Json
+pub Roster is Json {
+  is_saved = true
+  version = 2
+  fn upgrade(take old: RosterV1) -> Roster { refiled(old) }
+}
+
+// A record that was saved while each kind of apostrophe made a different name.
+data RosterV1 { title: Text, members: Map<Text, Member> }
+pub RosterV1 is Json
+
+// Whether someone of this name is listed, no later, with any crown and every inviter that this has.
+spec fn holds(members: Map<Text, Member>, entry: Member) -> Bool {
+  opaque
+
+  kept = members.get(member_key(entry.name)) else return false
+  kept.joined <= entry.joined
+    and (kept.is_founder or not entry.is_founder)
+    and every name in entry.invited_by { has_name(kept.invited_by, name) }
+}
+
+spec fn has_name(names: [Name], wanted: Str) -> Bool {
+  any name in names { member_key(name) == member_key(wanted) }
+}
+
+fn refiled(saved: RosterV1) -> Roster {
+  claim never panics
+  claim every _, entry in saved.members { holds(result.members, entry) }
+
+  var choir = Roster(saved.title)
+  for _, member in saved.members {
+    invariant every filed_as, entry in saved.members {
+      _rest.has(filed_as) or holds(choir.members, entry)
+    }
+
+    choir.merge(member)
+  }
+
+  choir
+}
 
 pub fn Roster.new(title: Str) -> Roster { Roster { title, members: Map() } }
 
-pub fn Roster.find(self, name: Str) -> read Member? { @members.get(name_key(name)) }
+pub fn Roster.find(self, name: Str) -> read Member? { @members.get(member_key(name)) }
+
+// An inviter's name is shown as it was typed, unless that gave a member the wrong apostrophe.
+pub fn Roster.as_shown(self, typed: Str) -> Text {
+  member = @find(typed) else return typed
+  if name_key(typed) == name_key(member.name) { typed } else { member.name }
+}
 
 pub fn Roster.add(edit self, member: Member) {
-  claim fails == (old @members).has(name_key(member.name))
+  claim fails == (old @members).has(member_key(member.name))
   claim if fails { identical(self, old self) } else { @members.size == (old @members).size + 1 }
 
   if @find(member.name) is some(other) { fail NameTaken { name: other.name } }
@@ -47,7 +96,27 @@ pub fn Roster.add(edit self, member: Member) {
 
 // Adds a member, or replaces the one who has their name.
 pub fn Roster.put(edit self, member: Member) {
-  @members[name_key(member.name)] = Member { ..member, invited_by: distinct(member.invited_by) }
+  @members[member_key(member.name)] = Member { ..member, invited_by: distinct(member.invited_by) }
+}
+
+// Adds a member, or makes one of them and the member who has their name. That one has the earlier
+// entry's date and spelling, the inviters of both, and the crown if either had it.
+pub fn Roster.merge(edit self, member: Member) {
+  claim holds(@members, member)
+  claim every entry: Member {
+    if holds(old @members, entry) { holds(@members, entry) }
+  }
+
+  known: Member = @find(member.name) else return @put(member)
+  (earlier, later) = if member.joined < known.joined { (member, known) } else { (known, member) }
+  @put(Member {
+    ..earlier,
+    invited_by: earlier.invited_by + later.invited_by,
+    is_founder: earlier.is_founder or later.is_founder,
+  })
+
+  // What the old entry held is held by the new one.
+  prove holds(@members, (old @members)[member_key(member.name)])
 }
 
 // Corrects the entry for `name`. The invitations that they sent follow a change of name.
@@ -56,7 +125,7 @@ fn Roster.correct(edit self, name: Str, member: Member) {
     fail NameTaken { name: other.name }
   }
 
-  _ = @members.swap_remove(name_key(name))
+  _ = @members.swap_remove(member_key(name))
   @add(member)
   @replace_inviter(name, member.name)
 }
@@ -86,7 +155,7 @@ pub fn Roster.save(edit self, original: Member?, member: Member) {
 
 // Deletes a member, along with the invitations that they sent.
 pub fn Roster.delete(edit self, name: Str) {
-  _ = @members.swap_remove(name_key(name))
+  _ = @members.swap_remove(member_key(name))
   @replace_inviter(name, none)
 }
 
@@ -120,7 +189,7 @@ pub fn Roster.in_order_of_joining(self) -> List<Member> {
 
   claim every later in 0..result.size {
     every earlier in 0..later {
-      name_key(result[earlier].name) != name_key(result[later].name)
+      member_key(result[earlier].name) != member_key(result[later].name)
     }
   }
 
@@ -128,7 +197,15 @@ pub fn Roster.in_order_of_joining(self) -> List<Member> {
 }
 
 fn distinct(names: [Name]) -> List<Name> {
+  claim every name in names { has_name(result, name) }
+
   var seen = Map<Text, Name>()
-  for name in names { _ = seen.get_or_insert(name_key(name), name) }
+  for done, name in names {
+    invariant every filed_as, kept in seen { filed_as == member_key(kept) }
+    invariant every earlier in names[..done] { seen.has(member_key(earlier)) }
+
+    _ = seen.get_or_insert(member_key(name), name)
+  }
+
   seen.values()
 }

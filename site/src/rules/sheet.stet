@@ -2,7 +2,7 @@
 import csv
 import time { Date }
 import unicode { name_key }
-import ./roster { Member, Roster, is_same_name, read_name, read_names }
+import ./roster { Member, Roster, is_same_name, member_key, read_name, read_names }
 
 pub data Unreadable { reason: Text }
 
@@ -40,7 +40,7 @@ pub fn read(text: Str, title: Str) -> Roster {
       fail on_line(line, "there are too many cells. Put semicolons between inviters")
     }
 
-    merge(edit choir, read_member(cells, columns, line), line)
+    merge(edit choir, read_member(cells, columns, line), line, is_download(text))
   }
 
   if choir.members.is_empty() {
@@ -116,24 +116,30 @@ fn cell_under(heading: Str, cells: [Text], columns: [Text]) -> Text {
   cells.get(position) else ""
 }
 
+// Whether this is a file just as `write` made it. Text that's typed or pasted has no "\r".
+fn is_download(text: Str) -> Bool {
+  (text.strip_prefix("\u{feff}") else text).starts_with("{headings.join(",")}\r\n")
+}
+
 // Some lists have a row for each invitation, so the rows for one person make one member.
-fn merge(edit choir: Roster, member: Member, line: Size) {
-  var merged = copy (choir.find(member.name) else member)
-  if merged.joined != member.joined {
-    fail on_line(line, "{merged.name} already joined on {merged.joined}. Two people need two names")
+fn merge(edit choir: Roster, member: Member, line: Size, is_from_record: Bool) {
+  if choir.find(member.name) is some(known) and known.joined != member.joined {
+    // An old record could list someone once for each apostrophe, and its download has to open too.
+    was_listed_twice = is_from_record and name_key(known.name) != name_key(member.name)
+    if not was_listed_twice {
+      fail on_line(line, "{known.name} already joined on {known.joined}. Two people need two names")
+    }
   }
 
-  merged.invited_by += member.invited_by
-  merged.is_founder = merged.is_founder or member.is_founder
-  choir.put(merged)
+  choir.merge(member)
 }
 
 // Whether someone else in the record, who didn't join later, is named as this member's inviter.
 spec fn has_credit(choir: Roster, member: Member) -> Bool {
   any _, inviter in choir.members {
-    name_key(inviter.name) != name_key(member.name)
+    member_key(inviter.name) != member_key(member.name)
       and inviter.joined <= member.joined
-      and any name in member.invited_by { name_key(name) == name_key(inviter.name) }
+      and any name in member.invited_by { member_key(name) == member_key(inviter.name) }
   }
 }
 
@@ -155,7 +161,7 @@ fn supply_founder(edit choir: Roster) {
     identical(choir, old choir)
   } else {
     every place, member in listed {
-      choir.members.get(name_key(member.name))?.is_founder
+      choir.members.get(member_key(member.name))?.is_founder
         == is_first_without_credit(old choir, listed, place)
     }
   }

@@ -28,6 +28,22 @@ test "a member counts once, whichever kind of space was pasted into their rows" 
   expect members_in(rows.replace(",", "{space},{space}")) == expected
 }
 
+test "a member counts once, whichever apostrophe is on their rows, and keeps the first spelling" {
+  mark = each("'", "‘", "ʼ")
+  rows = "Ann,2025-03-01\nO’Neil,2025-03-02,Ann\nO{mark}Neil,2025-03-02,Bo"
+  expect members_in(rows) == [member("Ann", 1, is_founder: true), member("O’Neil", 2, "Ann; Bo")]
+}
+
+test "two spellings have to agree on the date, except in a download of an old record" {
+  rows = "Name,Joined,Invited by,Founder\nO'Neil,2025-03-01,,\nO’Neil,2025-03-02,Bo,yes\n"
+  refused = "Line 3: O'Neil already joined on 2025-03-01. Two people need two names."
+  expect refusal(rows) == refused
+
+  download = each("", "\u{feff}") + rows.replace("\n", "\r\n")
+  expect members_in(download) == [member("O'Neil", 1, "Bo", is_founder: true)]
+  expect refusal(download.replace("O’Neil", "o'neil")) == refused
+}
+
 test "nobody is made a founder if one is marked" {
   expect members_in("Ann,2025-03-01\nBo,2025-03-02,,Yes").map(it => it.is_founder) == [false, true]
 }

@@ -5,7 +5,7 @@ import time { Date }
 import widgets/combobox { MultiSelect, Option }
 import widgets/dialog
 import ../rules/network { Network }
-import ../rules/roster { Member, Name, NameTaken, Outdated, is_same_name, read_name, read_names }
+import ../rules/roster { Member, Name, NameTaken, Outdated, member_key, read_name, read_names }
 import ../state/record
 import ./wording { explained }
 
@@ -22,6 +22,13 @@ fn names_in(option: Option) -> List<Name> {
   }
 }
 
+// One chip for each person, which has a member's own spelling.
+fn once_each(chosen: [Option]) -> List<Option> {
+  Map
+    .of(chosen, it => (member_key(it.value), record.choir.find(it.value)?.name else it.value))
+    .map((_, name) => as_option(name))
+}
+
 // What would be flagged if this member were saved.
 fn warnings(original: Member?, member: Member) -> List<Text> {
   var trial = copy record.choir
@@ -36,15 +43,17 @@ fn warnings(original: Member?, member: Member) -> List<Text> {
 pub view MemberForm(original: Member?, on.close) {
   var name: Text = original?.name else ""
   var joined: Date? = if original is some(it) { it.joined } else { locale.local_date(Clock.now()) }
-  var inviters = (original?.invited_by else []).map(it => as_option(it))
+  var inviters = (original?.invited_by else []).map(it => as_option(record.choir.as_shown(it)))
   var is_founder =
     original?.is_founder else (not record.choir.members.any((_, it) => it.is_founder))
   var search = ""
   var problem = ""
 
   live suggestions = {
+    var taken = Set.of(@inviters.map(it => member_key(it.value)))
+    _ = taken.add(member_key(@name))
     var names = record.invitations.people.map(it => it.name)
-    names.retain(it => text_search.contains(it, @search) and not is_same_name(it, @name))
+    names.retain(it => text_search.contains(it, @search) and not taken.has(member_key(it)))
     names.sort()
     names.truncate(most_suggestions)
     names.map(it => as_option(it))
@@ -94,7 +103,7 @@ pub view MemberForm(original: Member?, on.close) {
           chosen={@inviters}
           options={@suggestions}
           on.search={@search = value}
-          on.change={@inviters = value}
+          on.change={@inviters = once_each(value)}
         />
       </div>
       <label>

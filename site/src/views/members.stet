@@ -85,7 +85,8 @@ view Inviters(name: Str) {
 
   <span class="row inviters" style.--gap="6px">
     if member.is_founder { <span class="badge warning">"Founder"</span> }
-    for inviter in member.invited_by {
+    for typed in member.invited_by {
+      inviter = record.choir.as_shown(typed)
       match flags.first_where(it => is_same_name(it.inviter, inviter))?.fault {
         none => <span class="badge">{inviter}</span>
         some(:late(_)) => <span class="badge danger">"{inviter}, who joined later"</span>
