@@ -23,6 +23,7 @@ It opens on an invented choir, where the member who invited the most people is f
 - **Roll** gathers the members date by date. Each adds one layer, colored by their route back to a founder. The key shows up to twelve routes, and a line such as "8 more routes" opens the rest. The slider sets the date for every view.
 - **Slice** cuts the ball open to show the invitations. Point at someone to ring those who'd melt without them, or pick them to read their story.
 - **Lift** someone by dragging them out of the ball, or with a Lift button. Their followers melt into a puddle, and anyone who's saved by another route takes that route's color. You can lift several people, and replay the roll without them. Lifting never changes the record.
+- **Read every name** in a list of more than twelve by pressing its count, such as "6 others". That goes for who melts, who's saved by another route, and a profile's three lists. An open list is in order of joining, and follows the date, the lifts and any edit until "Show fewer" closes it. Someone else's profile starts closed, and so do the lists after a first lift.
 - **Lumps** is what the ball settles into after a lift. Each lump holds the person at its top, and all who depend on them.
 - **Zoom** with the buttons, a pinch, or Ctrl and the wheel. A name is left out where there's no room for it.
 
@@ -80,6 +81,7 @@ These hold for any record and any lifts. The claims are in site/src/rules/, but 
 
 - The people in the ball are exactly those with a chain of invitations from a founder that passes through nobody who's lifted out, and has no invitation from a later joiner. The melted are exactly the others who had such a chain before the lifts, and weren't lifted themselves. Those with no route are exactly the unlifted who never had one.
 - The lists of those in the ball, those who melted and those with no route have each person once.
+- Putting a long list in order of joining keeps exactly the members who were in it, each once.
 - The list of who'd melt without someone is exact, and has nobody twice. It never has a founder, or anyone who joined before that person. A ball's lists are always those of its own people and lifts.
 - Adding late invitations, or repeating any, changes nobody's place in the ball. No lift brings in someone who had no route.
 - Each day on which somebody joined has one stop on the slider, which takes in exactly those who had joined by then. Later joiners make no difference to whether any of them has a route.
@@ -131,6 +133,7 @@ On chosen examples:
 - Panning with a mouse and a finger, pinching, and that the wheel alone scrolls the page.
 - Zooming with Ctrl or Command and the wheel, but only by handing its rule an event, since a test tab's wheel ignores held keys. That the browser's own zoom is then held back was only tried by hand.
 - Reading other layouts of CSV, undo and saving, with two tabs too.
+- That each of the panel's five lists opens to the people whom it counts, by mouse, finger and keyboard, that an open one follows the date, lifts and edits, and that one of 200 fits a phone.
 - That the picked date outlasts an edit, and that a list in the dialog is only discarded after a yes.
 - What the page shows. Page tests compare its figures and lists with answers worked out by hand, read colors back from the canvas, and drag with a mouse and a finger. The largest choir in a test has 511 members, which animated at 13 to 36 frames a second with no GPU. By hand, one of 2,000 took about three seconds to load or to lift from, and animated at 5 to 10.
 

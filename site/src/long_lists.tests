@@ -1,9 +1,17 @@
-import test_tabs { BrowserTab, css }
-import ./visits { let_it_draw, open_still, start_with }
+import test_tabs { BrowserTab, css, open_blank_tab, role }
+import ./visits { fill_in, let_it_draw, open_still }
 
 with test_tabs
 
 fn guests(count: Size) -> List<Text> { List.filled_by(count, it => "Guest {(it + 1).zero_pad(2)}") }
+
+// These lists would take too long to type.
+fn paste_choir(tab: BrowserTab, list: Str) {
+  tab.click("Use your own choir")
+  tab.paste("Its members", list)
+  tab.click("Start")
+  let_it_draw()
+}
 
 // Ann invited Bo and Cy, and fifteen guests joined, one a day from the first of February.
 fn open_with_guests(invited_by: Str) -> BrowserTab {
@@ -13,7 +21,7 @@ fn open_with_guests(invited_by: Str) -> BrowserTab {
   }
 
   tab = open_still()
-  start_with(tab, rows)
+  paste_choir(tab, rows)
   tab
 }
 
@@ -25,8 +33,8 @@ fn go_to_february(tab: BrowserTab, day: Int) {
 fn opened(tab: BrowserTab) -> List<Text> { tab.texts(css("#story ol li")) }
 
 // The page would take a quick press in the same place for half of a double one.
-fn press(tab: BrowserTab, selector: Str) {
-  tab.click(css(selector))
+fn press(tab: BrowserTab, target: Str) {
+  tab.click(target)
   let_it_draw()
 }
 
@@ -51,9 +59,9 @@ test "a profile can show all whom someone invited, and all who would melt" {
   tab = open_with_guests("Bo")
   tab.click(css(".ranking .name", text: "Bo"))
   for part in [".profile dl", ".profile > :not(dl, header)"] {
-    press(tab, "{part} [aria-expanded=false]")
+    press(tab, css("{part} [aria-expanded=false]"))
     expect opened(tab) == guests(15)
-    press(tab, "{part} [aria-expanded=true]")
+    press(tab, css("{part} [aria-expanded=true]"))
     expect opened(tab).is_empty()
   }
 }
@@ -67,6 +75,87 @@ test "everyone who's saved by another route can be read" {
     == ["Nobody melts.", "Saved by another route: {guests(11).join(", ")} and 4 others."]
   tab.click("4 others")
   expect opened(tab) == guests(15)
+}
+
+test "an open list follows the lifts and any edit, and the next lift's starts closed" {
+  set_time_limit(180s)
+  tab = open_with_guests("Bo")
+  tab.click("Lift Bo")
+  tab.click("4 others")
+  tab.click("Edit Bo")
+  tab.type(role(:field, "Name"), "Bob")
+  tab.click("Save")
+  let_it_draw()
+  expect opened(tab) == guests(15)
+
+  tab.click("Add a member")
+  fill_in(tab, "Zed", "2026-01-14", ["Bob"])
+  tab.click("Save")
+  tab.click("Delete Guest 15")
+  expect opened(tab) == ["Zed"] + guests(14)
+  tab.type("Date", "0")
+  tab.type("Date", "17")
+  expect opened(tab) == ["Zed"] + guests(14)
+
+  tab.click("Lift Ann")
+  expect opened(tab) == ["Zed", "Cy"] + guests(14)
+  press(tab, "Put everyone back")
+  tab.click("Lift Bob")
+  expect opened(tab).is_empty() and tab.is_visible("4 others")
+}
+
+test "a profile's list stays open while its person is moved, and someone else's starts closed" {
+  set_time_limit(120s)
+  tab = open_with_guests("Bo")
+  tab.click("Find Bo")
+  press(tab, css(".profile dl button"))
+  tab.click("Add a member")
+  fill_in(tab, "Abe", "2026-01-07", ["Ann"])
+  tab.click("Save")
+  tab.click("Delete Guest 15")
+  expect opened(tab) == guests(14)
+  tab.click("Find Ann")
+  tab.click("Find Bo")
+  expect opened(tab).is_empty() and tab.count(css(".profile [aria-expanded=false]")) == 2
+}
+
+test "the keyboard opens a list, goes into it and closes it, and never loses its place" {
+  set_time_limit(120s)
+  tab = open_with_guests("Bo")
+  tab.click("Lift Bo")
+  tab.press_in("4 others", "enter")
+  expect opened(tab) == guests(15) and tab.is_focused("Show fewer")
+  tab.press("tab")
+  expect tab.is_focused(css("#story ol"))
+  tab.press("shift+tab")
+  tab.press("space")
+  expect opened(tab).is_empty() and tab.is_focused("4 others")
+}
+
+test "a finger opens a list of 200 on a phone, where it fits and scrolls to its end" {
+  set_time_limit(300s)
+  names = crowd("Guest Featherstonehaugh-Cholmondeley", 200)
+  rows = List.filled_by(200, it => "{names[it]},{2100 + it}-01-01,Bo")
+  tab = open_blank_tab()
+  tab.add_touch_screen()
+  tab.set_reduced_motion(true)
+  tab.resize(320, 600)
+  tab.set_frame_rate(1)
+  tab.visit("/")
+  paste_choir(tab, "Ann,2026-01-06\nBo,2026-01-13,Ann\n{rows.join("\n")}")
+  tab.tap("Lift Bo")
+  let_it_draw()
+  tab.tap("189 others")
+  expect opened(tab) == names
+  for part in ["html", "#story", "#story ol"] { expect not tab.overflows_horizontally(css(part)) }
+
+  last = css("#story li:last-child")
+  expect not tab.bounding_box(last).overlaps(tab.bounding_box(css("#story ol")))
+  tab.scroll_by(css("#story ol"), 0.0, 100000.0)
+  let_it_draw()
+  expect tab.bounding_box(last).overlaps(tab.bounding_box(css("#story ol")))
+  tab.tap("Show fewer")
+  expect opened(tab).is_empty()
 }
 
 // These are in order of joining, which is the reverse of the alphabet's.
@@ -95,10 +184,10 @@ fn read_cut_lists(tab: BrowserTab) -> List<List<Text>> {
   for part in ["dd:nth-of-type(2)", "dd:nth-of-type(3)", "p:nth-of-type(1)", "p:nth-of-type(2)"] {
     sentence =
       tab.texts(css("#story {part}")).first_where(it => it.contains(" others")) else continue
-    press(tab, "#story {part} [aria-expanded=false]")
+    press(tab, css("#story {part} [aria-expanded=false]"))
     names = opened(tab)
     expect sentence.contains("{names[..11].join(", ")} and {names.size - 11} others")
-    press(tab, "#story [aria-expanded=true]")
+    press(tab, css("#story [aria-expanded=true]"))
     expect tab.texts(css("#story")) == closed
     lists.push(names)
   }
@@ -112,7 +201,7 @@ test "each list that's cut opens to just the people whom it counts, in order of 
   count = each(12, 13, 40)
   (hosts, invited, spares) = (crowd("Host", count), crowd("Guest", count), crowd("Spare", count))
   tab = open_still()
-  start_with(tab, choir_round_bo(count))
+  paste_choir(tab, choir_round_bo(count))
   tab.click(css(".ranking .name", text: "Bo"))
   expect read_cut_lists(tab) == [hosts, invited + spares, invited].filter(it => it.size > 12)
   tab.click("Lift Bo out")
@@ -122,7 +211,7 @@ test "each list that's cut opens to just the people whom it counts, in order of 
 test "twelve inviters are still in the order in which they were written" {
   set_time_limit(120s)
   tab = open_still()
-  start_with(tab, choir_round_bo(12))
+  paste_choir(tab, choir_round_bo(12))
   tab.click(css(".ranking .name", text: "Bo"))
   written = crowd("Host", 12).reversed()
   expect tab.texts(css(".profile dd"))[1] == "{written[..11].join(", ")} and Host 012"

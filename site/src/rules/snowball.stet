@@ -110,6 +110,20 @@ pub fn Snowball.those(self, wanted: Fate, joined: Size) -> List<Size> {
   found
 }
 
+// Each of these people once, in order of joining.
+pub fn Snowball.roll_call(self, which: [Size]) -> List<Size> {
+  claim every person: Size {
+    result.has(person) == (person < @people.size and which.has(person))
+  }
+
+  claim every later in 0..result.size {
+    every earlier in 0..later { result[earlier] < result[later] }
+  }
+
+  wanted = Set.of(which)
+  everyone(@people.size).filter(it => wanted.has(it))
+}
+
 // How many of the first `joined` people would melt if this one were lifted out too.
 spec fn Snowball.at_stake(self, person: Size, joined: Size) -> Int {
   melted_by(@people, @lifted, person).filter(it => it < joined).size

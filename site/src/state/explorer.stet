@@ -6,6 +6,7 @@ import ../layout/scene { Mode, Scene }
 import ../layout/threads { threads_of }
 import ../rules/roster { Roster }
 import ../rules/snowball { Snowball, everyone }
+import ./listings
 import ./record
 import ./selection
 import ./timeline
@@ -65,6 +66,7 @@ pub fn lift(person: Size) {
   if @ball.fates.get(person) != :packed { return }
 
   selection.clear()
+  if @lifted.is_empty() { listings.close([:melted, :saved]) }
   @lifted_names.push(@ball.people[person].name)
   Window.scroll_into_view("picture")
 

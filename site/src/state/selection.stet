@@ -1,5 +1,6 @@
 // Whom the visitor is looking at.
 import ../rules/roster { Roster }
+import ./listings
 import ./record
 import ./timeline
 
@@ -22,6 +23,7 @@ pub fn hover(person: Size?) {
 
 pub fn choose(person: Size?) {
   if person is some(it) and it >= timeline.joined { timeline.go_to_end() }
+  if person != @chosen { listings.close([:inviters, :invited, :at_stake]) }
   @chosen_name = person.map(it => record.invitations.people[it].name)
 }
 

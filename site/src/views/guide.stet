@@ -3,6 +3,7 @@ import icons { Icon }
 import ../paint/colors { tint_of }
 import ../state/explorer
 import ./ledger
+import ./name_lists { Expandable, Names }
 import ./wording { listed }
 
 pub view Guide() {
@@ -106,13 +107,15 @@ view Aftermath() {
     if explorer.melted.is_empty() {
       <p><b>"Nobody melts."</b></p>
     } else {
-      <p>
-        <b>"{explorer.melted.size.with_noun("member melts", "members melt")}: "</b>
-        "{listed(people, explorer.melted, most: 12)}."
-      </p>
+      toll = explorer.melted.size.with_noun("member melts", "members melt")
+      <Expandable listing={:melted} which={explorer.melted} title={toll}>
+        <p><b>"{toll}: "</b><Names listing={:melted} which={explorer.melted}/>"."</p>
+      </Expandable>
     }
     if not rerouted.is_empty() {
-      <p><b>"Saved by another route: "</b>"{listed(people, rerouted, most: 12)}."</p>
+      <Expandable listing={:saved} which={rerouted} title="Saved by another route: {rerouted.size}">
+        <p><b>"Saved by another route: "</b><Names listing={:saved} which={rerouted}/>"."</p>
+      </Expandable>
     }
   </div>
   if explorer.mode == :lumpy and not explorer.packed.is_empty() {

@@ -4,4 +4,5 @@ h2 { flex: 1; }
 dl { display: grid; grid-template-columns: max-content 1fr; gap: 2px 14px; margin: 0; }
 dt { color: var(--muted-foreground); font: inherit; }
 dt, dd, p { margin: 0; }
+dd:has(:global(ol)) { grid-column: 1 / -1; }
 b { color: #9fd0f5; }

@@ -2,10 +2,11 @@
 import icons { Icon }
 import locale
 import ../state/explorer
+import ../state/listings { Listing }
 import ../state/selection
 import ../state/timeline
 import ./ledger
-import ./wording { listed }
+import ./name_lists { Expandable, Names }
 
 pub view Profile(person: Size) {
   ball = explorer.ball
@@ -27,9 +28,9 @@ pub view Profile(person: Size) {
         {locale.date(member.joined)} if member.is_founder { ", as a founder" }
       </dd>
       <dt>"Invited by"</dt>
-      <dd>{listed(ball.people, ball.inviters_of(person), most: 12)}</dd>
+      <Contacts listing={:inviters} which={ball.inviters_of(person)}/>
       <dt>"Invited"</dt>
-      <dd>{listed(ball.people, ball.invited_by(person, timeline.joined), most: 12)}</dd>
+      <Contacts listing={:invited} which={ball.invited_by(person, timeline.joined)}/>
       if ball.fates[person] == :packed and not member.is_founder {
         <dt>"Route"</dt>
         <dd>{ball.routes.route(person).map(it => ball.people[it].name).join(" → ")}</dd>
@@ -44,20 +45,30 @@ pub view Profile(person: Size) {
   </section>
 }
 
+view Contacts(listing: Listing, which: [Size]) {
+  <dd>
+    <Expandable listing={listing} which={which} title="{which.size} members">
+      <Names listing={listing} which={which}/>
+    </Expandable>
+  </dd>
+}
+
 view Stakes(person: Size, name: Str) {
   dependents = explorer.ball.dependence.dependents.get(person) else return
   at_stake = dependents.filter(it => it < timeline.joined)
 
-  <p>
-    <b>
-      if at_stake.is_empty() {
-        "Nobody"
-      } else {
-        {listed(explorer.ball.people, at_stake, most: 12)}
-      }
-    </b>
-    " would melt without {name}."
-  </p>
+  <Expandable
+    listing={:at_stake}
+    which={at_stake}
+    title="{at_stake.size} would melt without {name}"
+  >
+    <p>
+      <b>
+        if at_stake.is_empty() { "Nobody" } else { <Names listing={:at_stake} which={at_stake}/> }
+      </b>
+      " would melt without {name}."
+    </p>
+  </Expandable>
   <button class="primary" on.click={explorer.lift(person)}>
     <Icon name={icons.arrow_up_from_dot}/>"Lift {name} out"
   </button>

@@ -1,0 +1,58 @@
+// The side panel's lists of names, which are cut short until they're opened.
+import ../state/explorer
+import ../state/listings { Listing }
+import ./wording { listed }
+
+const most_names = 12
+
+fn names_of(which: [Size]) -> List<Text> {
+  explorer.ball.roll_call(which).map(it => explorer.ball.people[it].name)
+}
+
+// The buttons that open and close a list share an id, so that the focus passes between them.
+fn set_open(listing: Listing, is_open: Bool) {
+  if is_open { listings.open(listing) } else { listings.close([listing]) }
+  Window.focus("names-{listing.name}")
+}
+
+// The names, as part of a sentence. Those that are cut have to be inside an `Expandable`.
+pub view Names(listing: Listing, which: [Size]) {
+  if which.size <= most_names {
+    {listed(explorer.ball.people, which, most: most_names)}
+  } else {
+    names = names_of(which)
+    shown = names[..most_names - 1]
+
+    "{shown.join(", ")} and "
+    <button
+      id="names-{listing.name}"
+      class="link"
+      aria-expanded="false"
+      on.click={set_open(listing, true)}
+    >
+      "{names.size - shown.size} others"
+    </button>
+  }
+}
+
+// Draws the sentence that has the `Names`, or the whole list in its place.
+pub view Expandable(listing: Listing, which: [Size], title: Str, children: view()) {
+  if which.size <= most_names or not listings.opened.has(listing) {
+    children()
+  } else {
+    <div class="whole">
+      <b>{title}</b>
+      <button
+        id="names-{listing.name}"
+        class="link"
+        aria-expanded="true"
+        on.click={set_open(listing, false)}
+      >
+        "Show fewer"
+      </button>
+      <ol aria-label={title} aria-live="off" tabindex="0">
+        for name in names_of(which) { <li>{name}</li> }
+      </ol>
+    </div>
+  }
+}
