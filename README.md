@@ -7,15 +7,6 @@ A web page that rolls a choir's record of invitations downhill as a growing snow
     stet test           # runs the tests, which need Node 22.15 or later, and Chromium
     stet release        # writes the site to site/dist
 
-## Open questions for the owner
-
-- **Should everyone who melts be named?** The panel names up to twelve, or eleven and a count of the rest. In a crowded puddle the drops overlap and have no names, and on a phone the "No route in" caption covers a few. So after a big lift, people have to be looked up one at a time. The panel could open a full list, as the key does.
-- **Is color enough to tell routes apart?** Colors repeat from the thirteenth route, and weren't chosen for color blindness. A profile gives the route in words. Patterns could be added.
-- **Are O'Neil and O’Neil one person?** They're two, since the apostrophes differ, and an invitation from the wrong one is flagged. Treating them as one would change which saved records can be read.
-- **Should a damaged record be offered for download?** The page says that it can't be read, and shows the sample. The next edit moves it aside in the browser's storage, where the page can't show it.
-- **Should a list that hasn't been started survive a reload?** It doesn't, and nor does a half-filled form for a member, which Escape also closes.
-- **Should the keyboard pan a zoomed picture?** It only zooms toward the middle. The Nesting list and the profiles have the same facts.
-
 ## Using it
 
 It opens on an invented choir, where the member who invited the most people is far from the most missed.
@@ -63,6 +54,16 @@ Where the brief is silent, the page decides as follows.
 - A member's color comes from their shortest route, and a tie goes to the inviter who joined first. The colors part where the routes first fork.
 - Up to twelve routes each have a color that can be told from the others and from a founder's. Routes take their colors in order of joining, and from the thirteenth on the colors repeat.
 - The dates on the hill are evenly spaced, however long the gaps between them were.
+
+## Limits
+
+- Routes are told apart by color, and in words in a profile. The colors repeat from the thirteenth route, and weren't chosen for color blindness.
+- A damaged record isn't offered for download. The page says that it can't be read, and shows the sample.
+- A list that hasn't been started doesn't survive a reload, and a half-filled form for a member doesn't survive that or its closing.
+- The keyboard zooms the picture, but doesn't pan it.
+- Drops in a crowded puddle may overlap, and the "No route in" caption may touch them.
+- Zooming with Ctrl and the wheel has no test in a browser.
+- A whole record that's swapped for one that differs by a single name is taken for a rename, so a lift or a pick passes to the newcomer.
 
 ## What's proved
 
