@@ -65,13 +65,7 @@ fn refiled(saved: RosterV1) -> Roster {
   claim every _, entry in saved.members { holds(result.members, entry) }
 
   var choir = Roster(saved.title)
-  for _, member in saved.members {
-    invariant every filed_as, entry in saved.members {
-      _rest.has(filed_as) or holds(choir.members, entry)
-    }
-
-    choir.merge(member)
-  }
+  for _, member in saved.members { choir.merge(member) }
 
   choir
 }
