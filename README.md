@@ -47,7 +47,7 @@ Where the brief is silent, the page decides as follows.
 - As many stand beside the open ball as have room for a whole face, earliest first, and the caption counts all who have no route on the date shown. On the hill, each date has room for three. Someone who's left out has no name or invitations in the picture, until Find in the table gives them a neighbor's spot. The Flagged list names all who have no route.
 - An invitation from oneself, or from a name that isn't in the record, is flagged too.
 - The marks ' ’ ‘ and ʼ are the same wherever names are compared or searched, and a member is shown as their own entry spells them. ONeil, with no mark, is someone else.
-- A record that was saved or downloaded with someone under several of those spellings opens with one member for them. That member has the earliest entry's date and spelling, everyone who invited any of them, and the crown if any had it. An invitation that this makes late, or one from a spelling to another, is kept and flagged. In any other list, the spellings have to agree on the date.
+- A record that was saved or downloaded with someone under several of those spellings opens with one member for them. That member has the earliest entry's date and spelling, everyone who invited any of them, and the crown if any had it. An invitation that this makes late, or one from a spelling to another, is kept and flagged. A file is taken for a download if its first line is the same as one's, to the letter and the line ending. In any other list, the spellings have to agree on the date.
 - Names are compared without regard to case, and can't have a comma or a semicolon. Any run of spaces, of any kind, is read as one plain space.
 - Someone who's lifted or picked stays so when they're renamed. Deleting someone ends their lift, even if it's undone.
 - An edit keeps the date that was picked. If nobody is left who joined that day, the ball shows the date before, or else the first.
