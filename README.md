@@ -20,12 +20,12 @@ It opens on an invented choir, where the member who invited the most people is f
 
 **Use your own choir** starts a record from nothing, from pasted rows or from a CSV file. The table under the picture edits it and downloads it. It's kept only in your browser.
 
-    Name,Joined,Invited by,Founder
-    Ann,2026-01-06,,yes
-    Bo,2026-01-20,Ann,
-    Cy,2026-02-03,Ann; Bo,
+    Name,Joined,Invited by,Founder,Left
+    Ann,2026-01-06,,yes,
+    Bo,2026-01-20,Ann,,2026-03-10
+    Cy,2026-02-03,Ann; Bo,,
 
-The headings and the last column may be left out, but dates have to be written that way. Several rows for one person make one member, and have to agree on the date. Each of the four headings is read from one column, and the dialog names any other column that has something in it. It asks before it discards a list.
+The headings and the last two columns may be left out, but dates have to be written that way. Several rows for one person make one member, and have to agree on the joining date. Each of the five headings is read from one column, and the dialog names any other column that has something in it. It asks before it discards a list.
 
 Undo goes back 100 changes, until the page is left or another tab changes the record. A correction is refused if another tab has changed that member since its form was opened.
 
@@ -50,13 +50,32 @@ Where the brief is silent, the page decides as follows.
 - A record that was saved or downloaded with someone under several of those spellings opens with one member for them. That member has the earliest entry's date and spelling, everyone who invited any of them, and the crown if any had it. An invitation that this makes late, or one from a spelling to another, is kept and flagged. A file is taken for a download if its first line is the same as one's, to the letter and the line ending. In any other list, the spellings have to agree on the date.
 - Names are compared without regard to case, and can't have a comma or a semicolon. Any run of spaces, of any kind, is read as one plain space.
 - Someone who's lifted or picked stays so when they're renamed. Deleting someone ends their lift, even if it's undone.
-- An edit keeps the date that was picked. If nobody is left who joined that day, the ball shows the date before, or else the first.
+- An edit keeps the date that was picked. If nobody joined or left that day any longer, the ball shows the date before, or else the first.
 - A member's color comes from their shortest route, and a tie goes to the inviter who joined first. The colors part where the routes first fork.
 - Up to twelve routes each have a color that can be told from the others and from a founder's. Routes take their colors in order of joining, and from the thirteenth on the colors repeat.
 - The dates on the hill are evenly spaced, however long the gaps between them were.
 
+### Leaving
+
+A member may have one leaving date, which their form sets and clears. A list has it in the column headed Left, or in the fifth if there are no headings, and every download has that column.
+
+- A leaving date that can't be read, or is before the joining date, is refused. The same day is allowed. Where a person has several rows, a blank gives way to a date, and two different dates are refused.
+- Someone has left on their leaving date and after it. From joining until then, they're still singing. Only the date shown matters, never today's.
+- Each day on which anyone joined or left is one stop on the slider and the hill, and the roll says who leaves there.
+- **Leaving isn't lifting.** A leaving date never changes the founder, a route, a flag or who melts. A leaver keeps their layer, color and any crown, and their invitations keep their credit, even for people who joined after they left. They're picked, ranked, lifted and melted like anyone.
+- Once they've left, they look different in every view, and the ranking and the panel's lists mark them.
+
+When the record has any leaving date, the tally also says how many of those in the ball, and of those who melted, are still singing. There's then **a choice of what to count,** which starts at Still singing. Changing it keeps the date, the view, the lifts and the pick, and never changes the record. Everyone counts leavers like anyone else. With Still singing:
+
+- A person's cost is the number who would melt without them and haven't left by the date shown. The ranking, the most missed, the suggested lift and each "+N" in Lumps and Nesting use that cost. A cost of 0 isn't ranked.
+- The key counts those still singing on each route, and keeps a route with 0. Lumps and Nesting still hold everyone, nested in the same way.
+- The lists of who melts, who's saved and who would melt name only those still singing, and say how many more have left. The page never says that nobody melts when a leaver does.
+
+Under either choice, inviters, "invited N", flags and those with no route count everyone.
+
 ## Limits
 
+- Someone who comes back has their leaving date cleared, so their gap isn't kept.
 - Routes are told apart by color, and in words in a profile. The colors repeat from the thirteenth route, and weren't chosen for color blindness.
 - A damaged record isn't offered for download. The page says that it can't be read, and shows the sample.
 - A list that hasn't been started doesn't survive a reload, and a half-filled form for a member doesn't survive that or its closing.
