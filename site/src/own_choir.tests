@@ -45,7 +45,7 @@ test "a pasted list starts afresh, and downloads as it was given" {
   expect tab.downloads().map(it => it.name) == ["The Larks.csv"]
   expect tab.downloads()[0]
     .text()
-    .ends_with("Ann,2026-01-06,,yes\r\nBo,2026-01-20,Ann,\r\nDot,9999-12-31,Bo,\r\n")
+    .ends_with("Ann,2026-01-06,,yes,\r\nBo,2026-01-20,Ann,,\r\nDot,9999-12-31,Bo,,\r\n")
 }
 
 test "a list with a mistake replaces nothing, and a dropped file can take its place" {

@@ -13,6 +13,11 @@ pub fn singer(day: Int, inviters: List<Size>) -> Person {
   Person { name: "", joined: march(day), is_founder: false, inviters }
 }
 
+// Half of the generated people leave, on the day that they joined or soon after.
+fn leaving_date(day: Int, stay: u8) -> Date? {
+  if stay % 2 == 0 { none } else { march(day + Int(stay) / 2 % 5) }
+}
+
 // What a generated person is made from.
 pub data Seed { gap: u8, role: u8, inviters: (u8, u8, u8) }
 
@@ -55,6 +60,19 @@ pub fn roster_of(members: [Member]) -> Roster {
   choir
 }
 
+// Cy, Di and Ed leave, and Cy's invitation brings Hal in a month after that.
+pub const with_leavers = """
+  Name,Joined,Invited by,Founder,Left
+  Ann,2026-01-06,,yes,
+  Bo,2026-01-13,Ann,,
+  Cy,2026-01-13,Ann,,2026-02-10
+  Di,2026-01-20,Bo,,2026-03-03
+  Ed,2026-01-20,Bo,,2026-03-10
+  Flo,2026-01-27,Di,,
+  Gil,2026-02-03,Cy,,
+  Hal,2026-03-10,Cy,,
+  """
+
 // Each person's own name, and other ways to type it.
 const spellings: List<List<Text>> = [
   ["Ann", "ann", "ANN"],
@@ -79,12 +97,13 @@ pub fn Mention.spelled(self) -> Text {
 }
 
 // A generated member. There are few people and days, so that many invitations are late or tied.
-pub data Entry { person: u8, date: u8, role: u8, invited_by: List<Mention> }
+pub data Entry { person: u8, date: u8, role: u8, stay: u8, invited_by: List<Mention> }
 
 pub fn Entry.who(self) -> Size { Int(@person) % spellings.size }
 pub fn Entry.name(self) -> Text { spellings[@who()][0] }
 pub fn Entry.day(self) -> Int { 1 + Int(@date) % 3 }
 pub fn Entry.is_founder(self) -> Bool { @role % 4 == 1 }
+pub fn Entry.left(self) -> Date? { leaving_date(@day(), @stay) }
 
 // The first mention of each inviter.
 pub fn Entry.inviters(self) -> List<Mention> {
@@ -98,7 +117,7 @@ pub fn Entry.inviters(self) -> List<Mention> {
 
 pub fn Entry.member(self) -> Member {
   typed = @invited_by.map(it => it.spelled()).join("; ")
-  member(@name(), @day(), typed, is_founder: @is_founder())
+  Member { ..member(@name(), @day(), typed, is_founder: @is_founder()), left: @left() }
 }
 
 // The first entry for each person.

@@ -1,4 +1,4 @@
-// The record as its keeper writes it: who joined when, and everyone who had invited them.
+// The record as its keeper writes it: who joined and left when, and everyone who had invited them.
 import json { Json }
 import time { Date }
 import unicode { name_key }
@@ -24,7 +24,21 @@ pub fn member_key(name: Str) -> Text {
 
 pub fn is_same_name(one: Str, other: Str) -> Bool { member_key(one) == member_key(other) }
 
-pub data Member { name: Name, joined: Date, invited_by: List<Name> = [], is_founder: Bool = false }
+// Nobody leaves before they've joined, but they may on the same day.
+pub fn are_in_order(joined: Date, left: Date?) -> Bool {
+  claim result == not (left is some(day) and day < joined)
+
+  joined <= (left else joined)
+}
+
+pub data Member {
+  name: Name,
+  joined: Date,
+  invited_by: List<Name> = [],
+  is_founder: Bool = false,
+  left: Date? = none,
+} where are_in_order(joined, left)
+
 pub Member is Json
 
 pub data NameTaken { name: Text }
@@ -94,7 +108,7 @@ pub fn Roster.put(edit self, member: Member) {
 }
 
 // Adds a member, or makes one of them and the member who has their name. That one has the earlier
-// entry's date and spelling, the inviters of both, and the crown if either had it.
+// entry's date and spelling, the inviters of both, and the crown or leaving date if either had it.
 pub fn Roster.merge(edit self, member: Member) {
   claim holds(@members, member)
   claim every entry: Member {
@@ -107,6 +121,7 @@ pub fn Roster.merge(edit self, member: Member) {
     ..earlier,
     invited_by: earlier.invited_by + later.invited_by,
     is_founder: earlier.is_founder or later.is_founder,
+    left: if earlier.left is none { later.left } else { earlier.left },
   })
 
   // What the old entry held is held by the new one.

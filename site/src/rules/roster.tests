@@ -175,7 +175,7 @@ test "any record from before opens with each person once, and with no invitation
     earliest = theirs.filter(it => theirs.all(other => it.day() <= other.day()))
     found = choir.find(entry.name()) else panic("nobody is lost")
     expect earliest.any(it => it.name() == found.name and march(it.day()) == found.joined)
-    expect found.is_founder == theirs.any(it => it.is_founder())
+    expect found.is_founder == theirs.any(it => it.is_founder()) and found.left is none
     for who in 0..4 {
       is_named = theirs.any(it => it.inviters().has(who))
       expect found.invited_by.count(it => it.starts_with("P{who} ")) == if is_named { 1 } else { 0 }
@@ -183,4 +183,10 @@ test "any record from before opens with each person once, and with no invitation
   }
 
   expect json.try_decode<Roster>(json.encode(choir)) == choir
+}
+
+test "a saved leaving date reads back, and one before the joining date is damage" {
+  choir = roster_of([Member { ..member("Ann", 2), left: march(3) }])
+  expect json.try_decode<Roster>(json.encode(choir)) == choir
+  expect json.try_decode<Roster>(json.encode(choir).replace("03-03", "03-01")) is none
 }

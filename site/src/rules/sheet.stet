@@ -2,11 +2,11 @@
 import csv
 import time { Date }
 import unicode { name_key }
-import ./roster { Member, Roster, is_same_name, member_key, read_name, read_names }
+import ./roster { Member, Roster, are_in_order, is_same_name, member_key, read_name, read_names }
 
 pub data Unreadable { reason: Text }
 
-const headings: List<Text> = ["Name", "Joined", "Invited by", "Founder"]
+const headings: List<Text> = ["Name", "Joined", "Invited by", "Founder", "Left"]
 
 // A row that isn't blank.
 data Line { number: Size, cells: List<Text> }
@@ -40,7 +40,7 @@ pub fn read(text: Str, title: Str) -> Roster {
       fail on_line(line, "there are too many cells. Put semicolons between inviters")
     }
 
-    merge(edit choir, read_member(cells, columns, line), line, is_download(text))
+    merge(edit choir, read_member(cells, columns, line), line, is_old_download(text))
   }
 
   if choir.members.is_empty() {
@@ -103,9 +103,20 @@ fn read_member(cells: [Text], columns: [Text], line: Size) -> Member {
     else => fail on_line(line, "Founder has to be yes or blank. Put semicolons between inviters")
   }
 
+  leaving = cell_under("Left", cells, columns)
+  left = Date.parse(leaving)
+  if left is none and not leaving.is_empty() {
+    fail on_line(line, "{name}'s leaving date has to be blank, or written like 2026-03-14")
+  }
+
+  if not are_in_order(joined, left) {
+    fail on_line(line, "{name} can't leave before joining, on {joined}")
+  }
+
   Member {
     name,
     joined,
+    left,
     is_founder,
     invited_by: read_names(cell_under("Invited by", cells, columns)),
   }
@@ -116,9 +127,10 @@ fn cell_under(heading: Str, cells: [Text], columns: [Text]) -> Text {
   cells.get(position) else ""
 }
 
-// Whether this is a file just as `write` made it. Text that's typed or pasted has no "\r".
-fn is_download(text: Str) -> Bool {
-  (text.strip_prefix("\u{feff}") else text).starts_with("{headings.join(",")}\r\n")
+// Whether this is a file just as `write` made it before there was a Left column. Text that's typed
+// or pasted has no "\r".
+fn is_old_download(text: Str) -> Bool {
+  (text.strip_prefix("\u{feff}") else text).starts_with("Name,Joined,Invited by,Founder\r\n")
 }
 
 // Some lists have a row for each invitation, so the rows for one person make one member.
@@ -129,6 +141,13 @@ fn merge(edit choir: Roster, member: Member, line: Size, is_from_record: Bool) {
     if not was_listed_twice {
       fail on_line(line, "{known.name} already joined on {known.joined}. Two people need two names")
     }
+  }
+
+  if choir.find(member.name) is some(known)
+      and known.left is some(left)
+      and member.left is some(other)
+      and other != left {
+    fail on_line(line, "{known.name} already left on {left}. A member has one leaving date")
   }
 
   choir.merge(member)
@@ -197,7 +216,8 @@ pub fn write(choir: Roster) -> Text {
   writer.write_row(headings)
   for member in members {
     founder = if member.is_founder { "yes" } else { "" }
-    writer.write_row([member.name, "{member.joined}", member.invited_by.join("; "), founder])
+    left = if member.left is some(day) { "{day}" } else { "" }
+    writer.write_row([member.name, "{member.joined}", member.invited_by.join("; "), founder, left])
   }
 
   // Excel needs this mark to read accents.

@@ -1,4 +1,4 @@
-import ./choirs { Entry, first_entries, member, roster_of }
+import ./choirs { Entry, first_entries, march, member, roster_of, with_leavers }
 import ./network { Network }
 import ./sample
 
@@ -42,6 +42,9 @@ test "two spellings have to agree on the date, except in a download of an old re
   download = each("", "\u{feff}") + rows.replace("\n", "\r\n")
   expect members_in(download) == [member("O'Neil", 1, "Bo", is_founder: true)]
   expect refusal(download.replace("O’Neil", "o'neil")) == refused
+
+  // No record that has a Left column ever listed someone twice.
+  expect refusal(download.replace("Founder", "Founder,Left")) == refused
 }
 
 test "nobody is made a founder if one is marked" {
@@ -156,6 +159,44 @@ test "a mistake is reported with its line" {
   expect refusal("\"Ann,2025-03-01").starts_with("Line 1: ")
 }
 
+test "a leaving date is under Left, or in the fifth column, and may be the day of joining" {
+  text = each(
+    "Ann,2025-03-01,,,2025-03-01\nBo,2025-03-02,Ann",
+    "LEFT,Name,Joined,Invited by\n2025-03-01,Ann,2025-03-01\n,Bo,2025-03-02,Ann",
+  )
+  expect members_in(text).map(it => it.left) == [march(1), none]
+  expect members_in(with_leavers.lines()[1..].join("\n")) == members_in(with_leavers)
+}
+
+test "a leaving date that's unreadable, too early or someone's second is refused with its line" {
+  expect refusal("{with_leavers}\nJo,2026-03-10,Ann,,soon")
+    == "Line 10: Jo's leaving date has to be blank, or written like 2026-03-14."
+  expect refusal("{with_leavers}\nJo,2026-03-10,Ann,,2026-03-09")
+    == "Line 10: Jo can't leave before joining, on 2026-03-10."
+  expect refusal("{with_leavers}\nCy,2026-01-13,Bo,,2026-02-17")
+    == "Line 10: Cy already left on 2026-02-10. A member has one leaving date."
+}
+
+test "a second row with no leaving date adds its inviter, and keeps the date" {
+  choir = read("{with_leavers}\nCy,2026-01-13,Bo,,", "")
+  expect choir.find("Cy")?.invited_by == ["Ann", "Bo"]
+  expect choir.find("Cy")?.left == Date.parse("2026-02-10")
+}
+
+test "on one person's rows, a blank gives way to a date, and the first to disagree is refused" (
+  first: u8,
+  rest: List<u8>,
+) {
+  days = ([first] + rest).map(it => [0, 0, 5, 5, 5, 6][Int(it) % 6])
+  list = days.map(it => "Ann,2025-03-01,,,{if it == 0 { "" } else { "{march(it)}" }}").join("\n")
+  given = days.first_where(it => it != 0)
+  if days.find_where(it => it != 0 and it != given) is some(row) {
+    expect refusal(list).starts_with("Line {row + 1}: Ann already left")
+  } else {
+    expect members_in(list).map(it => it.left) == [given.map(it => march(it))]
+  }
+}
+
 // Each heading, and what Ann and Bo have under it.
 const some_columns: List<List<Text>> = [
   ["Name", "Ann", "Bo"],
@@ -165,6 +206,8 @@ const some_columns: List<List<Text>> = [
   ["Invited by 2", "", "Di"],
   ["Founder", "", "yes"],
   ["Founder?", "yes", ""],
+  ["Left", "", "2025-03-09"],
+  ["LEFT", "2025-03-08", ""],
   ["", "", "Ed"],
   ["", "", ""],
   ["Voice", "", ""],
@@ -228,7 +271,7 @@ const awkward: List<Text> = [
   "＝",
 ]
 
-data Oddity { pieces: (u8, u8, u8), size: u8, joined: Date, inviters: List<u8> }
+data Oddity { pieces: (u8, u8, u8), size: u8, joined: Date, left: Date?, inviters: List<u8> }
 
 fn Oddity.typed(self) -> Text {
   [@pieces.0, @pieces.1, @pieces.2][..=Int(@size) % 3]
@@ -242,7 +285,8 @@ test "any record with a founder reads back as it was written" (oddities: List<Od
     name = read_name(oddity.typed()) else continue
     invited_by =
       oddity.inviters.filter_map(it => read_name(oddities[Int(it) % oddities.size].typed()))
-    choir.put(Member { name, joined: oddity.joined, invited_by })
+    left = oddity.left.map(it => max(it, oddity.joined))
+    choir.put(Member { name, joined: oddity.joined, invited_by, left })
   }
 
   expect read(write(choir), choir.title) == choir
@@ -251,4 +295,5 @@ test "any record with a founder reads back as it was written" (oddities: List<Od
 test "no text makes the reader panic" (text: Text) {
   _ = refusal(text)
   _ = refusal("Ann,2025-03-01,{text}")
+  _ = refusal("Ann,2025-03-01,,,{text}")
 }

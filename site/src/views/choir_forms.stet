@@ -96,6 +96,11 @@ pub view NewChoirForm(on.close) {
             "put yes in a fourth column: "
             <code>"Ann,2026-01-06,,yes"</code>
           </small>
+          <small>
+            "If someone has left, put the date in the column headed Left, or in the fifth if there "
+            "are no headings: "
+            <code>"Bo,2026-01-20,Ann,,2026-03-10"</code>
+          </small>
         </label>
         <uploads.FileButton
           accept=".csv,.tsv,.txt"
@@ -128,7 +133,7 @@ view UnreadColumns(list: Str) {
   <p class="alert warning" role="status">
     <span>
       <b>"This leaves out {names.join(", ")}."</b>
-      " Only Name, Joined, Invited by and Founder are read, from one column each. "
+      " Only Name, Joined, Invited by, Founder and Left are read, from one column each. "
       "Put semicolons between inviters."
     </span>
   </p>
