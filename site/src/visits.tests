@@ -3,6 +3,7 @@ import test_tabs { BrowserTab, TestColor, css, open_blank_tab, role, wait }
 import ./layout/geometry { Point }
 import ./layout/layers { layers_of }
 import ./layout/stage { Stage }
+import ./rules/choirs { with_leavers }
 import ./rules/network { Network }
 import ./rules/roster { Roster }
 import ./rules/sample
@@ -31,6 +32,23 @@ pub fn start_with(tab: BrowserTab, list: Str) {
   tab.click("Use your own choir")
   tab.type("Its members", list)
   tab.click("Start")
+  let_it_draw()
+}
+
+pub fn open_with_leavers(more_rows: Str = "") -> BrowserTab {
+  tab = open_still()
+  tab.click("Use your own choir")
+  tab.paste("Its members", "{with_leavers}\n{more_rows}")
+  tab.click("Start")
+  let_it_draw()
+  tab
+}
+
+// A blank date clears it.
+pub fn set_leaving_date(tab: BrowserTab, name: Str, date: Str) {
+  tab.click("Edit {name}")
+  tab.type("Left on", date)
+  tab.click("Save")
   let_it_draw()
 }
 

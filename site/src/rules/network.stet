@@ -26,13 +26,14 @@ spec fn names_as_inviter(member: Member, inviter: Member) -> Bool {
   any name in member.invited_by { member_key(name) == member_key(inviter.name) }
 }
 
-// Whether each person has their member's name, date and mark, and just the inviters whom it names.
+// Whether each person has their member's name, dates and mark, and just the inviters it names.
 spec fn stand_for(people: [Person], members: [Member]) -> Bool {
   people.size == members.size
     and are_inviters_listed(people)
     and every position, member in members {
       people[position].name == member.name
         and people[position].joined == member.joined
+        and people[position].left == member.left
         and people[position].is_founder == member.is_founder
         and every inviter, other in members {
           people[position].inviters.has(inviter) == names_as_inviter(member, other)
@@ -108,6 +109,7 @@ fn people_of(members: [Member], positions: Map<Text, Size>) -> List<Person> {
   members.map(member => Person {
     name: member.name,
     joined: member.joined,
+    left: member.left,
     is_founder: member.is_founder,
     inviters: member.invited_by.filter_map(name => positions.get(member_key(name))),
   })

@@ -34,7 +34,7 @@ fn in_order(entries: [Entry]) -> List<Entry> {
 
 fn network_of(entries: [Entry]) -> Network { Network(roster_of(entries.map(it => it.member()))) }
 
-test "any record gives each member one place, with their own date, mark and inviters" (
+test "any record gives each member one place, with their own dates, mark and inviters" (
   written: List<Entry>,
   sought: Mention,
 ) {
@@ -44,6 +44,7 @@ test "any record gives each member one place, with their own date, mark and invi
   expect network.people == expected.map(entry => Person {
     name: entry.name(),
     joined: march(entry.day()),
+    left: entry.left(),
     is_founder: entry.is_founder(),
     inviters: entry.inviters().filter_map(it => places.find(it.who())),
   })

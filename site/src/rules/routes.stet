@@ -2,10 +2,17 @@
 //
 // A person is known by their position in the list of people.
 import time { Date }
+import ./roster { are_in_order }
 
 part route_lemmas
 
-pub data Person { name: Text, joined: Date, is_founder: Bool, inviters: List<Size> }
+pub data Person {
+  name: Text,
+  joined: Date,
+  is_founder: Bool,
+  inviters: List<Size>,
+  left: Date? = none,
+} where are_in_order(joined, left)
 
 pub spec fn is_in_order_of_joining(people: [Person]) -> Bool {
   every later in 0..people.size {

@@ -5,7 +5,7 @@ import time { Date }
 import widgets/combobox { MultiSelect, Option }
 import widgets/dialog
 import ../rules/network { Network }
-import ../rules/roster { Member, Name, NameTaken, Outdated, member_key, read_name, read_names }
+import ../rules/roster { Member, Name, NameTaken, Outdated, are_in_order, member_key, read_name, read_names }
 import ../state/record
 import ./wording { explained }
 
@@ -43,11 +43,13 @@ fn warnings(original: Member?, member: Member) -> List<Text> {
 pub view MemberForm(original: Member?, on.close) {
   var name: Text = original?.name else ""
   var joined: Date? = if original is some(it) { it.joined } else { locale.local_date(Clock.now()) }
+  var left: Date? = original?.left
   var inviters = (original?.invited_by else []).map(it => as_option(record.choir.as_shown(it)))
   var is_founder =
     original?.is_founder else (not record.choir.members.any((_, it) => it.is_founder))
   var search = ""
   var problem = ""
+  var times_cleared = 0
 
   live suggestions = {
     var taken = Set.of(@inviters.map(it => member_key(it.value)))
@@ -60,15 +62,28 @@ pub view MemberForm(original: Member?, on.close) {
   }
 
   fn entered() -> Member? {
+    if not are_in_order(try @joined, @left) { return none }
     Member {
       name: try read_name(@name),
       joined: try @joined,
+      left: @left,
       invited_by: @inviters.flat_map(it => names_in(it)),
       is_founder: @is_founder,
     }
   }
 
+  // A date that's half typed is none already, so the field is replaced to be rid of it.
+  fn clear_left() {
+    (@left, @problem) = (none, "")
+    @times_cleared += 1
+  }
+
   fn save() {
+    if @joined is some(day) and not are_in_order(day, @left) {
+      @problem = "The leaving date can't be before the joining date."
+      return
+    }
+
     member = entered() else {
       @problem = "Give a date, and a name that has no comma or semicolon."
       return
@@ -94,6 +109,28 @@ pub view MemberForm(original: Member?, on.close) {
       </h2>
       <label>"Name" <input required autofocus autocomplete="off" value={edit @name}/></label>
       <label>"Joined on" <input type="date" required value={edit @joined}/></label>
+      <div class="stack" style.--gap="6px">
+        <label for="left">"Left on"</label>
+        <div class="row">
+          <input
+            id="left"
+            type="date"
+            key={@times_cleared}
+            style.flex="1"
+            value={edit @left}
+            on.invalid={@problem = "That leaving date can't be read. Finish it, or clear it."}
+          />
+          // Not every phone's date picker can empty its field.
+          <button
+            type="button"
+            aria-label="Clear the leaving date"
+            on.click={clear_left()}
+          >
+            "Clear"
+          </button>
+        </div>
+        <small class="muted">"Leave this blank while they're still singing."</small>
+      </div>
       <div class="stack" style.--gap="6px">
         <label for="inviters">"Everyone who invited them"</label>
         <MultiSelect

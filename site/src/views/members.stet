@@ -9,11 +9,11 @@ import ../rules/roster { is_same_name }
 import ../state/record
 import ../state/selection
 
-pub data Entry { name: Text, joined: Date, invited_by: Text }
+pub data Entry { name: Text, joined: Date, left: Date?, invited_by: Text }
 pub Entry is fields.Fields
 
 live entries = record.choir.in_order_of_joining()
-  .map(it => Entry { name: it.name, joined: it.joined, invited_by: it.invited_by.join(", ") })
+  .map(it => Entry { name: it.name, joined: it.joined, left: it.left, invited_by: it.invited_by.join(", ") })
 
 fn delete(name: Str) {
   record.change((edit choir) => choir.delete(name))
@@ -29,6 +29,7 @@ pub view Members(on.pick: Text) {
   live columns = [
     column("name", "Name"),
     column("joined", "Joined"),
+    column("left", "Left"),
     column("invited_by", "Invited by", cell_class: "wrap"),
     actions_column("Actions", width: 104),
   ]
@@ -50,6 +51,7 @@ pub view Members(on.pick: Text) {
           {entry.name}
         </button>
         "joined" => "{locale.date(entry.joined)}"
+        "left" => if entry.left is some(day) { "{locale.date(day)}" }
         "invited_by" => <Inviters name={entry.name}/>
         "actions" => {
           <span class="actions">

@@ -27,6 +27,10 @@ pub view Profile(person: Size) {
       <dd>
         {locale.date(member.joined)} if member.is_founder { ", as a founder" }
       </dd>
+      if member.left is some(day) {
+        <dt>"Left"</dt>
+        <dd>{locale.date(day)}</dd>
+      }
       <dt>"Invited by"</dt>
       <Contacts listing={:inviters} which={ball.inviters_of(person)}/>
       <dt>"Invited"</dt>
