@@ -106,3 +106,25 @@ test "the dialog says where a leaving date goes, and names the line of one that 
   tab.click("Start")
   expect left_in_table(tab, "Bo") == "Mar 10, 2026"
 }
+
+test "each day of joining or leaving is a stop, where the roll says who leaves" {
+  set_time_limit(120s)
+  tab = open_with_leavers()
+  expect tab.attribute("Date", "max") == "7"
+  for stop, (date, news) in [
+    ("Jan 6", "Ann gets the ball rolling."),
+    ("Jan 13", "Bo and Cy join."),
+    ("Jan 20", "Di and Ed join."),
+    ("Jan 27", "Flo joins, invited by Di."),
+    ("Feb 3", "Gil joins, invited by Cy."),
+    ("Feb 10", "Cy leaves."),
+    ("Mar 3", "Di leaves."),
+    ("Mar 10", "Hal joins, invited by Cy. Ed leaves."),
+  ] {
+    tab.type("Date", "{stop}")
+    expect tab.texts(css(".tally .date")) == ["{date}, 2026"] and tab.texts(css(".news")) == [news]
+  }
+
+  for name in ["Ann", "Gil"] { set_leaving_date(tab, name, "9999-12-31") }
+  expect tab.attribute("Date", "max") == "8" and tab.texts(css(".news")) == ["Ann and Gil leave."]
+}

@@ -19,7 +19,7 @@ fn leaving_date(day: Int, stay: u8) -> Date? {
 }
 
 // What a generated person is made from.
-pub data Seed { gap: u8, role: u8, inviters: (u8, u8, u8) }
+pub data Seed { gap: u8, role: u8, stay: u8, inviters: (u8, u8, u8) }
 
 // Makes people in order of joining. Many share a day, so that invitations can go round in circles,
 // and some are founders, uninvited, or invited by someone who joined later.
@@ -36,7 +36,8 @@ pub fn grown_from(seeds: [Seed]) -> List<Person> {
     ]
     inviters.truncate([1, 2, 1, 3, 1, 2, 1, 0][Int(seed.role) % 8])
     is_founder = position == 0 or seed.role % 23 == 22
-    people.push(Person { name: "P{position}", joined: march(day), is_founder, inviters })
+    left = leaving_date(day, seed.stay)
+    people.push(Person { name: "P{position}", joined: march(day), is_founder, inviters, left })
   }
 
   people
@@ -146,7 +147,8 @@ pub fn Tangle.people(self) -> List<Person> {
     (recent, earlier) = (max(count - Int(first) % 3, 0), Int(second) % (count + 1))
     var inviters: List<Size> = [chain + recent, chain + earlier, chain + Int(third) % (size + 1)]
     inviters.truncate([2, 3, 1][Int(seed.role) % 3])
-    people.push(Person { ..singer(day, inviters), is_founder: seed.role % 23 == 22 })
+    left = leaving_date(day, seed.stay)
+    people.push(Person { ..singer(day, inviters), is_founder: seed.role % 23 == 22, left })
   }
 
   people

@@ -212,7 +212,7 @@ pub fn Snowball.inviters_of(self, invited: Size) -> List<Size> {
   )
 }
 
-// A day on which somebody joined, and how many had joined by its end.
+// A day on which somebody joined or left, and how many had joined by its end.
 pub data Stop { date: Date, joined: Size }
 
 pub fn stops_of(people: [Person]) -> List<Stop> {
@@ -221,27 +221,22 @@ pub fn stops_of(people: [Person]) -> List<Stop> {
   // Each stop takes in exactly those who had joined by its date.
   claim every stop in result {
     0 < stop.joined <= people.size
-      and people[stop.joined - 1].joined == stop.date
+      and (any person in people { person.joined == stop.date or person.left == stop.date })
       and every position, person in people {
         (position < stop.joined) == (person.joined <= stop.date)
       }
   }
 
-  // Each day on which somebody joined has one stop, in order.
+  // Each day on which somebody joined or left has one stop, in order.
   claim every person in people { result.any(stop => stop.date == person.joined) }
-  claim every number in 1..result.size { result[number - 1].date < result[number].date }
-
-  var stops = List<Stop>()
-  for position, person in people {
-    invariant every earlier in 0..position {
-      stops.any(stop => stop.date == people[earlier].joined)
-        or (position < people.size and people[position].joined == people[earlier].joined)
-    }
-
-    if people.get(position + 1)?.joined != person.joined {
-      stops.push(Stop { date: person.joined, joined: position + 1 })
-    }
+  claim every person in people {
+    if person.left is some(day) { result.any(stop => stop.date == day) }
   }
 
-  stops
+  claim every number in 1..result.size { result[number - 1].date < result[number].date }
+
+  var dates = people.map(it => it.joined) + people.filter_map(it => it.left)
+  dates.sort()
+  dates.dedup()
+  dates.map(date => Stop { date, joined: people.partition_point(it => it.joined <= date) })
 }

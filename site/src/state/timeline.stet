@@ -31,8 +31,9 @@ pub live travel = match @progress {
 
 pub live stop = @travel.floor().to_int_clamped(0, @last_stop)
 pub live is_at_end = @stop == @last_stop
-pub live date = @stops.get(@stop)?.date
-pub live joined: Size = @stops.get(@stop)?.joined else 0
+pub live shown = @stops.get(@stop)
+pub live date = @shown?.date
+pub live joined: Size = @shown?.joined else 0
 
 task roll {
   run while @is_rolling

@@ -2,7 +2,7 @@
 import locale
 import ../rules/network { Flag }
 import ../rules/routes { Person }
-import ../rules/snowball { Snowball, everyone }
+import ../rules/snowball { Snowball, Stop, everyone }
 
 // Gives "Ann, Bo and Cy", or "Ann, Bo and 7 others" if there are more than `most`.
 pub fn listed(people: [Person], which: [Size], most: Size = 4) -> Text {
@@ -16,21 +16,31 @@ pub fn listed(people: [Person], which: [Size], most: Size = 4) -> Text {
   if names.is_empty() { last } else { "{names.join(", ")} and {last}" }
 }
 
-// What happened on the day by whose end `joined` people had joined.
-pub fn news(ball: Snowball, joined: Size) -> Text {
-  require joined > 0
+// Who joined at this stop, and who left.
+pub fn news(ball: Snowball, stop: Stop) -> Text {
+  party = everyone(stop.joined).filter(it => ball.people[it].joined == stop.date)
+  leavers = everyone(stop.joined).filter(it => ball.people[it].left == stop.date)
 
-  newest = ball.people[joined - 1]
-  party = everyone(joined).filter(it => ball.people[it].joined == newest.joined)
-  if party.size > 1 { return news_of_party(ball, party) }
+  var sentences = List<Text>()
+  if party is [newcomer] { sentences.push(news_of_newcomer(ball, newcomer)) }
+  if party.size > 1 { sentences.push(news_of_party(ball, party)) }
+  if not leavers.is_empty() {
+    verb = if leavers.size == 1 { "leaves" } else { "leave" }
+    sentences.push("{listed(ball.people, leavers)} {verb}.")
+  }
 
-  match ball.fates[joined - 1] {
+  sentences.join(" ")
+}
+
+fn news_of_newcomer(ball: Snowball, person: Size) -> Text {
+  newest = ball.people[person]
+  match ball.fates[person] {
     :lifted => "{newest.name} has been lifted out."
     :melted => "Nobody is left to invite {newest.name}."
     :loose => "{newest.name} turns up, with no route from a founder."
     :packed if newest.is_founder => "{newest.name} gets the ball rolling."
     :packed =>
-      "{newest.name} joins, invited by {listed(ball.people, ball.inviters_of(joined - 1))}."
+      "{newest.name} joins, invited by {listed(ball.people, ball.inviters_of(person))}."
   }
 }
 
