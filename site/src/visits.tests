@@ -44,6 +44,14 @@ pub fn open_with_leavers(more_rows: Str = "") -> BrowserTab {
   tab
 }
 
+// The stops of `with_leavers`.
+pub table Day | stop: Int { feb_3 | 4; feb_10 | 5; mar_3 | 6; mar_10 | 7 }
+
+pub fn go_to(tab: BrowserTab, day: Day) {
+  tab.type("Date", "{day.stop}")
+  let_it_draw()
+}
+
 // A blank date clears it.
 pub fn set_leaving_date(tab: BrowserTab, name: Str, date: Str) {
   tab.click("Edit {name}")

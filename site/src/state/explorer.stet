@@ -4,6 +4,7 @@ import ../layout/lumps { lumps_of }
 import ../layout/motion { melting_seconds, opening_seconds }
 import ../layout/scene { Mode, Scene }
 import ../layout/threads { threads_of }
+import ../rules/census { Census }
 import ../rules/roster { Roster }
 import ../rules/snowball { Snowball, everyone }
 import ./listings
@@ -31,6 +32,7 @@ task follow_names {
 live lifted = @lifted_names.filter_map(it => record.invitations.find(it))
 
 pub live ball = Snowball(record.invitations.people, @lifted)
+pub live census = Census(record.invitations.people, timeline.date)
 pub live branches = everyone(@ball.people.size).map(it => @ball.branch(it))
 pub live packed = @ball.those(:packed, timeline.joined)
 pub live melted = @ball.those(:melted, timeline.joined)

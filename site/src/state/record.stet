@@ -14,6 +14,7 @@ live saved = storage.slot("choir", sample.choir(), on.outside_change: @history.c
 
 pub live choir = @saved.value
 pub live invitations = Network(@choir)
+pub live has_leaving_dates = @choir.members.any((_, it) => it.left is not none)
 pub live is_sample = @choir == sample.choir()
 pub live is_unreadable = @saved.is_unreadable
 pub live can_undo = @history.can_undo()

@@ -3,7 +3,8 @@
 import icons { Icon }
 import ../state/explorer
 import ../state/record
-import ./wording { explained, listed }
+import ./name_lists { marked }
+import ./wording { explained, in_sentence }
 
 pub view Flags() {
   people = explorer.ball.people
@@ -16,7 +17,7 @@ pub view Flags() {
     }
   </ul>
   if not loose.is_empty() {
-    <p class="loose"><b>"No route in: "</b>"{listed(people, loose, most: loose.size)}."</p>
+    <p class="loose"><b>"No route in: "</b>"{in_sentence(loose.map(it => marked(it)), loose.size)}."</p>
     <p class="muted">
       "No chain of invitations reaches them from a founder, so the ball rolls past."
     </p>

@@ -1,13 +1,17 @@
 // The side panel's lists of names, which are cut short until they're opened.
 import ../state/explorer
 import ../state/listings { Listing }
-import ./wording { listed }
+import ./wording { in_sentence }
 
 const most_names = 12
 
-fn names_of(which: [Size]) -> List<Text> {
-  explorer.ball.roll_call(which).map(it => explorer.ball.people[it].name)
+// Someone's name, with a mark if they've left by the date shown.
+pub fn marked(person: Size) -> Text {
+  name = explorer.ball.people[person].name
+  if explorer.census.has_left(person) { "{name} (left)" } else { name }
 }
+
+fn names_of(which: [Size]) -> List<Text> { explorer.ball.roll_call(which).map(it => marked(it)) }
 
 // The buttons that open and close a list share an id, so that the focus passes between them.
 fn set_open(listing: Listing, is_open: Bool) {
@@ -18,7 +22,7 @@ fn set_open(listing: Listing, is_open: Bool) {
 // The names, as part of a sentence. Those that are cut have to be inside an `Expandable`.
 pub view Names(listing: Listing, which: [Size]) {
   if which.size <= most_names {
-    {listed(explorer.ball.people, which, most: most_names)}
+    {in_sentence(which.map(it => marked(it)), most_names)}
   } else {
     names = names_of(which)
     shown = names[..most_names - 1]

@@ -5,12 +5,13 @@ import ../state/explorer
 import ../state/record
 import ../state/selection
 import ../state/timeline
+import ./name_lists { marked }
 
 live nesting = trees.from_records(
   explorer.packed.sorted_by(it => -cost(it)),
   person => trees.Item {
     id: explorer.ball.people[person].name,
-    label: explorer.ball.people[person].name,
+    label: marked(person),
     detail: if cost(person) == 0 { "" } else { "+{cost(person)}" },
     starts_open: explorer.ball.people[person].is_founder,
   },

@@ -43,7 +43,10 @@ view Rank(standing: Standing, percent: Int) {
   >
     <span class="cost">"{standing.cost}"</span>
     <button class="name plain" on.click={selection.choose(standing.person)}>{person.name}</button>
-    <small>"invited {explorer.ball.invited_by(standing.person, timeline.joined).size}"</small>
+    <small>
+      if explorer.census.has_left(standing.person) { <span class="left">"(left) "</span> }
+      "invited {explorer.ball.invited_by(standing.person, timeline.joined).size}"
+    </small>
     <span class="bar" style.width="{percent}%"></span>
     <button
       class="lift small"

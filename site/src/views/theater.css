@@ -26,6 +26,9 @@
 
 .tally p { margin: 0; font-variant-numeric: tabular-nums; }
 .melted { color: #9fd0f5; font-weight: 600; }
+.singing { font-size: 0.9em; }
+.melted + .singing { color: #9fd0f5; }
+.singing + .melted { margin-top: 4px; }
 .tally strong { color: white; font: 700 2.6rem / 1.1 var(--font-heading); }
 
 .news {

@@ -6,6 +6,7 @@ import ../layout/scene { Mode }
 import ../layout/stage { most_zoom }
 import ../state/explorer
 import ../state/handling
+import ../state/record
 import ../state/timeline
 import ./hillside { Hillside }
 import ./verdict { Verdict }
@@ -44,8 +45,18 @@ view Tally() {
   <div class="tally">
     <p class="date">{locale.date(date)}</p>
     <p><strong>"{explorer.packed.size}"</strong>" in the ball"</p>
-    if not explorer.ball.lifted.is_empty() { <p class="melted">"{explorer.melted.size} melted"</p> }
+    <StillSinging among={explorer.packed}/>
+    if not explorer.ball.lifted.is_empty() {
+      <p class="melted">"{explorer.melted.size} melted"</p>
+      <StillSinging among={explorer.melted}/>
+    }
   </div>
+}
+
+view StillSinging(among: [Size]) {
+  if record.has_leaving_dates {
+    <p class="singing">"{explorer.census.still_singing(among)} still singing"</p>
+  }
 }
 
 view Timeline() {

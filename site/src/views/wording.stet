@@ -6,10 +6,14 @@ import ../rules/snowball { Snowball, Stop, everyone }
 
 // Gives "Ann, Bo and Cy", or "Ann, Bo and 7 others" if there are more than `most`.
 pub fn listed(people: [Person], which: [Size], most: Size = 4) -> Text {
-  var names = which.map(it => people[it].name)
-  if names.size > most {
+  in_sentence(which.map(it => people[it].name), most)
+}
+
+pub fn in_sentence(take names: List<Text>, most: Size) -> Text {
+  count = names.size
+  if count > most {
     names.truncate(most - 1)
-    names.push("{which.size - names.size} others")
+    names.push("{count - names.size} others")
   }
 
   last = names.pop() else return "nobody"

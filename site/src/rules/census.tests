@@ -1,0 +1,15 @@
+import ./choirs { founder, march, singer }
+
+test "someone is still singing from the day that they join until the day that they leave" {
+  people = [
+    founder(1),
+    Person { ..singer(2, [0]), left: march(4) },
+    Person { ..singer(3, [0]), left: march(3) },
+  ]
+  days = [1, 2, 3, 4, 5].map(it => Census(people, march(it)))
+  expect days.map(it => it.still_singing([0, 1, 2])) == [1, 2, 2, 1, 1]
+  expect days.map(it => it.has_left(1)) == [false, false, false, true, true]
+  expect days.map(it => it.has_left(2)) == [false, false, true, true, true]
+}
+
+expect Census([], none).joined == 0
