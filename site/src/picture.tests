@@ -1,15 +1,20 @@
 // These read colors back from the canvas.
-import test_tabs { BrowserTab, TestColor }
-import ./layout/geometry { Point }
-import ./layout/layers { layers_of }
+import test_tabs { BrowserTab, TestColor, css }
+import ./layout/geometry { Circle, Point }
+import ./layout/layers { head_radius, layers_of }
 import ./layout/lumps { lumps_of }
 import ./layout/places { spot_in_puddle }
 import ./layout/stage { Stage }
 import ./layout/threads { Thread, threads_of }
+import ./rules/choirs { with_leavers }
 import ./rules/network { Network }
 import ./rules/sample
-import ./rules/snowball { Snowball }
-import ./visits { color_at, let_it_draw, open_stage, open_still, seat_of }
+import ./rules/sheet
+import ./rules/snowball { Snowball, everyone }
+import ./visits {
+  Day, color_at, go_to, let_it_draw, open_stage, open_still, open_with_leavers, seat_of,
+  set_leaving_date,
+}
 
 with test_tabs
 
@@ -108,4 +113,70 @@ test "an earlier slice has layers in their members' colors, and nothing of those
   blue = color_at(tab, seat_of(tab, "Kofi").plus(sunk).moved(-16.0, 0.0))
   amber = color_at(tab, seat_of(tab, "Dot").plus(sunk).moved(16.0, 0.0))
   expect blue.b > blue.r + 40 and amber.r > amber.b + 40
+}
+
+const ink = TestColor { r: 29, g: 36, b: 71, a: 255 }
+
+// This looks at a cheek, which is white on anyone who's still singing.
+fn is_dark(tab: BrowserTab, head: Point, radius: F64) -> Bool {
+  color = color_at(tab, head.moved(radius * 0.55, radius * 0.5))
+  color.r + color.g + color.b < 350
+}
+
+test "leavers have a dark square for a face in each view, from their leaving date on" {
+  set_time_limit(120s)
+  tab = open_with_leavers()
+  ball = Snowball(Network(sheet.read(with_leavers, "")).people, [])
+  layers = layers_of(ball)
+  for (day, joined, leavers) in [
+    (Day.feb_3, 7, ""),
+    (Day.feb_10, 7, "Cy"),
+    (Day.mar_10, 8, "Cy Di Ed"),
+  ] {
+    go_to(tab, day)
+    lumps = lumps_of(ball, joined)
+    for view_name in ["Slice", "Lumps"] {
+      tab.click(view_name)
+      let_it_draw()
+      is_lumpy = view_name == "Lumps"
+      stage = Stage {
+        ..open_stage(tab),
+        reach: if is_lumpy { lumps.reach } else { layers[joined - 1].reach },
+      }
+
+      dark = everyone(joined).filter(person => {
+        head = if is_lumpy {
+          lumps.cells[person].head()
+        } else {
+          Circle { center: layers[person].middle, radius: head_radius(8) }
+        }
+
+        is_dark(tab, stage.place(head.center), head.radius * stage.scale())
+      })
+
+      expect dark.map(it => ball.people[it].name).join(" ") == leavers
+      expect tab.has_text(css(".guide"), "has a dark square in place of a face")
+    }
+  }
+}
+
+test "a leaver keeps their color and their crown, and melts into a dark drop" {
+  set_time_limit(120s)
+  tab = open_with_leavers()
+  set_leaving_date(tab, "Ann", "2026-03-10")
+  tab.click("Slice")
+  let_it_draw()
+  choir = sheet.read(with_leavers, "")
+  hats = ["Ann", "Cy", "Gil", "Bo", "Di"].map(
+    it => color_at(tab, seat_of(tab, it, among: choir).moved(0.0, -14.0))
+  )
+  expect hats[0] == TestColor { r: 247, g: 185, b: 40, a: 255 }
+  expect hats[1] == hats[2] and hats[3] == hats[4] and hats[1] != hats[3]
+  expect color_at(tab, seat_of(tab, "Ann", among: choir).moved(0.0, 5.0)) == ink
+
+  // The drops are Di, Ed and Flo.
+  tab.click("Lift Bo")
+  let_it_draw()
+  expect [0, 1, 2].map(it => color_at(tab, spot_in_puddle(open_stage(tab), it, 3).moved(0.0, -5.0)))
+    == [ink, ink, TestColor { r: 228, g: 245, b: 255, a: 255 }]
 }

@@ -44,3 +44,17 @@ test "inviters, the invited and those with no route are all listed, with leavers
   tab.click("Find Di")
   expect tab.texts(css(".profile dt"))[1] == "Leaves"
 }
+
+test "on a phone, the taller tally keeps clear of the zoom buttons and the most missed" {
+  set_time_limit(120s)
+  tab = open_with_leavers()
+  tab.click("Lift Cy")
+  tab.click("Roll")
+  for width in [320, 390, 599, 600] {
+    tab.resize(width, 740)
+    let_it_draw()
+    box = tab.bounding_box(css(".tally"))
+    for other in [".zoom", ".verdict"] { expect not box.overlaps(tab.bounding_box(css(other))) }
+    expect not tab.overflows_horizontally(css("html"))
+  }
+}

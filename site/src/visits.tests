@@ -45,7 +45,12 @@ pub fn open_with_leavers(more_rows: Str = "") -> BrowserTab {
 }
 
 // The stops of `with_leavers`.
-pub table Day | stop: Int { feb_3 | 4; feb_10 | 5; mar_3 | 6; mar_10 | 7 }
+pub table Day | stop: Int {
+  feb_3       | 4
+  feb_10      | 5
+  mar_3       | 6
+  mar_10      | 7
+}
 
 pub fn go_to(tab: BrowserTab, day: Day) {
   tab.type("Date", "{day.stop}")

@@ -1,3 +1,4 @@
+import ../rules/census { Census }
 import ../rules/choirs { Seed, founder, grown_from, singer }
 import ../rules/snowball { Snowball, stops_of }
 import ./layers { layers_of }
@@ -10,6 +11,7 @@ fn scene_of(mode: Mode, lifted: [Size], joined: Size) -> Scene {
 }
 
 fn scene_with(ball: Snowball, mode: Mode, joined: Size) -> Scene {
+  date = ball.people[joined - 1].joined
   Scene {
     mode,
     branches: [],
@@ -17,7 +19,9 @@ fn scene_with(ball: Snowball, mode: Mode, joined: Size) -> Scene {
     threads: [],
     lumps: if mode == :lumpy { lumps_of(ball, joined) } else { none },
     stops: stops_of(ball.people),
+    date,
     joined,
+    census: Census(ball.people, date),
     ball,
   }
 }

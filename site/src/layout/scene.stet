@@ -1,4 +1,6 @@
 // What the picture is to show, once everything in it has come to rest.
+import time { Date }
+import ../rules/census { Census }
 import ../rules/snowball { Fate, Snowball, Stop }
 import ./layers { Layer }
 import ./lumps { Lumps }
@@ -15,7 +17,9 @@ pub data Scene {
   threads: List<Thread>,
   lumps: Lumps?,  // These are only worked out while they show.
   stops: List<Stop>,
+  date: Date?,
   joined: Size,
+  census: Census,
 }
 
 pub fn Scene.reach(self) -> F64 {

@@ -44,6 +44,10 @@ fn paint_person(pen: Pen, scene: Scene, away: F64, person: Size, head: Circle, s
 
   faded(pen, away * 3.0 - 2.0 - wetness, () => singers.paint_coat(pen, tint))
   is_founder = scene.ball.people[person].is_founder
-  faded(pen, 1.0 - wetness, () => singers.paint_head(pen, tint, is_founder, head.radius < 4.0))
-  faded(pen, wetness, () => singers.paint_drop(pen))
+  has_left = scene.census.has_left(person)
+  faded(pen, 1.0 - wetness, () => {
+    singers.paint_head(pen, tint, is_founder, has_left, is_tiny: head.radius < 4.0)
+  })
+
+  faded(pen, wetness, () => singers.paint_drop(pen, has_left))
 }

@@ -52,7 +52,8 @@ fn shortened(name: Str) -> Text {
 
 fn is_named(scene: Scene, motion: Motion, person: Size) -> Bool {
   if scene.mode == :whole {
-    return motion.stage.opening == 0.0 and motion.figures[person].away == 1.0
+    is_leaving = scene.ball.people[person].left is some(day) and scene.date == day
+    return motion.stage.opening == 0.0 and (motion.figures[person].away == 1.0 or is_leaving)
   }
 
   is_falling = 0.0 < motion.figures[person].away < 1.0

@@ -1,5 +1,5 @@
 // The members, as small singers in woolly hats. Each is drawn round a head of radius 1 at the
-// origin.
+// origin. Someone who has left has a dark square in place of a face.
 import browser
 import math { pi, tau }
 import ../layout/geometry { Circle, Point }
@@ -9,16 +9,39 @@ import ./strokes { Pen, fill, fill_circle, ink, stroke, trace_line }
 
 const gold = "#f7b928"
 
-// A head that's too small for a face is just a bead of its color.
-pub fn paint_head(pen: Pen, tint: Tint, is_founder: Bool, is_tiny: Bool) {
+pub fn paint_head(pen: Pen, tint: Tint, is_founder: Bool, has_left: Bool, is_tiny: Bool = false) {
   if is_tiny {
-    return fill_circle(pen, Point {}, 1.0, if is_founder { gold } else { tint.color(0.6) })
+    return paint_bead(pen, if is_founder { gold } else { tint.color(0.6) }, has_left)
   }
 
-  fill_circle(pen, Point {}, 1.0, "white")
-  stroke(pen, tint.color(0.52), 0.13)
-  paint_face(pen)
+  if has_left {
+    pen.begin_path()
+    pen.rect(-0.95, -0.35, 1.9, 1.35)
+    fill_dark(pen)
+  } else {
+    fill_circle(pen, Point {}, 1.0, "white")
+    stroke(pen, tint.color(0.52), 0.13)
+    paint_face(pen)
+  }
+
   if is_founder { paint_crown(pen) } else { paint_hat(pen, tint) }
+}
+
+// A head that's too small for a face is just a bead of its color. A leaver's is still a dark
+// square, with their color along its top.
+fn paint_bead(pen: Pen, color: Str, has_left: Bool) {
+  if not has_left { return fill_circle(pen, Point {}, 1.0, color) }
+
+  pen.fill_style = ink
+  pen.fill_rect(-1, -1, 2, 2)
+  pen.fill_style = color
+  pen.fill_rect(-1, -1, 2, 0.6)
+}
+
+// Its pale edge shows against the night.
+fn fill_dark(pen: Pen) {
+  fill(pen, ink)
+  stroke(pen, "white", 0.13)
 }
 
 fn paint_face(pen: Pen) {
@@ -66,10 +89,12 @@ pub fn paint_balloon(pen: Pen, tint: Tint, sway: F64) {
   fill_circle(pen, top.moved(-0.5, -0.7), 0.3, "#ffffff88")
 }
 
-pub fn paint_drop(pen: Pen) {
+pub fn paint_drop(pen: Pen, has_left: Bool) {
   trace_line(pen, [Point { y: -1.6 }])
   pen.arc(0, 0, 0.9, -0.55, pi + 0.55)
   pen.close_path()
+  if has_left { return fill_dark(pen) }
+
   fill(pen, "#e4f5ff")
   stroke(pen, "#3f8fd0", 0.12)
   paint_face(pen)

@@ -51,7 +51,9 @@ pub live scene = Scene {
   threads: @all_threads.filter(it => max(it.inviter, it.invited) < timeline.joined),
   lumps: if @mode == :lumpy { lumps_of(@ball, timeline.joined) } else { none },
   stops: timeline.stops,
+  date: timeline.date,
   joined: timeline.joined,
+  census: @census,
 }
 
 // Someone who opens a rolling ball wants to see all of it, but a date that they picked is kept.

@@ -17,7 +17,9 @@ pub view Flags() {
     }
   </ul>
   if not loose.is_empty() {
-    <p class="loose"><b>"No route in: "</b>"{in_sentence(loose.map(it => marked(it)), loose.size)}."</p>
+    <p class="loose">
+      <b>"No route in: "</b>"{in_sentence(loose.map(it => marked(it)), loose.size)}."
+    </p>
     <p class="muted">
       "No chain of invitations reaches them from a founder, so the ball rolls past."
     </p>

@@ -34,3 +34,16 @@ button { height: auto; white-space: normal; }
 .route::before { border-top: 3px solid #e0a03c; }
 .spare::before { border-top: 2px dotted #aeb7e0; }
 .late::before { border-top: 2px dashed #ff5c78; }
+
+.leavers { display: flex; align-items: center; gap: 10px; font-size: 0.85rem; }
+
+/* A dark square in a hat. */
+.leavers::before {
+  content: "";
+  flex: none;
+  width: 18px;
+  height: 18px;
+  border: 1.5px solid white;
+  border-radius: 50% 50% 0 0;
+  background: linear-gradient(#aeb7e0 42%, #1d2447 42%);
+}

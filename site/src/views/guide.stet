@@ -2,6 +2,7 @@
 import icons { Icon }
 import ../paint/colors { tint_of }
 import ../state/explorer
+import ../state/record
 import ./ledger
 import ./name_lists { Expandable, Names }
 import ./wording { listed }
@@ -22,6 +23,14 @@ pub view Guide() {
   </section>
 }
 
+view AboutLeavers() {
+  if record.has_leaving_dates {
+    <p class="leavers">
+      "Someone who has left has a dark square in place of a face, and melts into a dark drop."
+    </p>
+  }
+}
+
 view NoFounder() {
   <h2>"It starts with one person"</h2>
   <p>"A snowball needs a founder at its heart. Add one, or edit a member to mark them as one."</p>
@@ -34,6 +43,7 @@ view AboutRolling() {
   <h2>"Word gets around"</h2>
   <p>"Each member adds one layer of snow, colored by their route back to a founder."</p>
   <Branches/>
+  <AboutLeavers/>
   <button class="primary" on.click={explorer.show(:sliced)}>
     <Icon name={icons.slice}/>"Slice it open"
   </button>
@@ -79,12 +89,14 @@ view AboutSlicing() {
     <li class="spare">"Another invitation"</li>
     <li class="late">"From a later joiner, so no credit"</li>
   </ul>
+  <AboutLeavers/>
   <LiftTheLeader/>
 }
 
 view AboutLumps() {
   <h2>"Who depends on whom"</h2>
   <p>"Each lump belongs to the person at its top, and holds all who would melt without them."</p>
+  <AboutLeavers/>
   <LiftTheLeader/>
 }
 
@@ -121,6 +133,7 @@ view Aftermath() {
   if explorer.mode == :lumpy and not explorer.packed.is_empty() {
     <p>"Each lump now holds those who depend on the person at its top."</p>
   }
+  <AboutLeavers/>
   <div class="row">
     for person in explorer.ball.lifted {
       <button on.click={explorer.put_back(person)}>

@@ -5,7 +5,9 @@ import time { Date }
 import widgets/combobox { MultiSelect, Option }
 import widgets/dialog
 import ../rules/network { Network }
-import ../rules/roster { Member, Name, NameTaken, Outdated, are_in_order, member_key, read_name, read_names }
+import ../rules/roster {
+  Member, Name, NameTaken, Outdated, are_in_order, member_key, read_name, read_names,
+}
 import ../state/record
 import ./wording { explained }
 
@@ -121,11 +123,7 @@ pub view MemberForm(original: Member?, on.close) {
             on.invalid={@problem = "That leaving date can't be read. Finish it, or clear it."}
           />
           // Not every phone's date picker can empty its field.
-          <button
-            type="button"
-            aria-label="Clear the leaving date"
-            on.click={clear_left()}
-          >
+          <button type="button" aria-label="Clear the leaving date" on.click={clear_left()}>
             "Clear"
           </button>
         </div>

@@ -12,8 +12,12 @@ import ../state/selection
 pub data Entry { name: Text, joined: Date, left: Date?, invited_by: Text }
 pub Entry is fields.Fields
 
-live entries = record.choir.in_order_of_joining()
-  .map(it => Entry { name: it.name, joined: it.joined, left: it.left, invited_by: it.invited_by.join(", ") })
+live entries = record.choir.in_order_of_joining().map(it => Entry {
+  name: it.name,
+  joined: it.joined,
+  left: it.left,
+  invited_by: it.invited_by.join(", "),
+})
 
 fn delete(name: Str) {
   record.change((edit choir) => choir.delete(name))

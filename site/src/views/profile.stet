@@ -28,7 +28,9 @@ pub view Profile(person: Size) {
         {locale.date(member.joined)} if member.is_founder { ", as a founder" }
       </dd>
       if member.left is some(day) {
-        <dt>if explorer.census.has_left(person) { "Left" } else { "Leaves" }</dt>
+        <dt>
+          if explorer.census.has_left(person) { "Left" } else { "Leaves" }
+        </dt>
         <dd>{locale.date(day)}</dd>
       }
       <dt>"Invited by"</dt>

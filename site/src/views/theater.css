@@ -51,6 +51,7 @@
   .modes button { flex: 1; }
   .zoom { position: absolute; top: 60px; left: 140px; }
   .picture { height: min(140vw, 640px); }
+  .picture:has(.singing) { height: min(140vw + 40px, 680px); }
   .tally { left: 8px; padding: 4px 10px; font-size: 0.85rem; }
   .tally strong { font-size: 1.8rem; }
 }

@@ -18,7 +18,9 @@ pub view Theater() {
     <div id="picture" class="picture">
       <Hillside/>
       <Tally/>
-      if explorer.mode == :whole and timeline.shown is some(stop) and handling.magnification == 1.0 {
+      if explorer.mode == :whole
+          and timeline.shown is some(stop)
+          and handling.magnification == 1.0 {
         if timeline.is_at_end { <Verdict/> }
         <p class="news">{wording.news(explorer.ball, stop)}</p>
       }

@@ -13,6 +13,9 @@ p { margin: 0; text-wrap: balance; }
 
 @media (width < 600px) {
   .verdict { inset: 15% 4% auto 25%; }
+
+  /* A tally that counts those still singing is taller, so this goes beside it. */
+  :global(.tally:has(.singing)) ~ .verdict { inset: 56px 2% auto 146px; }
 }
 
 @media (prefers-reduced-motion: no-preference) {

@@ -43,8 +43,7 @@ fn news_of_newcomer(ball: Snowball, person: Size) -> Text {
     :melted => "Nobody is left to invite {newest.name}."
     :loose => "{newest.name} turns up, with no route from a founder."
     :packed if newest.is_founder => "{newest.name} gets the ball rolling."
-    :packed =>
-      "{newest.name} joins, invited by {listed(ball.people, ball.inviters_of(person))}."
+    :packed => "{newest.name} joins, invited by {listed(ball.people, ball.inviters_of(person))}."
   }
 }
 
