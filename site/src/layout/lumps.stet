@@ -22,7 +22,7 @@ pub data Lumps { cells: List<Cell>, reach: F64 }
 
 pub fn lumps_of(ball: Snowball, joined: Size) -> Lumps {
   // This has each holder before those whom they hold, and large lumps before small ones.
-  order = ball.those(:packed, joined).sorted_by(it => -ball.dependence.cost(it, joined))
+  order = ball.those(:packed, joined).sorted_by(it => -ball.dependence.lump_size(it, joined))
   var held = List.filled(ball.people.size, List<Size>()), outermost = List<Size>()
   for person in order {
     if ball.dependence.holders[person] is some(holder) {

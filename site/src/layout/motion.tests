@@ -21,7 +21,7 @@ fn scene_with(ball: Snowball, mode: Mode, joined: Size) -> Scene {
     stops: stops_of(ball.people),
     date,
     joined,
-    census: Census(ball.people, date),
+    census: Census(ball.people, date, :everyone),
     ball,
   }
 }

@@ -38,10 +38,10 @@ pub fn paint(pen: Pen, scene: Scene, motion: Motion, heads: [Circle], spotlit: S
   }
 }
 
-// A lump's owner also has the number of those in it.
+// A lump's owner also has the number of those in it who count.
 fn caption(scene: Scene, person: Size) -> Text {
   name = shortened(scene.ball.people[person].name)
-  cost = scene.ball.dependence.cost(person, scene.joined)
+  cost = scene.ball.dependence.cost(person, scene.census)
   if scene.mode == :lumpy and cost > 0 { "{name} +{cost}" } else { name }
 }
 

@@ -1,15 +1,17 @@
-// Who has joined by the date shown, and who of them has left.
+// Who has joined by the date shown, who of them has left, and so who counts.
 import time { Date }
 import ./routes { Person, is_in_order_of_joining }
 
+pub type Counting = still_singing | everyone
+
 // The first `joined` people have joined, and `gone` says of each whether they've left.
-pub type Census { pub readonly joined: Size, gone: List<Bool> }
+pub type Census { pub readonly joined: Size, pub readonly counting: Counting, gone: List<Bool> }
   claim @gone.size == @joined
 
 // A record with nobody in it has no date to show.
-pub fn Census.new(people: [Person], shown: Date?) -> Census {
+pub fn Census.new(people: [Person], shown: Date?, counting: Counting) -> Census {
   proved require is_in_order_of_joining(people)
-  claim result.joined <= people.size
+  claim result.joined <= people.size and result.counting == counting
   claim every position, person in people {
     (position < result.joined) == (shown is some(date) and person.joined <= date)
   }
@@ -19,9 +21,13 @@ pub fn Census.new(people: [Person], shown: Date?) -> Census {
     result.has_left(position) == (shown is some(date) and person.left is some(day) and day <= date)
   }
 
-  date = shown else return Census { joined: 0, gone: [] }
+  date = shown else return Census { joined: 0, counting, gone: [] }
   joined = people.partition_point(it => it.joined <= date)
-  Census { joined, gone: people[..joined].map(it => it.left is some(day) and day <= date) }
+  Census {
+    joined,
+    counting,
+    gone: people[..joined].map(it => it.left is some(day) and day <= date),
+  }
 }
 
 pub fn Census.has_left(self, person: Size) -> Bool { person < @joined and @gone[person] }
@@ -29,3 +35,10 @@ pub fn Census.has_left(self, person: Size) -> Bool { person < @joined and @gone[
 pub fn Census.still_singing(self, which: [Size]) -> Size {
   which.count(it => it < @joined and not @has_left(it))
 }
+
+// Whether this person would be part of the cost of someone on whom they depend.
+pub fn Census.counts(self, person: Size) -> Bool {
+  person < @joined and (@counting == :everyone or not @has_left(person))
+}
+
+pub fn Census.counted(self, which: [Size]) -> List<Size> { which.filter(it => @counts(it)) }

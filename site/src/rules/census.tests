@@ -6,10 +6,13 @@ test "someone is still singing from the day that they join until the day that th
     Person { ..singer(2, [0]), left: march(4) },
     Person { ..singer(3, [0]), left: march(3) },
   ]
-  days = [1, 2, 3, 4, 5].map(it => Census(people, march(it)))
+  days = [1, 2, 3, 4, 5].map(it => Census(people, march(it), :still_singing))
   expect days.map(it => it.still_singing([0, 1, 2])) == [1, 2, 2, 1, 1]
   expect days.map(it => it.has_left(1)) == [false, false, false, true, true]
   expect days.map(it => it.has_left(2)) == [false, false, true, true, true]
+  expect days.map(it => it.counted([0, 1, 2])) == [[0], [0, 1], [0, 1], [0], [0]]
+  expect Census(people, march(5), :everyone).counted([0, 1, 2]) == [0, 1, 2]
+  expect Census(people, march(2), :everyone).counted([0, 1, 2]) == [0, 1]
 }
 
-expect Census([], none).joined == 0
+expect Census([], none, :everyone).joined == 0

@@ -1,5 +1,6 @@
 // Small choirs for the other tests to use.
 import time { Date }
+import ./census { Census }
 import ./roster { Member, Roster, read_name, read_names }
 import ./routes { Person }
 
@@ -12,6 +13,8 @@ pub fn founder(day: Int, inviters: List<Size> = []) -> Person {
 pub fn singer(day: Int, inviters: List<Size>) -> Person {
   Person { name: "", joined: march(day), is_founder: false, inviters }
 }
+
+pub fn everyone_by(day: Int, people: [Person]) -> Census { Census(people, march(day), :everyone) }
 
 // Half of the generated people leave, on the day that they joined or soon after.
 fn leaving_date(day: Int, stay: u8) -> Date? {

@@ -1,4 +1,5 @@
 // Who depends on whom, and whose absence would cost the most.
+import ./census { Census }
 import ./routes { Person, melted_by }
 
 // Each list has an item for each person. Their `dependents` would melt without them, and their
@@ -56,12 +57,20 @@ pub fn Dependence.holders_of(self, person: Size) -> List<Size> {
   found
 }
 
-// How many of the first `joined` people would melt without this one.
-pub fn Dependence.cost(self, person: Size, joined: Size) -> Size {
+// How many of the first `joined` people would melt without this one, whether or not they've left.
+pub fn Dependence.lump_size(self, person: Size, joined: Size) -> Size {
   require person < @dependents.size
   claim result == @dependents[person].filter(dependent => dependent < joined).size
 
   @dependents[person].count(dependent => dependent < joined)
+}
+
+// How many of those who count would melt without this person.
+pub fn Dependence.cost(self, person: Size, census: Census) -> Size {
+  require person < @dependents.size
+  claim result == census.counted(@dependents[person]).size
+
+  @dependents[person].count(dependent => census.counts(dependent))
 }
 
 pub data Standing { key person: Size, cost: Size }
@@ -76,28 +85,28 @@ pub spec fn is_costliest_first(standings: [Standing]) -> Bool {
   }
 }
 
-// Everyone among the first `joined` people whose absence would cost somebody, costliest first.
-pub fn Dependence.ranking(self, joined: Size) -> List<Standing> {
-  require joined <= @dependents.size
+// Everyone who has joined and whose absence would cost somebody, costliest first.
+pub fn Dependence.ranking(self, census: Census) -> List<Standing> {
+  require census.joined <= @dependents.size
   claim every it in result {
-    it.person < joined and it.cost == @cost(it.person, joined) and it.cost > 0
+    it.person < census.joined and it.cost == @cost(it.person, census) and it.cost > 0
   }
 
-  claim every person in 0..joined {
-    @cost(person, joined) == 0 or result.has(Standing { person, cost: @cost(person, joined) })
+  claim every person in 0..census.joined {
+    @cost(person, census) == 0 or result.has(Standing { person, cost: @cost(person, census) })
   }
 
   claim every place in 1..result.size { result[place - 1].cost >= result[place].cost }
   claim is_costliest_first(result)
 
   var standings = List<Standing>()
-  for person in 0..joined {
+  for person in 0..census.joined {
     invariant every it in standings { it.person < person }
     invariant every later in 0..standings.size {
       every earlier in 0..later { standings[earlier].person != standings[later].person }
     }
 
-    cost = @cost(person, joined)
+    cost = @cost(person, census)
     if cost > 0 { standings.push(Standing { person, cost }) }
   }
 

@@ -1,12 +1,12 @@
-import ./choirs { Seed, founder, grown_from, singer }
+import ./choirs { Seed, everyone_by, founder, grown_from, singer }
 
 // Person 3 has two ways in, and has a chain of two behind them.
 fn diamond() -> List<Person> {
   [founder(1), singer(2, [0]), singer(3, [0]), singer(4, [1, 2]), singer(5, [3]), singer(6, [4])]
 }
 
-fn costs(absent: [Size], joined: Size) -> List<(Size, Size)> {
-  Dependence(diamond(), absent).ranking(joined).map(it => (it.person, it.cost))
+fn costs(absent: [Size], day: Int) -> List<(Size, Size)> {
+  Dependence(diamond(), absent).ranking(everyone_by(day, diamond())).map(it => (it.person, it.cost))
 }
 
 test "someone with two inviters is held by the person where their routes meet" {
@@ -39,6 +39,7 @@ test "the ranking on a date is that of a choir which nobody joined afterward" (s
   for last in people {
     joined = people.count(it => it.joined <= last.joined)
     later = List.filled_by(people.size - joined, i => Size(joined + i))
-    expect whole.ranking(joined) == Dependence(people, later).ranking(people.size)
+    expect whole.ranking(everyone_by(last.joined.day, people))
+      == Dependence(people, later).ranking(everyone_by(31, people))
   }
 }

@@ -113,7 +113,7 @@ fn can_enter(people: [Person], absent: [Size], is_in: [Bool], person: Size) -> B
   })
 }
 
-// Those who melt when `lifted` is taken out, of a ball that those in `absent` have already left.
+// Those who melt when `lifted` is taken out, of a ball that's already without those in `absent`.
 pub fn melted_by(people: [Person], absent: [Size], lifted: Size) -> List<Size> {
   // They're exactly the others who had a route, and have none left.
   claim every person in 0..people.size {

@@ -1,5 +1,6 @@
 // All that the page knows about a choir while some of its members are lifted out.
 import time { Date }
+import ./census { Census }
 import ./dependence { Dependence, Standing, is_costliest_first }
 import ./lineage { Lineage, lifting_shortens_no_route }
 import ./routes {
@@ -124,58 +125,59 @@ pub fn Snowball.roll_call(self, which: [Size]) -> List<Size> {
   everyone(@people.size).filter(it => wanted.has(it))
 }
 
-// How many of the first `joined` people would melt if this one were lifted out too.
-spec fn Snowball.at_stake(self, person: Size, joined: Size) -> Int {
-  melted_by(@people, @lifted, person).filter(it => it < joined).size
+// How many of those who count would melt if this one were lifted out too.
+spec fn Snowball.at_stake(self, person: Size, census: Census) -> Int {
+  census.counted(melted_by(@people, @lifted, person)).size
 }
 
-// The ranking of the first `joined` people, without the founders.
-pub fn Snowball.contenders(self, joined: Size) -> List<Standing> {
-  require joined <= @people.size
+// The ranking of those who have joined, without the founders.
+pub fn Snowball.contenders(self, census: Census) -> List<Standing> {
+  require census.joined <= @people.size
   claim every it: Standing {
     result.has(it)
-      == (it.person < joined
+      == (it.person < census.joined
         and not @people[it.person].is_founder
-        and it.cost == @at_stake(it.person, joined)
+        and it.cost == @at_stake(it.person, census)
         and it.cost > 0)
   }
 
   claim is_costliest_first(result)
 
-  @dependence.ranking(joined).filter(it => not @people[it.person].is_founder)
+  @dependence.ranking(census).filter(it => not @people[it.person].is_founder)
 }
 
 // Founders aside, all whose absence would cost more than nothing, and no less than anyone else's.
-pub fn Snowball.most_missed(self, joined: Size) -> List<Standing> {
-  require joined <= @people.size
+pub fn Snowball.most_missed(self, census: Census) -> List<Standing> {
+  require census.joined <= @people.size
   claim every it: Standing {
     result.has(it)
-      == (it.person < joined
+      == (it.person < census.joined
         and not @people[it.person].is_founder
-        and it.cost == @at_stake(it.person, joined)
+        and it.cost == @at_stake(it.person, census)
         and it.cost > 0
-        and every rival in 0..joined {
-          @people[rival].is_founder or @at_stake(rival, joined) <= it.cost
+        and every rival in 0..census.joined {
+          @people[rival].is_founder or @at_stake(rival, census) <= it.cost
         })
   }
 
-  contenders = @contenders(joined)
+  contenders = @contenders(census)
   most = contenders.first()?.cost else return []
 
   // Any rival who costs somebody is a contender, and no contender beats the first.
   prove every it in contenders { it.cost <= most }
-  prove every rival in 0..joined {
-    if not @people[rival].is_founder and @at_stake(rival, joined) > 0 {
-      @at_stake(rival, joined) <= most
+  prove every rival in 0..census.joined {
+    if not @people[rival].is_founder and @at_stake(rival, census) > 0 {
+      @at_stake(rival, census) <= most
     }
   } by {
-    prove contenders.has(Standing { person: rival, cost: @dependence.cost(rival, joined) })
+    prove contenders.has(Standing { person: rival, cost: @dependence.cost(rival, census) })
   }
 
   contenders.filter(it => it.cost == most)
 }
 
-// The number of the branch that colors someone. Those who have left keep the one that they had.
+// The number of the branch that colors someone. Those who are out of the ball keep the one that
+// they had.
 pub fn Snowball.branch(self, person: Size) -> Size? {
   require person < @people.size
 

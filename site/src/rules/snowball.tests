@@ -1,4 +1,5 @@
-import ./choirs { Tangle, founder, march, singer }
+import ./census { Counting }
+import ./choirs { Seed, Tangle, everyone_by, founder, grown_from, march, singer }
 
 fn choir() -> List<Person> {
   [
@@ -52,10 +53,10 @@ test "if a founder invited just one friend, the colors part where the routes do"
 
 test "the most missed are all who tie for it by that date, and never a founder" {
   (whole, without_one) = (Snowball(choir(), []), Snowball(choir(), [1]))
-  expect whole.most_missed(4) == []
-  expect whole.most_missed(6) == [Standing { person: 1, cost: 1 }]
-  expect whole.most_missed(7).map(it => it.person) == [1, 2]
-  expect without_one.most_missed(7) == [Standing { person: 2, cost: 2 }]
+  expect whole.most_missed(everyone_by(4, choir())) == []
+  expect whole.most_missed(everyone_by(5, choir())) == [Standing { person: 1, cost: 1 }]
+  expect whole.most_missed(everyone_by(9, choir())).map(it => it.person) == [1, 2]
+  expect without_one.most_missed(everyone_by(9, choir())) == [Standing { person: 2, cost: 2 }]
 }
 
 // Each person's route from a founder as README.md gives it, or an empty list if they have none.
@@ -100,4 +101,48 @@ test "in any choir, a member's color comes from their shortest route, up to the 
     head = if route.size < 2 { none } else { route[..min(shared, route.size)].last() }
     expect ball.branch(person).map(it => heads[it]) == head
   }
+}
+
+// The ranking as README.md gives it. This lifts each person in turn, and sees who loses their
+// route.
+fn plain_ranking(
+  people: [Person],
+  lifted: [Size],
+  date: Date,
+  counting: Counting,
+) -> List<Standing> {
+  before = best_routes(people, lifted)
+  var standings = List<Standing>()
+  for person in 0..people.size {
+    after = best_routes(people, lifted + [person])
+    cost = everyone(people.size).count(other => {
+      is_gone = people[other].left is some(day) and not (date < day)
+      other != person
+        and people[other].joined <= date
+        and not before[other].is_empty()
+        and after[other].is_empty()
+        and not (is_gone and counting == :still_singing)
+    })
+
+    if cost > 0 { standings.push(Standing { person, cost }) }
+  }
+
+  standings.sorted_by(it => -it.cost)
+}
+
+test "on any date, under either choice, the ranking is what lifting each person in turn gives" (
+  seeds: List<Seed>,
+  lifts: List<u8>,
+  stop: u8,
+  counting: Counting,
+) {
+  people = grown_from(seeds[..min(seeds.size, 12)])
+  lifted = lifts[..min(lifts.size, 1)].map(it => Size(1 + Int(it) % 12))
+  stops = stops_of(people).reversed()
+  if stops.is_empty() { return }
+  shown = stops[Int(stop) % stops.size]
+  census = Census(people, shown.date, counting)
+  expect census.joined == shown.joined
+  expect Snowball(people, lifted).dependence.ranking(census)
+    == plain_ranking(people, lifted, shown.date, counting)
 }

@@ -1,6 +1,7 @@
 // Says what the picture is showing, and what to try next.
 import icons { Icon }
 import ../paint/colors { tint_of }
+import ../rules/snowball { everyone }
 import ../state/explorer
 import ../state/record
 import ./ledger
@@ -41,7 +42,10 @@ view NoFounder() {
 
 view AboutRolling() {
   <h2>"Word gets around"</h2>
-  <p>"Each member adds one layer of snow, colored by their route back to a founder."</p>
+  <p>
+    "Each member adds one layer of snow, colored by their route back to a founder."
+    if explorer.omits_leavers { " The key counts those still singing." }
+  </p>
   <Branches/>
   <AboutLeavers/>
   <button class="primary" on.click={explorer.show(:sliced)}>
@@ -55,13 +59,13 @@ data Branch { key head: Text, number: Size, size: Size }
 const routes_on_show = 12
 
 view Branches() {
-  live branches = List
-    .filled_by(explorer.ball.heads.size, number => Branch {
-      head: explorer.ball.people[explorer.ball.heads[number]].name,
-      number,
-      size: explorer.packed.count(it => explorer.branches[it] == number),
-    })
-    .filter(it => it.size > 0)
+  // A route that has anyone on it is kept, even if none of them counts.
+  live branches = everyone(explorer.ball.heads.size).filter_map(number => {
+    on_route = explorer.packed.filter(it => explorer.branches[it] == number)
+    if on_route.is_empty() { return none }
+    head = explorer.ball.people[explorer.ball.heads[number]].name
+    some(Branch { head, number, size: explorer.census.counted(on_route).size })
+  })
 
   <BranchList branches={@branches[..min(@branches.size, routes_on_show)]}/>
   if @branches.size > routes_on_show {
@@ -95,7 +99,10 @@ view AboutSlicing() {
 
 view AboutLumps() {
   <h2>"Who depends on whom"</h2>
-  <p>"Each lump belongs to the person at its top, and holds all who would melt without them."</p>
+  <p>
+    "Each lump belongs to the person at its top, and holds all who would melt without them."
+    if explorer.omits_leavers { " Its number counts those still singing." }
+  </p>
   <AboutLeavers/>
   <LiftTheLeader/>
 }

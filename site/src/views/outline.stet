@@ -8,7 +8,7 @@ import ../state/timeline
 import ./name_lists { marked }
 
 live nesting = trees.from_records(
-  explorer.packed.sorted_by(it => -cost(it)),
+  explorer.packed.sorted_by(it => -explorer.ball.dependence.lump_size(it, timeline.joined)),
   person => trees.Item {
     id: explorer.ball.people[person].name,
     label: marked(person),
@@ -18,7 +18,7 @@ live nesting = trees.from_records(
   person => name_of(explorer.ball.dependence.holders[person]),
 )
 
-fn cost(person: Size) -> Size { explorer.ball.dependence.cost(person, timeline.joined) }
+fn cost(person: Size) -> Size { explorer.ball.dependence.cost(person, explorer.census) }
 
 fn name_of(person: Size?) -> Text? { explorer.ball.people[try person].name }
 

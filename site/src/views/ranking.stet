@@ -12,7 +12,8 @@ pub view Ranking() {
 
   <div class="ranking" tabindex="-1">
     if explorer.contenders.first() is some(leader) {
-      <p class="muted">"How many would melt without each person."</p>
+      who = if explorer.omits_leavers { "How many who are still singing" } else { "How many" }
+      <p class="muted">"{who} would melt without each person."</p>
       <ol aria-label="Members">
         for standing in explorer.contenders {
           <Rank standing={standing} percent={standing.cost * 100 / leader.cost}/>
@@ -20,6 +21,13 @@ pub view Ranking() {
       </ol>
     } else if explorer.packed.is_empty() {
       <p class="muted">"Nobody is in the ball."</p>
+    } else if explorer.census.counted(explorer.packed).is_empty() {
+      <p class="muted">
+        "Nobody in the ball is still singing, so there's nobody to count. Choose Everyone to count "
+        "those who have left."
+      </p>
+    } else if explorer.omits_leavers {
+      <p class="muted">"Nobody in the ball who's still singing depends on anyone but a founder."</p>
     } else {
       <p class="muted">"Nobody in the ball depends on anyone but a founder."</p>
     }

@@ -1,5 +1,10 @@
 /* The top panel has room for most of what it shows, so the list seldom moves under the pointer. */
 aside { display: grid; grid-template: minmax(272px, max-content) minmax(200px, 1fr) / minmax(0, 1fr); gap: 16px; }
+aside:has(.counting) { grid-template-rows: auto minmax(272px, max-content) minmax(200px, 1fr); }
+
+.counting { display: flex; align-items: center; gap: 12px; padding-inline-start: 18px; }
+.counting .segmented, .counting button { flex: 1; }
+.counting button[aria-pressed="true"] { background: #f8faff; color: #1d2447; }
 
 .panel {
   overflow: auto;
@@ -21,6 +26,6 @@ aside { display: grid; grid-template: minmax(272px, max-content) minmax(200px, 1
 }
 
 @media (width < 900px) {
-  aside { grid-template-rows: none; }
+  aside, aside:has(.counting) { grid-template-rows: none; }
   .lists { max-height: 28rem; }
 }

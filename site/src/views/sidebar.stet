@@ -1,5 +1,7 @@
 // The panels beside the picture.
 import widgets/tabs
+import ../rules/census { Counting }
+import ../state/explorer
 import ../state/record
 import ../state/selection
 import ./flags { Flags }
@@ -18,6 +20,7 @@ pub view Sidebar() {
   var topic = Topic.ranking
 
   <aside>
+    if record.has_leaving_dates { <CountChoice/> }
     <div id="story" class="panel" tabindex="-1">
       if selection.chosen is some(person) { <Profile person={person}/> } else { <Guide/> }
     </div>
@@ -42,4 +45,20 @@ pub view Sidebar() {
       </tabs.Panel>
     </div>
   </aside>
+}
+
+view CountChoice() {
+  <div class="counting">
+    <span class="muted">"Count"</span>
+    <div class="segmented" role="group" aria-label="What to count">
+      <CountButton counting={:still_singing}>"Still singing"</CountButton>
+      <CountButton counting={:everyone}>"Everyone"</CountButton>
+    </div>
+  </div>
+}
+
+view CountButton(counting: Counting, children: view()) {
+  <button aria-pressed={explorer.counting == counting} on.click={explorer.count(counting)}>
+    children()
+  </button>
 }

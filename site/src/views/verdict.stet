@@ -10,7 +10,12 @@ pub view Verdict() {
     <p>"Founders aside, the most missed"</p>
     <p class="who" class.several={leaders.size > 1}>{listed(explorer.ball.people, leaders)}</p>
     <p>
-      "{most.with_noun("member has", "members have")} no other way in"
+      if explorer.omits_leavers {
+        {most.with_noun("who's still singing has", "who are still singing have")}
+      } else {
+        {most.with_noun("member has", "members have")}
+      }
+      " no other way in"
       if leaders.size > 1 { ", for each" }
     </p>
   </div>
