@@ -1,5 +1,5 @@
 import test_tabs { BrowserTab, css, open_blank_tab, role }
-import ./visits { fill_in, let_it_draw, open_still }
+import ./visits { fill_in, go_to, let_it_draw, open_still, open_with_leavers }
 
 with test_tabs
 
@@ -215,4 +215,32 @@ test "twelve inviters are still in the order in which they were written" {
   tab.click(css(".ranking .name", text: "Bo"))
   written = crowd("Host", 12).reversed()
   expect tab.texts(css(".profile dd"))[1] == "{written[..11].join(", ")} and Host 012"
+}
+
+test "a list of those still singing is cut and opened by their number, and counts the rest" {
+  set_time_limit(180s)
+  rows = List.filled_by(20, it => {
+    left = if it < 6 { "2026-03-03" } else if it < 9 { "2026-03-10" } else { "" }
+    "{guests(20)[it]},2026-01-27,Bo,,{left}"
+  })
+
+  tab = open_with_leavers(rows.join("\n"))
+  is_lifted = each(true, false)
+  part = if is_lifted { ".aftermath" } else { ".profile > :not(dl, header)" }
+  tab.click(if is_lifted { "Lift Bo" } else { css(".ranking .name", text: "Bo") })
+  go_to(tab, :mar_3)
+  expect tab.is_visible("7 more have left.")
+  press(tab, "5 others")
+  singing: List<Text> = ["Ed", "Flo"] + guests(20)[6..]
+  expect opened(tab) == singing and tab.is_visible("7 more have left.")
+
+  go_to(tab, :mar_10)
+  expect opened(tab).is_empty() and tab.count(css("{part} [aria-expanded]")) == 0
+  expect tab.has_text(css("#story"), "Flo, {guests(19)[9..].join(", ")} and Guest 20")
+  expect tab.is_visible("11 more have left.")
+
+  tab.click("Everyone")
+  everyone: List<Text> = ["Di (left)", "Ed (left)", "Flo"] + guests(9).map(it => "{it} (left)")
+  expect opened(tab) == everyone + guests(20)[9..]
+  expect not tab.has_text(css("#story"), "more have left")
 }

@@ -5,7 +5,7 @@ import ../rules/snowball { everyone }
 import ../state/explorer
 import ../state/record
 import ./ledger
-import ./name_lists { Expandable, Names }
+import ./name_lists { Expandable, MoreLeft, Names }
 import ./wording { listed }
 
 pub view Guide() {
@@ -119,23 +119,11 @@ view LiftTheLeader() {
 
 view Aftermath() {
   people = explorer.ball.people
-  rerouted = explorer.packed.filter(it => explorer.ball.is_rerouted(it))
 
   <div class="aftermath" role="status">
     <h2>"Without {listed(people, explorer.ball.lifted)}"</h2>
-    if explorer.melted.is_empty() {
-      <p><b>"Nobody melts."</b></p>
-    } else {
-      toll = explorer.melted.size.with_noun("member melts", "members melt")
-      <Expandable listing={:melted} which={explorer.melted} title={toll}>
-        <p><b>"{toll}: "</b><Names listing={:melted} which={explorer.melted}/>"."</p>
-      </Expandable>
-    }
-    if not rerouted.is_empty() {
-      <Expandable listing={:saved} which={rerouted} title="Saved by another route: {rerouted.size}">
-        <p><b>"Saved by another route: "</b><Names listing={:saved} which={rerouted}/>"."</p>
-      </Expandable>
-    }
+    <Melted/>
+    <Saved/>
   </div>
   if explorer.mode == :lumpy and not explorer.packed.is_empty() {
     <p>"Each lump now holds those who depend on the person at its top."</p>
@@ -151,4 +139,47 @@ view Aftermath() {
       <button class="ghost" on.click={explorer.put_everyone_back()}>"Put everyone back"</button>
     }
   </div>
+}
+
+view Melted() {
+  named = explorer.census.counted(explorer.melted)
+  leavers = explorer.melted.size - named.size
+
+  if explorer.melted.is_empty() {
+    <p><b>"Nobody melts."</b></p>
+  } else if named.is_empty() {
+    <p>
+      <b>"Nobody who's still singing melts,"</b>
+      " but {leavers.with_noun("who has left does", "who have left do")}."
+    </p>
+  } else {
+    toll = if leavers == 0 {
+      named.size.with_noun("member melts", "members melt")
+    } else {
+      named.size.with_noun("who's still singing melts", "who are still singing melt")
+    }
+
+    <Expandable listing={:melted} which={named} title={toll}>
+      <p><b>"{toll}: "</b><Names listing={:melted} which={named}/>"."</p>
+    </Expandable>
+    <MoreLeft count={leavers}/>
+  }
+}
+
+view Saved() {
+  rerouted = explorer.packed.filter(it => explorer.ball.is_rerouted(it))
+  named = explorer.census.counted(rerouted)
+  leavers = rerouted.size - named.size
+
+  if not named.is_empty() {
+    <Expandable listing={:saved} which={named} title="Saved by another route: {named.size}">
+      <p><b>"Saved by another route: "</b><Names listing={:saved} which={named}/>"."</p>
+    </Expandable>
+    <MoreLeft count={leavers}/>
+  } else if leavers > 0 {
+    <p>
+      <b>"Saved by another route: "</b>
+      "nobody who's still singing, but {leavers.with_noun("who has left", "who have left")}."
+    </p>
+  }
 }

@@ -17,3 +17,5 @@ ol {
 
 li { margin: 0; }
 li::marker { color: var(--muted-foreground); }
+
+p { margin: 0; }

@@ -60,3 +60,10 @@ pub view Expandable(listing: Listing, which: [Size], title: Str, children: view(
     </div>
   }
 }
+
+// Follows a list that names only those who are still singing.
+pub view MoreLeft(count: Int) {
+  if count > 0 {
+    <p class="muted">{count.with_noun("more has left.", "more have left.")}</p>
+  }
+}

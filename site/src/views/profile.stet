@@ -6,7 +6,7 @@ import ../state/listings { Listing }
 import ../state/selection
 import ../state/timeline
 import ./ledger
-import ./name_lists { Expandable, Names }
+import ./name_lists { Expandable, MoreLeft, Names }
 
 pub view Profile(person: Size) {
   ball = explorer.ball
@@ -62,19 +62,26 @@ view Contacts(listing: Listing, which: [Size]) {
 view Stakes(person: Size, name: Str) {
   dependents = explorer.ball.dependence.dependents.get(person) else return
   at_stake = dependents.filter(it => it < timeline.joined)
+  named = explorer.census.counted(at_stake)
+  leavers = at_stake.size - named.size
 
-  <Expandable
-    listing={:at_stake}
-    which={at_stake}
-    title="{at_stake.size} would melt without {name}"
-  >
+  if named.is_empty() and leavers > 0 {
     <p>
-      <b>
-        if at_stake.is_empty() { "Nobody" } else { <Names listing={:at_stake} which={at_stake}/> }
-      </b>
-      " would melt without {name}."
+      <b>"Nobody who's still singing"</b>
+      " would melt without {name}, but {leavers.with_noun("who has left", "who have left")} would."
     </p>
-  </Expandable>
+  } else {
+    who = if leavers == 0 { "{named.size}" } else { "{named.size} who are still singing" }
+    <Expandable listing={:at_stake} which={named} title="{who} would melt without {name}">
+      <p>
+        <b>
+          if named.is_empty() { "Nobody" } else { <Names listing={:at_stake} which={named}/> }
+        </b>
+        " would melt without {name}."
+      </p>
+    </Expandable>
+    <MoreLeft count={leavers}/>
+  }
   <button class="primary" on.click={explorer.lift(person)}>
     <Icon name={icons.arrow_up_from_dot}/>"Lift {name} out"
   </button>
