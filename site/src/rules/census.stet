@@ -8,6 +8,15 @@ pub type Counting = still_singing | everyone
 pub type Census { pub readonly joined: Size, pub readonly counting: Counting, gone: List<Bool> }
   claim @gone.size == @joined
 
+// How many had joined by the end of this day.
+pub fn joined_by(people: [Person], date: Date) -> Size {
+  proved require is_in_order_of_joining(people)
+  claim result <= people.size
+  claim every position, person in people { (position < result) == (person.joined <= date) }
+
+  people.partition_point(it => it.joined <= date)
+}
+
 // A record with nobody in it has no date to show.
 pub fn Census.new(people: [Person], shown: Date?, counting: Counting) -> Census {
   proved require is_in_order_of_joining(people)
@@ -22,7 +31,7 @@ pub fn Census.new(people: [Person], shown: Date?, counting: Counting) -> Census 
   }
 
   date = shown else return Census { joined: 0, counting, gone: [] }
-  joined = people.partition_point(it => it.joined <= date)
+  joined = joined_by(people, date)
   Census {
     joined,
     counting,

@@ -115,6 +115,11 @@ pub fn Roster.merge(edit self, member: Member) {
     if holds(old @members, entry) { holds(@members, entry) }
   }
 
+  // A blank gives way to a leaving date.
+  spec had_left = (old self).find(member.name)?.left
+  claim if had_left is none { @find(member.name)?.left == member.left }
+  claim if member.left is none or member.left == had_left { @find(member.name)?.left == had_left }
+
   known: Member = @find(member.name) else return @put(member)
   (earlier, later) = if member.joined < known.joined { (member, known) } else { (known, member) }
   @put(Member {

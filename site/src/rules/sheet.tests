@@ -1,6 +1,8 @@
 import ./choirs { Entry, first_entries, march, member, roster_of, with_leavers }
 import ./network { Network }
+import ./routes { Person }
 import ./sample
+import ./snowball { Snowball, everyone }
 
 fn members_in(text: Str) -> List<Member> { read(text, "").in_order_of_joining() }
 
@@ -139,6 +141,29 @@ test "adding or removing a flagged invitation never changes who is picked as the
 
     expect founders_in(unmarked_list(remaining)) == founders
   }
+}
+
+test "leaving dates never change the founder, a flag, a route, a color or who melts" (
+  first: Entry,
+  rest: List<Entry>,
+  lifts: List<u8>,
+) {
+  members = first_entries([first] + rest).map(it => it.member())
+  dated = members.map(it => {
+    "{unmarked_list([it])},,{if it.left is some(day) { "{day}" } else { "" }}"
+  })
+
+  (staying, leaving) =
+    (Network(read(unmarked_list(members), "")), Network(read(dated.join("\n"), "")))
+  expect leaving.people.count(it => it.left is none) == members.count(it => it.left is none)
+  expect leaving.people.map(it => Person { ..it, left: none }) == staying.people
+  expect leaving.flags == staying.flags
+
+  lifted = lifts[..min(lifts.size, 2)].map(it => Size(Int(it) % members.size))
+  (one, other) = (Snowball(staying.people, lifted), Snowball(leaving.people, lifted))
+  expect one.fates == other.fates and one.routes == other.routes
+  expect one.dependence == other.dependence
+  expect everyone(members.size).all(it => one.branch(it) == other.branch(it))
 }
 
 test "there's no founder if everyone has an invitation that carries credit" {

@@ -1,11 +1,11 @@
 // All that the page knows about a choir while some of its members are lifted out.
 import time { Date }
-import ./census { Census }
+import ./census { Census, Counting, joined_by }
 import ./dependence { Dependence, Standing, is_costliest_first }
 import ./lineage { Lineage, lifting_shortens_no_route }
 import ./routes {
   Person, are_inviters_listed, carries_credit, has_route, is_in_order_of_joining,
-  lifting_lets_nobody_in, melted_by, reached,
+  late_and_repeated_invitations_change_nothing, lifting_lets_nobody_in, melted_by, reached,
 }
 
 // Someone who's `loose` never had a route from a founder, so they never stuck to the ball.
@@ -130,6 +130,32 @@ spec fn Snowball.at_stake(self, person: Size, census: Census) -> Int {
   census.counted(melted_by(@people, @lifted, person)).size
 }
 
+// A cost is the number of those who'd melt without that person, and had joined by the date shown.
+// With Still singing, it's just those of them who hadn't left by then.
+pub proof fn cost_is_exact(ball: Snowball, person: Size, date: Date, counting: Counting) {
+  require is_in_order_of_joining(ball.people) and person < ball.people.size
+
+  spec census = Census(ball.people, date, counting)
+  spec lost = census.counted(ball.dependence.dependents[person])
+  claim ball.dependence.cost(person, census) == lost.size
+  claim if melted_by(ball.people, ball.lifted, person) returns _ {
+    every position, other in ball.people {
+      lost.has(position)
+        == (position != person
+          and has_route(ball.people, ball.lifted, position)
+          and not has_route(ball.people, ball.lifted + [person], position)
+          and other.joined <= date
+          and not (counting == :still_singing and other.left is some(day) and day <= date))
+    }
+  }
+
+  // Each is a member, and counts once.
+  claim every it in lost { it < ball.people.size }
+  claim every later in 0..lost.size {
+    every earlier in 0..later { lost[earlier] < lost[later] }
+  }
+}
+
 // The ranking of those who have joined, without the founders.
 pub fn Snowball.contenders(self, census: Census) -> List<Standing> {
   require census.joined <= @people.size
@@ -237,8 +263,43 @@ pub fn stops_of(people: [Person]) -> List<Stop> {
 
   claim every number in 1..result.size { result[number - 1].date < result[number].date }
 
+  dates_of(people).map(date => Stop { date, joined: joined_by(people, date) })
+}
+
+// Each day on which somebody joined or left, in order.
+fn dates_of(people: [Person]) -> List<Date> {
+  claim every date in result {
+    any person in people { person.joined == date or person.left == date }
+  }
+
+  claim every person in people { result.has(person.joined) }
+  claim every person in people {
+    if person.left is some(day) { result.has(day) }
+  }
+
+  claim every number in 1..result.size { result[number - 1] < result[number] }
+
   var dates = people.map(it => it.joined) + people.filter_map(it => it.left)
   dates.sort()
   dates.dedup()
-  dates.map(date => Stop { date, joined: people.partition_point(it => it.joined <= date) })
+  dates
+}
+
+// Leaving isn't lifting. Whatever anyone's leaving date is, the same people are in the ball, and
+// the same people melt.
+pub proof fn leaving_changes_no_fate(one: [Person], other: [Person], lifted: [Size], person: Size) {
+  require are_inviters_listed(one) and are_inviters_listed(other)
+  require one.size == other.size and person < one.size
+  require every p in 0..one.size {
+    one[p].joined == other[p].joined
+      and one[p].is_founder == other[p].is_founder
+      and one[p].inviters == other[p].inviters
+  }
+
+  claim if Snowball(one, lifted) returns ball and Snowball(other, lifted) returns twin {
+    ball.fates[person] == twin.fates[person]
+  }
+
+  late_and_repeated_invitations_change_nothing(one, other, lifted, person)
+  late_and_repeated_invitations_change_nothing(one, other, [], person)
 }
