@@ -301,5 +301,7 @@ pub proof fn leaving_changes_no_fate(one: [Person], other: [Person], lifted: [Si
   }
 
   late_and_repeated_invitations_change_nothing(one, other, lifted, person)
+
+  // Who melts also depends on who had a route before the lifts.
   late_and_repeated_invitations_change_nothing(one, other, [], person)
 }
