@@ -111,3 +111,16 @@ test "the page never says that nobody melts when a leaver does" {
   expect tally(tab) == ["8 in the ball", "5 still singing"]
   expect ranking(tab) == ["Cy 2", "Bo 1", "Di 1", "Ann 4"]
 }
+
+test "a leaver's mark takes no room from a long name in the ranking" {
+  set_time_limit(120s)
+  name = "Alexandra Featherstonehaugh"
+  tab = open_with_leavers("{name},2026-01-13,Ann,,2026-03-10\nIda,2026-01-20,{name}")
+  tab.resize(320, 740)
+  let_it_draw()
+  button = css(".ranking .name", text: name)
+  when_marked = tab.bounding_box(button).width
+  expect marked_in_ranking(tab).has(name) and not tab.overflows_horizontally(css(".ranking"))
+  go_to(tab, :mar_3)
+  expect not marked_in_ranking(tab).has(name) and tab.bounding_box(button).width == when_marked
+}

@@ -14,7 +14,8 @@ li {
 .cost { grid-row: 1 / 3; color: var(--tint); font: 700 1.5rem var(--font-heading); text-align: end; }
 .name { overflow: hidden; font-weight: 600; text-overflow: ellipsis; white-space: nowrap; }
 .name, small { align-self: baseline; }
-small { color: var(--muted-foreground); white-space: nowrap; }
+small { color: var(--muted-foreground); }
+small span { white-space: nowrap; }
 .left { margin-inline-end: 4px; color: var(--foreground); }
 .bar { grid-area: 2 / 2 / 3 / 4; height: 100%; border-radius: 3px; background: var(--tint); }
 .lift { grid-area: 1 / 4 / 3; }

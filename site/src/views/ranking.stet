@@ -52,8 +52,8 @@ view Rank(standing: Standing, percent: Int) {
     <span class="cost">"{standing.cost}"</span>
     <button class="name plain" on.click={selection.choose(standing.person)}>{person.name}</button>
     <small>
-      if explorer.census.has_left(standing.person) { <span class="left">"(left) "</span> }
-      "invited {explorer.ball.invited_by(standing.person, timeline.joined).size}"
+      if explorer.census.has_left(standing.person) { <span class="left">"(left)"</span>" " }
+      <span>"invited {explorer.ball.invited_by(standing.person, timeline.joined).size}"</span>
     </small>
     <span class="bar" style.width="{percent}%"></span>
     <button
