@@ -185,3 +185,10 @@ test "with no leaving dates there's no choice, and everyone counts" {
   expect tab.count(css(".counting, .leavers")) == 0
   expect tab.is_visible("How many would melt without each person.")
 }
+
+test "nothing that a visitor does at random breaks a page that has leavers" {
+  set_time_limit(120s)
+  tab = open_with_leavers("Walt,2026-01-06,,,2026-01-06")
+  tab.click("Lift Bo")
+  tab.run_random_steps(60)
+}

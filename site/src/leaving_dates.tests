@@ -74,7 +74,7 @@ test "a leaving date that's half typed isn't taken for a blank" {
   tab.press_in("Left on", key)
   tab.click("Save")
   expect tab.texts(css("dialog [role=alert]"))
-    == ["That leaving date can't be read. Finish it, or clear it."]
+    == ["That leaving date can't be read. Correct it, or clear it."]
   expect tab.stored(:local, "choir") == saved
 
   tab.click("Clear the leaving date")

@@ -120,7 +120,7 @@ pub view MemberForm(original: Member?, on.close) {
             key={@times_cleared}
             style.flex="1"
             value={edit @left}
-            on.invalid={@problem = "That leaving date can't be read. Finish it, or clear it."}
+            on.invalid={@problem = "That leaving date can't be read. Correct it, or clear it."}
           />
           // Not every phone's date picker can empty its field.
           <button type="button" aria-label="Clear the leaving date" on.click={clear_left()}>
