@@ -16,6 +16,7 @@ It opens on an invented choir, where the member who invited the most people is f
 - **Lift** someone by dragging them out of the ball, or with a Lift button. Their followers melt into a puddle, and anyone who's saved by another route takes that route's color. You can lift several people, and replay the roll without them. Lifting never changes the record.
 - **Read every name** in a list of more than twelve by pressing its count, such as "6 others". That goes for who melts, who's saved by another route, and a profile's three lists. An open list is in order of joining, and follows the date, the lifts and any edit until "Show fewer" closes it. Someone else's profile starts closed, and so do the lists after a first lift.
 - **Lumps** is what the ball settles into after a lift. Each lump holds the person at its top, and all who depend on them.
+- **Count** chooses between Still singing and Everyone, once anyone has a leaving date.
 - **Zoom** with the buttons, a pinch, or Ctrl and the wheel. A name is left out where there's no room for it.
 
 **Use your own choir** starts a record from nothing, from pasted rows or from a CSV file. The table under the picture edits it and downloads it. It's kept only in your browser.
@@ -47,7 +48,7 @@ Where the brief is silent, the page decides as follows.
 - As many stand beside the open ball as have room for a whole face, earliest first, and the caption counts all who have no route on the date shown. On the hill, each date has room for three. Someone who's left out has no name or invitations in the picture, until Find in the table gives them a neighbor's spot. The Flagged list names all who have no route.
 - An invitation from oneself, or from a name that isn't in the record, is flagged too.
 - The marks ' ’ ‘ and ʼ are the same wherever names are compared or searched, and a member is shown as their own entry spells them. ONeil, with no mark, is someone else.
-- A record that was saved or downloaded with someone under several of those spellings opens with one member for them. That member has the earliest entry's date and spelling, everyone who invited any of them, and the crown if any had it. An invitation that this makes late, or one from a spelling to another, is kept and flagged. A file is taken for a download if its first line is the same as one's, to the letter and the line ending. In any other list, the spellings have to agree on the date.
+- A record that was saved or downloaded with someone under several of those spellings opens with one member for them. That member has the earliest entry's date and spelling, everyone who invited any of them, and the crown if any had it. An invitation that this makes late, or one from a spelling to another, is kept and flagged. A file is taken for such a download if its first line is the same as one's, which had no Left, to the letter and the line ending. In any other list, the spellings have to agree on the date.
 - Names are compared without regard to case, and can't have a comma or a semicolon. Any run of spaces, of any kind, is read as one plain space.
 - Someone who's lifted or picked stays so when they're renamed. Deleting someone ends their lift, even if it's undone.
 - An edit keeps the date that was picked. If nobody joined or left that day any longer, the ball shows the date before, or else the first.
@@ -61,21 +62,22 @@ A member may have one leaving date, which their form sets and clears. A list has
 
 - A leaving date that can't be read, or is before the joining date, is refused. The same day is allowed. Where a person has several rows, a blank gives way to a date, and two different dates are refused.
 - Someone has left on their leaving date and after it. From joining until then, they're still singing. Only the date shown matters, never today's.
-- Each day on which anyone joined or left is one stop on the slider and the hill, and the roll says who leaves there.
+- Each day on which anyone joined or left is one stop on the slider and the hill, and the roll names who leaves there.
 - **Leaving isn't lifting.** A leaving date never changes the founder, a route, a flag or who melts. A leaver keeps their layer, color and any crown, and their invitations keep their credit, even for people who joined after they left. They're picked, ranked, lifted and melted like anyone.
-- Once they've left, they look different in every view, and the ranking and the panel's lists mark them.
+- Once they've left, they have a dark square in place of a face, or are a dark drop in the puddle. The ranking and the panel's lists put "(left)" after their name. That goes for Nesting and those with no route too.
 
-When the record has any leaving date, the tally also says how many of those in the ball, and of those who melted, are still singing. There's then **a choice of what to count,** which starts at Still singing. Changing it keeps the date, the view, the lifts and the pick, and never changes the record. Everyone counts leavers like anyone else. With Still singing:
+When the record has any leaving date, the tally also says how many of those in the ball, and of those who melted, are still singing. There's then **a choice of what to count,** which starts at Still singing, after a reload and for a new choir too. Changing it keeps the date, the view, the lifts and the pick, and never changes the record. Everyone counts leavers like anyone else. With Still singing:
 
 - A person's cost is the number who would melt without them and haven't left by the date shown. The ranking, the most missed, the suggested lift and each "+N" in Lumps and Nesting use that cost. A cost of 0 isn't ranked.
-- The key counts those still singing on each route, and keeps a route with 0. Lumps and Nesting still hold everyone, nested in the same way.
+- The key counts those still singing on each route, and keeps a route with 0. Lumps and Nesting still hold everyone, nested in the same way and in the same order.
 - The lists of who melts, who's saved and who would melt name only those still singing, and say how many more have left. The page never says that nobody melts when a leaver does.
 
-Under either choice, inviters, "invited N", flags and those with no route count everyone.
+Under either choice, inviters, "invited N", flags and those with no route count everyone, and pointing at someone rings all who'd melt.
 
 ## Limits
 
 - Someone who comes back has their leaving date cleared, so their gap isn't kept.
+- A copy of the page from before leaving dates opens a record that has them, but drops them if it saves an edit.
 - Routes are told apart by color, and in words in a profile. The colors repeat from the thirteenth route, and weren't chosen for color blindness.
 - A damaged record isn't offered for download. The page says that it can't be read, and shows the sample.
 - A list that hasn't been started doesn't survive a reload, and a half-filled form for a member doesn't survive that or its closing.
@@ -91,9 +93,10 @@ These hold for any record and any lifts. The claims are in site/src/rules/, but 
 **From the record to the people**
 
 - A record can't hold two members of the same name.
+- When two rows for one person are merged, a blank gives way to a leaving date. Refusing two different dates is only tested.
 - Once a record from before apostrophes were matched has been read, bringing it up to date never panics. Each of its entries is then found by its name, with a date that's no later, any crown that it had, and all of its inviters.
 - A correction is saved only if the entry is still as its writer saw it, and the name isn't someone else's. Any such correction is accepted, and leaves as many members as before. One that's refused changes nothing.
-- Each member becomes one person, with their own name, date and founder's mark, and the people are in order of joining. Their inviters are exactly the members whom their entry names, and looking up a name finds just its owner.
+- Each member becomes one person, with their own name, dates and founder's mark, and the people are in order of joining. Their inviters are exactly the members whom their entry names, and looking up a name finds just its owner.
 - An invitation is flagged exactly when it's from a later joiner, from oneself or from a name that isn't listed, and the flag says which.
 - Once a list's rows have been merged into members, a list with a marked founder is left as it is. Otherwise the only founder is the earliest joiner who has no invitation that carries credit, and the first listed if several share that day. If everyone has one, there's none.
 
@@ -104,11 +107,14 @@ These hold for any record and any lifts. The claims are in site/src/rules/, but 
 - Putting a long list in order of joining keeps exactly the members who were in it, each once.
 - The list of who'd melt without someone is exact, and has nobody twice. It never has a founder, or anyone who joined before that person. A ball's lists are always those of its own people and lifts.
 - Adding late invitations, or repeating any, changes nobody's place in the ball. No lift brings in someone who had no route.
-- Each day on which somebody joined has one stop on the slider, which takes in exactly those who had joined by then. Later joiners make no difference to whether any of them has a route.
+- Whatever anyone's leaving date is, the same people are in the ball, and the same people melt.
+- Each day on which somebody joined or left has one stop on the slider, and no other day has. It takes in exactly those who had joined by then. Later joiners make no difference to whether any of them has a route.
 
 **Who'd be missed**
 
-- The ranking has everyone whose absence costs somebody, once, with that cost. It has the costliest first, and ties in order of joining.
+- Someone has left exactly when their leaving date is on or before the date shown.
+- With Still singing, a cost counts exactly those who would melt without that person, and had joined but not left by the date shown, each once. With Everyone, it counts those who had left too.
+- Under either choice, the ranking has everyone whose absence costs somebody, once, with that cost. It has the costliest first, and ties in order of joining.
 - The most missed are exactly those, founders aside, who cost somebody and whom nobody beats.
 - Someone who depends on others is held by the one of them who has the fewest dependents.
 
@@ -120,28 +126,31 @@ These hold for any record and any lifts. The claims are in site/src/rules/, but 
 **What never happens**
 
 - Matching the names, working out a ball and tracing a route never loop forever.
-- The functions that lift people and put them back never write to the saved record.
+- The functions that lift people, put them back and choose what to count never write to the saved record.
 
 ### Where the proofs stop
 
 - A claim about an answer says nothing of a call that panics. That none does is only tested. A position in a list that isn't proved to be in range is checked at run time, and so is a saved record when it's read.
+- That nobody leaves before they've joined is checked whenever an entry is made or read.
 - Two names are the same if `member_key` says so. That it ignores case and the kind of apostrophe is only tested.
 - The proofs begin at the record. That it has what was typed, pasted or corrected is only tested.
-- The proofs end at the rules' answers. Handing the rules the right lifts and date, and showing or drawing what they return, is only tested.
+- The proofs end at the rules' answers. Handing the rules the right lifts, date and choice, and showing or drawing what they return, is only tested.
 
 ## What's only tested
 
 On generated input:
 
 - That those who share a day go founders first and then by name, and that no invitation is flagged twice. Records are compared with a plain model that tells people apart by number.
-- That adding, correcting and deleting members agrees with a plain list, and that a record with a founder reads back from its CSV, even with awkward names and far-off dates.
+- That adding, correcting and deleting members agrees with a plain list, and that a record with a founder reads back from its CSV, with its leaving dates, even with awkward names and far-off dates.
 - That an old record opens, with each person's earliest date and spelling, and with no member, crown or inviter that it didn't have.
 - That whatever is written in a column either counts, or is said to be left out.
 - That each member can be followed through an edit and its undoing, which is how a lift stays with them.
-- That branches take their colors in order of joining, that those who've left keep theirs, and who's listed as saved by another route. These are compared with a plain model too.
+- That branches take their colors in order of joining, that those who are lifted or melt keep theirs, and who's listed as saved by another route. These are compared with a plain model too.
 - That the layers round the core have equal areas, and that the lumps nest, each enclosing just its owner and those who'd melt without them.
 - That merging rows keeps the members in the order of their first rows. Lists are read under several sets of names, and have to give the same founder.
 - That taking away the invitations that are flagged, one by one, never changes the founder.
+- That taking away the leaving dates changes no founder, flag, route, color or lump.
+- That the ranking on any date, under either choice, is what lifting each person in turn gives in a plain model.
 - That no standing figure covers another, and that each beside the ball can be picked.
 - That no pan or zoom leaves part of the canvas bare, or sends a press to the wrong place.
 
@@ -154,10 +163,13 @@ On chosen examples:
 - Zooming with Ctrl or Command and the wheel, but only by handing its rule an event, since a test tab's wheel ignores held keys. That the browser's own zoom is then held back was only tried by hand.
 - Reading other layouts of CSV, undo and saving, with two tabs too.
 - That each of the panel's five lists opens to the people whom it counts, by mouse, finger and keyboard, that an open one follows the date, lifts and edits, and that one of 200 fits a phone.
+- Setting, clearing and refusing a leaving date, and that a record or a download from before them gives the same answers.
+- The counts of those still singing in the tally, the key and the lists, the marks on leavers, and the choice by mouse, finger and keyboard.
+- That leavers are dark in Slice, Lumps and the puddle, and keep their color and crown.
 - That the picked date outlasts an edit, and that a list in the dialog is only discarded after a yes.
 - What the page shows. Page tests compare its figures and lists with answers worked out by hand, read colors back from the canvas, and drag with a mouse and a finger. The largest choir in a test has 511 members, which animated at 13 to 36 frames a second with no GPU. By hand, one of 2,000 took about three seconds to load or to lift from, and animated at 5 to 10.
 
-But for how a long name is shortened, the words of the lettering on the canvas, the even spacing of the dates and the scenery were only looked at.
+But for how a long name is shortened and each "+N", the words of the lettering on the canvas were only looked at. So were the even spacing of the dates, the scenery, and leavers who are tiny, lifted, beside the ball or in Roll.
 
 ## The code
 
