@@ -13,6 +13,7 @@ It opens on an invented choir, where the member who invited the most people is f
 
 - **Roll** gathers the members date by date. Each adds one layer, colored by their route back to a founder. The key shows up to twelve routes, and a line such as "8 more routes" opens the rest. The slider sets the date for every view.
 - **Slice** cuts the ball open to show the invitations. Point at someone to ring those who'd melt without them, or pick them to read their story.
+- **Brought in,** in a profile, says how far that person's word has spread: those whom they invited, those whom they invited in turn, and so on, each counted once.
 - **Lift** someone by dragging them out of the ball, or with a Lift button. Their followers melt into a puddle, and anyone who's saved by another route takes that route's color. You can lift several people, and replay the roll without them. Lifting never changes the record.
 - **Read every name** in a list of more than twelve by pressing its count, such as "6 others". That goes for who melts, who's saved by another route, and a profile's three lists. An open list is in order of joining, and follows the date, the lifts and any edit until "Show fewer" closes it. Someone else's profile starts closed, and so do the lists after a first lift.
 - **Lumps** is what the ball settles into after a lift. Each lump holds the person at its top, and all who depend on them.
@@ -73,6 +74,18 @@ When the record has any leaving date, the tally also says how many of those in t
 - The lists of who melts, who's saved and who would melt name only those still singing, and say how many more have left. The page never says that nobody melts when a leaver does.
 
 Under either choice, inviters, "invited N", flags and those with no route count everyone, and pointing at someone rings all who'd melt.
+
+### Brought in
+
+A profile's "Brought in" is the number of people to whom a chain of invitations leads from that person. Someone who invited nobody has 0, and founders have the line too.
+
+**It isn't a cost.** A cost counts only those who have no other way in, and this figure also counts those who have one. So it's never less than the cost, on the same date and with the same lifts and choice. Showing it never changes the record, a cost or who melts.
+
+- **Each person counts once in a figure,** by rule 1. By hand, you'd count one for each person whom they invited, and add that person's own figure. That gives the same number, unless it meets someone twice. If Ann invited Bo and Cy, and both invited Di, then Bo and Cy each have 1, and Ann has 3 where that sum would give 4.
+- Nobody is part of their own figure, even if two people invited each other on the same day, where the sum would never end.
+- A flagged invitation adds nothing, by rule 3. A founder who was invited counts like anyone else, with those whom they brought in.
+- It goes by the ball as it's shown. Someone who hasn't joined by the date shown, is lifted, has melted or has no route adds nothing to anyone's figure, and has no such line. No chain passes through them.
+- With Still singing, someone who has left doesn't count, but those whom they brought in do, and their own figure is still shown. The line then reads "3 still singing". With Everyone, or with no leaving dates in the record, it's just the number.
 
 ## Limits
 
