@@ -147,6 +147,22 @@ pub fn melted_by(people: [Person], absent: [Size], lifted: Size) -> List<Size> {
   melted
 }
 
+// Those to whom a chain of invitations leads from `source`, while those in `absent` are away.
+//
+// They're the others who'd be in the ball if `source` were its only founder. Adding up the figures
+// of those whom `source` invited would count someone once for each chain that leads to them.
+pub fn brought_in_by(people: [Person], absent: [Size], source: Size) -> List<Size> {
+  refounded = List.filled_by(people.size, it => Person { ..people[it], is_founder: it == source })
+  is_in = reached(refounded, absent)
+
+  var brought = List<Size>()
+  for person in 0..people.size {
+    if person != source and is_in[person] { brought.push(person) }
+  }
+
+  brought
+}
+
 // Lifting people out never brings anyone into the ball.
 pub proof fn lifting_lets_nobody_in(people: [Person], absent: [Size], person: Size) {
   claim if has_route(people, absent, person) { has_route(people, [], person) }

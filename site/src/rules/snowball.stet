@@ -4,7 +4,7 @@ import ./census { Census, Counting, joined_by }
 import ./dependence { Dependence, Standing, is_costliest_first }
 import ./lineage { Lineage, lifting_shortens_no_route }
 import ./routes {
-  Person, are_inviters_listed, carries_credit, has_route, is_in_order_of_joining,
+  Person, are_inviters_listed, brought_in_by, carries_credit, has_route, is_in_order_of_joining,
   late_and_repeated_invitations_change_nothing, lifting_lets_nobody_in, melted_by, reached,
 }
 
@@ -154,6 +154,14 @@ pub proof fn cost_is_exact(ball: Snowball, person: Size, date: Date, counting: C
   claim every later in 0..lost.size {
     every earlier in 0..later { lost[earlier] < lost[later] }
   }
+}
+
+// How many of those who count this person brought in. Only those in the ball have such a figure.
+pub fn Snowball.brought_in(self, person: Size, census: Census) -> Size? {
+  require person < @people.size
+
+  if person >= census.joined or @fates[person] != :packed { return none }
+  census.counted(brought_in_by(@people, @lifted, person)).size
 }
 
 // The ranking of those who have joined, without the founders.

@@ -146,3 +146,119 @@ test "on any date, under either choice, the ranking is what lifting each person 
   expect Snowball(people, lifted).dependence.ranking(census)
     == plain_ranking(people, lifted, shown.date, counting)
 }
+
+// How many each person had brought in by this day of March.
+fn figures(
+  people: [Person],
+  lifted: List<Size> = [],
+  day: Int = 31,
+  counting: Counting = :everyone,
+) -> List<Size?> {
+  (ball, census) = (Snowball(people, lifted), Census(people, march(day), counting))
+  everyone(people.size).map(it => ball.brought_in(it, census))
+}
+
+test "only those who are in the ball on the date shown have a figure, or add to one" {
+  expect figures(choir()) == [5, 2, 2, 0, 0, none, 0]
+  expect figures(choir(), day: 4) == [3, 1, 1, 0, none, none, none]
+  expect figures(choir(), lifted: [1]) == [3, none, 2, 0, none, none, 0]
+  expect figures(choir(), lifted: [0]).all(it => it is none)
+}
+
+test "someone with two inviters is in the figures of both, and once in any figure above them" {
+  people = [founder(1), singer(2, [0]), singer(2, [0]), singer(3, [1, 2]), singer(4, [3, 0])]
+  expect figures(people) == [4, 2, 2, 1, 0]
+}
+
+test "people who invited each other on one day each count the other, and never themselves" {
+  expect figures([founder(1), singer(2, [2]), singer(2, [0, 1]), singer(3, [1])]) == [3, 2, 2, 0]
+  expect figures([founder(1, [1]), singer(1, [0])]) == [1, 1]
+}
+
+test "a late invitation brings nobody in, even if they're in the ball by another route" {
+  expect figures([founder(1), singer(2, [0, 2]), singer(3, [0]), singer(4, [1])]) == [3, 1, 0, 0]
+}
+
+test "a founder who was invited is brought in like anyone else, but not through a lifted person" {
+  people = [founder(1), singer(2, [0]), founder(3, [1]), singer(4, [2])]
+  expect figures(people) == [3, 2, 1, 0]
+  expect figures(people, lifted: [1]) == [0, none, 1, 0]
+}
+
+test "with Still singing a leaver doesn't count, but those whom they brought in do" {
+  people = [founder(1), Person { ..singer(2, [0]), left: march(5) }, singer(3, [1])]
+  expect figures(people, day: 4, counting: :still_singing) == [2, 1, 0]
+  expect figures(people, day: 5, counting: :still_singing) == [1, 1, 0]
+  expect figures(people, day: 5) == [2, 1, 0]
+}
+
+test "a choir in which everyone invited all who came later has no figure above its size" {
+  people = List.filled_by(70, it => if it == 0 { founder(1) } else { singer(2, everyone(it)) })
+  expect figures(people) == List.filled_by(70, it => some(Size(69 - it)))
+}
+
+// The ball as it's shown, for working out figures on paper.
+data Paper { people: List<Person>, in_ball: List<Size>, counted: List<Size> }
+
+fn Paper.new(people: [Person], lifted: [Size], date: Date, counting: Counting) -> Paper {
+  best = best_routes(people, lifted)
+  in_ball = everyone(people.size).filter(it => people[it].joined <= date and best[it].size > 0)
+  counted = in_ball.filter(it => {
+    counting == :everyone or not (people[it].left is some(day) and not (date < day))
+  })
+
+  Paper { people, in_ball, counted }
+}
+
+fn Paper.guests(self, host: Size) -> List<Size> {
+  @in_ball.filter(it => {
+    it != host
+      and @people[it].inviters.has(host)
+      and not (@people[it].joined < @people[host].joined)
+  })
+}
+
+// The ticket's sum, which only ends if it meets nobody twice.
+fn Paper.sum(self, host: Size) -> Int {
+  @guests(host).sum(it => @sum(it) + if @counted.has(it) { 1 } else { 0 })
+}
+
+// Follows the same invitations as the sum, and ticks off each name. Gives how many were met again.
+fn Paper.tick_off(self, host: Size, edit ticked: List<Size>) -> Int {
+  var repeats = 0
+  for guest in @guests(host) {
+    if ticked.has(guest) {
+      repeats += 1
+    } else {
+      ticked.push(guest)
+      repeats += @tick_off(guest, edit ticked)
+    }
+  }
+
+  repeats
+}
+
+test "a figure is the sum done by hand, with nobody counted twice, and is never below the cost" (
+  tangle: Tangle,
+  stop: u8,
+  counting: Counting,
+) {
+  lifted = tangle.lifted()
+  for people in [tangle.people(), grown_from(tangle.seeds)] {
+    stops = stops_of(people).reversed()
+    if stops.is_empty() { continue }
+    date = stops[Int(stop) % stops.size].date
+    (ball, census) = (Snowball(people, lifted), Census(people, date, counting))
+    paper = Paper(people, lifted, date, counting)
+    for person in 0..people.size {
+      figure = ball.brought_in(person, census)
+      expect (figure is not none) == paper.in_ball.has(person)
+      brought = figure else continue
+
+      var ticked: List<Size> = [person]
+      if paper.tick_off(person, edit ticked) == 0 { expect brought == paper.sum(person) }
+      expect brought == ticked[1..].count(it => paper.counted.has(it))
+      expect brought >= ball.dependence.cost(person, census)
+    }
+  }
+}
