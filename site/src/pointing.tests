@@ -12,7 +12,7 @@ test "picking someone shows their route, and leaves out an invitation that's lat
   carry(tab, seat_of(tab, "Nell"), seat_of(tab, "Nell"))
   tab.pointer_up()
   expect tab.texts(css(".profile dd"))
-    == ["Apr 1, 2025", "Bea", "nobody", "Miriam → Theo → Lena → Bea → Nell"]
+    == ["Apr 1, 2025", "Bea", "nobody", "0", "Miriam → Theo → Lena → Bea → Nell"]
   tab.click("Lift Nell out")
   expect tally(tab) == ["53 in the ball", "0 melted"] and tab.is_visible("Nobody melts.")
 }

@@ -37,6 +37,12 @@ pub view Profile(person: Size) {
       <Contacts listing={:inviters} which={ball.inviters_of(person)}/>
       <dt>"Invited"</dt>
       <Contacts listing={:invited} which={ball.invited_by(person, timeline.joined)}/>
+      if ball.brought_in(person, explorer.census) is some(count) {
+        <dt>"Brought in"</dt>
+        <dd>
+          "{count}" if explorer.omits_leavers { " still singing" }
+        </dd>
+      }
       if ball.fates[person] == :packed and not member.is_founder {
         <dt>"Route"</dt>
         <dd>{ball.routes.route(person).map(it => ball.people[it].name).join(" → ")}</dd>
