@@ -4,7 +4,8 @@ import ./census { Census, Counting, joined_by }
 import ./dependence { Dependence, Standing, is_costliest_first }
 import ./lineage { Lineage, lifting_shortens_no_route }
 import ./routes {
-  Person, are_inviters_listed, brought_in_by, carries_credit, has_route, is_in_order_of_joining,
+  Person, are_inviters_listed, brought_in_by, carries_credit, chains_stay_in_ball,
+  dependents_were_brought_in, leads_to, has_route, is_in_order_of_joining,
   late_and_repeated_invitations_change_nothing, lifting_lets_nobody_in, melted_by, reached,
 }
 
@@ -159,9 +160,54 @@ pub proof fn cost_is_exact(ball: Snowball, person: Size, date: Date, counting: C
 // How many of those who count this person brought in. Only those in the ball have such a figure.
 pub fn Snowball.brought_in(self, person: Size, census: Census) -> Size? {
   require person < @people.size
+  claim (result is not none) == (person < census.joined and has_route(@people, @lifted, person))
+  claim terminates
+
+  // Nobody's figure is less than their cost.
+  claim if result is some(figure) { figure >= @dependence.cost(person, census) }
 
   if person >= census.joined or @fates[person] != :packed { return none }
-  census.counted(brought_in_by(@people, @lifted, person)).size
+  brought = census.counted(brought_in_by(@people, @lifted, person))
+
+  // Everyone in the cost is in the figure too.
+  spec lost = census.counted(@dependence.dependents[person])
+  prove every it in lost { brought.has(it) } by {
+    dependents_were_brought_in(@people, @lifted, person, it)
+  }
+
+  proof pigeonhole(lost, it => it, brought)
+  brought.size
+}
+
+// A figure is the number of others to whom a chain of invitations leads from that person, and who
+// had joined by the date shown. With Still singing, it's just those of them who hadn't left by
+// then.
+pub proof fn figure_is_exact(ball: Snowball, person: Size, date: Date, counting: Counting) {
+  require is_in_order_of_joining(ball.people) and person < ball.people.size
+
+  spec census = Census(ball.people, date, counting)
+  spec brought = census.counted(brought_in_by(ball.people, ball.lifted, person))
+  claim if ball.brought_in(person, census) is some(figure) { figure == brought.size }
+  claim every position, other in ball.people {
+    brought.has(position)
+      == (position != person
+        and leads_to(ball.people, ball.lifted, person, position)
+        and other.joined <= date
+        and not (counting == :still_singing and other.left is some(day) and day <= date))
+  }
+
+  // Each is a member, and counts once.
+  claim every it in brought { it < ball.people.size }
+  claim every later in 0..brought.size {
+    every earlier in 0..later { brought[earlier] < brought[later] }
+  }
+
+  // Nobody who's lifted, has melted or has no route adds to a figure.
+  claim every it in brought {
+    if ball.fates[person] == :packed { ball.fates[it] == :packed }
+  } by {
+    if ball.fates[person] == :packed { chains_stay_in_ball(ball.people, ball.lifted, person, it) }
+  }
 }
 
 // The ranking of those who have joined, without the founders.
