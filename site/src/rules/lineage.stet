@@ -88,8 +88,11 @@ pub fn Lineage.new(people: [Person], absent: [Size]) -> Lineage {
     was_in = copy is_in
     for person in 0..people.size {
       invariant every p in 0..person { is_in[p] == is_within(people, absent, p, depth + 1) }
+
+      // No route goes round in a circle.
       invariant every p in 0..people.size { is_below_sponsor(sponsors, depths, p) }
 
+      // Those who get in during this round have their best route too.
       invariant every p in 0..people.size {
         if is_in[p] {
           is_best_way_in(people, absent, p, sponsors[p], depths[p])
@@ -147,6 +150,7 @@ pub fn Lineage.route(self, person: Size) -> List<Size> {
       it < @sponsors.size and @depths[it] + step == @depths[person]
     }
 
+    // The route is built backward, so each person is followed by their sponsor.
     invariant every step in 1..route.size { @sponsors[route[step - 1]] == route[step] }
 
     decreases @depths[person] + 1 - route.size
