@@ -196,3 +196,11 @@ test "the figure fits on one line of a phone" {
   expect line.height == tab.bounding_box(css(".profile dt", text: "Joined")).height
   for part in ["html", "#story"] { expect not tab.overflows_horizontally(css(part)) }
 }
+
+test "a usual profile has room for the line, so the ranking stays where it was" {
+  set_time_limit(120s)
+  tab = open_still()
+  before = tab.bounding_box(css("#story")).height
+  tab.click(css(".ranking .name", text: "Priya"))
+  expect figure(tab) != no_line and tab.bounding_box(css("#story")).height == before
+}

@@ -1,6 +1,6 @@
 /* The top panel has room for most of what it shows, so the list seldom moves under the pointer. */
-aside { display: grid; grid-template: minmax(272px, max-content) minmax(200px, 1fr) / minmax(0, 1fr); gap: 16px; }
-aside:has(.counting) { grid-template-rows: auto minmax(272px, max-content) minmax(200px, 1fr); }
+aside { display: grid; grid-template: minmax(296px, max-content) minmax(200px, 1fr) / minmax(0, 1fr); gap: 16px; }
+aside:has(.counting) { grid-template-rows: auto minmax(296px, max-content) minmax(200px, 1fr); }
 
 .counting { display: flex; align-items: center; gap: 12px; padding-inline-start: 18px; }
 .counting .segmented, .counting button { flex: 1; }
