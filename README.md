@@ -13,7 +13,7 @@ It opens on an invented choir, where the member who invited the most people is f
 
 - **Roll** gathers the members date by date. Each adds one layer, colored by their route back to a founder. The key shows up to twelve routes, and a line such as "8 more routes" opens the rest. The slider sets the date for every view.
 - **Slice** cuts the ball open to show the invitations. Point at someone to ring those who'd melt without them, or pick them to read their story.
-- **Brought in,** in a profile, says how far that person's word has spread: those whom they invited, those whom they invited in turn, and so on, each counted once.
+- **Brought in,** in a profile, says how far that person's word has spread: those whom they invited, everyone whom those people invited, and so on, each counted once.
 - **Lift** someone by dragging them out of the ball, or with a Lift button. Their followers melt into a puddle, and anyone who's saved by another route takes that route's color. You can lift several people, and replay the roll without them. Lifting never changes the record.
 - **Read every name** in a list of more than twelve by pressing its count, such as "6 others". That goes for who melts, who's saved by another route, and a profile's three lists. An open list is in order of joining, and follows the date, the lifts and any edit until "Show fewer" closes it. Someone else's profile starts closed, and so do the lists after a first lift.
 - **Lumps** is what the ball settles into after a lift. Each lump holds the person at its top, and all who depend on them.
@@ -131,6 +131,13 @@ These hold for any record and any lifts. The claims are in site/src/rules/, but 
 - The most missed are exactly those, founders aside, who cost somebody and whom nobody beats.
 - Someone who depends on others is held by the one of them who has the fewest dependents.
 
+**Who was brought in**
+
+- Someone has a "Brought in" figure exactly when they had joined by the date shown, and are in the ball.
+- With Everyone, it counts exactly the others who had joined by then, and to whom a chain of invitations leads from that person, each once. The chain passes through nobody who's lifted out, and has no invitation from a later joiner. With Still singing, it counts just those of them who hadn't left.
+- Everyone whom it counts is in the ball.
+- Nobody's figure is less than their cost, on the same date and with the same lifts and choice.
+
 **Routes and colors**
 
 - Everyone in the ball is given a shortest route from a founder, before and after the lifts, and a tie goes to the inviter who joined first.
@@ -138,7 +145,7 @@ These hold for any record and any lifts. The claims are in site/src/rules/, but 
 
 **What never happens**
 
-- Matching the names, working out a ball and tracing a route never loop forever.
+- Matching the names, working out a ball, counting who was brought in and tracing a route never loop forever.
 - The functions that lift people, put them back and choose what to count never write to the saved record.
 
 ### Where the proofs stop
@@ -164,6 +171,7 @@ On generated input:
 - That taking away the invitations that are flagged, one by one, never changes the founder.
 - That taking away the leaving dates changes no founder, flag, route, color or lump.
 - That the ranking on any date, under either choice, is what lifting each person in turn gives in a plain model.
+- That "Brought in" equals the sum done by hand wherever that meets nobody twice, and otherwise what ticking off each name gives.
 - That no standing figure covers another, and that each beside the ball can be picked.
 - That no pan or zoom leaves part of the canvas bare, or sends a press to the wrong place.
 
@@ -178,6 +186,7 @@ On chosen examples:
 - That each of the panel's five lists opens to the people whom it counts, by mouse, finger and keyboard, that an open one follows the date, lifts and edits, and that one of 200 fits a phone.
 - Setting, clearing and refusing a leaving date, and that a record or a download from before them gives the same answers.
 - The counts of those still singing in the tally, the key and the lists, the marks on leavers, and the choice by mouse, finger and keyboard.
+- That a profile shows "Brought in" in the right words, that it follows the date, lifts, choice and edits, that it fits a phone, and that reading it leaves the saved record, the ranking and the tally as they were.
 - That leavers are dark in Slice, Lumps and the puddle, and keep their color and crown.
 - That the picked date outlasts an edit, and that a list in the dialog is only discarded after a yes.
 - What the page shows. Page tests compare its figures and lists with answers worked out by hand, read colors back from the canvas, and drag with a mouse and a finger. The largest choir in a test has 511 members, which animated at 13 to 36 frames a second with no GPU. By hand, one of 2,000 took about three seconds to load or to lift from, and animated at 5 to 10.
