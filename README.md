@@ -101,27 +101,28 @@ A profile's "Brought in" is the number of people to whom a chain of invitations 
 
 ## What's proved
 
-These hold for any record and any lifts. The claims are in site/src/rules/, but for the last, which is in state/explorer.stet.
+These hold for any record and any lifts, within the limits under "Where the proofs stop". The claims are in site/src/rules/ and site/src/state/explorer.stet.
 
-**From the record to the people**
+**The record**
 
 - A record can't hold two members of the same name.
-- When two rows for one person are merged, a blank gives way to a leaving date. Refusing two different dates is only tested.
-- Once a record from before apostrophes were matched has been read, bringing it up to date never panics. Each of its entries is then found by its name, with a date that's no later, any crown that it had, and all of its inviters.
-- A correction is saved only if the entry is still as its writer saw it, and the name isn't someone else's. Any such correction is accepted, and leaves as many members as before. One that's refused changes nothing.
-- Each member becomes one person, with their own name, dates and founder's mark, and the people are in order of joining. Their inviters are exactly the members whom their entry names, and looking up a name finds just its owner.
+- If one of a person's rows has a leaving date and another has none, the date is kept. Refusing two different dates is only tested.
+- Updating an old record, in which each kind of apostrophe made a different name, never panics and loses nobody. Each member keeps their inviters and any crown, and their joining date gets no later.
+- A correction is refused exactly when the member has changed since the form was opened, or the name is someone else's. A refused one changes nothing, and an accepted one leaves as many members as before.
+- The rules take each member once, in order of joining, with their own name, dates and founder's mark. Their inviters are exactly the members whom their entry names, and a name finds only its owner.
 - An invitation is flagged exactly when it's from a later joiner, from oneself or from a name that isn't listed, and the flag says which.
-- Once a list's rows have been merged into members, a list with a marked founder is left as it is. Otherwise the only founder is the earliest joiner who has no invitation that carries credit, and the first listed if several share that day. If everyone has one, there's none.
+- No founder is guessed for a list that marks one. Otherwise the only founder is the earliest joiner who has no invitation that carries credit, and there's none if everyone has one. That a tie goes to the one whose row comes first is only tested.
 
 **Who's in the ball, and who melts**
 
-- The people in the ball are exactly those with a chain of invitations from a founder that passes through nobody who's lifted out, and has no invitation from a later joiner. The melted are exactly the others who had such a chain before the lifts, and weren't lifted themselves. Those with no route are exactly the unlifted who never had one.
+- Someone is in the ball exactly when they have a route: a chain of invitations from a founder, with nobody on it lifted out, and no invitation from a later joiner.
+- Anyone else who isn't lifted has melted if they had a route before the lifts, and otherwise counts as having no route.
 - The lists of those in the ball, those who melted and those with no route have each person once.
 - Putting a long list in order of joining keeps exactly the members who were in it, each once.
-- The list of who'd melt without someone is exact, and has nobody twice. It never has a founder, or anyone who joined before that person. A ball's lists are always those of its own people and lifts.
-- Adding late invitations, or repeating any, changes nobody's place in the ball. No lift brings in someone who had no route.
+- The list of who'd melt without someone has exactly the others who would lose their last route, given who's lifted already. It has nobody twice, no founder, and nobody who joined before that person.
+- Adding late invitations, or repeating any, doesn't change who's in the ball. No lift brings in someone who had no route.
 - Whatever anyone's leaving date is, the same people are in the ball, and the same people melt.
-- Each day on which somebody joined or left has one stop on the slider, and no other day has. It takes in exactly those who had joined by then. Later joiners make no difference to whether any of them has a route.
+- Each day on which somebody joined or left has one stop on the slider, and no other day has. A stop takes in exactly those who had joined by then. Later joiners make no difference to whether any of them has a route.
 
 **Who'd be missed**
 
@@ -129,7 +130,7 @@ These hold for any record and any lifts. The claims are in site/src/rules/, but 
 - With Still singing, a cost counts exactly those who would melt without that person, and had joined but not left by the date shown, each once. With Everyone, it counts those who had left too.
 - Under either choice, the ranking has everyone whose absence costs somebody, once, with that cost. It has the costliest first, and ties in order of joining.
 - The most missed are exactly those, founders aside, who cost somebody and whom nobody beats.
-- Someone who depends on others is held by the one of them who has the fewest dependents.
+- Someone who depends on several people belongs in the lump of the one on whom the fewest depend. That the lumps then nest is only tested.
 
 **Who was brought in**
 
@@ -138,22 +139,23 @@ These hold for any record and any lifts. The claims are in site/src/rules/, but 
 - Everyone whom it counts is in the ball.
 - Nobody's figure is less than their cost, on the same date and with the same lifts and choice.
 
-**Routes and colors**
+**Routes**
 
 - Everyone in the ball is given a shortest route from a founder, before and after the lifts, and a tie goes to the inviter who joined first.
-- Everyone in the ball but a founder belongs to a branch, even if they were saved by another route. Its head is the last person on their route up to the first fork.
+- Everyone in the ball but a founder has a "via" in the key, even if they were saved by another route. It names the person on their present route at the step where the choir's routes first fork. Anyone before that step is their own "via". Which color each gets is only tested.
 
 **What never happens**
 
 - Matching the names, working out a ball, counting who was brought in and tracing a route never loop forever.
-- The functions that lift people, put them back and choose what to count never write to the saved record.
+- Lifting people, putting them back and choosing what to count never write to the saved record.
 
 ### Where the proofs stop
 
-- A claim about an answer says nothing of a call that panics. That none does is only tested. A position in a list that isn't proved to be in range is checked at run time, and so is a saved record when it's read.
+- The proofs say that an answer is right, and not that the page can't panic before it gives one. That it doesn't is only tested. A saved record is checked when it's read.
 - That nobody leaves before they've joined is checked whenever an entry is made or read.
 - Two names are the same if `member_key` says so. That it ignores case and the kind of apostrophe is only tested.
-- The proofs begin at the record. That it has what was typed, pasted or corrected is only tested.
+- The proofs begin at the record. That it has what was typed, pasted or corrected is only tested, and so is what renaming or deleting someone does to the invitations that they sent.
+- Some answers have no proof, and are only tested: a profile's "Invited by" and "Invited", the ranking's "invited N", who's saved by another route, the key's counts, and the tally's count of those still singing.
 - The proofs end at the rules' answers. Handing the rules the right lifts, date and choice, and showing or drawing what they return, is only tested.
 
 ## What's only tested
