@@ -1,5 +1,8 @@
 // Naming someone's inviters in the form.
+import json
 import test_tabs { BrowserTab, css, role }
+import ./rules/choirs { march, roster_of }
+import ./rules/roster { Member, Name, Roster }
 import ./visits { fill_in, let_it_draw, open_still, ranking, start_with, tally }
 
 with test_tabs
@@ -46,4 +49,68 @@ test "Enter takes a whole name once, part of one as a suggestion, and flags one'
   expect enter_inviter(tab, "Cy", "Jo") == ["Ann", "Jo"]
   expect enter_inviter(tab, "Cy", "Jon") == ["Ann", "Jo", "Al Jones"]
   expect enter_inviter(tab, "Jo", "Jo") == ["Ann", "Themselves"]
+}
+
+// Each member's name, and a way to type it. An old record may have any kind of space in one.
+const spellings: List<(Name, Text)> = [
+  ("Jo", "Jo"),
+  ("René", "RENÉ "),
+  ("Pat O'Neil", " pat  o’neil"),
+  ("Mo\u{a0}Lee", "Mo Lee"),
+]
+
+// These have every spelling in their names, come first in the alphabet, and are more than can be
+// suggested.
+fn lookalikes() -> List<Member> {
+  everything = spellings.map(it => it.1).join(" ")
+  List.filled_by(51, it => Member { name: Name("A{it} {everything}"), joined: march(1) })
+}
+
+// What the person whose name is typed is to the member in the form.
+type Standing = stranger | inviter | oneself | newcomer
+type Ending = enter | tab | comma | save
+
+test "a whole name gives that member and nobody else, however it's spelled or ended" {
+  set_time_limit(120s)
+  standing = each(Standing.all)
+  tab = open_still()
+  for (name, typed) in spellings {
+    var members = lookalikes()
+    if standing != :newcomer { members.push(Member { name, joined: march(2) }) }
+    invited_by: List<Name> = if standing == :inviter { [name] } else { [] }
+    members.push(Member { name: "Cy", joined: march(3), invited_by })
+
+    // The form gives a name plain spaces.
+    own = name.replace("\u{a0}", " ")
+    expected: (Text, Text) = if standing is :oneself | :newcomer {
+      (own, own)
+    } else {
+      (name, "Cy")
+    }
+
+    for ending in Ending.all {
+      tab.store(:local, "choir", json.encode(roster_of(members)))
+      match standing {
+        :stranger | :inviter => tab.click("Edit Cy")
+        :oneself => tab.click(css("[aria-label=\"Edit {name}\"]"))
+        :newcomer => {
+          tab.click("Add a member")
+          tab.type(role(:field, "Name"), name)
+        }
+      }
+
+      tab.type(field, if ending == :comma { "{typed}," } else { typed })
+      if ending is :enter | :tab { tab.press(ending.name) }
+      tab.click("Save")
+      expect saved_invitations(tab) == [expected]
+    }
+  }
+}
+
+// Each invitation in the saved record, as the names of the members who sent it and got it.
+fn saved_invitations(tab: BrowserTab) -> List<(Text, Text)> {
+  choir = json.decode<Roster>(tab.stored(:local, "choir") else panic("it was stored"))
+  choir.members.values().flat_map(invited => {
+    invited.invited_by.map(it => (choir.find(it)?.name else "nobody", invited.name))
+  })
 }
