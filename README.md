@@ -29,6 +29,8 @@ It opens on an invented choir, where the member who invited the most people is f
 
 The headings and the last two columns may be left out, but dates have to be written that way. Several rows for one person make one member, and have to agree on the joining date. Each of the five headings is read from one column, and the dialog names any other column that has something in it. It asks before it discards a list.
 
+In a member's form, **an inviter's whole name gives that member,** whether it's ended by Enter, Tab, a comma or Save. It's the first suggestion, and the arrows or a click choose another. Someone who's already an inviter isn't added again, and the member's own name is kept and flagged. After part of a name, Enter takes the highlighted suggestion.
+
 Undo goes back 100 changes, until the page is left or another tab changes the record. A correction is refused if another tab has changed that member since its form was opened.
 
 When nobody is marked, the founder is the earliest joiner who has no invitation that carries credit. An invitation from a later joiner, from oneself or from a name that isn't listed counts for nothing here, and is still kept and flagged. If several share that day, it's the one whose first row comes first in the list, whatever is on that row. If everyone has an invitation that carries credit, there's no founder. The founder is then marked, so a saved or downloaded record keeps them.
@@ -184,6 +186,7 @@ On chosen examples:
 - That a wide puddle doesn't hide the "No route in" caption. Two lines of its pixels are compared with and without the puddle, on a desktop and a phone.
 - Panning with a mouse and a finger, pinching, and that the wheel alone scrolls the page.
 - Zooming with Ctrl or Command and the wheel, but only by handing its rule an event, since a test tab's wheel ignores held keys. That the browser's own zoom is then held back was only tried by hand.
+- That typing an inviter's whole name gives that member and nobody else, by each way of ending it, among 51 names that contain it.
 - Reading other layouts of CSV, undo and saving, with two tabs too.
 - That each of the panel's five lists opens to the people whom it counts, by mouse, finger and keyboard, that an open one follows the date, lifts and edits, and that one of 200 fits a phone.
 - Setting, clearing and refusing a leaving date, and that a record or a download from before them gives the same answers.

@@ -6,7 +6,7 @@ import widgets/combobox { MultiSelect, Option }
 import widgets/dialog
 import ../rules/network { Network }
 import ../rules/roster {
-  Member, Name, NameTaken, Outdated, are_in_order, member_key, read_name, read_names,
+  Member, Name, NameTaken, Outdated, are_in_order, is_same_name, member_key, read_name, read_names,
 }
 import ../state/record
 import ./wording { explained }
@@ -24,11 +24,40 @@ fn names_in(option: Option) -> List<Name> {
   }
 }
 
+// The member whose whole name was typed, with any spaces between its words.
+fn member_named(typed: Str) -> Text? {
+  if record.choir.find(typed) is some(member) { return member.name }
+  record.invitations.people.first_where(it => reads_as(typed, it.name))?.name
+}
+
+fn reads_as(typed: Str, name: Str) -> Bool {
+  read_name(typed) is some(one) and read_name(name) is some(other) and is_same_name(one, other)
+}
+
 // One chip for each person, which has a member's own spelling.
 fn once_each(chosen: [Option]) -> List<Option> {
-  Map
-    .of(chosen, it => (member_key(it.value), record.choir.find(it.value)?.name else it.value))
-    .map((_, name) => as_option(name))
+  names = chosen.map(it => member_named(it.value) else it.value.trim())
+  Map.of(names, it => (member_key(it), it)).map((_, name) => as_option(name))
+}
+
+// Enter takes the first suggestion. So someone whose whole name was typed comes first, even if
+// they're chosen already or are the member in the form.
+fn suggestions_for(typed: Str, own_name: Str, chosen: [Option]) -> List<Option> {
+  whole: Text? = if reads_as(typed, own_name) { own_name.trim() } else { member_named(typed) }
+  var taken = Set.of(chosen.map(it => member_key(it.value)))
+  _ = taken.add(member_key(own_name))
+  var names = record.invitations.people.map(it => it.name)
+  names.retain(it => {
+    text_search.contains(it, typed) and not taken.has(member_key(it)) and it != whole
+  })
+
+  names.sort()
+  var options = names.map(it => as_option(it))
+
+  // The field hides an option that has a chip's value, so this has a space for `once_each` to drop.
+  if whole is some(name) { options.insert(0, Option { value: "{name} ", label: name }) }
+  options.truncate(most_suggestions)
+  options
 }
 
 // What would be flagged if this member were saved.
@@ -53,15 +82,7 @@ pub view MemberForm(original: Member?, on.close) {
   var problem = ""
   var times_cleared = 0
 
-  live suggestions = {
-    var taken = Set.of(@inviters.map(it => member_key(it.value)))
-    _ = taken.add(member_key(@name))
-    var names = record.invitations.people.map(it => it.name)
-    names.retain(it => text_search.contains(it, @search) and not taken.has(member_key(it)))
-    names.sort()
-    names.truncate(most_suggestions)
-    names.map(it => as_option(it))
-  }
+  live suggestions = suggestions_for(@search, @name, @inviters)
 
   fn entered() -> Member? {
     if not are_in_order(try @joined, @left) { return none }
