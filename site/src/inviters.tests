@@ -30,12 +30,12 @@ fn enter_inviter(tab: BrowserTab, name: Str, typed: Str) -> List<Text> {
 
 test "Ben and Enter credits Ben, and not Abena" {
   set_time_limit(120s)
+  (typed, presses) = each(("Ben", 2), ("Ben,", 1))
   tab = open_still()
   tab.click("Add a member")
   fill_in(tab, "Uma", "2027-01-05", [])
-  tab.type(field, "Ben")
-  tab.press("enter")
-  tab.press("enter")
+  tab.type(field, typed)
+  for _ in 0..presses { tab.press("enter") }
   expect not tab.is_visible("Save") and inviters_of(tab, "Uma") == ["Ben"]
   expect tally(tab) == ["55 in the ball"]
   expect ["Ben 1", "Ada 2", "Priya 6", "Abena 4", "Kofi 5"].all(it => ranking(tab).has(it))
@@ -49,6 +49,16 @@ test "Enter takes a whole name once, part of one as a suggestion, and flags one'
   expect enter_inviter(tab, "Cy", "Jo") == ["Ann", "Jo"]
   expect enter_inviter(tab, "Cy", "Jon") == ["Ann", "Jo", "Al Jones"]
   expect enter_inviter(tab, "Jo", "Jo") == ["Ann", "Themselves"]
+}
+
+test "Enter in the empty field saves the form, and adds nobody" {
+  set_time_limit(120s)
+  tab = open_still()
+  tab.click("Edit Milo")
+  tab.click(field)
+  expect tab.is_visible("Save")
+  tab.press("enter")
+  expect not tab.is_visible("Save") and inviters_of(tab, "Milo") == ["Jonas", "Rosa"]
 }
 
 // Each member's name, and a way to type it. An old record may have any kind of space in one.
