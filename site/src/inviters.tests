@@ -3,6 +3,7 @@ import json
 import test_tabs { BrowserTab, css, role }
 import ./rules/choirs { march, roster_of }
 import ./rules/roster { Member, Name, Roster }
+import ./rules/sheet
 import ./visits { fill_in, let_it_draw, open_still, ranking, start_with, tally }
 
 with test_tabs
@@ -123,4 +124,48 @@ fn saved_invitations(tab: BrowserTab) -> List<(Text, Text)> {
   choir.members.values().flat_map(invited => {
     invited.invited_by.map(it => (choir.find(it)?.name else "nobody", invited.name))
   })
+}
+
+// The ways to leave the field with no name in it, and the inviter that each adds.
+table Emptying     | added: List<Text> {
+  clicking_in      | []
+  erasing          | []
+  comma            | ["Jo"]
+  enter            | ["Jo"]
+  pasting          | ["Jo"]
+  tabbing_back     | ["Jo"]
+  arrow_to_another | ["Al Jones"]
+  click_on_another | ["Al Jones"]
+}
+
+fn empty_the_field(tab: BrowserTab, way: Emptying) {
+  tab.click(field)
+  if way is not :clicking_in | :pasting { tab.type(field, "Jo") }
+  match way {
+    :clicking_in => {}
+    :erasing => for _ in 0..2 { tab.press("backspace") }
+    :comma => tab.press(",")
+    :enter => tab.press("enter")
+    :pasting => tab.paste(field, "Jo,")
+    :tabbing_back => for key in ["tab", "shift+tab"] { tab.press(key) }
+    :arrow_to_another => for key in ["down", "enter"] { tab.press(key) }
+    :click_on_another => tab.click(role(:option, "Al Jones"))
+  }
+}
+
+test "Enter adds nobody when the field has no name, however it came to have none" {
+  set_time_limit(120s)
+  spaces = each("", " ", "\u{a0} ")
+  tab = open_still()
+  for way in Emptying.all {
+    tab.store(:local, "choir", json.encode(sheet.read(jo_and_jones, "")))
+    tab.click("Edit Cy")
+    empty_the_field(tab, way)
+    if not spaces.is_empty() { tab.type(field, spaces) }
+    tab.press("enter")
+
+    // Enter only has to save the form if the field is quite empty.
+    if not spaces.is_empty() and tab.is_visible("Save") { tab.click("Save") }
+    expect inviters_of(tab, "Cy") == ["Ann"] + way.added and not tab.is_visible("Save")
+  }
 }
