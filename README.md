@@ -29,7 +29,7 @@ It opens on an invented choir, where the member who invited the most people is f
 
 The headings and the last two columns may be left out, but dates have to be written that way. Several rows for one person make one member, and have to agree on the joining date. Each of the five headings is read from one column, and the dialog names any other column that has something in it. It asks before it discards a list.
 
-In a member's form, **an inviter's whole name gives that member,** whether it's ended by Enter, Tab, a comma or Save. It's the first suggestion, and the arrows or a click choose another. Someone who's already an inviter isn't added again, and the member's own name is kept and flagged. After part of a name, Enter takes the highlighted suggestion.
+In a member's form, **an inviter's whole name gives that member,** whether it's ended by Enter, Tab, a comma or Save. It's the first suggestion, and the arrows or a click choose another. Someone who's already an inviter isn't added again, and the member's own name is kept and flagged. After part of a name, Enter takes the highlighted suggestion. Nothing is suggested until a name is begun, so Enter then adds nobody, and in the empty field it saves the form.
 
 Undo goes back 100 changes, until the page is left or another tab changes the record. A correction is refused if another tab has changed that member since its form was opened.
 
@@ -186,7 +186,7 @@ On chosen examples:
 - That a wide puddle doesn't hide the "No route in" caption. Two lines of its pixels are compared with and without the puddle, on a desktop and a phone.
 - Panning with a mouse and a finger, pinching, and that the wheel alone scrolls the page.
 - Zooming with Ctrl or Command and the wheel, but only by handing its rule an event, since a test tab's wheel ignores held keys. That the browser's own zoom is then held back was only tried by hand.
-- That typing an inviter's whole name gives that member and nobody else, by each way of ending it, among 51 names that contain it.
+- That typing an inviter's whole name gives that member and nobody else, by each way of ending it, among 51 names that contain it. Also that Enter adds nobody when the field is empty or has only spaces, after eight ways of emptying it.
 - Reading other layouts of CSV, undo and saving, with two tabs too.
 - That each of the panel's five lists opens to the people whom it counts, by mouse, finger and keyboard, that an open one follows the date, lifts and edits, and that one of 200 fits a phone.
 - Setting, clearing and refusing a leaving date, and that a record or a download from before them gives the same answers.

@@ -40,9 +40,11 @@ fn once_each(chosen: [Option]) -> List<Option> {
   Map.of(names, it => (member_key(it), it)).map((_, name) => as_option(name))
 }
 
-// Enter takes the first suggestion. So someone whose whole name was typed comes first, even if
-// they're chosen already or are the member in the form.
+// Enter takes the first suggestion. So there are none until a name is begun, and someone whose
+// whole name was typed comes first, even if they're chosen already or are the member in the form.
 fn suggestions_for(typed: Str, own_name: Str, chosen: [Option]) -> List<Option> {
+  if read_name(typed) is none { return [] }
+
   whole: Text? = if reads_as(typed, own_name) { own_name.trim() } else { member_named(typed) }
   var taken = Set.of(chosen.map(it => member_key(it.value)))
   _ = taken.add(member_key(own_name))
