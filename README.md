@@ -29,6 +29,10 @@ It opens on an invented choir, where the member who invited the most people is f
 
 The headings and the last two columns may be left out, but dates have to be written that way. Several rows for one person make one member, and have to agree on the joining date. Each of the five headings is read from one column, and the dialog names any other column that has something in it. It asks before it discards a list.
 
+**A list is refused if one cell runs over several lines and has a date like 2026-03-14 in it,** in any column, read or not. Two stray quotation marks, such as ditto marks, make one cell of the rows between them. The refusal gives the line on which that cell starts. Any digits in that shape count as a date, even 2026-02-30.
+
+That rule alone can still lose a member, as when one row has a ditto mark after its date and the next has one before. So a cell of several lines is also refused if it plainly lies between two ditto marks: it has the separator at one end, and the separator or a line break at the other.
+
 In a member's form, **an inviter's whole name gives that member,** whether it's ended by Enter, Tab, a comma or Save. It's the first suggestion, and the arrows or a click choose another. Someone who's already an inviter isn't added again, and the member's own name is kept and flagged. After part of a name, Enter takes the highlighted suggestion. Nothing is suggested until a name is begun, so Enter then adds nobody, and in the empty field it saves the form.
 
 Undo goes back 100 changes, until the page is left or another tab changes the record. A correction is refused if another tab has changed that member since its form was opened.
@@ -95,6 +99,7 @@ A profile's "Brought in" is the number of people to whom a chain of invitations 
 - A copy of the page from before leaving dates opens a record that has them, but drops them if it saves an edit.
 - Routes are told apart by color, and in words in a profile. The colors repeat from the thirteenth route, and weren't chosen for color blindness.
 - A damaged record isn't offered for download. The page says that it can't be read, and shows the sample.
+- A real note of several lines is refused too, if it has a date like 2026-03-14. Put it on one line, or write the date another way. A row can still be lost between stray quotation marks that aren't ditto marks, if no such date falls between them.
 - A list that hasn't been started doesn't survive a reload, and a half-filled form for a member doesn't survive that or its closing.
 - The keyboard zooms the picture, but doesn't pan it.
 - Drops in a crowded puddle may overlap, and the "No route in" caption may touch them.
@@ -168,6 +173,7 @@ On generated input:
 - That adding, correcting and deleting members agrees with a plain list, and that a record with a founder reads back from its CSV, with its leaving dates, even with awkward names and far-off dates.
 - That an old record opens, with each person's earliest date and spelling, and with no member, crown or inviter that it didn't have.
 - That whatever is written in a column either counts, or is said to be left out.
+- That a list which starts has every member, wherever its ditto marks are, and that a list is refused at just the line where its first cell of several lines with a date starts.
 - That each member can be followed through an edit and its undoing, which is how a lift stays with them.
 - That branches take their colors in order of joining, that those who are lifted or melt keep theirs, and who's listed as saved by another route. These are compared with a plain model too.
 - That the layers round the core have equal areas, and that the lumps nest, each enclosing just its owner and those who'd melt without them.

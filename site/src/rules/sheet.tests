@@ -289,11 +289,23 @@ test "wherever its ditto marks are, a list that starts has every member" (list: 
   expect choir.members.size == list.notes.size
 }
 
+test "ditto marks that hide a member's name, but no date, are refused too" {
+  rows = each(
+    "Ann,,2025-03-01,\",\nBo,\",2025-03-01,,",
+    "Ann,,2025-03-01,\"\nBo,\",2025-03-01",
+    "Ann,,2025-03-01,\"\nBo,,1 March,\"",
+  )
+  expect refusal("Name,Voice,Joined,Notes,Invited by\n{rows}")
+    .starts_with("Line 2: a cell runs over several lines between two ditto marks")
+}
+
 const harmless_notes: List<Text> = [
   "",
   "2026-06-02",
   "\"back 2026-06-02\"",
   "\"Moved house\n\nin May 2026\"",
+  "\"Alto,\ntenor,\"",
+  "\"\nAlto, tenor;\tbass\n\"",
   "\"\n2026-06-\n02 or 2026-6-2 or 2026/06/02\n\"",
 ]
 
