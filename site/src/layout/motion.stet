@@ -2,6 +2,7 @@
 import math { pi, tau }
 import ../rules/snowball { everyone }
 import ./geometry { Circle, Point, eased, mix }
+import ./labels { Label }
 import ./places { Place, free_head_radius, places_of }
 import ./scene { Scene }
 import ./stage { Stage, stride }
@@ -25,9 +26,11 @@ pub fn Figure.is_drawn(self) -> Bool { @has_room or @away < 1.0 }
 // Someone who is being dragged, and where the pointer has them.
 pub data Grip { person: Size, at: Point }
 
+// `names` has those that are on the screen.
 pub data Motion {
   stage: Stage = Stage { width: 1.0, height: 1.0, reach: 0.0 },
   figures: List<Figure> = [],
+  names: List<Label> = [],
   lumpiness: F64 = 0.0,
   grip: Grip? = none,
 }
@@ -142,10 +145,10 @@ pub fn Motion.heads(self) -> List<Circle> {
   })
 }
 
-// The person whose head is nearest to a point, among the first `shown`, if it's near enough.
-pub fn Motion.person_at(self, point: Point, shown: Size) -> Size? {
+// The person whose head is nearest to a point, among those who have joined, if it's near enough.
+pub fn Motion.person_at(self, point: Point, scene: Scene) -> Size? {
   all = @heads()
-  drawn = everyone(min(shown, all.size)).filter(it => @figures[it].is_drawn())
+  drawn = everyone(min(scene.joined, all.size)).filter(it => @figures[it].is_drawn())
   nearest = try drawn.min_by(it => all[it].gap_to(point))
   if all[nearest].gap_to(point) < 10.0 { nearest } else { none }
 }

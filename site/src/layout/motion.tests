@@ -83,7 +83,7 @@ test "no standing figure covers another, and each beside the ball can be picked"
 
     if is_open {
       expect heads[person].center.x + heads[person].radius <= moving.stage.width
-      expect moving.person_at(heads[person].center, shown.joined) == person
+      expect moving.person_at(heads[person].center, shown) == person
     }
   }
 }

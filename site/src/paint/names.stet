@@ -1,11 +1,11 @@
 // The names beside the heads.
 import browser
 import unicode
-import ../layout/geometry { Circle }
 import ../layout/labels { Label, Side, arrange }
 import ../layout/motion { Motion }
 import ../layout/places { is_puddle_crowded }
 import ../layout/scene { Mode, Scene }
+import ../layout/stage { Stage }
 import ../rules/snowball { Fate, everyone }
 import ./strokes { Pen, font, ink, write }
 
@@ -13,7 +13,21 @@ import ./strokes { Pen, font, ink, write }
 const most_names = 120
 const longest_name = 20
 
-pub fn paint(pen: Pen, scene: Scene, motion: Motion, heads: [Circle], spotlit: Size?) {
+pub fn paint(pen: Pen, scene: Scene, motion: Motion) {
+  pen.font = font_for(motion.stage)
+  for label in motion.names { paint_name(pen, caption(scene, label.person), label) }
+}
+
+// The names that are to be shown, and where. The pen only measures them.
+pub fn place(pen: Pen, scene: Scene, motion: Motion, spotlit: Size?) -> List<Label> {
+  pen.font = font_for(motion.stage)
+  place_by(scene, motion, spotlit, text => pen.measure_text(text).width)
+}
+
+fn font_for(stage: Stage) -> Text { font(if stage.width < 500.0 { 10.5 } else { 12.0 }) }
+
+fn place_by(scene: Scene, motion: Motion, spotlit: Size?, width_of: fn(Str) -> F64) -> List<Label> {
+  heads = motion.heads()
   var named = everyone(heads.size)
     .filter(it => motion.figures[it].is_drawn())
     .filter(it => (it == spotlit or is_named(scene, motion, it)) and motion.stage.shows(heads[it]))
@@ -25,17 +39,14 @@ pub fn paint(pen: Pen, scene: Scene, motion: Motion, heads: [Circle], spotlit: S
   named.sort_by(it => (it != spotlit, -scene.ball.dependence.dependents[it].size))
   named.truncate(most_names)
 
-  pen.font = font(if motion.stage.width < 500.0 { 10.5 } else { 12.0 })
   wanted = named.map(person => Label {
     person,
-    width: pen.measure_text(caption(scene, person)).width,
+    width: width_of(caption(scene, person)),
     must_show: person == spotlit,
     side: side_for(scene.fate(person), scene.mode),
   })
 
-  for label in arrange(wanted, heads, motion.stage.width) {
-    paint_name(pen, caption(scene, label.person), label)
-  }
+  arrange(wanted, heads, motion.stage.width)
 }
 
 // A lump's owner also has the number of those in it who count.

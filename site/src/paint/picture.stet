@@ -32,7 +32,7 @@ pub fn paint(pen: Pen, scene: Scene, motion: Motion, spotlit: Size?, seconds: F6
     magnified(pen, stage, () => hill.paint_loose_sign(pen, stage, caption))
   }
 
-  names.paint(pen, scene, motion, heads, spotlit)
+  names.paint(pen, scene, motion)
 }
 
 // People, threads and names are placed by their heads instead, so that the names keep their size.

@@ -2,6 +2,7 @@
 import extra/gestures
 import extra/zoomable/zoom { Zoom }
 import ../layout/geometry { Point }
+import ../layout/labels { Label }
 import ../layout/motion { Grip, Motion }
 import ./explorer
 import ./selection
@@ -20,10 +21,12 @@ pub fn advance(width: F64, height: F64, seconds: F64) {
   @moving.advance(explorer.scene, timeline.travel, seconds, spotlit: selection.spotlit)
 }
 
+pub fn show_names(placed: List<Label>) { @moving.names = placed }
+
 fn point_of(event: PointerEvent) -> Point { Point { x: event.x, y: event.y } }
 
 fn person_under(event: PointerEvent) -> Size? {
-  @moving.person_at(point_of(event), timeline.joined)
+  @moving.person_at(point_of(event), explorer.scene)
 }
 
 pub fn press(event: PointerEvent) {

@@ -1,5 +1,6 @@
 // The canvas, and the loop that paints it.
 import browser
+import ../paint/names
 import ../paint/picture
 import ../state/explorer
 import ../state/handling
@@ -22,6 +23,7 @@ fn animate(canvas: HTMLCanvasElement) {
 
     (width, height) = fit(canvas, pen)
     handling.advance(width, height, elapsed)
+    handling.show_names(names.place(pen, explorer.scene, handling.moving, selection.spotlit))
     picture.paint(
       pen,
       explorer.scene,
