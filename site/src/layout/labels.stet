@@ -4,6 +4,9 @@ import ./places { standing_height }
 
 const label_height = 12.0
 
+// A name's accents, and the pale edge round its letters, stick out by this much.
+const fringe = 2.0
+
 // Which side of its head a name prefers.
 pub type Side = below | above | underfoot
 
@@ -53,11 +56,16 @@ fn Label.overlaps(self, other: Label) -> Bool {
   apart.y.abs() < label_height and apart.x.abs() < (@width + other.width) / 2.0 + 4.0
 }
 
-fn Label.covers(self, head: Circle) -> Bool {
-  across = max((@center.x - head.center.x).abs() - @width / 2.0, 0.0)
-  down = max((@center.y - head.center.y).abs() - label_height / 2.0, 0.0)
-  across * across + down * down < head.radius * head.radius
+// How far a point is outside the name, or 0 if it's inside.
+pub fn Label.gap_to(self, point: Point) -> F64 {
+  across = max((@center.x - point.x).abs() - @width / 2.0, 0.0)
+  down = max((@center.y - point.y).abs() - label_height / 2.0, 0.0)
+  Point { x: across, y: down }.length()
 }
+
+pub fn Label.is_at(self, point: Point) -> Bool { @gap_to(point) <= fringe }
+
+fn Label.covers(self, head: Circle) -> Bool { @gap_to(head.center) < head.radius }
 
 // A name that's moved along a standing row seems to belong to whichever head is then nearest.
 fn Label.has_strayed(self, heads: [Circle]) -> Bool {

@@ -145,8 +145,22 @@ pub fn Motion.heads(self) -> List<Circle> {
   })
 }
 
+// Someone who has left has a square chin, until they melt.
+fn is_on_face(point: Point, person: Size, head: Circle, scene: Scene) -> Bool {
+  offset = point.minus(head.center)
+  is_square = scene.census.has_left(person) and scene.fate(person) != :melted
+  head.gap_to(point) <= 0.0
+    or (is_square and offset.x.abs() <= head.radius and 0.0 <= offset.y <= head.radius)
+}
+
 // The person whose head is nearest to a point, among those who have joined, if it's near enough.
 pub fn Motion.person_at(self, point: Point, scene: Scene) -> Size? {
+  // A press on a name never gives someone else, unless it's on their face too.
+  claim if result is some(person) and @names.any(it => it.is_at(point)) {
+    @names.any(it => it.person == person and it.is_at(point))
+      or is_on_face(point, person, @heads()[person], scene)
+  }
+
   all = @heads()
   drawn = everyone(min(scene.joined, all.size)).filter(it => @figures[it].is_drawn())
   nearest = try drawn.min_by(it => all[it].gap_to(point))

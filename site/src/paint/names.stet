@@ -24,7 +24,9 @@ pub fn place(pen: Pen, scene: Scene, motion: Motion, spotlit: Size?) -> List<Lab
   place_by(scene, motion, spotlit, text => pen.measure_text(text).width)
 }
 
-fn font_for(stage: Stage) -> Text { font(if stage.width < 500.0 { 10.5 } else { 12.0 }) }
+fn font_for(stage: Stage) -> Text {
+  font(if stage.width < 500.0 { 10.5 } else { 12.0 })
+}
 
 fn place_by(scene: Scene, motion: Motion, spotlit: Size?, width_of: fn(Str) -> F64) -> List<Label> {
   heads = motion.heads()

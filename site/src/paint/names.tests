@@ -1,6 +1,12 @@
+import extra/gestures
+import ../layout/geometry { Point }
+import ../layout/layers { layers_of }
+import ../layout/lumps { lumps_of }
 import ../rules/census { Census, Counting }
-import ../rules/choirs { with_leavers }
+import ../rules/choirs { Seed, grown_from, with_leavers }
 import ../rules/network { Network }
+import ../rules/routes { Person }
+import ../rules/sample
 import ../rules/sheet
 import ../rules/snowball { Snowball, stops_of }
 
@@ -37,3 +43,103 @@ test "a long name keeps as many letters in any alphabet" {
 }
 
 expect shortened("Александра Константиновна") == "Александра Констант…"
+
+// Letters are taken to be about as wide as they are on a screen.
+fn show_names(edit moving: Motion, scene: Scene, spotlit: Size?) {
+  moving.names = place_by(scene, moving, spotlit, it => 6.0 * F64(it.char_count()))
+}
+
+fn scene_at(people: [Person], mode: Mode, lifted: [Size], stops_left: Size) -> Scene {
+  ball = Snowball(people, lifted)
+  stops = stops_of(people)
+  stop = stops.reversed()[stops_left % stops.size]
+  Scene {
+    mode,
+    branches: [],
+    layers: layers_of(ball),
+    threads: [],
+    lumps: if mode == :lumpy { lumps_of(ball, stop.joined) } else { none },
+    date: stop.date,
+    joined: stop.joined,
+    census: Census(people, stop.date, :everyone),
+    stops,
+    ball,
+  }
+}
+
+fn at_rest(scene: Scene, width: F64, height: F64, zoom: F64, spotlit: Size?) -> Motion {
+  var moving = Motion { stage: Stage { width, height } }
+  moving.stage.follow(gestures.Motion { x: width / 2.0, y: height / 2.0, scale: zoom })
+  travel = F64(scene.stops.count(it => it.date < (scene.date else it.date)))
+  for _ in 0..2 { moving.advance(scene, travel, 60.0, spotlit: spotlit) }
+  show_names(edit moving, scene, spotlit)
+  moving
+}
+
+// The middle of a name, and the corners and edges of its letters.
+fn parts_of(name: Label) -> List<Point> {
+  [-0.5, 0.0, 0.5].flat_map(x => [-5.9, 0.0, 5.9].map(y => name.center.moved(x * name.width, y)))
+}
+
+// Those whose face is drawn at a point. A leaver's is square below their hat.
+fn faces_at(moving: Motion, scene: Scene, point: Point) -> List<Size> {
+  heads = moving.heads()
+  everyone(scene.joined).filter(person => {
+    at = point.minus(heads[person].center).times(1.0 / heads[person].radius)
+    is_square = scene.census.has_left(person) and scene.fate(person) != :melted
+    moving.figures[person].is_drawn()
+      and (at.length() <= 1.0 or (is_square and at.x.abs() <= 1.0 and 0.0 <= at.y <= 1.0))
+  })
+}
+
+fn expect_names_to_pick(moving: Motion, scene: Scene) {
+  for name in moving.names {
+    for point in parts_of(name) {
+      faces = faces_at(moving, scene, point)
+      picked = moving.person_at(point, scene)
+      if faces.is_empty() {
+        // Nobody can be picked before they've joined.
+        expect picked == if name.person < scene.joined { some(name.person) } else { none }
+      } else {
+        expect faces.any(it => it == picked)
+      }
+    }
+  }
+}
+
+test "every name in the sample picks its owner, on a laptop or a phone, and zoomed in" {
+  scene = scene_at(Network(sample.choir()).people, each(Mode.sliced, :lumpy), [], 0)
+  (width, height) = each((892.0, 716.0), (958.0, 634.0), (368.0, 546.0))
+  moving = at_rest(scene, width, height, each(1.0, 2.0), none)
+  expect moving.names.size > 10
+  expect_names_to_pick(moving, scene)
+}
+
+// Any choir in any view, with someone lifted or in the spotlight, at any date, size and zoom.
+data Sight {
+  first: Seed,
+  rest: List<Seed>,
+  mode: Mode,
+  lifted: u8?,
+  spotlit: u8?,
+  date: u8,
+  size: (u8, u8),
+  zoom: u8,
+}
+
+fn Sight.scene(self) -> Scene {
+  people = grown_from([@first] + @rest)
+  lifted: List<Size> = if @lifted is some(it) { [Int(it) % people.size] } else { [] }
+  scene_at(people, @mode, lifted, Int(@date) % 4)
+}
+
+fn Sight.at_rest(self, scene: Scene) -> Motion {
+  (width, height) = (280.0 + 4.0 * F64(@size.0), 400.0 + 2.0 * F64(@size.1))
+  zoom = [1.0, 1.0, 1.5, 2.0, 4.0, 16.0][Int(@zoom) % 6]
+  at_rest(scene, width, height, zoom, @spotlit.map(it => Size(Int(it) % scene.joined)))
+}
+
+test "any part of any name picks its owner, unless it's on someone's face" (sight: Sight) {
+  scene = sight.scene()
+  expect_names_to_pick(sight.at_rest(scene), scene)
+}
