@@ -19,6 +19,7 @@ It opens on an invented choir, where the member who invited the most people is f
 - **Lumps** is what the ball settles into after a lift. Each lump holds the person at its top, and all who depend on them.
 - **Count** chooses between Still singing and Everyone, once anyone has a leaving date.
 - **Zoom** with the buttons, a pinch, or Ctrl and the wheel. A name is left out where there's no room for it.
+- **A name in the picture** does what its owner's face does, when any part of it or its "+N" is pointed at, pressed or dragged. Where it lies over someone else's face, the face wins. A name that's left out takes no press.
 
 **Use your own choir** starts a record from nothing, from pasted rows or from a CSV file. The table under the picture edits it and downloads it. It's kept only in your browser.
 

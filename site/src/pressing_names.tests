@@ -62,6 +62,7 @@ test "dragging a name out of the ball lifts its owner, by mouse or finger" {
   }
 
   expect tab.texts(css(".aftermath h2")) == ["Without Otis"]
-  expect tab.texts(css(".aftermath p")) == ["1 member melts: Cleo."]
+  expect tab.texts(css(".aftermath p"))
+    == ["1 member melts: Cleo.", "Saved by another route: Vera."]
   expect tally(tab) == ["52 in the ball", "1 melted"]
 }

@@ -153,7 +153,13 @@ fn is_on_face(point: Point, person: Size, head: Circle, scene: Scene) -> Bool {
     or (is_square and offset.x.abs() <= head.radius and 0.0 <= offset.y <= head.radius)
 }
 
-// The person whose head is nearest to a point, among those who have joined, if it's near enough.
+// A name's fringe may overlap the next name.
+fn Motion.name_at(self, point: Point) -> Label? {
+  @names.filter(it => it.is_at(point)).min_by(it => it.gap_to(point))
+}
+
+// Whose face is at a point, or else whose name, or else whose head is close by. Only those who have
+// joined count.
 pub fn Motion.person_at(self, point: Point, scene: Scene) -> Size? {
   // A press on a name never gives someone else, unless it's on their face too.
   claim if result is some(person) and @names.any(it => it.is_at(point)) {
@@ -163,6 +169,10 @@ pub fn Motion.person_at(self, point: Point, scene: Scene) -> Size? {
 
   all = @heads()
   drawn = everyone(min(scene.joined, all.size)).filter(it => @figures[it].is_drawn())
+  faces = drawn.filter(it => is_on_face(point, it, all[it], scene))
+  if not faces.is_empty() { return faces.min_by(it => all[it].gap_to(point)) }
+  if @name_at(point) is some(name) { return drawn.first_where(it => it == name.person) }
+
   nearest = try drawn.min_by(it => all[it].gap_to(point))
   if all[nearest].gap_to(point) < 10.0 { nearest } else { none }
 }
