@@ -6,7 +6,7 @@ import ./layout/stage { Stage }
 import ./rules/network { Network }
 import ./rules/sample
 import ./rules/snowball { Snowball }
-import ./visits { carry, let_it_draw, open_stage, open_still, pick, tally }
+import ./visits { carry, let_it_draw, open_stage, open_still, pick, point, tally }
 
 with test_tabs
 
@@ -27,12 +27,12 @@ fn face_of(tab: BrowserTab, name: Str) -> Point {
   Stage { ..open_stage(tab), reach: lumps.reach }.place(lumps.cells[person].head().center)
 }
 
-// The middle of a name at this size of window. These two have theirs on the right.
+// The middle of a name at this size of window. Some have no room below, and are on the right.
 fn name_of(tab: BrowserTab, name: Str) -> Point {
-  if name is "Tomás" | "Abena" {
-    face_of(tab, name).moved(40.0, 0.0)
-  } else {
-    face_of(tab, name).moved(0.0, 18.2)
+  match name {
+    "Tomás" | "Abena" => face_of(tab, name).moved(40.0, 0.0)
+    "Lucy" => face_of(tab, name).moved(25.0, 0.0)
+    else => face_of(tab, name).moved(0.0, 18.2)
   }
 }
 
@@ -65,4 +65,31 @@ test "dragging a name out of the ball lifts its owner, by mouse or finger" {
   expect tab.texts(css(".aftermath p"))
     == ["1 member melts: Cleo.", "Saved by another route: Vera."]
   expect tally(tab) == ["52 in the ball", "1 melted"]
+}
+
+// In the spotlight, Lucy's name has the first choice of room, and would rather be below her.
+test "a name stays under the pointer once it's pointed at or picked" {
+  set_time_limit(120s)
+  tab = open_lumps()
+  lucy = name_of(tab, "Lucy")
+  if each(true, false) { expect pick(tab, face_of(tab, "Dot")) == ["Dot"] }
+  for _ in 0..2 {
+    point(tab, lucy)
+    let_it_draw()
+    expect tab.count(css("canvas.over-someone")) == 1
+    expect pick(tab, lucy) == ["Lucy"]
+    let_it_draw()
+  }
+}
+
+test "tapping a name twice picks its owner both times" {
+  set_time_limit(120s)
+  tab = open_lumps()
+  lucy = name_of(tab, "Lucy")
+  for _ in 0..2 {
+    tab.finger_down(css("canvas"), lucy.x, lucy.y)
+    tab.finger_up()
+    let_it_draw()
+    expect tab.texts(css(".profile h2")) == ["Lucy"]
+  }
 }
