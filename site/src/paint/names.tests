@@ -113,6 +113,7 @@ test "every name in the sample picks its owner, on a laptop or a phone, and zoom
   moving = at_rest(scene, width, height, each(1.0, 2.0), none)
   expect moving.names.size > 10
   expect_names_to_pick(moving, scene)
+  expect_names_to_stay(moving, scene)
 }
 
 // Any choir in any view, with someone lifted or in the spotlight, at any date, size and zoom.
@@ -142,4 +143,24 @@ fn Sight.at_rest(self, scene: Scene) -> Motion {
 test "any part of any name picks its owner, unless it's on someone's face" (sight: Sight) {
   scene = sight.scene()
   expect_names_to_pick(sight.at_rest(scene), scene)
+}
+
+// Pointing at someone puts them in the spotlight, and the names are then laid out afresh.
+fn expect_names_to_stay(moving: Motion, scene: Scene) {
+  for name in moving.names {
+    if moving.person_at(name.center, scene) != name.person { continue }
+    var pointed = copy moving
+    for _ in 0..2 {
+      pointed.advance(scene, pointed.stage.travel, 60.0, spotlit: name.person)
+      show_names(edit pointed, scene, name.person)
+      expect pointed.names.any(
+        it => it.person == name.person and it.center.distance(name.center) < 0.01
+      )
+    }
+  }
+}
+
+test "no name moves when it's pointed at, whoever was in the spotlight" (sight: Sight) {
+  scene = sight.scene()
+  expect_names_to_stay(sight.at_rest(scene), scene)
 }
