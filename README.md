@@ -19,7 +19,7 @@ It opens on an invented choir, where the member who invited the most people is f
 - **Lumps** is what the ball settles into after a lift. Each lump holds the person at its top, and all who depend on them.
 - **Count** chooses between Still singing and Everyone, once anyone has a leaving date.
 - **Zoom** with the buttons, a pinch, or Ctrl and the wheel. A name is left out where there's no room for it.
-- **A name in the picture** does what its owner's face does, when any part of it or its "+N" is pointed at, pressed or dragged. Where it lies over someone else's face, the face wins. A name that's left out takes no press.
+- **A name in the picture** does what its owner's face does, when any part of it or its "+N" is pointed at, pressed or dragged. Where it lies over someone else's face, the face wins. A name that's left out takes no press, and one that's pointed at stays where it is.
 
 **Use your own choir** starts a record from nothing, from pasted rows or from a CSV file. The table under the picture edits it and downloads it. It's kept only in your browser.
 
@@ -109,7 +109,7 @@ A profile's "Brought in" is the number of people to whom a chain of invitations 
 
 ## What's proved
 
-These hold for any record and any lifts, within the limits under "Where the proofs stop". The claims are in site/src/rules/ and site/src/state/explorer.stet.
+These hold for any record and any lifts, within the limits under "Where the proofs stop". The claims are in site/src/rules/, site/src/layout/motion.stet and site/src/state/explorer.stet.
 
 **The record**
 
@@ -155,6 +155,7 @@ These hold for any record and any lifts, within the limits under "Where the proo
 **What never happens**
 
 - Matching the names, working out a ball, counting who was brought in and tracing a route never loop forever.
+- A point on a name in the picture is never taken for someone else, unless their face or their own name is there too. That it does give the name's owner, and that names and faces are drawn where they're looked for, is only tested.
 - Lifting people, putting them back and choosing what to count never write to the saved record.
 
 ### Where the proofs stop
@@ -184,6 +185,7 @@ On generated input:
 - That the ranking on any date, under either choice, is what lifting each person in turn gives in a plain model.
 - That "Brought in" equals the sum done by hand wherever that meets nobody twice, and otherwise what ticking off each name gives.
 - That no standing figure covers another, and that each beside the ball can be picked.
+- That the middle, edges and corners of every name give its owner unless they're on a face, and that no name moves when it's pointed at, in any view, size and zoom. These tests give every letter the same width. Six of the sample's names are also pressed in a browser, at one size.
 - That no pan or zoom leaves part of the canvas bare, or sends a press to the wrong place.
 
 On chosen examples:

@@ -10,11 +10,13 @@ const fringe = 2.0
 // Which side of its head a name prefers.
 pub type Side = below | above | underfoot
 
+// `spot` is which of the places round its head a name has, or is to try first.
 pub data Label {
   person: Size,
   width: F64,
   side: Side = :below,
   must_show: Bool = false,
+  spot: Size = 0,
   center: Point = Point {},
 }
 
@@ -23,7 +25,7 @@ pub fn arrange(wanted: [Label], heads: [Circle], stage_width: F64) -> List<Label
   var placed = List<Label>()
   for label in wanted {
     choices = label.choices(heads[label.person])
-    choice = choices.first_where(it => {
+    choice = choices.sorted_by(it => it.spot != label.spot).first_where(it => {
       it.width / 2.0 <= it.center.x <= stage_width - it.width / 2.0
         and not placed.any(other => it.overlaps(other))
         and not heads.any(head => it.covers(head))
@@ -48,7 +50,10 @@ fn Label.choices(self, head: Circle) -> List<Label> {
 
   // A name never goes on the opposite side, where it would seem to belong to the next head along.
   offsets = [(0.0, down), (across, 0.0), (-across, 0.0), (aside, down), (-aside, down)]
-  offsets.map(((x, y)) => Label { ..self, center: head.center.moved(x, y) })
+  List.filled_by(offsets.size, spot => {
+    (x, y) = offsets[spot]
+    Label { ..self, spot, center: head.center.moved(x, y) }
+  })
 }
 
 fn Label.overlaps(self, other: Label) -> Bool {

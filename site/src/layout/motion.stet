@@ -26,11 +26,12 @@ pub fn Figure.is_drawn(self) -> Bool { @has_room or @away < 1.0 }
 // Someone who is being dragged, and where the pointer has them.
 pub data Grip { person: Size, at: Point }
 
-// `names` has those that are on the screen.
+// `names` has those that are on the screen, and `pinned` is one that has to keep its spot.
 pub data Motion {
   stage: Stage = Stage { width: 1.0, height: 1.0, reach: 0.0 },
   figures: List<Figure> = [],
   names: List<Label> = [],
+  pinned: Label? = none,
   lumpiness: F64 = 0.0,
   grip: Grip? = none,
 }
@@ -39,6 +40,8 @@ pub fn Motion.advance(edit self, scene: Scene, travel: F64, seconds: F64, spotli
   opened = if scene.mode == :whole { -seconds } else { seconds }
   @stage.opening = (@stage.opening + opened / opening_seconds).clamp(0.0, 1.0)
   @move_ball(scene, travel, share_covered(seconds))
+
+  if @pinned?.person != spotlit { @pinned = none }
 
   var wanted = places_of(scene, @stage, spotlit)
   if @grip is some(it) and it.person < wanted.size { wanted[it.person] = :held(it.at) }
@@ -156,6 +159,12 @@ fn is_on_face(point: Point, person: Size, head: Circle, scene: Scene) -> Bool {
 // A name's fringe may overlap the next name.
 fn Motion.name_at(self, point: Point) -> Label? {
   @names.filter(it => it.is_at(point)).min_by(it => it.gap_to(point))
+}
+
+// The spotlight gives a name the first choice of room, which could take it from under the pointer.
+// So one that's pointed at keeps its spot, for as long as its owner is in the spotlight.
+pub fn Motion.pin_name_at(edit self, point: Point, spotlit: Size?) {
+  if @name_at(point) is some(name) and name.person == spotlit { @pinned = name }
 }
 
 // Whose face is at a point, or else whose name, or else whose head is close by. Only those who have

@@ -46,6 +46,7 @@ fn place_by(scene: Scene, motion: Motion, spotlit: Size?, width_of: fn(Str) -> F
     width: width_of(caption(scene, person)),
     must_show: person == spotlit,
     side: side_for(scene.fate(person), scene.mode),
+    spot: if motion.pinned is some(it) and it.person == person { it.spot } else { 0 },
   })
 
   arrange(wanted, heads, motion.stage.width)

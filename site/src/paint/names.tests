@@ -150,6 +150,7 @@ fn expect_names_to_stay(moving: Motion, scene: Scene) {
   for name in moving.names {
     if moving.person_at(name.center, scene) != name.person { continue }
     var pointed = copy moving
+    pointed.pin_name_at(name.center, name.person)
     for _ in 0..2 {
       pointed.advance(scene, pointed.stage.travel, 60.0, spotlit: name.person)
       show_names(edit pointed, scene, name.person)

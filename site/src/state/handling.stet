@@ -41,14 +41,22 @@ pub fn press(event: PointerEvent) {
 }
 
 pub fn move(event: PointerEvent) {
-  if @pointers.count() == 0 { return selection.hover(person_under(event)) }
+  if @pointers.count() == 0 {
+    selection.hover(person_under(event))
+    return @moving.pin_name_at(point_of(event), selection.spotlit)
+  }
+
   gesture = @pointers.move(event) else return
   person = @pressed else return @moving.stage.follow(gesture)
   @moving.grip = Grip { person, at: @moving.stage.unmagnified(point_of(event)) }
 }
 
 pub fn release(event: PointerEvent) {
-  if @pointers.lift(event) { selection.choose(person_under(event)) }
+  if @pointers.lift(event) {
+    selection.choose(person_under(event))
+    @moving.pin_name_at(point_of(event), selection.spotlit)
+  }
+
   if @moving.grip is some(grip) {
     selection.clear()
     is_outside = @moving.stage.ball().gap_to(grip.at) > 0.0
