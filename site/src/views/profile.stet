@@ -45,7 +45,12 @@ pub view Profile(person: Size) {
       }
       if ball.fates[person] == :packed and not member.is_founder {
         <dt>"Route"</dt>
-        <dd>{ball.routes.route(person).map(it => ball.people[it].name).join(" → ")}</dd>
+        <dd>
+          for step, link in ball.routes.route(person) key step {
+            if step > 0 { " → " }
+            <span>{ball.people[link].name}</span>
+          }
+        </dd>
       }
     </dl>
     match ball.fates[person] {
