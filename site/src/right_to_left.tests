@@ -1,28 +1,36 @@
 // Names in scripts that run from right to left.
 import test_tabs { BrowserTab, css }
+import time { Date }
 import ./visits { open_still, start_with }
 
 with test_tabs
 
 // A list in which each member invited the next.
 fn chain_of(names: [Text]) -> Text {
+  first = Date.of(2026, 1, 6) else panic("that's a date")
   List
     .filled_by(names.size, it => {
-      "{names[it]},2026-01-{(6 + 7 * it).zero_pad(2)},{if it == 0 { "" } else { names[it - 1] }}"
+      joined = first.plus_days(7 * it) else panic("that's a date")
+      "{names[it]},{joined},{if it == 0 { "" } else { names[it - 1] }}"
     })
     .join("\n")
 }
 
-// The page's text is in the right order either way, so this goes by where each name is.
+// The page's text is in the right order either way, so this goes by where each piece is. It has to
+// be to the right of the one before, or below it.
+fn expect_in_order(tab: BrowserTab, pieces: Str, count: Size) {
+  boxes = tab.bounding_boxes(css(pieces))
+  expect boxes.size == count
+  for next in 1..boxes.size {
+    (before, after) = (boxes[next - 1], boxes[next])
+    expect after.x > before.x + before.width or after.y >= before.y + before.height
+  }
+}
+
 fn expect_route(tab: BrowserTab, names: [Text]) {
   tab.click(css("tbody tr:first-child .link"))
   expect tab.texts(css(".profile dd")).last() == names.join(" → ")
-  boxes = tab.bounding_boxes(css(".profile dd:last-child > *"))
-  expect boxes.size == names.size
-  for next in 1..boxes.size {
-    (inviter, invited) = (boxes[next - 1], boxes[next])
-    expect invited.x > inviter.x + inviter.width or invited.y >= inviter.y + inviter.height
-  }
+  expect_in_order(tab, ".profile dd:last-child > *", names.size)
 }
 
 test "a route runs from left to right in Arabic or Hebrew, and the download has no mark added" {
@@ -36,4 +44,31 @@ test "a route runs from left to right in Arabic or Hebrew, and the download has 
   tab.click("Download as CSV")
   rows = tab.downloads()[0].text().lines()[1..].map(it => it.split(',').list()[..3].join(","))
   expect rows.join("\n") == chain_of(names)
+}
+
+// A number goes in place of the #. Some have an invisible mark that sets a direction or ends one,
+// as a name that's been copied may.
+const right_to_left: List<Text> = [
+  "لي#لى",
+  "שרה #בת דוד",
+  "# عمر",
+  "דוד Lee#",
+  "\u{200f}Di#",
+  "רו#\u{2069}ת",
+]
+
+const left_to_right: List<Text> = ["Ann#", "#", "Bo# ليلى", "Cy#\u{202e}"]
+
+test "a route runs from left to right, and each name its own way, whatever is next to what" {
+  set_time_limit(120s)
+  kinds = right_to_left + left_to_right
+  pairs = kinds.flat_map(one => kinds.flat_map(other => [one, other]))
+  names = List.filled_by(pairs.size, it => pairs[it].replace("#", "{it}"))
+  tab = open_still()
+  tab.click("Use your own choir")
+  tab.paste("Its members", chain_of(names))
+  tab.click("Start")
+  expect_route(tab, names)
+  expect tab.count(css(".profile dd:last-child > :dir(rtl)"))
+    == pairs.count(it => right_to_left.has(it))
 }
