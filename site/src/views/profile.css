@@ -6,3 +6,6 @@ dt { color: var(--muted-foreground); font: inherit; }
 dt, dd, p { margin: 0; }
 dd:has(:global(ol)) { grid-column: 1 / -1; }
 b { color: #9fd0f5; }
+
+/* As a box of its own, a name can't turn the route round, even if it has a mark that ends a <bdi>. */
+bdi { display: inline-block; }

@@ -48,7 +48,7 @@ pub view Profile(person: Size) {
         <dd>
           for step, link in ball.routes.route(person) key step {
             if step > 0 { " → " }
-            <span>{ball.people[link].name}</span>
+            <bdi>{ball.people[link].name}</bdi>
           }
         </dd>
       }
