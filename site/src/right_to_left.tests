@@ -72,3 +72,31 @@ test "a route runs from left to right, and each name its own way, whatever is ne
   expect tab.count(css(".profile dd:last-child > :dir(rtl)"))
     == pairs.count(it => right_to_left.has(it))
 }
+
+// Sara leaves on the day that Omar joins, and Ruth names Layla, who isn't listed.
+const with_neighbors = """
+  Ann,2026-01-06,,yes
+  דוד,2026-01-07,Ann
+  שרה,2026-01-08,Ann,,2026-01-20
+  Di,2026-01-09,Ann
+  רות,2026-01-10,ليلى
+  عمر,2026-01-20,דוד
+  """
+
+test "two names don't change places where one ends a sentence or is next in a list" {
+  set_time_limit(120s)
+  tab = open_still()
+  start_with(tab, with_neighbors)
+  expect tab.texts(css(".news")) == ["عمر joins, invited by דוד. שרה leaves."]
+  expect_in_order(tab, ".news > *", 2)
+
+  tab.click("Find Ann")
+  expect tab.texts(css(".profile dd"))[2] == "דוד, שרה (left) and Di"
+  expect_in_order(tab, ".profile dd:nth-of-type(3) > *", 2)
+
+  // The panel is then wide enough for a flag to be on one line.
+  tab.resize(880, 900)
+  tab.click("Flagged (1)")
+  expect tab.texts(css(".flags li")) == ["ليلى gets no credit for רות. ليلى isn't in the record."]
+  expect_in_order(tab, ".flags li > span > *", 2)
+}

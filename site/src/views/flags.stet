@@ -4,7 +4,7 @@ import icons { Icon }
 import ../state/explorer
 import ../state/record
 import ./name_lists { marked }
-import ./wording { explained, in_sentence }
+import ./wording { Apart, InSentence, explained }
 
 pub view Flags() {
   people = explorer.ball.people
@@ -13,12 +13,12 @@ pub view Flags() {
   if record.invitations.flags.is_empty() { <p class="muted">"No invitation is flagged."</p> }
   <ul class="flags">
     for number, flag in record.invitations.flags key number {
-      <li><Icon name={icons.flag}/><span>{explained(people, flag)}</span></li>
+      <li><Icon name={icons.flag}/><span><Apart pieces={explained(people, flag)}/></span></li>
     }
   </ul>
   if not loose.is_empty() {
     <p class="loose">
-      <b>"No route in: "</b>"{in_sentence(loose.map(it => marked(it)), loose.size)}."
+      <b>"No route in: "</b><InSentence names={loose.map(it => marked(it))}/>"."
     </p>
     <p class="muted">
       "No chain of invitations reaches them from a founder, so the ball rolls past."

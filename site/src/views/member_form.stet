@@ -9,7 +9,7 @@ import ../rules/roster {
   Member, Name, NameTaken, Outdated, are_in_order, is_same_name, member_key, read_name, read_names,
 }
 import ../state/record
-import ./wording { explained }
+import ./wording { Apart, explained }
 
 const most_suggestions = 50
 
@@ -63,7 +63,7 @@ fn suggestions_for(typed: Str, own_name: Str, chosen: [Option]) -> List<Option> 
 }
 
 // What would be flagged if this member were saved.
-fn warnings(original: Member?, member: Member) -> List<Text> {
+fn warnings(original: Member?, member: Member) -> List<List<Text>> {
   var trial = copy record.choir
   trial.save(original, member) catch _ { return [] }
   outcome = Network(trial)
@@ -168,7 +168,9 @@ pub view MemberForm(original: Member?, on.close) {
         <input type="checkbox" checked={edit @is_founder}/>"A founder, who needed no invitation"
       </label>
       if entered() is some(member) {
-        for warning in warnings(original, member) { <p class="alert warning">{warning}</p> }
+        for number, warning in warnings(original, member) key number {
+          <p class="alert warning"><span><Apart pieces={warning}/></span></p>
+        }
       }
       if not @problem.is_empty() { <p class="alert danger" role="alert">{@problem}</p> }
       <footer>

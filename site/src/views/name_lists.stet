@@ -1,7 +1,7 @@
 // The side panel's lists of names, which are cut short until they're opened.
 import ../state/explorer
 import ../state/listings { Listing }
-import ./wording { in_sentence }
+import ./wording { Apart, InSentence }
 
 const most_names = 12
 
@@ -22,12 +22,12 @@ fn set_open(listing: Listing, is_open: Bool) {
 // The names, as part of a sentence. Those that are cut have to be inside an `Expandable`.
 pub view Names(listing: Listing, which: [Size]) {
   if which.size <= most_names {
-    {in_sentence(which.map(it => marked(it)), most_names)}
+    <InSentence names={which.map(it => marked(it))}/>
   } else {
     names = names_of(which)
     shown = names[..most_names - 1]
 
-    "{shown.join(", ")} and "
+    <Apart pieces={shown} between=", "/>" and "
     <button
       id="names-{listing.name}"
       class="link"

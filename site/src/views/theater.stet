@@ -22,7 +22,7 @@ pub view Theater() {
           and timeline.shown is some(stop)
           and handling.magnification == 1.0 {
         if timeline.is_at_end { <Verdict/> }
-        <p class="news">{wording.news(explorer.ball, stop)}</p>
+        <p class="news"><wording.Apart pieces={wording.news(explorer.ball, stop)}/></p>
       }
     </div>
     <Timeline/>

@@ -4,12 +4,24 @@ import ../rules/network { Flag }
 import ../rules/routes { Person }
 import ../rules/snowball { Snowball, Stop, everyone }
 
+pub view Apart(pieces: [Text], between: Str = " ") {
+  for number, piece in pieces key number {
+    if number > 0 { {between} }
+    <span>{piece}</span>
+  }
+}
+
+// Draws "Ann, Bo and Cy". No name has a comma.
+pub view InSentence(names: [Text]) {
+  <Apart pieces={in_sentence(names, names.size).split_text(", ").list().map(it => copy it)} between=", "/>
+}
+
 // Gives "Ann, Bo and Cy", or "Ann, Bo and 7 others" if there are more than `most`.
 pub fn listed(people: [Person], which: [Size], most: Size = 4) -> Text {
   in_sentence(which.map(it => people[it].name), most)
 }
 
-pub fn in_sentence(take names: List<Text>, most: Size) -> Text {
+fn in_sentence(take names: List<Text>, most: Size) -> Text {
   count = names.size
   if count > most {
     names.truncate(most - 1)
@@ -20,8 +32,8 @@ pub fn in_sentence(take names: List<Text>, most: Size) -> Text {
   if names.is_empty() { last } else { "{names.join(", ")} and {last}" }
 }
 
-// Who joined at this stop, and who left.
-pub fn news(ball: Snowball, stop: Stop) -> Text {
+// Sentences on who joined at this stop, and who left.
+pub fn news(ball: Snowball, stop: Stop) -> List<Text> {
   party = everyone(stop.joined).filter(it => ball.people[it].joined == stop.date)
   leavers = everyone(stop.joined).filter(it => ball.people[it].left == stop.date)
 
@@ -33,7 +45,7 @@ pub fn news(ball: Snowball, stop: Stop) -> Text {
     sentences.push("{listed(ball.people, leavers)} {verb}.")
   }
 
-  sentences.join(" ")
+  sentences
 }
 
 fn news_of_newcomer(ball: Snowball, person: Size) -> Text {
@@ -56,7 +68,7 @@ fn news_of_party(ball: Snowball, party: [Size]) -> Text {
   }
 }
 
-pub fn explained(people: [Person], flag: Flag) -> Text {
+pub fn explained(people: [Person], flag: Flag) -> List<Text> {
   invited = people[flag.invited]
   reason = match flag.fault {
     :late(joined) => "{invited.name} joined on {locale.date(invited.joined)}, and {flag.inviter} not until {locale.date(joined)}."
@@ -64,5 +76,5 @@ pub fn explained(people: [Person], flag: Flag) -> Text {
     :own => "People can't invite themselves."
   }
 
-  "{flag.inviter} gets no credit for {invited.name}. {reason}"
+  ["{flag.inviter} gets no credit for {invited.name}.", reason]
 }
