@@ -61,7 +61,7 @@ Where the brief is silent, the page decides as follows.
 - Someone who's lifted or picked stays so when they're renamed. Deleting someone ends their lift, even if it's undone.
 - An edit keeps the date that was picked. If nobody joined or left that day any longer, the ball shows the date before, or else the first.
 - A member's color comes from their shortest route, and a tie goes to the inviter who joined first. The colors part where the routes first fork.
-- A profile's route runs from left to right, founder first, whatever script its names are in. Each name reads in its own direction, and no mark is added to the record or a download.
+- A profile's route runs from left to right, founder first, whatever script its names are in. Each name reads in its own direction, and no mark is added to the record or a download. The roll's news, the flags and the panel's lists keep such names in order too.
 - Up to twelve routes each have a color that can be told from the others and from a founder's. Routes take their colors in order of joining, and from the thirteenth on the colors repeat.
 - The dates on the hill are evenly spaced, however long the gaps between them were.
 
@@ -192,7 +192,7 @@ On generated input:
 On chosen examples:
 
 - That twelve routes and a founder differ in color on the layers, the hats and the key. Every pair is measured in Oklab, which stands for ordinary color vision and not for color blindness.
-- That a route's names are in order on the screen, with ten kinds of name each next to each, and that each has its own direction.
+- That a route's names are in order on the screen, with ten kinds of name each next to each, and that each has its own direction. The news, a flag and a list have one example each.
 - That the key shows or counts every route, in four sizes of window.
 - That a wide puddle doesn't hide the "No route in" caption. Two lines of its pixels are compared with and without the puddle, on a desktop and a phone.
 - Panning with a mouse and a finger, pinching, and that the wheel alone scrolls the page.

@@ -4,16 +4,19 @@ import ../rules/network { Flag }
 import ../rules/routes { Person }
 import ../rules/snowball { Snowball, Stop, everyone }
 
+// In one text, two names in a right-to-left script change places if no other word is between them.
 pub view Apart(pieces: [Text], between: Str = " ") {
   for number, piece in pieces key number {
     if number > 0 { {between} }
-    <span>{piece}</span>
+    <span dir="ltr">{piece}</span>
   }
 }
 
 // Draws "Ann, Bo and Cy". No name has a comma.
 pub view InSentence(names: [Text]) {
-  <Apart pieces={in_sentence(names, names.size).split_text(", ").list().map(it => copy it)} between=", "/>
+  sentence = in_sentence(names, names.size)
+
+  <Apart pieces={sentence.split_text(", ").list().map(it => copy it)} between=", "/>
 }
 
 // Gives "Ann, Bo and Cy", or "Ann, Bo and 7 others" if there are more than `most`.
