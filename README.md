@@ -101,7 +101,7 @@ A profile's "Brought in" is the number of people to whom a chain of invitations 
 - A copy of the page from before leaving dates opens a record that has them, but drops them if it saves an edit.
 - Routes are told apart by color, and in words in a profile. The colors repeat from the thirteenth route, and weren't chosen for color blindness.
 - A damaged record isn't offered for download. The page says that it can't be read, and shows the sample.
-- A real note of several lines is refused too, if it has a date like 2026-03-14. Put it on one line, or write the date another way. A row can still be lost between stray quotation marks that aren't ditto marks, if no such date falls between them.
+- A list is refused for a real note of several lines, if that has a date like 2026-03-14. Put it on one line, or write the date another way. A row can still be lost between stray quotation marks that aren't ditto marks, if no such date falls between them.
 - A list that hasn't been started doesn't survive a reload, and a half-filled form for a member doesn't survive that or its closing.
 - The keyboard zooms the picture, but doesn't pan it.
 - Drops in a crowded puddle may overlap, and the "No route in" caption may touch them.

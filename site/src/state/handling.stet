@@ -25,9 +25,7 @@ pub fn show_names(placed: List<Label>) { @moving.names = placed }
 
 fn point_of(event: PointerEvent) -> Point { Point { x: event.x, y: event.y } }
 
-fn person_under(event: PointerEvent) -> Size? {
-  @moving.person_at(point_of(event), explorer.scene)
-}
+fn person_under(event: PointerEvent) -> Size? { @moving.person_at(point_of(event), explorer.scene) }
 
 pub fn press(event: PointerEvent) {
   @pointers.press(event)
