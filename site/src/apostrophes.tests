@@ -1,5 +1,5 @@
 import test_tabs { BrowserTab, css }
-import ./visits { fill_in, let_it_draw, open_still, start_with, tally }
+import ./visits { fill_in, let_it_draw, open_still, open_with, tally }
 
 with test_tabs
 
@@ -9,8 +9,7 @@ fn names_in_table(tab: BrowserTab) -> List<Text> { tab.texts(css("tbody .link"))
 
 test "a phone's apostrophe doesn't make a second person" {
   set_time_limit(120s)
-  tab = open_still()
-  start_with(tab, trio)
+  tab = open_with(trio)
   expect tally(tab) == ["3 in the ball"] and tab.is_visible("Flagged (0)")
   expect tab.texts(css("tbody tr:has([aria-label='Find Cy']) .badge")) == ["Pat O'Neil"]
   tab.click("Lift Pat O'Neil")
@@ -19,8 +18,7 @@ test "a phone's apostrophe doesn't make a second person" {
 
 test "the table finds a member by any apostrophe" {
   set_time_limit(120s)
-  tab = open_still()
-  start_with(tab, "{trio}\nDi D‘Arcy,2026-02-10,Ann")
+  tab = open_with("{trio}\nDi D‘Arcy,2026-02-10,Ann")
   for mark in ["'", "’", "‘", "ʼ"] {
     tab.type("Search", "o{mark}neil")
     let_it_draw()
@@ -33,8 +31,7 @@ test "the table finds a member by any apostrophe" {
 
 test "a member can't be added again with another apostrophe, but a name with none is new" {
   set_time_limit(120s)
-  tab = open_still()
-  start_with(tab, trio)
+  tab = open_with(trio)
   tab.click("Add a member")
   fill_in(tab, "pat oʼneil", "2026-02-10", ["Ann"])
   tab.click("Save")
@@ -52,8 +49,7 @@ fn suggested_for(tab: BrowserTab, typed: Str) -> List<Text> {
 
 test "the form suggests an inviter by any apostrophe, and has them once" {
   set_time_limit(120s)
-  tab = open_still()
-  start_with(tab, trio)
+  tab = open_with(trio)
   tab.click("Edit Ann")
   expect suggested_for(tab, "o‘n") == ["Pat O'Neil"]
   tab.click("Cancel")

@@ -1,6 +1,8 @@
-import test_tabs { BrowserTab, css, open_blank_tab }
-import time { Date }
-import ./visits { let_it_draw, open_still, ranking, set_leaving_date, start_with, tally }
+import test_tabs { BrowserTab, css }
+import ./rules/choirs { chain_of }
+import ./visits {
+  let_it_draw, open_phone, open_still, open_with, ranking, set_leaving_date, start_with, tally,
+}
 
 with test_tabs
 
@@ -22,15 +24,6 @@ const two_founders = """
 const members: List<Text> = ["Ann", "Zed", "Bo", "Cy", "Di", "Ed", "Flo", "Gil", "Walt", "Una"]
 
 const no_line = "no line"
-
-fn open_with(list: Str) -> BrowserTab {
-  tab = open_still()
-  tab.click("Use your own choir")
-  tab.paste("Its members", list)
-  tab.click("Start")
-  let_it_draw()
-  tab
-}
 
 // What the open profile says under "Brought in", which has to come just after "Invited".
 fn figure(tab: BrowserTab) -> Text {
@@ -138,24 +131,12 @@ test "with no leaving dates the line is just the number" {
   expect figure(tab) == "4"
 }
 
-// Each member joined a day after the one before, who invited them.
-fn chain(size: Size) -> Text {
-  first_day = Date.of(2026, 1, 6) else panic("that's a date")
-  var rows = "M1,{first_day},,yes\n"
-  for before in 1..size {
-    day = first_day.plus_days(before) else panic("that's a date")
-    rows.add("M{before + 1},{day},M{before}\n")
-  }
-
-  rows
-}
-
 // The table shows a long record a page at a time.
 fn search(tab: BrowserTab, name: Str) { tab.type(css("input[type=search]"), name) }
 
 test "the figure goes all the way down a chain of 200, as far as anyone who's lifted" {
   set_time_limit(180s)
-  tab = open_with(chain(200))
+  tab = open_with(chain_of(List.filled_by(200, it => "M{it + 1}")))
   tab.set_frame_rate(1)
   founder = css(".ranking .name", text: "M1")
   tab.click(founder)
@@ -184,12 +165,7 @@ test "the sample's founder brought in each of the others in the ball once" {
 
 test "the figure fits on one line of a phone" {
   set_time_limit(120s)
-  tab = open_blank_tab()
-  tab.add_touch_screen()
-  tab.set_reduced_motion(true)
-  tab.resize(320, 600)
-  tab.set_frame_rate(4)
-  tab.visit("/")
+  tab = open_phone()
   start_with(tab, two_founders)
   tab.tap(css(".ranking .name", text: "Bo"))
   line = tab.bounding_box(css(".profile dd", text: "3 still singing"))

@@ -1,7 +1,8 @@
-import test_tabs { BrowserTab, css, open_blank_tab }
+import test_tabs { BrowserTab, css }
 import ./rules/choirs { with_leavers }
 import ./visits {
-  go_to, let_it_draw, open_still, open_with_leavers, ranking, set_leaving_date, start_with, tally,
+  go_to, let_it_draw, open_phone, open_still, open_with, ranking, set_leaving_date, start_with,
+  tally,
 }
 
 with test_tabs
@@ -29,7 +30,7 @@ fn expect_everyone(tab: BrowserTab) {
 
 test "the ranking, the most missed, the key and the suggested lift count what's chosen" {
   set_time_limit(120s)
-  tab = open_with_leavers()
+  tab = open_with(with_leavers)
   expect_those_still_singing(tab)
   tab.click("Everyone")
   expect_everyone(tab)
@@ -42,7 +43,7 @@ test "the ranking, the most missed, the key and the suggested lift count what's 
 
 test "a follower stops counting on the day that they leave" {
   set_time_limit(120s)
-  tab = open_with_leavers()
+  tab = open_with(with_leavers)
   go_to(tab, :feb_10)
   expect ranking(tab) == ["Bo 3", "Cy 1", "Di 1", "Ann 5"]
   go_to(tab, :mar_3)
@@ -51,7 +52,7 @@ test "a follower stops counting on the day that they leave" {
 
 test "the nesting holds everyone in the same places, and only its numbers change" {
   set_time_limit(120s)
-  tab = open_with_leavers()
+  tab = open_with(with_leavers)
   tab.click("Nesting")
   tab.click(css("[role=treeitem]", showing: "Bo"))
   rows = css("[role=treeitem]")
@@ -62,7 +63,7 @@ test "the nesting holds everyone in the same places, and only its numbers change
 
 test "a cost of 0 isn't ranked, and Undo brings it back" {
   set_time_limit(120s)
-  tab = open_with_leavers()
+  tab = open_with(with_leavers)
   set_leaving_date(tab, "Flo", "2026-01-27")
   expect ranking(tab) == ["Cy 2", "Ann 3"]
   tab.click("Undo")
@@ -71,7 +72,7 @@ test "a cost of 0 isn't ranked, and Undo brings it back" {
 
 test "a founder who leaves keeps the crown, and an empty ranking says why" {
   set_time_limit(120s)
-  tab = open_with_leavers()
+  tab = open_with(with_leavers)
   set_leaving_date(tab, "Ann", "2026-04-07")
   expect tab.attribute("Date", "max") == "8"
   expect tab.texts(css(".tally p")) == ["Apr 7, 2026", "8 in the ball", "4 still singing"]
@@ -91,7 +92,7 @@ test "a founder who leaves keeps the crown, and an empty ranking says why" {
 
 test "the choice keeps the date, the view, the lifts and the pick, and never changes the record" {
   set_time_limit(120s)
-  tab = open_with_leavers()
+  tab = open_with(with_leavers)
   saved = tab.stored(:local, "choir")
   tab.click("Lift Cy")
   tab.click("Lumps")
@@ -109,12 +110,7 @@ test "the choice keeps the date, the view, the lifts and the pick, and never cha
 
 test "a finger makes the choice on a phone, where it fits" {
   set_time_limit(120s)
-  tab = open_blank_tab()
-  tab.add_touch_screen()
-  tab.set_reduced_motion(true)
-  tab.resize(320, 600)
-  tab.set_frame_rate(4)
-  tab.visit("/")
+  tab = open_phone()
   start_with(tab, with_leavers)
   tab.tap("Everyone")
   expect_everyone(tab)
@@ -130,8 +126,7 @@ fn open_file(tab: BrowserTab, contents: [u8]) {
 
 test "the answers are the same with no headings, after a reload, and from a download" {
   set_time_limit(120s)
-  tab = open_still()
-  start_with(tab, with_leavers.lines()[1..].join("\n"))
+  tab = open_with(with_leavers.lines()[1..].join("\n"))
   expect_those_still_singing(tab)
   tab.click("Everyone")
   tab.reload()
@@ -188,7 +183,7 @@ test "with no leaving dates there's no choice, and everyone counts" {
 
 test "nothing that a visitor does at random breaks a page that has leavers" {
   set_time_limit(120s)
-  tab = open_with_leavers("Walt,2026-01-06,,,2026-01-06")
+  tab = open_with("{with_leavers}\nWalt,2026-01-06,,,2026-01-06")
   tab.click("Lift Bo")
   tab.run_random_steps(60)
 }

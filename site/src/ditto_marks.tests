@@ -1,6 +1,6 @@
 // Lists in which a quotation mark makes one cell of several lines.
 import test_tabs { css }
-import ./visits { open_still, ranking, start_with, tally }
+import ./visits { open_still, open_with, ranking, start_with, tally }
 
 with test_tabs
 
@@ -45,8 +45,7 @@ test "a list whose ditto marks would hide a member is refused, and stays in the 
 
 test "a note of several lines is only refused if it has a date" {
   set_time_limit(120s)
-  tab = open_still()
-  start_with(tab, with_long_note)
+  tab = open_with(with_long_note)
   expect tally(tab) == ["4 in the ball"] and ranking(tab) == ["Bo 1", "Ann 3"]
   start_with(tab, with_long_note.replace("in May", "on 2026-05-01"))
   expect tab.texts(css("dialog [role=alert]")) == [refused_at_line_3]

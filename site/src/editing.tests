@@ -1,4 +1,4 @@
-import test_tabs { BrowserTab, css, open_tab, role }
+import test_tabs { BrowserTab, css, role }
 import ./visits { fill_in, let_it_draw, open_still, ranking, start_with, tally }
 
 with test_tabs

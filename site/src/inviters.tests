@@ -4,7 +4,7 @@ import test_tabs { BrowserTab, css, role }
 import ./rules/choirs { march, roster_of }
 import ./rules/roster { Member, Name, Roster }
 import ./rules/sheet
-import ./visits { fill_in, let_it_draw, open_still, ranking, start_with, tally }
+import ./visits { fill_in, open_still, open_with, ranking, tally }
 
 with test_tabs
 
@@ -44,8 +44,7 @@ test "Ben and Enter credits Ben, and not Abena" {
 
 test "Enter takes a whole name once, part of one as a suggestion, and flags one's own" {
   set_time_limit(120s)
-  tab = open_still()
-  start_with(tab, jo_and_jones)
+  tab = open_with(jo_and_jones)
   expect enter_inviter(tab, "Cy", "jo") == ["Ann", "Jo"]
   expect enter_inviter(tab, "Cy", "Jo") == ["Ann", "Jo"]
   expect enter_inviter(tab, "Cy", "Jon") == ["Ann", "Jo", "Al Jones"]

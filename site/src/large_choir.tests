@@ -1,5 +1,5 @@
 import test_tabs { wait }
-import ./visits { open_still, ranking, tally }
+import ./visits { open_still, ranking, start_with, tally }
 
 with test_tabs
 
@@ -17,9 +17,7 @@ test "a choir of 511 can be sliced, melted and rearranged" {
   set_time_limit(180s)
   tab = open_still()
   tab.set_frame_rate(1)
-  tab.click("Use your own choir")
-  tab.paste("Its members", large_list(511))
-  tab.click("Start")
+  start_with(tab, large_list(511))
   tab.click("Lift Singer 2")
   wait(5s)
   expect tally(tab) == ["256 in the ball", "254 melted"]

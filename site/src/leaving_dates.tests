@@ -1,8 +1,6 @@
 import test_tabs { BrowserTab, css, role }
 import ./rules/choirs { with_leavers }
-import ./visits {
-  fill_in, let_it_draw, open_still, open_with_leavers, set_leaving_date, start_with,
-}
+import ./visits { fill_in, let_it_draw, open_still, open_with, set_leaving_date }
 
 with test_tabs
 
@@ -12,7 +10,7 @@ fn left_in_table(tab: BrowserTab, name: Str) -> Text {
 
 test "the form sets and clears a leaving date, which the table and the profile give" {
   set_time_limit(120s)
-  tab = open_with_leavers()
+  tab = open_with(with_leavers)
   set_leaving_date(tab, "Flo", "2026-01-27")
   tab.click("Find Flo")
   expect left_in_table(tab, "Flo") == "Jan 27, 2026"
@@ -30,7 +28,7 @@ test "the form sets and clears a leaving date, which the table and the profile g
 
 test "a new member may have left already, and a correction keeps the date" {
   set_time_limit(120s)
-  tab = open_with_leavers()
+  tab = open_with(with_leavers)
   tab.click("Add a member")
   fill_in(tab, "Ida", "2026-01-07", ["Ann"])
   tab.type("Left on", "2026-01-08")
@@ -44,7 +42,7 @@ test "a new member may have left already, and a correction keeps the date" {
 
 test "the table sorts by the leaving date" {
   set_time_limit(120s)
-  tab = open_with_leavers("Abe,2026-01-07,Ann,,2026-04-01")
+  tab = open_with("{with_leavers}\nAbe,2026-01-07,Ann,,2026-04-01")
   for order in ["Cy Di Ed Abe", "Abe Ed Di Cy"] {
     tab.click(role(:button, "Left"))
     let_it_draw()
@@ -54,7 +52,7 @@ test "the table sorts by the leaving date" {
 
 test "the form refuses a leaving date before the joining date, whichever was moved" {
   set_time_limit(120s)
-  tab = open_with_leavers()
+  tab = open_with(with_leavers)
   saved = tab.stored(:local, "choir")
   (name, field, date) = each(("Gil", "Left on", "2026-02-02"), ("Cy", "Joined on", "2026-02-11"))
   tab.click("Edit {name}")
@@ -67,7 +65,7 @@ test "the form refuses a leaving date before the joining date, whichever was mov
 
 test "a leaving date that's half typed isn't taken for a blank" {
   set_time_limit(120s)
-  tab = open_with_leavers()
+  tab = open_with(with_leavers)
   saved = tab.stored(:local, "choir")
   (name, key) = each(("Gil", "3"), ("Cy", "backspace"))
   tab.click("Edit {name}")
@@ -84,7 +82,7 @@ test "a leaving date that's half typed isn't taken for a blank" {
 
 test "a form that was left open doesn't erase a leaving date from another tab" {
   set_time_limit(120s)
-  (one, other) = (open_with_leavers(), open_still())
+  (one, other) = (open_with(with_leavers), open_still())
   one.click("Edit Gil")
   set_leaving_date(other, "Gil", "2026-02-17")
   one.click("Save")
@@ -96,8 +94,7 @@ test "a form that was left open doesn't erase a leaving date from another tab" {
 
 test "the dialog says where a leaving date goes, and names the line of one that it refuses" {
   set_time_limit(120s)
-  tab = open_still()
-  start_with(tab, "{with_leavers}\nJo,2026-03-10,Ann,,soon")
+  tab = open_with("{with_leavers}\nJo,2026-03-10,Ann,,soon")
   expect tab.texts(css("dialog [role=alert]"))
     == ["Line 10: Jo's leaving date has to be blank, or written like 2026-03-14."]
   expect tab.has_text(css("dialog"), "headed Left, or in the fifth if there are no headings")
@@ -109,7 +106,7 @@ test "the dialog says where a leaving date goes, and names the line of one that 
 
 test "each day of joining or leaving is a stop, where the roll says who leaves" {
   set_time_limit(120s)
-  tab = open_with_leavers()
+  tab = open_with(with_leavers)
   expect tab.attribute("Date", "max") == "7"
   for stop, (date, news) in [
     ("Jan 6", "Ann gets the ball rolling."),

@@ -1,28 +1,19 @@
-import test_tabs { BrowserTab, css, open_blank_tab, role }
-import ./visits { fill_in, go_to, let_it_draw, open_still, open_with_leavers }
+import test_tabs { BrowserTab, css, role }
+import ./rules/choirs { with_leavers }
+import ./visits { fill_in, go_to, let_it_draw, open_phone, open_with, start_with }
 
 with test_tabs
 
 fn guests(count: Size) -> List<Text> { List.filled_by(count, it => "Guest {(it + 1).zero_pad(2)}") }
 
-// These lists would take too long to type.
-fn paste_choir(tab: BrowserTab, list: Str) {
-  tab.click("Use your own choir")
-  tab.paste("Its members", list)
-  tab.click("Start")
-  let_it_draw()
-}
-
 // Ann invited Bo and Cy, and fifteen guests joined, one a day from the first of February.
-fn open_with_guests(invited_by: Str) -> BrowserTab {
+fn guests_invited_by(inviters: Str) -> Text {
   var rows = "Ann,2026-01-06,,yes\nBo,2026-01-13,Ann\nCy,2026-01-20,Ann\n"
   for before, guest in guests(15) {
-    rows.add("{guest},2026-02-{(before + 1).zero_pad(2)},{invited_by}\n")
+    rows.add("{guest},2026-02-{(before + 1).zero_pad(2)},{inviters}\n")
   }
 
-  tab = open_still()
-  paste_choir(tab, rows)
-  tab
+  rows
 }
 
 fn go_to_february(tab: BrowserTab, day: Int) {
@@ -40,7 +31,7 @@ fn press(tab: BrowserTab, target: Str) {
 
 test "everyone who melts can be read, and the list follows the date" {
   set_time_limit(120s)
-  tab = open_with_guests("Bo")
+  tab = open_with(guests_invited_by("Bo"))
   tab.click("Lift Bo")
   expect tab.texts(css(".aftermath p"))
     == ["15 members melt: {guests(11).join(", ")} and 4 others."]
@@ -56,7 +47,7 @@ test "everyone who melts can be read, and the list follows the date" {
 
 test "a profile can show all whom someone invited, and all who would melt" {
   set_time_limit(120s)
-  tab = open_with_guests("Bo")
+  tab = open_with(guests_invited_by("Bo"))
   tab.click(css(".ranking .name", text: "Bo"))
   for part in [".profile dl", ".profile > :not(dl, header)"] {
     press(tab, css("{part} [aria-expanded=false]"))
@@ -68,7 +59,7 @@ test "a profile can show all whom someone invited, and all who would melt" {
 
 test "everyone who's saved by another route can be read" {
   set_time_limit(120s)
-  tab = open_with_guests("Bo; Cy")
+  tab = open_with(guests_invited_by("Bo; Cy"))
   tab.click("Find Bo")
   tab.click("Lift Bo out")
   expect tab.texts(css(".aftermath p"))
@@ -79,7 +70,7 @@ test "everyone who's saved by another route can be read" {
 
 test "an open list follows the lifts and any edit, and the next lift's starts closed" {
   set_time_limit(180s)
-  tab = open_with_guests("Bo")
+  tab = open_with(guests_invited_by("Bo"))
   tab.click("Lift Bo")
   tab.click("4 others")
   tab.click("Edit Bo")
@@ -106,7 +97,7 @@ test "an open list follows the lifts and any edit, and the next lift's starts cl
 
 test "a profile's list stays open while its person is moved, and someone else's starts closed" {
   set_time_limit(120s)
-  tab = open_with_guests("Bo")
+  tab = open_with(guests_invited_by("Bo"))
   tab.click("Find Bo")
   press(tab, css(".profile dl button"))
   tab.click("Add a member")
@@ -121,7 +112,7 @@ test "a profile's list stays open while its person is moved, and someone else's 
 
 test "the keyboard opens a list, goes into it and closes it, and never loses its place" {
   set_time_limit(120s)
-  tab = open_with_guests("Bo")
+  tab = open_with(guests_invited_by("Bo"))
   tab.click("Lift Bo")
   tab.press_in("4 others", "enter")
   expect opened(tab) == guests(15) and tab.is_focused("Show fewer")
@@ -136,13 +127,9 @@ test "a finger opens a list of 200 on a phone, where it fits and scrolls to its 
   set_time_limit(300s)
   names = crowd("Guest Featherstonehaugh-Cholmondeley", 200)
   rows = List.filled_by(200, it => "{names[it]},{2100 + it}-01-01,Bo")
-  tab = open_blank_tab()
-  tab.add_touch_screen()
-  tab.set_reduced_motion(true)
-  tab.resize(320, 600)
+  tab = open_phone()
   tab.set_frame_rate(1)
-  tab.visit("/")
-  paste_choir(tab, "Ann,2026-01-06\nBo,2026-01-13,Ann\n{rows.join("\n")}")
+  start_with(tab, "Ann,2026-01-06\nBo,2026-01-13,Ann\n{rows.join("\n")}")
   tab.tap("Lift Bo")
   let_it_draw()
   tab.tap("189 others")
@@ -200,8 +187,7 @@ test "each list that's cut opens to just the people whom it counts, in order of 
   set_time_limit(180s)
   count = each(12, 13, 40)
   (hosts, invited, spares) = (crowd("Host", count), crowd("Guest", count), crowd("Spare", count))
-  tab = open_still()
-  paste_choir(tab, choir_round_bo(count))
+  tab = open_with(choir_round_bo(count))
   tab.click(css(".ranking .name", text: "Bo"))
   expect read_cut_lists(tab) == [hosts, invited + spares, invited].filter(it => it.size > 12)
   tab.click("Lift Bo out")
@@ -210,8 +196,7 @@ test "each list that's cut opens to just the people whom it counts, in order of 
 
 test "twelve inviters are still in the order in which they were written" {
   set_time_limit(120s)
-  tab = open_still()
-  paste_choir(tab, choir_round_bo(12))
+  tab = open_with(choir_round_bo(12))
   tab.click(css(".ranking .name", text: "Bo"))
   written = crowd("Host", 12).reversed()
   expect tab.texts(css(".profile dd"))[1] == "{written[..11].join(", ")} and Host 012"
@@ -224,7 +209,7 @@ test "a list of those still singing is cut and opened by their number, and count
     "{guests(20)[it]},2026-01-27,Bo,,{left}"
   })
 
-  tab = open_with_leavers(rows.join("\n"))
+  tab = open_with("{with_leavers}\n{rows.join("\n")}")
   is_lifted = each(true, false)
   part = if is_lifted { ".aftermath" } else { ".profile > :not(dl, header)" }
   tab.click(if is_lifted { "Lift Bo" } else { css(".ranking .name", text: "Bo") })

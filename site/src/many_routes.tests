@@ -2,11 +2,10 @@ import colors { Color }
 import test_tabs { BoundingBox, BrowserTab, css }
 import ./layout/geometry { Point }
 import ./paint/likeness { broad_gap, lookalikes, parsed, small_gap }
+import ./rules/choirs { friends, miriam_and }
 import ./rules/sheet
 import ./rules/snowball { everyone }
-import ./visits {
-  color_at, friends, let_it_draw, miriam_and, open_still, seat_of, start_with, tally,
-}
+import ./visits { color_at, let_it_draw, open_still, open_with, seat_of, start_with, tally }
 
 with test_tabs
 
@@ -22,8 +21,7 @@ fn tint_in(tab: BrowserTab, selector: Str) -> Color {
 
 test "twelve routes and their founder all differ on the layers and the hats" {
   set_time_limit(120s)
-  tab = open_still()
-  start_with(tab, miriam_and(friends))
+  tab = open_with(miriam_and(friends))
   tab.click("Slice")
   let_it_draw()
   expect tally(tab) == ["13 in the ball"]
@@ -44,8 +42,7 @@ test "twelve routes and their founder all differ on the layers and the hats" {
 
 test "twelve routes and their founder all differ in the lists" {
   set_time_limit(120s)
-  tab = open_still()
-  start_with(tab, miriam_and(friends))
+  tab = open_with(miriam_and(friends))
   dots = List.filled_by(12, it => tint_in(tab, ".branches li:nth-child({it + 1})"))
   expect lookalikes(dots + [tint_in(tab, "[aria-label=Founders] li")], small_gap) == []
 }
@@ -67,8 +64,7 @@ fn holds(outer: BoundingBox, inner: BoundingBox) -> Bool {
 
 test "the key shows all of twelve routes" {
   set_time_limit(120s)
-  tab = open_still()
-  start_with(tab, miriam_and(friends))
+  tab = open_with(miriam_and(friends))
   expect routes_on_show(tab) == friends.map(it => "via {it} 1")
 }
 

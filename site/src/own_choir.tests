@@ -1,7 +1,7 @@
 import json
 import test_tabs { BrowserTab, css }
 import ./rules/choirs { member, roster_of }
-import ./visits { fill_in, let_it_draw, open_still, ranking, start_with, tally }
+import ./visits { fill_in, let_it_draw, open_still, open_with, ranking, start_with, tally }
 
 with test_tabs
 
@@ -9,8 +9,7 @@ const trio = "Ann, 2026-01-06\nBo, 2026-01-20, Ann\nCy, 9999-12-31, Bo"
 
 test "a choir can be built from nothing, and every view works on the way" {
   set_time_limit(120s)
-  tab = open_still()
-  start_with(tab, "")
+  tab = open_with("")
   tab.click("Lumps")
   let_it_draw()
   tab.click("Add the founder")
@@ -50,8 +49,7 @@ test "a pasted list starts afresh, and downloads as it was given" {
 
 test "a list with a mistake replaces nothing, and a dropped file can take its place" {
   set_time_limit(120s)
-  tab = open_still()
-  start_with(tab, "Ann, last May")
+  tab = open_with("Ann, last May")
   expect tab.is_visible("Line 1: Ann needs a date that's written like 2026-03-14.")
   expect tab.stored(:local, "choir") is none
   tab.add_file("choir.csv", "text/csv", trio)
@@ -129,8 +127,7 @@ test "the dialog says so before it leaves out a second column of inviters" {
 
 test "a record of one's own is only replaced after a question, and Undo brings it back" {
   set_time_limit(120s)
-  tab = open_still()
-  start_with(tab, trio)
+  tab = open_with(trio)
   for (answer, count) in [("Cancel", 3), ("Replace", 54)] {
     tab.click("More")
     tab.click("Go back to the sample")
@@ -144,8 +141,7 @@ test "a record of one's own is only replaced after a question, and Undo brings i
 
 test "the question before replacing a record says all that would stop Undo from bringing it back" {
   set_time_limit(120s)
-  tab = open_still()
-  start_with(tab, trio)
+  tab = open_with(trio)
   start_with(tab, "")
   for limit in ["leave this page", "make 100 more changes", "change the record in another tab"] {
     expect tab.texts(css("dialog")).any(it => it.contains(limit))
@@ -161,24 +157,21 @@ const first_night = "Miriam,2026-01-06\nAlan,2026-01-06\nBo,2026-01-13,Miriam\nC
 
 test "someone who walked in on the first night isn't taken for the founder" {
   set_time_limit(120s)
-  tab = open_still()
-  start_with(tab, first_night)
+  tab = open_with(first_night)
   expect tally(tab) == ["3 in the ball"] and ranking(tab) == ["Bo 1", "Miriam 2"]
   expect without_route(tab) == ["No route in: Alan."]
 }
 
 test "a marked founder is the only one, wherever they're listed" {
   set_time_limit(120s)
-  tab = open_still()
-  start_with(tab, first_night.replace("Alan,2026-01-06", "Alan,2026-01-06,,yes"))
+  tab = open_with(first_night.replace("Alan,2026-01-06", "Alan,2026-01-06,,yes"))
   expect tally(tab) == ["1 in the ball"]
   expect without_route(tab) == ["No route in: Miriam, Bo and Cy."]
 }
 
 test "the founder is still the founder in a downloaded file" {
   set_time_limit(120s)
-  tab = open_still()
-  start_with(tab, "Walt,2026-02-03\nZoe,2026-01-06\nAbe,2026-01-06\nBo,2026-01-13,Zoe")
+  tab = open_with("Walt,2026-02-03\nZoe,2026-01-06\nAbe,2026-01-06\nBo,2026-01-13,Zoe")
   expect tally(tab) == ["2 in the ball"] and without_route(tab) == ["No route in: Abe and Walt."]
 
   tab.click("More")
@@ -193,16 +186,14 @@ test "the founder is still the founder in a downloaded file" {
 
 test "someone whose invitation is on a later row isn't taken for the founder" {
   set_time_limit(120s)
-  tab = open_still()
-  start_with(tab, "Tom,2026-01-06\nMiriam,2026-01-06\nAlan,2026-01-06\ntom,2026-01-06,Miriam")
+  tab = open_with("Tom,2026-01-06\nMiriam,2026-01-06\nAlan,2026-01-06\ntom,2026-01-06,Miriam")
   expect tally(tab) == ["2 in the ball"] and ranking(tab) == ["Miriam 1"]
   expect without_route(tab) == ["No route in: Alan."]
 }
 
 test "an invitation from a later joiner doesn't take the founder's crown away" {
   set_time_limit(120s)
-  tab = open_still()
-  start_with(tab, "Ann,2026-01-06,Bo\nBo,2026-01-20,Ann\nCy,2026-02-03,\nDi,2026-02-10,Bo")
+  tab = open_with("Ann,2026-01-06,Bo\nBo,2026-01-20,Ann\nCy,2026-02-03,\nDi,2026-02-10,Bo")
   expect tally(tab) == ["3 in the ball"] and ranking(tab) == ["Bo 1", "Ann 2"]
   expect tab.texts(css("tbody tr:has(.badge.warning) .link")) == ["Ann"]
   expect tab.texts(css(".verdict .who")) == ["Bo"]
@@ -214,8 +205,7 @@ test "an invitation from a later joiner doesn't take the founder's crown away" {
 
 test "nor does one from a stranger or from oneself, which is still flagged" {
   set_time_limit(120s)
-  tab = open_still()
-  start_with(tab, "Ann,2026-01-06,{each("The vicar", "Ann")}\nBo,2026-01-20,Ann")
+  tab = open_with("Ann,2026-01-06,{each("The vicar", "Ann")}\nBo,2026-01-20,Ann")
   expect tally(tab) == ["2 in the ball"] and ranking(tab) == ["Ann 1"]
   expect tab.is_visible("Flagged (1)")
 }
@@ -227,8 +217,7 @@ test "a flagged invitation doesn't lose anyone a tie on the first day" {
     ("{pair}\n{ann}\n{cy}", "Zed", 3, "Ann"),
     ("{ann}\n{pair}\n{cy}", "Ann", 1, "Bo, Zed and Cy"),
   )
-  tab = open_still()
-  start_with(tab, list)
+  tab = open_with(list)
   expect tab.texts(css("tbody tr:has(.badge.warning) .link")) == [founder]
   expect tally(tab) == ["{count} in the ball"]
   tab.click("Flagged (1)")
@@ -276,8 +265,7 @@ test "the dialog says who'll be the founder, and its example marks one" {
 
 test "each kind of faulty invitation is flagged in the list and the table, and lets nobody in" {
   set_time_limit(120s)
-  tab = open_still()
-  start_with(tab, "Cy,2026-01-20,ANN\nBo,2026-01-13,cy; Dee; bo\nAnn,2026-01-06")
+  tab = open_with("Cy,2026-01-20,ANN\nBo,2026-01-13,cy; Dee; bo\nAnn,2026-01-06")
   expect tally(tab) == ["2 in the ball"] and ranking(tab) == ["Ann 1"]
   tab.click("Flagged (3)")
   expect tab.texts(css(".flags li")) == [
@@ -291,10 +279,8 @@ test "each kind of faulty invitation is flagged in the list and the table, and l
 
 test "two founders are ranked apart, and neither melts without the other" {
   set_time_limit(120s)
-  tab = open_still()
-  start_with(
-    tab,
-    "Ann,2026-01-06,,yes\nBo,2026-01-07,Ann,yes\nCy,2026-01-08,Bo\nDi,2026-01-09,Cy\nEd,2026-01-09,Ann",
+  tab = open_with(
+    "Ann,2026-01-06,,yes\nBo,2026-01-07,Ann,yes\nCy,2026-01-08,Bo\nDi,2026-01-09,Cy\nEd,2026-01-09,Ann"
   )
   expect ranking(tab) == ["Cy 1", "Bo 2", "Ann 1"] and tab.texts(css(".verdict .who")) == ["Cy"]
   tab.click("Lift Ann")

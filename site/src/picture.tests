@@ -12,8 +12,7 @@ import ./rules/sample
 import ./rules/sheet
 import ./rules/snowball { Snowball, everyone }
 import ./visits {
-  Day, color_at, go_to, let_it_draw, open_stage, open_still, open_with_leavers, seat_of,
-  set_leaving_date,
+  Day, color_at, go_to, let_it_draw, open_stage, open_still, open_with, seat_of, set_leaving_date,
 }
 
 with test_tabs
@@ -125,7 +124,7 @@ fn is_dark(tab: BrowserTab, head: Point, radius: F64) -> Bool {
 
 test "leavers have a dark square for a face in each view, from their leaving date on" {
   set_time_limit(120s)
-  tab = open_with_leavers()
+  tab = open_with(with_leavers)
   ball = Snowball(Network(sheet.read(with_leavers, "")).people, [])
   layers = layers_of(ball)
   for (day, joined, leavers) in [
@@ -162,7 +161,7 @@ test "leavers have a dark square for a face in each view, from their leaving dat
 
 test "a leaver keeps their color and their crown, and melts into a dark drop" {
   set_time_limit(120s)
-  tab = open_with_leavers()
+  tab = open_with(with_leavers)
   set_leaving_date(tab, "Ann", "2026-03-10")
   tab.click("Slice")
   let_it_draw()

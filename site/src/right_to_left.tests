@@ -1,20 +1,9 @@
 // Names in scripts that run from right to left.
 import test_tabs { BrowserTab, css }
-import time { Date }
-import ./visits { open_still, start_with }
+import ./rules/choirs { chain_of }
+import ./visits { open_with }
 
 with test_tabs
-
-// A list in which each member invited the next.
-fn chain_of(names: [Text]) -> Text {
-  first = Date.of(2026, 1, 6) else panic("that's a date")
-  List
-    .filled_by(names.size, it => {
-      joined = first.plus_days(7 * it) else panic("that's a date")
-      "{names[it]},{joined},{if it == 0 { "" } else { names[it - 1] }}"
-    })
-    .join("\n")
-}
 
 // The page's text is in the right order either way, so this goes by where each piece is. It has to
 // be to the right of the one before, or below it.
@@ -36,8 +25,7 @@ fn expect_route(tab: BrowserTab, names: [Text]) {
 test "a route runs from left to right in Arabic or Hebrew, and the download has no mark added" {
   set_time_limit(120s)
   names: List<Text> = each(["Ann", "ليلى", "عمر", "Di"], ["שרה", "דוד", "רות"])
-  tab = open_still()
-  start_with(tab, chain_of(names))
+  tab = open_with(chain_of(names))
   expect_route(tab, names)
 
   tab.click("More")
@@ -64,10 +52,7 @@ test "a route runs from left to right, and each name its own way, whatever is ne
   kinds = right_to_left + left_to_right
   pairs = kinds.flat_map(one => kinds.flat_map(other => [one, other]))
   names = List.filled_by(pairs.size, it => pairs[it].replace("#", "{it}"))
-  tab = open_still()
-  tab.click("Use your own choir")
-  tab.paste("Its members", chain_of(names))
-  tab.click("Start")
+  tab = open_with(chain_of(names))
   expect_route(tab, names)
   expect tab.count(css(".profile dd:last-child > :dir(rtl)"))
     == pairs.count(it => right_to_left.has(it))
@@ -85,8 +70,7 @@ const with_neighbors = """
 
 test "two names don't change places where one ends a sentence or is next in a list" {
   set_time_limit(120s)
-  tab = open_still()
-  start_with(tab, with_neighbors)
+  tab = open_with(with_neighbors)
   expect tab.texts(css(".news")) == ["عمر joins, invited by דוד. שרה leaves."]
   expect_in_order(tab, ".news > *", 2)
 

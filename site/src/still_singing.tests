@@ -1,5 +1,6 @@
 import test_tabs { BrowserTab, css }
-import ./visits { go_to, let_it_draw, open_with_leavers, ranking, set_leaving_date, tally }
+import ./rules/choirs { with_leavers }
+import ./visits { go_to, let_it_draw, open_with, ranking, set_leaving_date, tally }
 
 with test_tabs
 
@@ -9,7 +10,7 @@ fn marked_in_ranking(tab: BrowserTab) -> List<Text> {
 
 test "the tally and the marks go by the date shown, and never by today's" {
   set_time_limit(120s)
-  tab = open_with_leavers()
+  tab = open_with(with_leavers)
   expect tally(tab) == ["8 in the ball", "5 still singing"] and tab.is_visible("Flagged (0)")
   go_to(tab, :feb_3)
   expect tally(tab) == ["7 in the ball", "7 still singing"] and marked_in_ranking(tab) == []
@@ -28,7 +29,7 @@ test "the tally and the marks go by the date shown, and never by today's" {
 
 test "inviters, the invited and those with no route are all listed, with leavers marked" {
   set_time_limit(120s)
-  tab = open_with_leavers("Walt,2026-01-13,,,2026-03-03\nGus,2026-01-20,Walt")
+  tab = open_with("{with_leavers}\nWalt,2026-01-13,,,2026-03-03\nGus,2026-01-20,Walt")
   tab.click("Find Di")
   expect tab.texts(css(".profile dd"))[..4] == ["Jan 20, 2026", "Mar 3, 2026", "Bo", "Flo"]
   tab.click("Find Hal")
@@ -47,7 +48,7 @@ test "inviters, the invited and those with no route are all listed, with leavers
 
 test "on a phone, the taller tally keeps clear of the zoom buttons and the most missed" {
   set_time_limit(120s)
-  tab = open_with_leavers()
+  tab = open_with(with_leavers)
   tab.click("Lift Cy")
   tab.click("Roll")
   for width in [320, 390, 599, 600] {
@@ -65,7 +66,7 @@ fn stakes(tab: BrowserTab) -> List<Text> { tab.texts(css(".profile > p")) }
 
 test "the list of who melts names those still singing, and counts the rest" {
   set_time_limit(120s)
-  tab = open_with_leavers("Ida,2026-03-10,Ed; Gil,,")
+  tab = open_with("{with_leavers}\nIda,2026-03-10,Ed; Gil,,")
   tab.click("Find Bo")
   expect stakes(tab) == ["Flo would melt without Bo.", "2 more have left."]
   tab.click("Lift Bo out")
@@ -82,7 +83,9 @@ test "the list of who melts names those still singing, and counts the rest" {
 
 test "so does the list of who's saved, even if they've all left" {
   set_time_limit(120s)
-  tab = open_with_leavers("Ida,2026-02-03,Ed; Gil,,2026-03-10\nJo,2026-02-03,Ida,,2026-03-03")
+  tab = open_with(
+    "{with_leavers}\nIda,2026-02-03,Ed; Gil,,2026-03-10\nJo,2026-02-03,Ida,,2026-03-03"
+  )
   tab.click("Lift Bo")
   expect aftermath(tab)[2..]
     == ["Saved by another route: nobody who's still singing, but 2 who have left."]
@@ -94,7 +97,7 @@ test "so does the list of who's saved, even if they've all left" {
 
 test "the page never says that nobody melts when a leaver does" {
   set_time_limit(120s)
-  tab = open_with_leavers()
+  tab = open_with(with_leavers)
   set_leaving_date(tab, "Flo", "2026-01-27")
   tab.click("Find Hal")
   expect stakes(tab) == ["Nobody would melt without Hal."]
@@ -115,7 +118,7 @@ test "the page never says that nobody melts when a leaver does" {
 test "a leaver's mark takes no room from a long name in the ranking" {
   set_time_limit(120s)
   name = "Alexandra Featherstonehaugh"
-  tab = open_with_leavers("{name},2026-01-13,Ann,,2026-03-10\nIda,2026-01-20,{name}")
+  tab = open_with("{with_leavers}\n{name},2026-01-13,Ann,,2026-03-10\nIda,2026-01-20,{name}")
   tab.resize(320, 740)
   let_it_draw()
   button = css(".ranking .name", text: name)

@@ -3,19 +3,34 @@ import test_tabs { BrowserTab, TestColor, css, open_blank_tab, role, wait }
 import ./layout/geometry { Point }
 import ./layout/layers { layers_of }
 import ./layout/stage { Stage }
-import ./rules/choirs { with_leavers }
 import ./rules/network { Network }
 import ./rules/roster { Roster }
 import ./rules/sample
 import ./rules/snowball { Snowball }
 
-// With reduced motion the ball starts at the last date, and each change shows in the next frame.
-pub fn open_still() -> BrowserTab {
+// The sample, on a desktop.
+pub fn open_still() -> BrowserTab { visit_still(open_blank_tab(), 1400, 900) }
+
+// The sample, on a small touch screen.
+pub fn open_phone() -> BrowserTab {
   tab = open_blank_tab()
+  tab.add_touch_screen()
+  visit_still(tab, 320, 600)
+}
+
+// With reduced motion the ball starts at the last date, and each change shows in the next frame.
+fn visit_still(tab: BrowserTab, width: Int, height: Int) -> BrowserTab {
   tab.set_reduced_motion(true)
-  tab.resize(1400, 900)
+  tab.resize(width, height)
   tab.set_frame_rate(4)
   tab.visit("/")
+  tab
+}
+
+// The choir in this list, on a desktop.
+pub fn open_with(list: Str) -> BrowserTab {
+  tab = open_still()
+  start_with(tab, list)
   tab
 }
 
@@ -28,20 +43,12 @@ pub fn open_sliced() -> BrowserTab {
 
 pub fn let_it_draw() { wait(600ms) }
 
+// Pastes a list into the dialog of a page that's open already, and presses Start.
 pub fn start_with(tab: BrowserTab, list: Str) {
   tab.click("Use your own choir")
-  tab.type("Its members", list)
+  tab.paste("Its members", list)
   tab.click("Start")
   let_it_draw()
-}
-
-pub fn open_with_leavers(more_rows: Str = "") -> BrowserTab {
-  tab = open_still()
-  tab.click("Use your own choir")
-  tab.paste("Its members", "{with_leavers}\n{more_rows}")
-  tab.click("Start")
-  let_it_draw()
-  tab
 }
 
 // The stops of `with_leavers`.
@@ -63,15 +70,6 @@ pub fn set_leaving_date(tab: BrowserTab, name: Str, date: Str) {
   tab.type("Left on", date)
   tab.click("Save")
   let_it_draw()
-}
-
-pub const friends: List<Text> = [
-  "Ann", "Bo", "Cy", "Di", "Ed", "Flo", "Gil", "Hal", "Ida", "Jo", "Kit", "Lou",
-]
-
-// A list in which the founder invited everyone, so that each of them is a route.
-pub fn miriam_and(invited: [Text]) -> Text {
-  "Miriam,2026-01-06,,yes\n" + invited.map(it => "{it},2026-01-13,Miriam\n").join("")
 }
 
 pub fn color_at(tab: BrowserTab, at: Point) -> TestColor { tab.color_at(css("canvas"), at.x, at.y) }

@@ -1,8 +1,9 @@
 import test_tabs { BrowserTab, TestColor, css, wait }
 import ./layout/geometry { Point, polar }
 import ./layout/stage { Stage }
+import ./rules/choirs { friends, miriam_and }
 import ./visits {
-  color_at, friends, let_it_draw, miriam_and, open_stage, open_still, pick, start_with, tally,
+  color_at, let_it_draw, open_stage, open_still, open_with, pick, start_with, tally,
 }
 
 with test_tabs
@@ -10,12 +11,9 @@ with test_tabs
 const white = TestColor { r: 255, g: 255, b: 255, a: 255 }
 const water = TestColor { r: 159, g: 208, b: 245, a: 255 }
 
-fn open_with_guests(more_rows: Str = "") -> BrowserTab {
-  tab = open_still()
-  guests = List.filled_by(25, it => "Guest {it + 1},2026-01-20\n")
-  start_with(tab, miriam_and(friends) + guests.join("") + more_rows)
-  tab
-}
+// Miriam invited twelve friends, and then 25 guests walked in on one day.
+const with_walk_ins: Text =
+  miriam_and(friends) + List.filled_by(25, it => "Guest {it + 1},2026-01-20\n").join("")
 
 // Where the heads are, from left to right, when this many fill the room beside the ball.
 fn row_of(tab: BrowserTab, count: Size) -> List<Point> {
@@ -33,7 +31,7 @@ fn has_whole_face(tab: BrowserTab, head: Point) -> Bool {
 test "each walk-in who's drawn beside the ball has a whole face, and can be picked" {
   set_time_limit(120s)
   (width, height, drawn) = each((1400, 900, 8), (390, 800, 3))
-  tab = open_with_guests()
+  tab = open_with(with_walk_ins)
   tab.resize(width, height)
   tab.click(each("Slice", "Lumps"))
   let_it_draw()
@@ -57,7 +55,7 @@ fn caption(tab: BrowserTab) -> Text? {
 test "the caption counts all who have no route by the date shown, and the list names them" {
   set_time_limit(120s)
   (width, height) = each((1400, 900), (390, 800))
-  tab = open_with_guests()
+  tab = open_with(with_walk_ins)
   tab.resize(width, height)
   for mode in ["Slice", "Lumps"] {
     tab.click(mode)
@@ -94,9 +92,7 @@ test "a puddle that reaches the caption neither hides its lettering nor shows th
   tab.resize(width, height)
   rows = List.filled_by(25, it => "Guest {it},2026-01-20\n")
     + List.filled_by(drops, it => "Follower {it},2026-01-20,Ann\n")
-  tab.click("Use your own choir")
-  tab.paste("Its members", miriam_and(["Ann"]) + rows.join(""))
-  tab.click("Start")
+  start_with(tab, miriam_and(["Ann"]) + rows.join(""))
   tab.click("Lumps")
   wait(2s)
   dry = caption_ink(tab)
@@ -111,8 +107,7 @@ test "a puddle that reaches the caption neither hides its lettering nor shows th
 
 test "someone who's left out has no thread until they're found, and is then drawn" {
   set_time_limit(120s)
-  late_rows = "Walt,2026-01-21,Zed\nZed,2026-01-27,Miriam"
-  tab = open_with_guests(more_rows: late_rows)
+  tab = open_with(with_walk_ins + "Walt,2026-01-21,Zed\nZed,2026-01-27,Miriam")
   tab.click("Slice")
   let_it_draw()
   last = row_of(tab, 1)[0]
@@ -136,7 +131,7 @@ fn has_red_arrow(tab: BrowserTab, head: Point) -> Bool {
 
 test "walk-ins who share a date have whole faces on the hill too" {
   set_time_limit(120s)
-  tab = open_with_guests()
+  tab = open_with(with_walk_ins)
   hill = Stage { ..open_stage(tab), opening: 0.0, travel: 2.0 }
   for aside in [-20.67, 0.0, 20.67] {
     expect has_whole_face(tab, hill.ground_at(hill.stop_at(2).x + aside).moved(0.0, -30.0))

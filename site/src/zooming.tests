@@ -1,9 +1,7 @@
 // Panning, pinching and the wheel.
 import test_tabs { BrowserTab, TestColor, css }
 import ./layout/geometry { Point }
-import ./visits {
-  carry, color_at, let_it_draw, open_sliced, open_stage, pick, point, seat_of, tally,
-}
+import ./visits { carry, color_at, let_it_draw, open_sliced, open_stage, pick, seat_of, tally }
 
 with test_tabs
 

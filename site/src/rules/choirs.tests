@@ -1,4 +1,4 @@
-// Small choirs for the other tests to use.
+// Choirs for the other tests to use: as people, as records, as lists to paste, and generated.
 import time { Date }
 import ./census { Census }
 import ./roster { Member, Roster, read_name, read_names }
@@ -76,6 +76,25 @@ pub const with_leavers = """
   Gil,2026-02-03,Cy,,
   Hal,2026-03-10,Cy,,
   """
+
+pub const friends: List<Text> = [
+  "Ann", "Bo", "Cy", "Di", "Ed", "Flo", "Gil", "Hal", "Ida", "Jo", "Kit", "Lou",
+]
+
+// A list in which the founder invited everyone, so that each of them is a route.
+pub fn miriam_and(invited: [Text]) -> Text {
+  "Miriam,2026-01-06,,yes\n" + invited.map(it => "{it},2026-01-13,Miriam\n").join("")
+}
+
+// A list in which each member invited the next, who joined a week later.
+pub fn chain_of(names: [Text]) -> Text {
+  List
+    .filled_by(names.size, it => {
+      joined = march(1).plus_days(7 * it) else panic("that's a date")
+      "{names[it]},{joined},{if it == 0 { "" } else { names[it - 1] }}"
+    })
+    .join("\n")
+}
 
 // Each person's own name, and other ways to type it.
 const spellings: List<List<Text>> = [
