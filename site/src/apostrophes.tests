@@ -1,5 +1,8 @@
 import test_tabs { BrowserTab, css }
-import ./visits { fill_in, let_it_draw, open_still, open_with, tally }
+import ./visits {
+  aftermath, fill_in, inviters_of, let_it_draw, lift, open_saved, open_still, open_with, refusals,
+  start_with_file, tally,
+}
 
 with test_tabs
 
@@ -11,9 +14,9 @@ test "a phone's apostrophe doesn't make a second person" {
   set_time_limit(120s)
   tab = open_with(trio)
   expect tally(tab) == ["3 in the ball"] and tab.is_visible("Flagged (0)")
-  expect tab.texts(css("tbody tr:has([aria-label='Find Cy']) .badge")) == ["Pat O'Neil"]
+  expect inviters_of(tab, "Cy") == ["Pat O'Neil"]
   tab.click("Lift Pat O'Neil")
-  expect tab.texts(css(".aftermath p")) == ["1 member melts: Cy."]
+  expect aftermath(tab) == ["1 member melts: Cy."]
 }
 
 test "the table finds a member by any apostrophe" {
@@ -35,7 +38,7 @@ test "a member can't be added again with another apostrophe, but a name with non
   tab.click("Add a member")
   fill_in(tab, "pat oʼneil", "2026-02-10", ["Ann"])
   tab.click("Save")
-  expect tab.texts(css("dialog [role=alert]"))
+  expect refusals(tab)
     == ["Pat O'Neil is already in the record. If this is someone else, add an initial."]
   fill_in(tab, "Pat ONeil", "2026-02-10", [])
   tab.click("Save")
@@ -60,7 +63,7 @@ test "the form suggests an inviter by any apostrophe, and has them once" {
   tab.type("Everyone who invited them", "Pat OʼNeil,")
   expect tab.count(css("dialog [aria-label^=Remove]")) == 1
   tab.click("Save")
-  expect tab.texts(css("tbody tr:has([aria-label='Find Cy']) .badge")) == ["Pat O'Neil"]
+  expect inviters_of(tab, "Cy") == ["Pat O'Neil"]
 }
 
 // This is just as the page saved it while it took the two spellings for two people.
@@ -73,13 +76,6 @@ const two_pats = """
   "cy":\{"name":"Cy","joined":"2026-02-03","invited_by":["Pat O’Neil"],"is_founder":false}}}
   """
 
-fn open_saved(text: Str) -> BrowserTab {
-  tab = open_still()
-  tab.store(:local, "choir", text)
-  tab.reload()
-  tab
-}
-
 test "a record that was saved with both spellings opens with one member for them" {
   set_time_limit(120s)
   tab = open_saved(two_pats)
@@ -88,11 +84,10 @@ test "a record that was saved with both spellings opens with one member for them
   tab.click("Find Pat O'Neil")
   expect tab.texts(css(".profile dd"))[..3] == ["Jan 20, 2026", "Ann and Bo", "Cy"]
   tab.click("Lift Pat O'Neil out")
-  expect tab.texts(css(".aftermath p")) == ["1 member melts: Cy."]
+  expect aftermath(tab) == ["1 member melts: Cy."]
   tab.click("Put Pat O'Neil back")
-  tab.click("Find Bo")
-  tab.click("Lift Bo out")
-  expect tab.texts(css(".aftermath p")) == ["Nobody melts."]
+  lift(tab, "Bo")
+  expect aftermath(tab) == ["Nobody melts."]
 }
 
 test "a record that was saved with just a phone's apostrophe opens as it was, and can be edited" {
@@ -118,10 +113,7 @@ test "a file that was downloaded with both spellings opens with one member for t
     "Cy,2026-02-03,Pat O’Neil,",
   ]
   tab = open_still()
-  tab.add_file("choir.csv", "text/csv", rows.join("\r\n") + "\r\n")
-  tab.click("Use your own choir")
-  tab.drop_files(css(".drop-zone"), ["choir.csv"])
-  tab.click("Start")
+  start_with_file(tab, rows.join("\r\n") + "\r\n")
   expect tally(tab) == ["4 in the ball"]
   tab.click("Find Pat O'Neil")
   expect tab.texts(css(".profile dd"))[..3] == ["Jan 20, 2026", "Ann and Bo", "Cy"]

@@ -1,5 +1,5 @@
 import test_tabs { css, open_tab, wait }
-import ./visits { open_still }
+import ./visits { key_of, open_still }
 
 with test_tabs
 
@@ -43,8 +43,7 @@ test "someone with two inviters is counted under one route" {
   set_time_limit(120s)
   tab = open_tab("/")
   tab.type("Date", "5")
-  expect tab.texts(css(".branches li"))
-    == ["via Priya 2", "via Theo 2", "via Marcus 1", "via Dot 1"]
+  expect key_of(tab) == ["via Priya 2", "via Theo 2", "via Marcus 1", "via Dot 1"]
 }
 
 test "late invitations are flagged, and those with no route are named" {

@@ -1,7 +1,7 @@
 import test_tabs { BrowserTab, css }
 import ./rules/choirs { chain_of }
 import ./visits {
-  let_it_draw, open_phone, open_still, open_with, ranking, set_leaving_date, start_with, tally,
+  lift, open_phone, open_still, open_with, ranking, set_leaving_date, start_with, tally,
 }
 
 with test_tabs
@@ -77,12 +77,6 @@ test "an open profile's figure follows the date and the choice" {
 
   tab.click("Everyone")
   expect figure(tab) == "4"
-}
-
-fn lift(tab: BrowserTab, name: Str) {
-  tab.click("Find {name}")
-  tab.click("Lift {name} out")
-  let_it_draw()
 }
 
 test "those who are lifted or have melted add nothing, and have no figure" {

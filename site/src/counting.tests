@@ -1,13 +1,11 @@
 import test_tabs { BrowserTab, css }
 import ./rules/choirs { with_leavers }
 import ./visits {
-  go_to, let_it_draw, open_phone, open_still, open_with, ranking, set_leaving_date, start_with,
-  tally,
+  download, go_to, key_of, let_it_draw, open_phone, open_saved, open_still, open_with, ranking,
+  set_leaving_date, start_with, start_with_file, tally,
 }
 
 with test_tabs
-
-fn key_of(tab: BrowserTab) -> List<Text> { tab.texts(css(".branches li")) }
 
 fn choice(tab: BrowserTab) -> List<Text> { tab.texts(css(".counting [aria-pressed=true]")) }
 
@@ -117,13 +115,6 @@ test "a finger makes the choice on a phone, where it fits" {
   for part in ["html", ".counting"] { expect not tab.overflows_horizontally(css(part)) }
 }
 
-fn open_file(tab: BrowserTab, contents: [u8]) {
-  tab.add_file("choir.csv", "text/csv", contents)
-  tab.click("Use your own choir")
-  tab.drop_files(css(".drop-zone"), ["choir.csv"])
-  tab.click("Start")
-}
-
 test "the answers are the same with no headings, after a reload, and from a download" {
   set_time_limit(120s)
   tab = open_with(with_leavers.lines()[1..].join("\n"))
@@ -133,10 +124,9 @@ test "the answers are the same with no headings, after a reload, and from a down
   expect_those_still_singing(tab)
 
   tab.click("Everyone")
-  tab.click("More")
-  tab.click("Download as CSV")
-  expect tab.downloads()[0].text().ends_with("{with_leavers.lines().join("\r\n")}\r\n")
-  open_file(tab, tab.downloads()[0].body)
+  file = download(tab)
+  expect file.text().ends_with("{with_leavers.lines().join("\r\n")}\r\n")
+  start_with_file(tab, file.body)
   tab.click("Replace")
   expect_those_still_singing(tab)
 }
@@ -162,17 +152,12 @@ type Source = cleared | saved | downloaded
 
 test "with no leaving dates there's no choice, and everyone counts" {
   set_time_limit(120s)
-  tab = open_still()
-  match each(Source.cleared, Source.saved, Source.downloaded) {
-    :cleared => {
-      start_with(tab, with_leavers)
-      for name in ["Cy", "Di", "Ed"] { set_leaving_date(tab, name, "") }
-    }
-    :saved => {
-      tab.store(:local, "choir", old_record)
-      tab.reload()
-    }
-    :downloaded => open_file(tab, old_download)
+  source = each(Source.all)
+  tab = if source == :saved { open_saved(old_record) } else { open_still() }
+  if source == :downloaded { start_with_file(tab, old_download) }
+  if source == :cleared {
+    start_with(tab, with_leavers)
+    for name in ["Cy", "Di", "Ed"] { set_leaving_date(tab, name, "") }
   }
 
   expect_everyone(tab)

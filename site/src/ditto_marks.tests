@@ -1,6 +1,6 @@
 // Lists in which a quotation mark makes one cell of several lines.
-import test_tabs { css }
-import ./visits { open_still, open_with, ranking, start_with, tally }
+import test_tabs
+import ./visits { open_still, open_with, ranking, refusals, start_with, start_with_file, tally }
 
 with test_tabs
 
@@ -29,17 +29,9 @@ test "a list whose ditto marks would hide a member is refused, and stays in the 
   (separator, is_file) = each((",", false), ("\t", false), (",", true))
   list = with_dittos.replace(",", separator)
   tab = open_still()
-  tab.click("Use your own choir")
-  if is_file {
-    tab.add_file("choir.csv", "text/csv", list)
-    tab.drop_files(css(".drop-zone"), ["choir.csv"])
-  } else {
-    tab.paste("Its members", list)
-  }
-
-  tab.click("Start")
+  if is_file { start_with_file(tab, list) } else { start_with(tab, list) }
   expect tally(tab) == ["54 in the ball"] and tab.stored(:local, "choir") is none
-  expect tab.texts(css("dialog [role=alert]")) == [refused_at_line_3]
+  expect refusals(tab) == [refused_at_line_3]
   expect tab.value("Its members") == list
 }
 
@@ -48,5 +40,5 @@ test "a note of several lines is only refused if it has a date" {
   tab = open_with(with_long_note)
   expect tally(tab) == ["4 in the ball"] and ranking(tab) == ["Bo 1", "Ann 3"]
   start_with(tab, with_long_note.replace("in May", "on 2026-05-01"))
-  expect tab.texts(css("dialog [role=alert]")) == [refused_at_line_3]
+  expect refusals(tab) == [refused_at_line_3]
 }

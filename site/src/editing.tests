@@ -1,5 +1,7 @@
 import test_tabs { BrowserTab, css, role }
-import ./visits { fill_in, let_it_draw, open_still, ranking, start_with, tally }
+import ./visits {
+  fill_in, inviters_of, let_it_draw, open_saved, open_still, ranking, refusals, start_with, tally,
+}
 
 with test_tabs
 
@@ -11,7 +13,7 @@ test "a new member counts once, and is still there after a reload" {
   tab.click("Save")
   tab.reload()
   expect tally(tab) == ["55 in the ball"] and ranking(tab)[..2] == ["Dot 13", "Ines 12"]
-  expect tab.texts(css("tbody tr:has([aria-label='Find Uma']) .badge")) == ["Alba", "Joel"]
+  expect inviters_of(tab, "Uma") == ["Alba", "Joel"]
 }
 
 test "the form warns of a late invitation, which then carries no credit" {
@@ -164,8 +166,8 @@ test "a form that was left open doesn't erase an invitation from another tab" {
   one.type("Joined on", "2026-11-11")
   one.click("Save")
   let_it_draw()
-  expect other.texts(css("tbody tr:has([aria-label='Find Sol']) .badge")) == ["Tess", "Dot"]
-  expect one.texts(css("dialog [role=alert]"))
+  expect inviters_of(other, "Sol") == ["Tess", "Dot"]
+  expect refusals(one)
     == ["Sol's entry has changed in another tab, so this wasn't saved. Cancel, and edit it afresh."]
 }
 
@@ -198,8 +200,6 @@ test "a form that was left open doesn't take back a title from another tab" {
 
 test "a damaged record is reported" {
   set_time_limit(120s)
-  tab = open_still()
-  tab.store(:local, "choir", "nonsense")
-  tab.reload()
+  tab = open_saved("nonsense")
   expect tab.is_visible("The saved record couldn't be read, so this is the sample.")
 }

@@ -4,7 +4,7 @@ import test_tabs { BrowserTab, css, role }
 import ./rules/choirs { march, roster_of }
 import ./rules/roster { Member, Name, Roster }
 import ./rules/sheet
-import ./visits { fill_in, open_still, open_with, ranking, tally }
+import ./visits { fill_in, inviters_of, open_still, open_with, ranking, tally }
 
 with test_tabs
 
@@ -16,10 +16,6 @@ const jo_and_jones = """
   Al Jones,2026-01-13,Ann
   Cy,2026-01-20,Ann
   """
-
-fn inviters_of(tab: BrowserTab, name: Str) -> List<Text> {
-  tab.texts(css("tbody tr:has([aria-label='Find {name}']) .badge"))
-}
 
 fn enter_inviter(tab: BrowserTab, name: Str, typed: Str) -> List<Text> {
   tab.click("Edit {name}")

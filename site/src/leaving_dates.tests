@@ -1,6 +1,6 @@
 import test_tabs { BrowserTab, css, role }
 import ./rules/choirs { with_leavers }
-import ./visits { fill_in, let_it_draw, open_still, open_with, set_leaving_date }
+import ./visits { fill_in, let_it_draw, open_still, open_with, refusals, set_leaving_date }
 
 with test_tabs
 
@@ -58,8 +58,7 @@ test "the form refuses a leaving date before the joining date, whichever was mov
   tab.click("Edit {name}")
   tab.type(field, date)
   tab.click("Save")
-  expect tab.texts(css("dialog [role=alert]"))
-    == ["The leaving date can't be before the joining date."]
+  expect refusals(tab) == ["The leaving date can't be before the joining date."]
   expect tab.stored(:local, "choir") == saved
 }
 
@@ -71,8 +70,7 @@ test "a leaving date that's half typed isn't taken for a blank" {
   tab.click("Edit {name}")
   tab.press_in("Left on", key)
   tab.click("Save")
-  expect tab.texts(css("dialog [role=alert]"))
-    == ["That leaving date can't be read. Correct it, or clear it."]
+  expect refusals(tab) == ["That leaving date can't be read. Correct it, or clear it."]
   expect tab.stored(:local, "choir") == saved
 
   tab.click("Clear the leaving date")
@@ -86,7 +84,7 @@ test "a form that was left open doesn't erase a leaving date from another tab" {
   one.click("Edit Gil")
   set_leaving_date(other, "Gil", "2026-02-17")
   one.click("Save")
-  expect one.texts(css("dialog [role=alert]"))
+  expect refusals(one)
     == ["Gil's entry has changed in another tab, so this wasn't saved. Cancel, and edit it afresh."]
   one.click("Cancel")
   expect left_in_table(one, "Gil") == "Feb 17, 2026" and one.is_disabled("Undo")
@@ -95,7 +93,7 @@ test "a form that was left open doesn't erase a leaving date from another tab" {
 test "the dialog says where a leaving date goes, and names the line of one that it refuses" {
   set_time_limit(120s)
   tab = open_with("{with_leavers}\nJo,2026-03-10,Ann,,soon")
-  expect tab.texts(css("dialog [role=alert]"))
+  expect refusals(tab)
     == ["Line 10: Jo's leaving date has to be blank, or written like 2026-03-14."]
   expect tab.has_text(css("dialog"), "headed Left, or in the fifth if there are no headings")
   tab.type("Its members", tab.texts(css("dialog code")).join("\n"))

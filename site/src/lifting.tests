@@ -1,5 +1,5 @@
 import test_tabs { css, wait }
-import ./visits { open_still, ranking, tally }
+import ./visits { aftermath, open_still, ranking, tally }
 
 with test_tabs
 
@@ -27,7 +27,7 @@ test "lifting someone melts their followers, and the rest settle into lumps" {
   tab = open_still()
   tab.click("Lift Kofi")
   expect tally(tab) == ["48 in the ball", "5 melted"]
-  expect tab.texts(css(".aftermath p")) == ["5 members melt: Abena, Kwame, Esme, Hana and Nico."]
+  expect aftermath(tab) == ["5 members melt: Abena, Kwame, Esme, Hana and Nico."]
   wait(4s)
   expect tab.attribute("Lumps", "aria-pressed") == "true"
 
@@ -41,7 +41,7 @@ test "two people together can cost more than each does alone" {
   set_time_limit(120s)
   tab = open_still()
   tab.click("Lift Marcus")
-  expect tab.texts(css(".aftermath p")) == [
+  expect aftermath(tab) == [
     "1 member melts: Felix.",
     "Saved by another route: Omar, Hugo, Pia, Rosa, Jonas, Levi, Zara, Remy and Milo.",
   ]

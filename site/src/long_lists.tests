@@ -1,6 +1,6 @@
 import test_tabs { BrowserTab, css, role }
 import ./rules/choirs { with_leavers }
-import ./visits { fill_in, go_to, let_it_draw, open_phone, open_with, start_with }
+import ./visits { aftermath, fill_in, go_to, let_it_draw, lift, open_phone, open_with, start_with }
 
 with test_tabs
 
@@ -33,15 +33,13 @@ test "everyone who melts can be read, and the list follows the date" {
   set_time_limit(120s)
   tab = open_with(guests_invited_by("Bo"))
   tab.click("Lift Bo")
-  expect tab.texts(css(".aftermath p"))
-    == ["15 members melt: {guests(11).join(", ")} and 4 others."]
+  expect aftermath(tab) == ["15 members melt: {guests(11).join(", ")} and 4 others."]
   tab.click("4 others")
   expect opened(tab) == guests(15)
   go_to_february(tab, 13)
   expect opened(tab) == guests(13)
   go_to_february(tab, 12)
-  expect tab.texts(css(".aftermath p"))
-    == ["12 members melt: {guests(11).join(", ")} and Guest 12."]
+  expect aftermath(tab) == ["12 members melt: {guests(11).join(", ")} and Guest 12."]
   expect opened(tab).is_empty() and tab.count(css(".aftermath button")) == 0
 }
 
@@ -60,9 +58,8 @@ test "a profile can show all whom someone invited, and all who would melt" {
 test "everyone who's saved by another route can be read" {
   set_time_limit(120s)
   tab = open_with(guests_invited_by("Bo; Cy"))
-  tab.click("Find Bo")
-  tab.click("Lift Bo out")
-  expect tab.texts(css(".aftermath p"))
+  lift(tab, "Bo")
+  expect aftermath(tab)
     == ["Nobody melts.", "Saved by another route: {guests(11).join(", ")} and 4 others."]
   tab.click("4 others")
   expect opened(tab) == guests(15)

@@ -5,7 +5,7 @@ import ./paint/likeness { broad_gap, lookalikes, parsed, small_gap }
 import ./rules/choirs { friends, miriam_and }
 import ./rules/sheet
 import ./rules/snowball { everyone }
-import ./visits { color_at, let_it_draw, open_still, open_with, seat_of, start_with, tally }
+import ./visits { color_at, key_of, let_it_draw, open_still, open_with, seat_of, start_with, tally }
 
 with test_tabs
 
@@ -49,7 +49,7 @@ test "twelve routes and their founder all differ in the lists" {
 
 // The rows of the key that aren't cut off by any box that they're in.
 fn routes_on_show(tab: BrowserTab) -> List<Text> {
-  (rows, boxes) = (tab.texts(css(".branches li")), tab.bounding_boxes(css(".branches li")))
+  (rows, boxes) = (key_of(tab), tab.bounding_boxes(css(".branches li")))
   frames = [".branches", "#story", ".explorer"].map(it => tab.bounding_boxes(css(it)))
   everyone(rows.size)
     .filter(row => frames.all(kind => kind.any(frame => holds(frame, boxes[row]))))

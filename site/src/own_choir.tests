@@ -1,7 +1,10 @@
 import json
 import test_tabs { BrowserTab, css }
 import ./rules/choirs { member, roster_of }
-import ./visits { fill_in, let_it_draw, open_still, open_with, ranking, start_with, tally }
+import ./visits {
+  aftermath, download, drop_file, fill_in, let_it_draw, open_saved, open_still, open_with, ranking,
+  start_with, start_with_file, tally,
+}
 
 with test_tabs
 
@@ -39,11 +42,9 @@ test "a pasted list starts afresh, and downloads as it was given" {
   tab.click("Rename the choir")
   tab.type("What it's called", "The Larks")
   tab.click("Save")
-  tab.click("More")
-  tab.click("Download as CSV")
-  expect tab.downloads().map(it => it.name) == ["The Larks.csv"]
-  expect tab.downloads()[0]
-    .text()
+  file = download(tab)
+  expect file.name == "The Larks.csv"
+  expect file.text()
     .ends_with("Ann,2026-01-06,,yes,\r\nBo,2026-01-20,Ann,,\r\nDot,9999-12-31,Bo,,\r\n")
 }
 
@@ -52,8 +53,7 @@ test "a list with a mistake replaces nothing, and a dropped file can take its pl
   tab = open_with("Ann, last May")
   expect tab.is_visible("Line 1: Ann needs a date that's written like 2026-03-14.")
   expect tab.stored(:local, "choir") is none
-  tab.add_file("choir.csv", "text/csv", trio)
-  tab.drop_files(css(".drop-zone"), ["choir.csv"])
+  drop_file(tab, trio)
   tab.click("Discard")
   tab.click("Start")
   expect tally(tab) == ["3 in the ball"]
@@ -74,7 +74,7 @@ fn Mishap.befall(self, tab: BrowserTab) {
   match self {
     :escape => tab.press("escape")
     :cancel => tab.click("Cancel")
-    :file => tab.drop_files(css(".drop-zone"), ["other.csv"])
+    :file => drop_file(tab, "Zoe,2026-01-06")
   }
 
   let_it_draw()
@@ -83,17 +83,10 @@ fn Mishap.befall(self, tab: BrowserTab) {
 test "a list that was typed or opened is only discarded after a yes" {
   set_time_limit(120s)
   tab = open_still()
-  tab.add_file("trio.csv", "text/csv", trio)
-  tab.add_file("other.csv", "text/csv", "Zoe,2026-01-06")
   is_typed = each(true, false)
   for mishap in Mishap.all {
     tab.click("Use your own choir")
-    if is_typed {
-      tab.type("Its members", trio)
-    } else {
-      tab.drop_files(css(".drop-zone"), ["trio.csv"])
-    }
-
+    if is_typed { tab.type("Its members", trio) } else { drop_file(tab, trio) }
     mishap.befall(tab)
     expect tab.is_visible("Discard this list?")
     tab.click("Keep it")
@@ -174,12 +167,7 @@ test "the founder is still the founder in a downloaded file" {
   tab = open_with("Walt,2026-02-03\nZoe,2026-01-06\nAbe,2026-01-06\nBo,2026-01-13,Zoe")
   expect tally(tab) == ["2 in the ball"] and without_route(tab) == ["No route in: Abe and Walt."]
 
-  tab.click("More")
-  tab.click("Download as CSV")
-  tab.add_file("choir.csv", "text/csv", tab.downloads()[0].body)
-  tab.click("Use your own choir")
-  tab.drop_files(css(".drop-zone"), ["choir.csv"])
-  tab.click("Start")
+  start_with_file(tab, download(tab).body)
   tab.click("Replace")
   expect tally(tab) == ["2 in the ball"] and without_route(tab) == ["No route in: Abe and Walt."]
 }
@@ -226,23 +214,15 @@ test "a flagged invitation doesn't lose anyone a tie on the first day" {
 
 test "a saved record keeps its founder, even one whom its list wouldn't give" {
   set_time_limit(120s)
-  tab = open_still()
   saved = roster_of([member("Miriam", 1), member("Alan", 1, is_founder: true)])
-  tab.store(:local, "choir", json.encode(saved))
-  tab.reload()
+  tab = open_saved(json.encode(saved))
   expect without_route(tab) == ["No route in: Miriam."]
 }
 
 test "a saved inviter whose name has a no-break space is still found after an edit" {
   set_time_limit(120s)
-  tab = open_still()
   saved = roster_of([member("Ann Lee", 1, is_founder: true), member("Bo", 2, "Ann Lee")])
-  tab.store(
-    :local,
-    "choir",
-    json.encode(saved).replace("n L", "n\u{a0}L").replace("n l", "n\u{a0}l"),
-  )
-  tab.reload()
+  tab = open_saved(json.encode(saved).replace("n L", "n\u{a0}L").replace("n l", "n\u{a0}l"))
   tab.click("Edit Bo")
   tab.type("Joined on", "2025-03-03")
   tab.click("Save")
@@ -284,5 +264,5 @@ test "two founders are ranked apart, and neither melts without the other" {
   )
   expect ranking(tab) == ["Cy 1", "Bo 2", "Ann 1"] and tab.texts(css(".verdict .who")) == ["Cy"]
   tab.click("Lift Ann")
-  expect tab.texts(css(".aftermath p")) == ["1 member melts: Ed."]
+  expect aftermath(tab) == ["1 member melts: Ed."]
 }

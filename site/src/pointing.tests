@@ -1,6 +1,8 @@
 import test_tabs { BrowserTab, TestColor, css }
 import ./layout/geometry { Point }
-import ./visits { carry, color_at, let_it_draw, open_sliced, open_still, point, seat_of, tally }
+import ./visits {
+  carry, color_at, let_it_draw, open_sliced, open_still, point, seat_of, stakes, tally,
+}
 
 with test_tabs
 
@@ -28,7 +30,7 @@ test "those who'd melt are named and ringed, and someone with another route isn'
   tab = open_sliced()
   tab.click(css(".ranking .name", text: "Ravi"))
   let_it_draw()
-  expect tab.texts(css(".profile p")) == ["Carla, Faye and Alba would melt without Ravi."]
+  expect stakes(tab) == ["Carla, Faye and Alba would melt without Ravi."]
   expect ringed(tab) == ["Alba"]
 }
 
@@ -108,5 +110,5 @@ test "a profile follows the date, and shows the route that's left after a lift" 
   tab.type("Date", "10")
   tab.click(css(".ranking .name", text: "Ines"))
   expect tab.texts(css(".profile dd"))[2] == "Ravi"
-  expect tab.texts(css(".profile p")) == ["Ravi would melt without Ines."]
+  expect stakes(tab) == ["Ravi would melt without Ines."]
 }

@@ -6,7 +6,7 @@ import ./layout/stage { Stage }
 import ./rules/network { Network }
 import ./rules/sample
 import ./rules/snowball { Snowball }
-import ./visits { carry, let_it_draw, open_stage, open_still, pick, point, tally }
+import ./visits { aftermath, carry, let_it_draw, open_stage, open_still, pick, point, tally }
 
 with test_tabs
 
@@ -62,8 +62,7 @@ test "dragging a name out of the ball lifts its owner, by mouse or finger" {
   }
 
   expect tab.texts(css(".aftermath h2")) == ["Without Otis"]
-  expect tab.texts(css(".aftermath p"))
-    == ["1 member melts: Cleo.", "Saved by another route: Vera."]
+  expect aftermath(tab) == ["1 member melts: Cleo.", "Saved by another route: Vera."]
   expect tally(tab) == ["52 in the ball", "1 melted"]
 }
 

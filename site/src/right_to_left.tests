@@ -1,7 +1,7 @@
 // Names in scripts that run from right to left.
 import test_tabs { BrowserTab, css }
 import ./rules/choirs { chain_of }
-import ./visits { open_with }
+import ./visits { download, open_with }
 
 with test_tabs
 
@@ -28,9 +28,7 @@ test "a route runs from left to right in Arabic or Hebrew, and the download has 
   tab = open_with(chain_of(names))
   expect_route(tab, names)
 
-  tab.click("More")
-  tab.click("Download as CSV")
-  rows = tab.downloads()[0].text().lines()[1..].map(it => it.split(',').list()[..3].join(","))
+  rows = download(tab).text().lines()[1..].map(it => it.split(',').list()[..3].join(","))
   expect rows.join("\n") == chain_of(names)
 }
 

@@ -1,6 +1,8 @@
 import test_tabs { BrowserTab, css }
 import ./rules/choirs { with_leavers }
-import ./visits { go_to, let_it_draw, open_with, ranking, set_leaving_date, tally }
+import ./visits {
+  aftermath, go_to, let_it_draw, open_with, ranking, set_leaving_date, stakes, tally,
+}
 
 with test_tabs
 
@@ -59,10 +61,6 @@ test "on a phone, the taller tally keeps clear of the zoom buttons and the most 
     expect not tab.overflows_horizontally(css("html"))
   }
 }
-
-fn aftermath(tab: BrowserTab) -> List<Text> { tab.texts(css(".aftermath p")) }
-
-fn stakes(tab: BrowserTab) -> List<Text> { tab.texts(css(".profile > p")) }
 
 test "the list of who melts names those still singing, and counts the rest" {
   set_time_limit(120s)
