@@ -1,42 +1,19 @@
-import ../rules/census { Census }
 import ../rules/choirs { Seed, founder, grown_from, singer }
-import ../rules/snowball { Snowball, stops_of }
-import ./layers { layers_of }
-import ./lumps { lumps_of }
 import ./scene { Mode }
-
-fn scene_of(mode: Mode, lifted: [Size], joined: Size) -> Scene {
-  people = [founder(1), singer(2, [0]), singer(3, [1]), singer(4, [0])]
-  scene_with(Snowball(people, lifted), mode, joined)
-}
-
-fn scene_with(ball: Snowball, mode: Mode, joined: Size) -> Scene {
-  date = ball.people[joined - 1].joined
-  Scene {
-    mode,
-    branches: [],
-    layers: layers_of(ball),
-    threads: [],
-    lumps: if mode == :lumpy { lumps_of(ball, joined) } else { none },
-    stops: stops_of(ball.people),
-    date,
-    joined,
-    census: Census(ball.people, date, :everyone),
-    ball,
-  }
-}
+import ./scenes { scene_of }
 
 fn play(edit moving: Motion, shown: Scene, tenths: Int) {
   for _ in 0..tenths { moving.advance(shown, F64(shown.joined - 1), 0.1) }
 }
 
 test "a lift in the middle of the roll gathers everyone before anyone melts" {
+  people = [founder(1), singer(2, [0]), singer(3, [1]), singer(4, [0])]
   var moving = Motion { stage: Stage { width: 900.0, height: 600.0 } }
-  play(edit moving, scene_of(:whole, [], 2), 1)
+  play(edit moving, scene_of(people, :whole, stops_left: 2), 1)
   expect moving.figures.map(it => it.away) == [0.0, 0.0, 1.0, 1.0]
-  play(edit moving, scene_of(:sliced, [1], 4), 12)
+  play(edit moving, scene_of(people, :sliced, lifted: [1]), 12)
   expect moving.figures.map(it => it.away) == [0.0, 1.0, 0.0, 0.0]
-  play(edit moving, scene_of(:sliced, [1], 4), 22)
+  play(edit moving, scene_of(people, :sliced, lifted: [1]), 22)
   expect moving.figures.map(it => it.away) == [0.0, 1.0, 1.0, 0.0]
 }
 
@@ -46,8 +23,7 @@ data Outing { seeds: List<Seed>, walk_ins: u8, date: u8, mode: Mode, width: u8, 
 fn Outing.scene(self) -> Scene {
   count = Int(@walk_ins) % 64
   people = grown_from(@seeds) + List.filled_by(count + 1, it => singer(26 + it / 12, []))
-  stops = stops_of(people).reversed()
-  scene_with(Snowball(people, []), @mode, stops[Int(@date) % stops.size].joined)
+  scene_of(people, @mode, stops_left: Size(@date))
 }
 
 fn Outing.at_rest(self, shown: Scene, spotlit: Size) -> Motion {

@@ -1,33 +1,14 @@
 import extra/gestures
 import ../layout/geometry { Point }
-import ../layout/layers { layers_of }
-import ../layout/lumps { lumps_of }
-import ../rules/census { Census, Counting }
+import ../layout/scenes { scene_of }
+import ../rules/census { Counting }
 import ../rules/choirs { Seed, grown_from, with_leavers }
 import ../rules/network { Network }
-import ../rules/routes { Person }
 import ../rules/sample
 import ../rules/sheet
-import ../rules/snowball { Snowball, stops_of }
 
 fn lump_captions(counting: Counting) -> Text {
-  ball = Snowball(Network(sheet.read(with_leavers, "")).people, [])
-  stops = stops_of(ball.people)
-  date = stops.last()?.date
-  census = Census(ball.people, date, counting)
-  scene = Scene {
-    mode: :lumpy,
-    ball,
-    branches: [],
-    layers: [],
-    threads: [],
-    lumps: none,
-    stops,
-    date,
-    joined: 8,
-    census,
-  }
-
+  scene = scene_of(Network(sheet.read(with_leavers, "")).people, :lumpy, counting: counting)
   everyone(8).map(it => caption(scene, it)).join(", ")
 }
 
@@ -47,24 +28,6 @@ expect shortened("Александра Константиновна") == "Але
 // Letters are taken to be about as wide as they are on a screen.
 fn show_names(edit moving: Motion, scene: Scene, spotlit: Size?) {
   moving.names = place_by(scene, moving, spotlit, it => 6.0 * F64(it.char_count()))
-}
-
-fn scene_at(people: [Person], mode: Mode, lifted: [Size], stops_left: Size) -> Scene {
-  ball = Snowball(people, lifted)
-  stops = stops_of(people)
-  stop = stops.reversed()[stops_left % stops.size]
-  Scene {
-    mode,
-    branches: [],
-    layers: layers_of(ball),
-    threads: [],
-    lumps: if mode == :lumpy { lumps_of(ball, stop.joined) } else { none },
-    date: stop.date,
-    joined: stop.joined,
-    census: Census(people, stop.date, :everyone),
-    stops,
-    ball,
-  }
 }
 
 fn at_rest(scene: Scene, width: F64, height: F64, zoom: F64, spotlit: Size?) -> Motion {
@@ -108,7 +71,7 @@ fn expect_names_to_pick(moving: Motion, scene: Scene) {
 }
 
 test "every name in the sample picks its owner, on a laptop or a phone, and zoomed in" {
-  scene = scene_at(Network(sample.choir()).people, each(Mode.sliced, :lumpy), [], 0)
+  scene = scene_of(Network(sample.choir()).people, each(Mode.sliced, :lumpy))
   (width, height) = each((892.0, 716.0), (958.0, 634.0), (368.0, 546.0))
   moving = at_rest(scene, width, height, each(1.0, 2.0), none)
   expect moving.names.size > 10
@@ -131,7 +94,7 @@ data Sight {
 fn Sight.scene(self) -> Scene {
   people = grown_from([@first] + @rest)
   lifted: List<Size> = if @lifted is some(it) { [Int(it) % people.size] } else { [] }
-  scene_at(people, @mode, lifted, Int(@date) % 4)
+  scene_of(people, @mode, lifted: lifted, stops_left: Int(@date) % 4)
 }
 
 fn Sight.at_rest(self, scene: Scene) -> Motion {
