@@ -1,5 +1,5 @@
 // Lists in which a quotation mark makes one cell of several lines.
-import test_tabs
+import test_tabs { css }
 import ./visits { open_still, open_with, ranking, refusals, start_with, start_with_file, tally }
 
 with test_tabs
@@ -41,4 +41,31 @@ test "a note of several lines is only refused if it has a date" {
   expect tally(tab) == ["4 in the ball"] and ranking(tab) == ["Bo 1", "Ann 3"]
   start_with(tab, with_long_note.replace("in May", "on 2026-05-01"))
   expect refusals(tab) == [refused_at_line_3]
+}
+
+test "ditto marks on either side of a name are refused, though no date is between them" {
+  set_time_limit(120s)
+  tab = open_with("""
+    Name,Voice,Joined,Invited by,Notes
+    Ann,alto,2026-01-06,,new
+    Bo,bass,2026-01-13,Ann,"
+    Cy,",2026-01-20,Bo,keen
+    """)
+  expect refusals(tab) == [
+    "Line 3: a cell runs over several lines between two ditto marks, so it may be hiding a "
+      + "member's row. Look for a stray quotation mark (\").",
+  ]
+  expect tally(tab) == ["54 in the ball"]
+}
+
+test "an address of two lines isn't taken for ditto marks, though it ends in a comma" {
+  set_time_limit(120s)
+  tab = open_with("""
+    Name,Joined,Invited by,Address
+    Ann,2026-01-06,,"12 High St,
+    Leeds,"
+    Bo,2026-01-13,Ann,
+    """)
+  expect tally(tab) == ["2 in the ball"]
+  expect tab.texts(css(".ranking p"))[0] == "Nobody in the ball depends on anyone but a founder."
 }
