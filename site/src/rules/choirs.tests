@@ -3,6 +3,7 @@ import time { Date }
 import ./census { Census }
 import ./roster { Member, Roster, read_name, read_names }
 import ./routes { Person }
+import ./sheet
 
 pub fn march(day: Int) -> Date { Date.of(2025, 3, day) else panic("March has that day") }
 
@@ -63,6 +64,8 @@ pub fn roster_of(members: [Member]) -> Roster {
 
   choir
 }
+
+pub fn members_in(list: Str) -> List<Member> { sheet.read(list, "").in_order_of_joining() }
 
 // Cy, Di and Ed leave, and Cy's invitation brings Hal in a month after that.
 pub const with_leavers = """

@@ -1,12 +1,13 @@
-// Reads a roster from a spreadsheet's rows, and writes one back.
+// Reads a roster from a spreadsheet's rows.
 import csv
 import time { Date }
 import unicode { name_key }
-import ./roster { Member, Roster, are_in_order, is_same_name, member_key, read_name, read_names }
+import ./founder { supply_founder }
+import ./roster { Member, Roster, are_in_order, read_name, read_names }
 
 pub data Unreadable { reason: Text }
 
-const headings: List<Text> = ["Name", "Joined", "Invited by", "Founder", "Left"]
+pub const headings: List<Text> = ["Name", "Joined", "Invited by", "Founder", "Left"]
 
 // A row that isn't blank.
 data Line { number: Size, cells: List<Text> }
@@ -161,8 +162,8 @@ fn cell_under(heading: Str, cells: [Text], columns: [Text]) -> Text {
   cells.get(position) else ""
 }
 
-// Whether this is a file just as `write` made it before there was a Left column. Text that's typed
-// or pasted has no "\r".
+// Whether this is a file just as the page downloaded it before there was a Left column. Text that's
+// typed or pasted has no "\r".
 fn is_old_download(text: Str) -> Bool {
   (text.strip_prefix("\u{feff}") else text).starts_with("Name,Joined,Invited by,Founder\r\n")
 }
@@ -185,75 +186,4 @@ fn merge(edit choir: Roster, member: Member, line: Size, is_from_record: Bool) {
   }
 
   choir.merge(member)
-}
-
-// Whether someone else in the record, who didn't join later, is named as this member's inviter.
-spec fn has_credit(choir: Roster, member: Member) -> Bool {
-  any _, inviter in choir.members {
-    member_key(inviter.name) != member_key(member.name)
-      and inviter.joined <= member.joined
-      and any name in member.invited_by { member_key(name) == member_key(inviter.name) }
-  }
-}
-
-// Whether this member has no such invitation, and any other who has none joined later or is listed
-// later for the same day.
-spec fn is_first_without_credit(choir: Roster, listed: [Member], place: Int) -> Bool {
-  not has_credit(choir, listed[place]) and every other, rival in listed {
-    has_credit(choir, rival)
-      or listed[place].joined < rival.joined
-      or (listed[place].joined == rival.joined and place <= other)
-  }
-}
-
-// The members have to be in the order of their first rows, as `merge` leaves them.
-fn supply_founder(edit choir: Roster) {
-  spec listed = (old choir).members.values()
-  claim choir.members.size == listed.size
-  claim if listed.any(it => it.is_founder) {
-    identical(choir, old choir)
-  } else {
-    every place, member in listed {
-      choir.members.get(member_key(member.name))?.is_founder
-        == is_first_without_credit(old choir, listed, place)
-    }
-  }
-
-  members = choir.members.values()
-  if members.any(it => it.is_founder) { return }
-
-  // Those with no credited invitation sort first, and `min_by` takes the first of any that tie.
-  first = members.min_by(it => (is_credited(choir, it), it.joined)) else return
-  if is_credited(choir, first) { return }
-  choir.put(Member { ..first, is_founder: true })
-}
-
-fn is_credited(choir: Roster, member: Member) -> Bool {
-  claim result == has_credit(choir, member)
-
-  member.invited_by.any(name => {
-    not is_same_name(name, member.name)
-      and choir.find(name) is some(inviter)
-      and inviter.joined <= member.joined
-  })
-}
-
-pub fn write(choir: Roster) -> Text {
-  // With nobody marked, the order of the rows will pick the founder, so it mustn't go by name.
-  members = if choir.members.any((_, it) => it.is_founder) {
-    choir.in_order_of_joining()
-  } else {
-    choir.members.values().sorted_by(it => it.joined)
-  }
-
-  var writer = csv.Writer.for_people(',')
-  writer.write_row(headings)
-  for member in members {
-    founder = if member.is_founder { "yes" } else { "" }
-    left = if member.left is some(day) { "{day}" } else { "" }
-    writer.write_row([member.name, "{member.joined}", member.invited_by.join("; "), founder, left])
-  }
-
-  // Excel needs this mark to read accents.
-  "\u{feff}{writer.take_text()}"
 }

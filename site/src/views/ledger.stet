@@ -2,9 +2,9 @@
 import browser
 import icons { Icon }
 import widgets/menus { Menu, MenuItem }
+import ../rules/download
 import ../rules/roster { Member }
 import ../rules/sample
-import ../rules/sheet
 import ../state/record
 import ./choir_forms { NewChoirForm, RenameForm, replace_record }
 import ./member_form { MemberForm }
@@ -22,8 +22,8 @@ pub fn correct_member(name: Str) {
   if record.choir.find(name) is some(member) { @chore = :correcting(member) }
 }
 
-fn download() {
-  Files.download(File([sheet.write(record.choir)], "{record.choir.title}.csv"))
+fn download_csv() {
+  Files.download(File([download.write(record.choir)], "{record.choir.title}.csv"))
 }
 
 action load_sample() {
@@ -77,7 +77,7 @@ view Tools() {
     <Menu aria-label="More" class="ghost icon">
       view label() { <Icon name={icons.ellipsis}/> }
       <MenuItem on.click={@chore = :renaming}>"Rename the choir"</MenuItem>
-      <MenuItem on.click={download()}>"Download as CSV"</MenuItem>
+      <MenuItem on.click={download_csv()}>"Download as CSV"</MenuItem>
       <MenuItem on.click={load_sample()}>"Go back to the sample"</MenuItem>
     </Menu>
     <button class="primary" on.click={add_member()}>
