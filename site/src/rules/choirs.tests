@@ -67,6 +67,17 @@ pub fn roster_of(members: [Member]) -> Roster {
 
 pub fn members_in(list: Str) -> List<Member> { sheet.read(list, "").in_order_of_joining() }
 
+// Why this list is refused, or "none" if it isn't.
+pub fn refusal(list: Str) -> Text {
+  _ = sheet.read(list, "") catch e { return e.reason }
+  "none"
+}
+
+// The record that this list gives, unless it's refused.
+pub fn outcome(list: Str) -> Roster? {
+  sheet.read(list, "") catch _ { return none }
+}
+
 // Cy, Di and Ed leave, and Cy's invitation brings Hal in a month after that.
 pub const with_leavers = """
   Name,Joined,Invited by,Founder,Left

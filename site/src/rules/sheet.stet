@@ -1,16 +1,12 @@
 // Reads a roster from a spreadsheet's rows.
-import csv
 import time { Date }
 import unicode { name_key }
 import ./founder { supply_founder }
 import ./roster { Member, Roster, are_in_order, read_name, read_names }
-
-pub data Unreadable { reason: Text }
+import ./rows { Line, rows_of }
+import ./unreadable { Unreadable, on_line }
 
 pub const headings: List<Text> = ["Name", "Joined", "Invited by", "Founder", "Left"]
-
-// A row that isn't blank.
-data Line { number: Size, cells: List<Text> }
 
 // `columns` has the headings, and `rows` the rest.
 data Sheet { columns: List<Text>, rows: List<Line> }
@@ -68,63 +64,6 @@ pub fn unread_columns(text: Str) -> List<Column> {
   }
 
   unread
-}
-
-fn on_line(line: Size, reason: Str) -> Unreadable {
-  Unreadable { reason: "Line {line}: {reason}." }
-}
-
-fn rows_of(text: Str) -> List<Line> {
-  separator = separator_of(text)
-  var reader = csv.reader(text, separator), rows = List<Line>()
-  while (reader.next() catch e { fail on_line(e.line, e.kind.message().text()) }) {
-    refuse_hidden_rows(reader.row, reader.line, separator)
-    cells = reader.row.map(cell => csv.unescape_formula(unicode.trim(cell)))
-    if cells.any(cell => not cell.is_empty()) { rows.push(Line { number: reader.line, cells }) }
-  }
-
-  rows
-}
-
-// Two stray quotation marks make one cell of the rows between them. The cells mustn't have been
-// trimmed, since such a cell often begins with its line break.
-fn refuse_hidden_rows(cells: [Text], first_line: Size, separator: u8) {
-  advice = "so it may be hiding a member's row. Look for a stray quotation mark (\")"
-  var line = first_line
-  for cell in cells {
-    if not cell.has('\n') and not cell.has('\r') { continue }
-    if has_date(cell) {
-      fail on_line(line, "a cell runs over several lines and has a date in it, {advice}")
-    }
-
-    // This hides a row too, though its date may come after the second mark.
-    if is_between_ditto_marks(cell, separator) {
-      fail on_line(line, "a cell runs over several lines between two ditto marks, {advice}")
-    }
-
-    line += cell.bytes.count(it => it == '\n')
-  }
-}
-
-// A mark that was meant as a whole cell has a separator or a line break next to it. With a line
-// break at both ends, this could be a real note, and any hidden row would have its date inside.
-fn is_between_ditto_marks(cell: [u8], separator: u8) -> Bool {
-  ends = [cell.first(), cell.last()]
-  ends.has(separator) and ends.all(it => it == separator or it is some('\n' | '\r'))
-}
-
-// It needn't be a real day, since a hidden row's date may be mistyped.
-fn has_date(text: Str) -> Bool {
-  text.bytes.map(it => if it.is_digit() { u8('0') } else { it }).contains("0000-00-00")
-}
-
-// The first separator settles it. A count would be misled by the semicolons between inviters.
-fn separator_of(text: Str) -> csv.Separator {
-  match text.bytes.first_where(byte => byte is ',' | ';' | '\t') else ',' {
-    '\t' => '\t'
-    ';' => ';'
-    else => ','
-  }
 }
 
 fn read_member(cells: [Text], columns: [Text], line: Size) -> Member {
