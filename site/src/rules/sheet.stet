@@ -1,7 +1,8 @@
-// Reads a roster from a spreadsheet's rows.
+// Reads a roster from a list that's pasted or opened: which column is which, and what its cells
+// say.
 import time { Date }
-import unicode { name_key }
 import ./founder { supply_founder }
+import ./repeated_rows { add_row, origin_of }
 import ./roster { Member, Roster, are_in_order, read_name, read_names }
 import ./rows { Line, rows_of }
 import ./unreadable { Unreadable, on_line }
@@ -31,13 +32,14 @@ fn column_of(heading: Str, columns: [Text]) -> Size? {
 
 pub fn read(text: Str, title: Str) -> Roster {
   Sheet { columns, rows } = sheet_in(text)
+  origin = origin_of(text)
   var choir = Roster(title)
   for Line { number: line, cells } in rows {
     if cells.size > columns.size and cells[columns.size..].any(it => not it.is_empty()) {
       fail on_line(line, "there are too many cells. Put semicolons between inviters")
     }
 
-    merge(edit choir, read_member(cells, columns, line), line, is_old_download(text))
+    add_row(edit choir, read_member(cells, columns, line), line, origin)
   }
 
   if choir.members.is_empty() {
@@ -99,30 +101,4 @@ fn read_member(cells: [Text], columns: [Text], line: Size) -> Member {
 fn cell_under(heading: Str, cells: [Text], columns: [Text]) -> Text {
   position = column_of(heading, columns) else return ""
   cells.get(position) else ""
-}
-
-// Whether this is a file just as the page downloaded it before there was a Left column. Text that's
-// typed or pasted has no "\r".
-fn is_old_download(text: Str) -> Bool {
-  (text.strip_prefix("\u{feff}") else text).starts_with("Name,Joined,Invited by,Founder\r\n")
-}
-
-// Some lists have a row for each invitation, so the rows for one person make one member.
-fn merge(edit choir: Roster, member: Member, line: Size, is_from_record: Bool) {
-  if choir.find(member.name) is some(known) and known.joined != member.joined {
-    // An old record could list someone once for each apostrophe, and its download has to open too.
-    was_listed_twice = is_from_record and name_key(known.name) != name_key(member.name)
-    if not was_listed_twice {
-      fail on_line(line, "{known.name} already joined on {known.joined}. Two people need two names")
-    }
-  }
-
-  if choir.find(member.name) is some(known)
-      and known.left is some(left)
-      and member.left is some(other)
-      and other != left {
-    fail on_line(line, "{known.name} already left on {left}. A member has one leaving date")
-  }
-
-  choir.merge(member)
 }
