@@ -177,7 +177,7 @@ pub fn Motion.person_at(self, point: Point, scene: Scene) -> Size? {
   }
 
   all = @heads()
-  drawn = everyone(min(scene.joined, all.size)).filter(it => @figures[it].is_drawn())
+  drawn = everyone(min(scene.census.joined, all.size)).filter(it => @figures[it].is_drawn())
   faces = drawn.filter(it => is_on_face(point, it, all[it], scene))
   if not faces.is_empty() { return faces.min_by(it => all[it].gap_to(point)) }
   if @name_at(point) is some(name) { return drawn.first_where(it => it == name.person) }

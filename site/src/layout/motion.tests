@@ -3,7 +3,7 @@ import ./scene { Mode }
 import ./scenes { scene_of }
 
 fn play(edit moving: Motion, shown: Scene, tenths: Int) {
-  for _ in 0..tenths { moving.advance(shown, F64(shown.joined - 1), 0.1) }
+  for _ in 0..tenths { moving.advance(shown, F64(shown.census.joined - 1), 0.1) }
 }
 
 test "a lift in the middle of the roll gathers everyone before anyone melts" {
@@ -38,18 +38,16 @@ test "no standing figure covers another, and each beside the ball can be picked"
   picked: u8,
 ) {
   shown = outing.scene()
-  spotlit = Int(picked) % shown.joined
+  spotlit = Int(picked) % shown.census.joined
   moving = outing.at_rest(shown, spotlit)
   heads = moving.heads()
   is_open = shown.mode != :whole
-  drawn = everyone(if is_open { shown.joined } else { heads.size })
+  drawn = everyone(if is_open { shown.census.joined } else { heads.size })
     .filter(it => moving.figures[it].is_drawn())
-  expect drawn.has(spotlit) and shown.ball.those(:packed, shown.joined).all(it => drawn.has(it))
+  expect drawn.has(spotlit) and shown.those(:packed).all(it => drawn.has(it))
 
   standing = drawn.filter(it => shown.fate(it) != :packed)
-  if is_open {
-    expect standing.size >= min(shown.ball.those(:loose, shown.joined).size, 2)
-  }
+  if is_open { expect standing.size >= min(shown.those(:loose).size, 2) }
 
   for person in standing {
     // A rolling ball passes over those whom it leaves behind, but an open one keeps clear of them.

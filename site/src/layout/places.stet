@@ -26,9 +26,9 @@ pub type Place =
 pub fn places_of(scene: Scene, stage: Stage, spotlit: Size?) -> List<Place> {
   var places = seats_of(scene).map(it => Place.seat(it))
   spots = spots_on_hill(scene, stage)
-  for person in scene.joined..places.size { places[person] = :standing(spots[person]) }
+  for person in scene.census.joined..places.size { places[person] = :standing(spots[person]) }
 
-  loose = scene.ball.those(:loose, scene.joined)
+  loose = scene.those(:loose)
   for number, person in loose {
     places[person] =
       :standing(spots[person].toward(spot_aside(stage, number, loose.size), stage.rest()))
@@ -36,7 +36,7 @@ pub fn places_of(scene: Scene, stage: Stage, spotlit: Size?) -> List<Place> {
 
   thin_out(edit places, spotlit)
 
-  lifted = scene.ball.lifted.filter(it => it < scene.joined)
+  lifted = scene.census.joined_among(scene.ball.lifted)
   for number, person in lifted {
     places[person] = :aloft(spot_aloft(stage, number, lifted.size))
   }
@@ -44,7 +44,7 @@ pub fn places_of(scene: Scene, stage: Stage, spotlit: Size?) -> List<Place> {
   // Nobody melts until the ball is open, and they can be seen to.
   if scene.mode == :sliced and stage.opening < 1.0 { return places }
 
-  melted = scene.ball.those(:melted, scene.joined)
+  melted = scene.those(:melted)
   for number, person in melted {
     on_hill = spots[person].moved(0.0, standing_height - 8.0)
     places[person] =

@@ -8,7 +8,7 @@ import ./threads { Thread }
 
 pub type Mode = whole | sliced | lumpy
 
-// `branches` and `layers` have an item for each person, of whom the first `joined` have joined.
+// `branches` and `layers` have an item for each person, and `census` says who of them has joined.
 pub data Scene {
   mode: Mode,
   ball: Snowball,
@@ -18,20 +18,22 @@ pub data Scene {
   lumps: Lumps?,  // These are only worked out while they show.
   stops: List<Stop>,
   date: Date?,
-  joined: Size,
   census: Census,
 }
 
 pub fn Scene.reach(self) -> F64 {
   if @lumps is some(it) { return it.reach }
-  if @joined == 0 { 0.0 } else { @layers[@joined - 1].reach }
+  if @census.joined == 0 { 0.0 } else { @layers[@census.joined - 1].reach }
 }
 
 // This is none for someone who has yet to join.
-pub fn Scene.fate(self, person: Size) -> Fate? { @ball.fates[..@joined].get(person) }
+pub fn Scene.fate(self, person: Size) -> Fate? { @ball.fates[..@census.joined].get(person) }
+
+// Those who have joined, and have this fate.
+pub fn Scene.those(self, wanted: Fate) -> List<Size> { @ball.those(wanted, @census.joined) }
 
 // This counts all who have no route by now, whether or not there's room to draw them.
 pub fn Scene.loose_caption(self) -> Text? {
-  count = @ball.those(:loose, @joined).size
+  count = @those(:loose).size
   if count == 0 { none } else { "No route in: {count}" }
 }

@@ -25,7 +25,6 @@ pub fn scene_of(
     threads: [],
     lumps: if mode == :lumpy { lumps_of(ball, stop.joined) } else { none },
     date: stop.date,
-    joined: stop.joined,
     census: Census(people, stop.date, counting),
     stops,
     ball,

@@ -14,7 +14,7 @@ pub fn paint(pen: Pen, scene: Scene, motion: Motion, spotlit: Size?, seconds: F6
     if not motion.figures[person].is_drawn() or not motion.stage.shows(head) { continue }
 
     // Those who have yet to join only show on the hill.
-    opacity = if person < scene.joined { 1.0 } else { 1.0 - motion.stage.rest() }
+    opacity = if scene.census.has_joined(person) { 1.0 } else { 1.0 - motion.stage.rest() }
     away = motion.figures[person].away
     faded(pen, opacity, () => paint_person(pen, scene, away, person, head, seconds))
   }
@@ -22,7 +22,7 @@ pub fn paint(pen: Pen, scene: Scene, motion: Motion, spotlit: Size?, seconds: F6
 
 // The person in the spotlight is ringed in gold, and those who'd melt without them in blue.
 fn paint_halos(pen: Pen, scene: Scene, heads: [Circle], spotlit: Size) {
-  for person in scene.ball.dependence.dependents[spotlit].filter(it => it < scene.joined) {
+  for person in scene.census.joined_among(scene.ball.dependence.dependents[spotlit]) {
     fill_circle(pen, heads[person].center, heads[person].radius * 1.6, "#1f56c4")
   }
 

@@ -33,8 +33,7 @@ fn place_by(scene: Scene, motion: Motion, spotlit: Size?, width_of: fn(Str) -> F
   var named = everyone(heads.size)
     .filter(it => motion.figures[it].is_drawn())
     .filter(it => (it == spotlit or is_named(scene, motion, it)) and motion.stage.shows(heads[it]))
-  if scene.mode != :whole
-      and is_puddle_crowded(motion.stage, scene.ball.those(:melted, scene.joined).size) {
+  if scene.mode != :whole and is_puddle_crowded(motion.stage, scene.those(:melted).size) {
     named.retain(it => it == spotlit or scene.fate(it) != :melted)
   }
 
@@ -71,7 +70,7 @@ fn is_named(scene: Scene, motion: Motion, person: Size) -> Bool {
   }
 
   is_falling = 0.0 < motion.figures[person].away < 1.0
-  motion.stage.cut() > 0.8 and person < scene.joined and not is_falling
+  motion.stage.cut() > 0.8 and scene.census.has_joined(person) and not is_falling
 }
 
 table side_for(fate: Fate?, mode: Mode) -> Side {

@@ -47,7 +47,7 @@ fn parts_of(name: Label) -> List<Point> {
 // Those whose face is drawn at a point. A leaver's is square below their hat.
 fn faces_at(moving: Motion, scene: Scene, point: Point) -> List<Size> {
   heads = moving.heads()
-  everyone(scene.joined).filter(person => {
+  everyone(scene.census.joined).filter(person => {
     at = point.minus(heads[person].center).times(1.0 / heads[person].radius)
     is_square = scene.census.has_left(person) and scene.fate(person) != :melted
     moving.figures[person].is_drawn()
@@ -62,7 +62,7 @@ fn expect_names_to_pick(moving: Motion, scene: Scene) {
       picked = moving.person_at(point, scene)
       if faces.is_empty() {
         // Nobody can be picked before they've joined.
-        expect picked == if name.person < scene.joined { some(name.person) } else { none }
+        expect picked == if scene.census.has_joined(name.person) { some(name.person) } else { none }
       } else {
         expect faces.any(it => it == picked)
       }
@@ -100,7 +100,7 @@ fn Sight.scene(self) -> Scene {
 fn Sight.at_rest(self, scene: Scene) -> Motion {
   (width, height) = (280.0 + 4.0 * F64(@size.0), 400.0 + 2.0 * F64(@size.1))
   zoom = [1.0, 1.0, 1.5, 2.0, 4.0, 16.0][Int(@zoom) % 6]
-  at_rest(scene, width, height, zoom, @spotlit.map(it => Size(Int(it) % scene.joined)))
+  at_rest(scene, width, height, zoom, @spotlit.map(it => Size(Int(it) % scene.census.joined)))
 }
 
 test "any part of any name picks its owner, unless it's on someone's face" (sight: Sight) {

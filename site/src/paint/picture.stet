@@ -20,7 +20,7 @@ pub fn paint(pen: Pen, scene: Scene, motion: Motion, spotlit: Size?, seconds: F6
   pen.line_join = :round
 
   magnified(pen, stage, () => paint_setting(pen, scene, motion, seconds))
-  if scene.joined == 0 { return }
+  if scene.census.joined == 0 { return }
 
   heads = motion.heads()
   threads_opacity = min(stage.cut() * 2.0, 1.0 - motion.lumpiness * 2.0)
@@ -51,7 +51,7 @@ fn paint_setting(pen: Pen, scene: Scene, motion: Motion, seconds: F64) {
   hill.paint(pen, stage)
   faded(pen, 1.0 - stage.rest(), () => hill.paint_dates(pen, stage, scene.stops))
 
-  melted = scene.ball.those(:melted, scene.joined)
+  melted = scene.those(:melted)
   if melted.is_empty() { return }
   fallen = melted.sum(it => motion.figures[it].away) / F64(melted.size)
   faded(pen, stage.rest(), () => hill.paint_puddle(pen, stage, melted.size, fallen))

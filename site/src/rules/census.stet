@@ -39,15 +39,21 @@ pub fn Census.new(people: [Person], shown: Date?, counting: Counting) -> Census 
   }
 }
 
-pub fn Census.has_left(self, person: Size) -> Bool { person < @joined and @gone[person] }
+pub fn Census.has_joined(self, person: Size) -> Bool { person < @joined }
+
+pub fn Census.joined_among(self, which: [Size]) -> List<Size> {
+  which.filter(it => @has_joined(it))
+}
+
+pub fn Census.has_left(self, person: Size) -> Bool { @has_joined(person) and @gone[person] }
 
 pub fn Census.still_singing(self, which: [Size]) -> Size {
-  which.count(it => it < @joined and not @has_left(it))
+  which.count(it => @has_joined(it) and not @has_left(it))
 }
 
 // Whether this person would be part of the cost of someone on whom they depend.
 pub fn Census.counts(self, person: Size) -> Bool {
-  person < @joined and (@counting == :everyone or not @has_left(person))
+  @has_joined(person) and (@counting == :everyone or not @has_left(person))
 }
 
 pub fn Census.counted(self, which: [Size]) -> List<Size> { which.filter(it => @counts(it)) }

@@ -1,5 +1,4 @@
-// Reads a roster from a list that's pasted or opened: which column is which, and what its cells
-// say.
+// Reads a roster from a list, by finding its columns and reading the cells under them.
 import time { Date }
 import ./founder { supply_founder }
 import ./repeated_rows { add_row, origin_of }

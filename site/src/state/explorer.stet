@@ -4,16 +4,15 @@ import ../layout/lumps { lumps_of }
 import ../layout/motion { melting_seconds, opening_seconds }
 import ../layout/scene { Mode, Scene }
 import ../layout/threads { threads_of }
-import ../rules/census { Census, Counting }
 import ../rules/roster { Roster }
 import ../rules/snowball { Snowball, everyone }
+import ./headcount
 import ./listings
 import ./record
 import ./selection
 import ./timeline
 
 pub var mode = Mode.whole
-pub var counting = Counting.still_singing
 
 // People are remembered by name, since their positions change when the record does.
 var lifted_names = List<Text>()
@@ -33,17 +32,13 @@ task follow_names {
 live lifted = @lifted_names.filter_map(it => record.invitations.find(it))
 
 pub live ball = Snowball(record.invitations.people, @lifted)
-pub live census = Census(record.invitations.people, timeline.date, @counting)
 pub live branches = everyone(@ball.people.size).map(it => @ball.branch(it))
-pub live packed = @ball.those(:packed, timeline.joined)
-pub live melted = @ball.those(:melted, timeline.joined)
+pub live packed = @ball.those(:packed, headcount.census.joined)
+pub live melted = @ball.those(:melted, headcount.census.joined)
 
-// With no leaving dates there's no choice, and the page has no need to speak of one.
-pub live omits_leavers = record.has_leaving_dates and @counting == :still_singing
-
-pub live ranking = @ball.dependence.ranking(@census)
-pub live contenders = @ball.contenders(@census)
-pub live most_missed = @ball.most_missed(@census)
+pub live ranking = @ball.dependence.ranking(headcount.census)
+pub live contenders = @ball.contenders(headcount.census)
+pub live most_missed = @ball.most_missed(headcount.census)
 
 live layers = layers_of(@ball)
 live all_threads = threads_of(@ball, @layers)
@@ -53,12 +48,11 @@ pub live scene = Scene {
   ball: @ball,
   branches: @branches,
   layers: @layers,
-  threads: @all_threads.filter(it => max(it.inviter, it.invited) < timeline.joined),
-  lumps: if @mode == :lumpy { lumps_of(@ball, timeline.joined) } else { none },
+  threads: @all_threads.filter(it => headcount.census.has_joined(max(it.inviter, it.invited))),
+  lumps: if @mode == :lumpy { lumps_of(@ball, headcount.census.joined) } else { none },
   stops: timeline.stops,
   date: timeline.date,
-  joined: timeline.joined,
-  census: @census,
+  census: headcount.census,
 }
 
 // Someone who opens a rolling ball wants to see all of it, but a date that they picked is kept.
@@ -66,12 +60,6 @@ pub fn show(wanted: Mode) {
   rearrange_after.stop()
   if timeline.is_rolling and @mode == :whole and wanted != :whole { timeline.go_to_end() }
   @mode = wanted
-}
-
-pub fn count(wanted: Counting) {
-  claim never uses Storage.set
-
-  @counting = wanted
 }
 
 // Lifts someone out, lets the melting be seen, and then rearranges what's left into lumps.
@@ -121,6 +109,6 @@ pub fn start_over(choir: Roster) {
   put_everyone_back()
   selection.clear()
   @mode = :whole
-  @counting = :still_singing
+  headcount.count(:still_singing)
   timeline.restart()
 }

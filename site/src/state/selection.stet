@@ -1,5 +1,6 @@
 // Whom the visitor is looking at.
 import ../rules/roster { Roster }
+import ./headcount
 import ./listings
 import ./record
 import ./timeline
@@ -14,7 +15,7 @@ pub live spotlit = if @chosen is none { @hovered } else { @chosen }
 // Where this person is in the list, if they're still in the record and have joined by now.
 fn present(name: Text?) -> Size? {
   person = try record.invitations.find(try name)
-  if person < timeline.joined { person } else { none }
+  if headcount.census.has_joined(person) { person } else { none }
 }
 
 pub fn hover(person: Size?) {
@@ -22,7 +23,7 @@ pub fn hover(person: Size?) {
 }
 
 pub fn choose(person: Size?) {
-  if person is some(it) and it >= timeline.joined { timeline.go_to_end() }
+  if person is some(it) and not headcount.census.has_joined(it) { timeline.go_to_end() }
   if person != @chosen { listings.close([:inviters, :invited, :at_stake]) }
   @chosen_name = person.map(it => record.invitations.people[it].name)
 }

@@ -33,7 +33,6 @@ pub live stop = @travel.floor().to_int_clamped(0, @last_stop)
 pub live is_at_end = @stop == @last_stop
 pub live shown = @stops.get(@stop)
 pub live date = @shown?.date
-pub live joined: Size = @shown?.joined else 0
 
 task roll {
   run while @is_rolling

@@ -3,6 +3,7 @@ import icons { Icon }
 import ../paint/colors { tint_of }
 import ../rules/snowball { everyone }
 import ../state/explorer
+import ../state/headcount
 import ../state/record
 import ./ledger
 import ./name_lists { Expandable, MoreLeft, Names }
@@ -44,7 +45,7 @@ view AboutRolling() {
   <h2>"Word gets around"</h2>
   <p>
     "Each member adds one layer of snow, colored by their route back to a founder."
-    if explorer.omits_leavers { " The key counts those still singing." }
+    if headcount.omits_leavers { " The key counts those still singing." }
   </p>
   <Branches/>
   <AboutLeavers/>
@@ -64,7 +65,7 @@ view Branches() {
     on_route = explorer.packed.filter(it => explorer.branches[it] == number)
     if on_route.is_empty() { return none }
     head = explorer.ball.people[explorer.ball.heads[number]].name
-    some(Branch { head, number, size: explorer.census.counted(on_route).size })
+    some(Branch { head, number, size: headcount.census.counted(on_route).size })
   })
 
   <BranchList branches={@branches[..min(@branches.size, routes_on_show)]}/>
@@ -101,7 +102,7 @@ view AboutLumps() {
   <h2>"Who depends on whom"</h2>
   <p>
     "Each lump belongs to the person at its top, and holds all who would melt without them."
-    if explorer.omits_leavers { " Its number counts those still singing." }
+    if headcount.omits_leavers { " Its number counts those still singing." }
   </p>
   <AboutLeavers/>
   <LiftTheLeader/>
@@ -142,7 +143,7 @@ view Aftermath() {
 }
 
 view Melted() {
-  named = explorer.census.counted(explorer.melted)
+  named = headcount.census.counted(explorer.melted)
   leavers = explorer.melted.size - named.size
 
   if explorer.melted.is_empty() {
@@ -168,7 +169,7 @@ view Melted() {
 
 view Saved() {
   rerouted = explorer.packed.filter(it => explorer.ball.is_rerouted(it))
-  named = explorer.census.counted(rerouted)
+  named = headcount.census.counted(rerouted)
   leavers = rerouted.size - named.size
 
   if not named.is_empty() {

@@ -1,5 +1,6 @@
 // The side panel's lists of names, which are cut short until they're opened.
 import ../state/explorer
+import ../state/headcount
 import ../state/listings { Listing }
 import ./wording { Apart, InSentence }
 
@@ -8,7 +9,7 @@ const most_names = 12
 // Someone's name, with a mark if they've left by the date shown.
 pub fn marked(person: Size) -> Text {
   name = explorer.ball.people[person].name
-  if explorer.census.has_left(person) { "{name} (left)" } else { name }
+  if headcount.census.has_left(person) { "{name} (left)" } else { name }
 }
 
 fn names_of(which: [Size]) -> List<Text> { explorer.ball.roll_call(which).map(it => marked(it)) }

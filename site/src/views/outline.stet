@@ -2,13 +2,13 @@
 import extra/tree_view
 import extra/viewers/trees
 import ../state/explorer
+import ../state/headcount
 import ../state/record
 import ../state/selection
-import ../state/timeline
 import ./name_lists { marked }
 
 live nesting = trees.from_records(
-  explorer.packed.sorted_by(it => -explorer.ball.dependence.lump_size(it, timeline.joined)),
+  explorer.packed.sorted_by(it => -explorer.ball.dependence.lump_size(it, headcount.census.joined)),
   person => trees.Item {
     id: explorer.ball.people[person].name,
     label: marked(person),
@@ -18,7 +18,7 @@ live nesting = trees.from_records(
   person => name_of(explorer.ball.dependence.holders[person]),
 )
 
-fn cost(person: Size) -> Size { explorer.ball.dependence.cost(person, explorer.census) }
+fn cost(person: Size) -> Size { explorer.ball.dependence.cost(person, headcount.census) }
 
 fn name_of(person: Size?) -> Text? { explorer.ball.people[try person].name }
 

@@ -2,9 +2,9 @@
 import icons { Icon }
 import locale
 import ../state/explorer
+import ../state/headcount
 import ../state/listings { Listing }
 import ../state/selection
-import ../state/timeline
 import ./ledger
 import ./name_lists { Expandable, MoreLeft, Names }
 
@@ -29,18 +29,18 @@ pub view Profile(person: Size) {
       </dd>
       if member.left is some(day) {
         <dt>
-          if explorer.census.has_left(person) { "Left" } else { "Leaves" }
+          if headcount.census.has_left(person) { "Left" } else { "Leaves" }
         </dt>
         <dd>{locale.date(day)}</dd>
       }
       <dt>"Invited by"</dt>
       <Contacts listing={:inviters} which={ball.inviters_of(person)}/>
       <dt>"Invited"</dt>
-      <Contacts listing={:invited} which={ball.invited_by(person, timeline.joined)}/>
-      if ball.brought_in(person, explorer.census) is some(count) {
+      <Contacts listing={:invited} which={ball.invited_by(person, headcount.census.joined)}/>
+      if ball.brought_in(person, headcount.census) is some(count) {
         <dt>"Brought in"</dt>
         <dd>
-          "{count}" if explorer.omits_leavers { " still singing" }
+          "{count}" if headcount.omits_leavers { " still singing" }
         </dd>
       }
       if ball.fates[person] == :packed and not member.is_founder {
@@ -72,8 +72,8 @@ view Contacts(listing: Listing, which: [Size]) {
 
 view Stakes(person: Size, name: Str) {
   dependents = explorer.ball.dependence.dependents.get(person) else return
-  at_stake = dependents.filter(it => it < timeline.joined)
-  named = explorer.census.counted(at_stake)
+  at_stake = dependents.filter(it => it < headcount.census.joined)
+  named = headcount.census.counted(at_stake)
   leavers = at_stake.size - named.size
 
   if named.is_empty() and leavers > 0 {

@@ -3,8 +3,8 @@ import icons { Icon }
 import ../paint/colors { tint_of }
 import ../rules/dependence { Standing }
 import ../state/explorer
+import ../state/headcount
 import ../state/selection
-import ../state/timeline
 
 pub view Ranking() {
   // A sole founder costs everyone, which is no news, so founders come after the contest.
@@ -12,7 +12,7 @@ pub view Ranking() {
 
   <div class="ranking" tabindex="-1">
     if explorer.contenders.first() is some(leader) {
-      who = if explorer.omits_leavers { "How many who are still singing" } else { "How many" }
+      who = if headcount.omits_leavers { "How many who are still singing" } else { "How many" }
       <p class="muted">"{who} would melt without each person."</p>
       <ol aria-label="Members">
         for standing in explorer.contenders {
@@ -21,12 +21,12 @@ pub view Ranking() {
       </ol>
     } else if explorer.packed.is_empty() {
       <p class="muted">"Nobody is in the ball."</p>
-    } else if explorer.census.counted(explorer.packed).is_empty() {
+    } else if headcount.census.counted(explorer.packed).is_empty() {
       <p class="muted">
         "Nobody in the ball is still singing, so there's nobody to count. Choose Everyone to count "
         "those who have left."
       </p>
-    } else if explorer.omits_leavers {
+    } else if headcount.omits_leavers {
       <p class="muted">"Nobody in the ball who's still singing depends on anyone but a founder."</p>
     } else {
       <p class="muted">"Nobody in the ball depends on anyone but a founder."</p>
@@ -52,8 +52,10 @@ view Rank(standing: Standing, percent: Int) {
     <span class="cost">"{standing.cost}"</span>
     <button class="name plain" on.click={selection.choose(standing.person)}>{person.name}</button>
     <small>
-      if explorer.census.has_left(standing.person) { <span class="left">"(left)"</span>" " }
-      <span>"invited {explorer.ball.invited_by(standing.person, timeline.joined).size}"</span>
+      if headcount.census.has_left(standing.person) { <span class="left">"(left)"</span>" " }
+      <span>
+        "invited {explorer.ball.invited_by(standing.person, headcount.census.joined).size}"
+      </span>
     </small>
     <span class="bar" style.width="{percent}%"></span>
     <button

@@ -1,7 +1,7 @@
 // The panels beside the picture.
 import widgets/tabs
 import ../rules/census { Counting }
-import ../state/explorer
+import ../state/headcount
 import ../state/record
 import ../state/selection
 import ./flags { Flags }
@@ -58,7 +58,7 @@ view CountChoice() {
 }
 
 view CountButton(counting: Counting, children: view()) {
-  <button aria-pressed={explorer.counting == counting} on.click={explorer.count(counting)}>
+  <button aria-pressed={headcount.counting == counting} on.click={headcount.count(counting)}>
     children()
   </button>
 }

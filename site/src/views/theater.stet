@@ -6,6 +6,7 @@ import ../layout/scene { Mode }
 import ../layout/stage { most_zoom }
 import ../state/explorer
 import ../state/handling
+import ../state/headcount
 import ../state/record
 import ../state/timeline
 import ./hillside { Hillside }
@@ -57,7 +58,7 @@ view Tally() {
 
 view StillSinging(among: [Size]) {
   if record.has_leaving_dates {
-    <p class="singing">"{explorer.census.still_singing(among)} still singing"</p>
+    <p class="singing">"{headcount.census.still_singing(among)} still singing"</p>
   }
 }
 

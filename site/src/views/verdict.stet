@@ -1,5 +1,6 @@
 // The answer that the roll leads up to.
 import ../state/explorer
+import ../state/headcount
 import ./wording { listed }
 
 pub view Verdict() {
@@ -10,7 +11,7 @@ pub view Verdict() {
     <p>"Founders aside, the most missed"</p>
     <p class="who" class.several={leaders.size > 1}>{listed(explorer.ball.people, leaders)}</p>
     <p>
-      if explorer.omits_leavers {
+      if headcount.omits_leavers {
         {most.with_noun("who's still singing has", "who are still singing have")}
       } else {
         {most.with_noun("member has", "members have")}
