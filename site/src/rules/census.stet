@@ -57,3 +57,14 @@ pub fn Census.counts(self, person: Size) -> Bool {
 }
 
 pub fn Census.counted(self, which: [Size]) -> List<Size> { which.filter(it => @counts(it)) }
+
+// A list in the panel has those who count by name, and only the number of any leavers who don't.
+pub data Split { named: List<Size>, leavers: Size }
+
+// Those who have yet to join are in neither part.
+pub fn Census.split(self, which: [Size]) -> Split {
+  claim result.named == @counted(which)
+  claim result.named.size + result.leavers == @joined_among(which).size
+
+  Split { named: @counted(which), leavers: which.count(it => @has_joined(it) and not @counts(it)) }
+}

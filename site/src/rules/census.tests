@@ -15,4 +15,11 @@ test "someone is still singing from the day that they join until the day that th
   expect Census(people, march(2), :everyone).counted([0, 1, 2]) == [0, 1]
 }
 
+test "a list names those who count, numbers the other leavers, and omits those yet to join" {
+  people = [founder(1), Person { ..singer(2, [0]), left: march(3) }, singer(4, [0])]
+  expect Census(people, march(3), :still_singing).split([2, 1, 0])
+    == Split { named: [0], leavers: 1 }
+  expect Census(people, march(3), :everyone).split([2, 1, 0]) == Split { named: [1, 0], leavers: 0 }
+}
+
 expect Census([], none, :everyone).joined == 0

@@ -1,6 +1,7 @@
 // Says what the picture is showing, and what to try next.
 import icons { Icon }
 import ../paint/colors { tint_of }
+import ../rules/census { Split }
 import ../rules/snowball { everyone }
 import ../state/explorer
 import ../state/headcount
@@ -143,8 +144,7 @@ view Aftermath() {
 }
 
 view Melted() {
-  named = headcount.census.counted(explorer.melted)
-  leavers = explorer.melted.size - named.size
+  Split { named, leavers } = headcount.census.split(explorer.melted)
 
   if explorer.melted.is_empty() {
     <p><b>"Nobody melts."</b></p>
@@ -169,8 +169,7 @@ view Melted() {
 
 view Saved() {
   rerouted = explorer.packed.filter(it => explorer.ball.is_rerouted(it))
-  named = headcount.census.counted(rerouted)
-  leavers = rerouted.size - named.size
+  Split { named, leavers } = headcount.census.split(rerouted)
 
   if not named.is_empty() {
     <Expandable listing={:saved} which={named} title="Saved by another route: {named.size}">

@@ -1,6 +1,7 @@
 // One person's place in the ball.
 import icons { Icon }
 import locale
+import ../rules/census { Split }
 import ../state/explorer
 import ../state/headcount
 import ../state/listings { Listing }
@@ -72,9 +73,7 @@ view Contacts(listing: Listing, which: [Size]) {
 
 view Stakes(person: Size, name: Str) {
   dependents = explorer.ball.dependence.dependents.get(person) else return
-  at_stake = dependents.filter(it => it < headcount.census.joined)
-  named = headcount.census.counted(at_stake)
-  leavers = at_stake.size - named.size
+  Split { named, leavers } = headcount.census.split(dependents)
 
   if named.is_empty() and leavers > 0 {
     <p>
