@@ -1,66 +1,18 @@
 // The dialog in which a member is added or corrected.
 import locale
-import text_search
 import time { Date }
 import widgets/combobox { MultiSelect, Option }
 import widgets/dialog
 import ../rules/network { Network }
-import ../rules/roster {
-  Member, Name, NameTaken, Outdated, are_in_order, is_same_name, member_key, read_name, read_names,
-}
+import ../rules/roster { Member, NameTaken, Outdated, are_in_order, read_name }
+import ../rules/typed_names { chips_for, names_to_save, suggestions_for }
 import ../state/record
 import ./wording { Apart, explained }
 
-const most_suggestions = 50
+fn as_chip(name: Str) -> Option { Option { value: name, label: name } }
 
-fn as_option(name: Str) -> Option { Option { value: name, label: name } }
-
-// A member's name is taken as it stands, since a saved record may have any kind of space in one.
-fn names_in(option: Option) -> List<Name> {
-  if record.choir.find(option.value) is some(member) {
-    [member.name]
-  } else {
-    read_names(option.value)
-  }
-}
-
-// The member whose whole name was typed, with any spaces between its words.
-fn member_named(typed: Str) -> Text? {
-  if record.choir.find(typed) is some(member) { return member.name }
-  record.invitations.people.first_where(it => reads_as(typed, it.name))?.name
-}
-
-fn reads_as(typed: Str, name: Str) -> Bool {
-  read_name(typed) is some(one) and read_name(name) is some(other) and is_same_name(one, other)
-}
-
-// One chip for each person, which has a member's own spelling.
-fn once_each(chosen: [Option]) -> List<Option> {
-  names = chosen.map(it => member_named(it.value) else it.value.trim())
-  Map.of(names, it => (member_key(it), it)).map((_, name) => as_option(name))
-}
-
-// Enter takes the first suggestion. So there are none until a name is begun, and someone whose
-// whole name was typed comes first, even if they're chosen already or are the member in the form.
-fn suggestions_for(typed: Str, own_name: Str, chosen: [Option]) -> List<Option> {
-  if read_name(typed) is none { return [] }
-
-  whole: Text? = if reads_as(typed, own_name) { own_name.trim() } else { member_named(typed) }
-  var taken = Set.of(chosen.map(it => member_key(it.value)))
-  _ = taken.add(member_key(own_name))
-  var names = record.invitations.people.map(it => it.name)
-  names.retain(it => {
-    text_search.contains(it, typed) and not taken.has(member_key(it)) and it != whole
-  })
-
-  names.sort()
-  var options = names.map(it => as_option(it))
-
-  // The field hides an option that has a chip's value, so this has a space for `once_each` to drop.
-  if whole is some(name) { options.insert(0, Option { value: "{name} ", label: name }) }
-  options.truncate(most_suggestions)
-  options
-}
+// The field would hide a suggestion that had a chip's value. Only labels are read back from it.
+fn as_suggestion(name: Str) -> Option { Option { value: "suggested, {name}", label: name } }
 
 // What would be flagged if this member were saved.
 fn warnings(original: Member?, member: Member) -> List<List<Text>> {
@@ -77,14 +29,14 @@ pub view MemberForm(original: Member?, on.close) {
   var name: Text = original?.name else ""
   var joined: Date? = if original is some(it) { it.joined } else { locale.local_date(Clock.now()) }
   var left: Date? = original?.left
-  var inviters = (original?.invited_by else []).map(it => as_option(record.choir.as_shown(it)))
+  var inviters = (original?.invited_by else []).map(it => record.choir.as_shown(it))
   var is_founder =
     original?.is_founder else (not record.choir.members.any((_, it) => it.is_founder))
   var search = ""
   var problem = ""
   var times_cleared = 0
 
-  live suggestions = suggestions_for(@search, @name, @inviters)
+  live suggestions = suggestions_for(record.invitations, @search, @name, @inviters)
 
   fn entered() -> Member? {
     if not are_in_order(try @joined, @left) { return none }
@@ -92,7 +44,7 @@ pub view MemberForm(original: Member?, on.close) {
       name: try read_name(@name),
       joined: try @joined,
       left: @left,
-      invited_by: @inviters.flat_map(it => names_in(it)),
+      invited_by: names_to_save(record.invitations, @inviters),
       is_founder: @is_founder,
     }
   }
@@ -158,10 +110,10 @@ pub view MemberForm(original: Member?, on.close) {
           id="inviters"
           allows_custom={true}
           no_options=""
-          chosen={@inviters}
-          options={@suggestions}
+          chosen={@inviters.map(it => as_chip(it))}
+          options={@suggestions.map(it => as_suggestion(it))}
           on.search={@search = value}
-          on.change={@inviters = once_each(value)}
+          on.change={@inviters = chips_for(record.invitations, value.map(it => it.label))}
         />
       </div>
       <label>
