@@ -1,6 +1,5 @@
 // Moves the picture toward its scene, a frame at a time.
 import math { pi, tau }
-import ../rules/snowball { everyone }
 import ./geometry { Circle, Point, eased, mix }
 import ./labels { Label }
 import ./places { Place, free_head_radius, places_of }
@@ -146,42 +145,4 @@ pub fn Motion.heads(self) -> List<Circle> {
     hop = 24.0 * (pi * figure.away).sin()
     @stage.magnified(Circle { ..head, center: head.center.moved(0.0, -hop) })
   })
-}
-
-// Someone who has left has a square chin, until they melt.
-fn is_on_face(point: Point, person: Size, head: Circle, scene: Scene) -> Bool {
-  offset = point.minus(head.center)
-  is_square = scene.census.has_left(person) and scene.fate(person) != :melted
-  head.gap_to(point) <= 0.0
-    or (is_square and offset.x.abs() <= head.radius and 0.0 <= offset.y <= head.radius)
-}
-
-// A name's fringe may overlap the next name.
-fn Motion.name_at(self, point: Point) -> Label? {
-  @names.filter(it => it.is_at(point)).min_by(it => it.gap_to(point))
-}
-
-// The spotlight gives a name the first choice of room, which could take it from under the pointer.
-// So one that's pointed at keeps its spot, for as long as its owner is in the spotlight.
-pub fn Motion.pin_name_at(edit self, point: Point, spotlit: Size?) {
-  if @name_at(point) is some(name) and name.person == spotlit { @pinned = name }
-}
-
-// Whose face is at a point, or else whose name, or else whose head is close by. Only those who have
-// joined count.
-pub fn Motion.person_at(self, point: Point, scene: Scene) -> Size? {
-  // A press on a name never gives someone else, unless it's on their face too.
-  claim if result is some(person) and @names.any(it => it.is_at(point)) {
-    @names.any(it => it.person == person and it.is_at(point))
-      or is_on_face(point, person, @heads()[person], scene)
-  }
-
-  all = @heads()
-  drawn = everyone(min(scene.census.joined, all.size)).filter(it => @figures[it].is_drawn())
-  faces = drawn.filter(it => is_on_face(point, it, all[it], scene))
-  if not faces.is_empty() { return faces.min_by(it => all[it].gap_to(point)) }
-  if @name_at(point) is some(name) { return drawn.first_where(it => it == name.person) }
-
-  nearest = try drawn.min_by(it => all[it].gap_to(point))
-  if all[nearest].gap_to(point) < 10.0 { nearest } else { none }
 }

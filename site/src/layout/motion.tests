@@ -1,4 +1,6 @@
 import ../rules/choirs { Seed, founder, grown_from, singer }
+import ../rules/snowball { everyone }
+import ./picking { person_at }
 import ./scene { Mode }
 import ./scenes { scene_of }
 
@@ -57,7 +59,7 @@ test "no standing figure covers another, and each beside the ball can be picked"
 
     if is_open {
       expect heads[person].center.x + heads[person].radius <= moving.stage.width
-      expect moving.person_at(heads[person].center, shown) == person
+      expect person_at(moving, heads[person].center, shown) == person
     }
   }
 }

@@ -1,5 +1,6 @@
 import extra/gestures
 import ../layout/geometry { Point }
+import ../layout/picking { person_at, pin_name_at }
 import ../layout/scenes { scene_of }
 import ../rules/census { Counting }
 import ../rules/choirs { Seed, grown_from, with_leavers }
@@ -59,7 +60,7 @@ fn expect_names_to_pick(moving: Motion, scene: Scene) {
   for name in moving.names {
     for point in parts_of(name) {
       faces = faces_at(moving, scene, point)
-      picked = moving.person_at(point, scene)
+      picked = person_at(moving, point, scene)
       if faces.is_empty() {
         // Nobody can be picked before they've joined.
         expect picked == if scene.census.has_joined(name.person) { some(name.person) } else { none }
@@ -111,9 +112,9 @@ test "any part of any name picks its owner, unless it's on someone's face" (sigh
 // Pointing at someone puts them in the spotlight, and the names are then laid out afresh.
 fn expect_names_to_stay(moving: Motion, scene: Scene) {
   for name in moving.names {
-    if moving.person_at(name.center, scene) != name.person { continue }
+    if person_at(moving, name.center, scene) != name.person { continue }
     var pointed = copy moving
-    pointed.pin_name_at(name.center, name.person)
+    pin_name_at(edit pointed, name.center, name.person)
     for _ in 0..2 {
       pointed.advance(scene, pointed.stage.travel, 60.0, spotlit: name.person)
       show_names(edit pointed, scene, name.person)

@@ -4,6 +4,7 @@ import extra/zoomable/zoom { Zoom }
 import ../layout/geometry { Point }
 import ../layout/labels { Label }
 import ../layout/motion { Grip, Motion }
+import ../layout/picking { person_at, pin_name_at }
 import ./explorer
 import ./selection
 import ./timeline
@@ -25,7 +26,7 @@ pub fn show_names(placed: List<Label>) { @moving.names = placed }
 
 fn point_of(event: PointerEvent) -> Point { Point { x: event.x, y: event.y } }
 
-fn person_under(event: PointerEvent) -> Size? { @moving.person_at(point_of(event), explorer.scene) }
+fn person_under(event: PointerEvent) -> Size? { person_at(@moving, point_of(event), explorer.scene) }
 
 pub fn press(event: PointerEvent) {
   @pointers.press(event)
@@ -41,7 +42,7 @@ pub fn press(event: PointerEvent) {
 pub fn move(event: PointerEvent) {
   if @pointers.count() == 0 {
     selection.hover(person_under(event))
-    return @moving.pin_name_at(point_of(event), selection.spotlit)
+    return pin_name_at(edit @moving, point_of(event), selection.spotlit)
   }
 
   gesture = @pointers.move(event) else return
@@ -52,7 +53,7 @@ pub fn move(event: PointerEvent) {
 pub fn release(event: PointerEvent) {
   if @pointers.lift(event) {
     selection.choose(person_under(event))
-    @moving.pin_name_at(point_of(event), selection.spotlit)
+    pin_name_at(edit @moving, point_of(event), selection.spotlit)
   }
 
   if @moving.grip is some(grip) {
