@@ -1,11 +1,11 @@
 // All that the page knows about a choir while some of its members are lifted out.
 import time { Date }
+import ./brought_in { brought_in_by, chains_stay_in_ball, dependents_were_brought_in, leads_to }
 import ./census { Census, Counting, joined_by }
 import ./dependence { Dependence, Standing, is_costliest_first }
 import ./lineage { Lineage, lifting_shortens_no_route }
 import ./routes {
-  Person, are_inviters_listed, brought_in_by, carries_credit, chains_stay_in_ball,
-  dependents_were_brought_in, leads_to, has_route, is_in_order_of_joining,
+  Person, are_inviters_listed, carries_credit, has_route, is_in_order_of_joining,
   late_and_repeated_invitations_change_nothing, lifting_lets_nobody_in, melted_by, reached,
 }
 
