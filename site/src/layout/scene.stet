@@ -1,7 +1,8 @@
 // What the picture is to show, once everything in it has come to rest.
 import time { Date }
+import ../rules/calendar { Stop }
 import ../rules/census { Census }
-import ../rules/snowball { Fate, Snowball, Stop }
+import ../rules/snowball { Fate, Snowball }
 import ./layers { Layer }
 import ./lumps { Lumps }
 import ./threads { Thread }

@@ -1,7 +1,8 @@
 // Scenes for the other tests to use.
+import ../rules/calendar { stops_of }
 import ../rules/census { Census, Counting }
 import ../rules/routes { Person }
-import ../rules/snowball { Snowball, stops_of }
+import ../rules/snowball { Snowball }
 import ./layers { layers_of }
 import ./lumps { lumps_of }
 import ./scene { Mode, Scene }

@@ -4,7 +4,7 @@ import locale
 import math { tau }
 import ../layout/places { puddle_center, puddle_width }
 import ../layout/stage { Stage, stride }
-import ../rules/snowball { Stop }
+import ../rules/calendar { Stop }
 import ./strokes { Pen, faded, fill, font, snow, stroke, trace_line, write }
 
 pub fn paint(pen: Pen, stage: Stage) {

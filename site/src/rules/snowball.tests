@@ -1,3 +1,4 @@
+import ./calendar { stops_of }
 import ./census { Counting }
 import ./choirs { Seed, Tangle, everyone_by, founder, grown_from, march, singer }
 
@@ -28,22 +29,6 @@ test "a flagged invitation isn't counted for its sender" {
   ball = Snowball(choir(), [])
   expect ball.invited_by(2, 7) == [3, 6] and ball.invited_by(2, 4) == [3]
   expect ball.invited_by(6, 7) == []
-}
-
-test "those who joined on one day share a stop" {
-  expect stops_of(choir()).map(it => (it.date, it.joined))
-    == [(march(1), 1), (march(2), 3), (march(4), 4), (march(5), 6), (march(9), 7)]
-}
-
-test "a day on which anyone left is one stop, whether or not someone joined" {
-  people = [
-    Person { ..founder(1), left: march(9) },
-    Person { ..singer(2, [0]), left: march(3) },
-    Person { ..singer(2, [0]), left: march(3) },
-    Person { ..singer(4, [1]), left: march(4) },
-  ]
-  expect stops_of(people).map(it => (it.date, it.joined))
-    == [(march(1), 1), (march(2), 3), (march(3), 3), (march(4), 4), (march(9), 4)]
 }
 
 test "if a founder invited just one friend, the colors part where the routes do" {

@@ -26,7 +26,9 @@ pub fn show_names(placed: List<Label>) { @moving.names = placed }
 
 fn point_of(event: PointerEvent) -> Point { Point { x: event.x, y: event.y } }
 
-fn person_under(event: PointerEvent) -> Size? { person_at(@moving, point_of(event), explorer.scene) }
+fn person_under(event: PointerEvent) -> Size? {
+  person_at(@moving, point_of(event), explorer.scene)
+}
 
 pub fn press(event: PointerEvent) {
   @pointers.press(event)

@@ -1,6 +1,6 @@
 // How far through the dates the ball has rolled.
 import time { Date }
-import ../rules/snowball { stops_of }
+import ../rules/calendar { stops_of }
 import ./record
 
 const slowest_stops_a_second = 2.2

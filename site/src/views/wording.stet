@@ -1,8 +1,9 @@
 // Sentences about the people in the ball.
 import locale
+import ../rules/calendar { Stop }
 import ../rules/network { Flag }
 import ../rules/routes { Person }
-import ../rules/snowball { Snowball, Stop, everyone }
+import ../rules/snowball { Snowball, everyone }
 
 // In one text, two names in a right-to-left script change places if no other word is between them.
 pub view Apart(pieces: [Text], between: Str = " ") {
