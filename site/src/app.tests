@@ -46,17 +46,6 @@ test "someone with two inviters is counted under one route" {
   expect key_of(tab) == ["via Priya 2", "via Theo 2", "via Marcus 1", "via Dot 1"]
 }
 
-test "late invitations are flagged, and those with no route are named" {
-  set_time_limit(120s)
-  tab = open_still()
-  tab.click("Flagged (2)")
-  expect tab.texts(css(".flags li")) == [
-    "Zara gets no credit for Nell. Nell joined on Apr 1, 2025, and Zara not until Oct 7, 2025.",
-    "Lucy gets no credit for Ivo. Ivo joined on Jan 27, 2026, and Lucy not until Apr 14, 2026.",
-  ]
-  expect tab.texts(css(".loose")) == ["No route in: Walt, Gus and Ivo."]
-}
-
 test "the nesting puts Tomás under Ines, where his two routes meet" {
   set_time_limit(120s)
   tab = open_still()

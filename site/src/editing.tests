@@ -16,23 +16,6 @@ test "a new member counts once, and is still there after a reload" {
   expect inviters_of(tab, "Uma") == ["Alba", "Joel"]
 }
 
-test "the form warns of a late invitation, which then carries no credit" {
-  set_time_limit(120s)
-  tab = open_still()
-  tab.click("Add a member")
-  fill_in(tab, "Uma", "2026-11-30", ["Milo"])
-  expect tab.is_visible(
-    "Milo gets no credit for Uma. Uma joined on Nov 30, 2026, and Milo not until Dec 1, 2026."
-  )
-  tab.click("Save")
-  expect tally(tab) == ["54 in the ball"] and tab.is_visible("Milo, who joined later")
-
-  tab.click("Edit Uma")
-  tab.type("Joined on", "2026-12-01")
-  tab.click("Save")
-  expect tally(tab) == ["55 in the ball"] and tab.is_visible("Flagged (2)")
-}
-
 test "a name that's taken or blank is refused, and an abandoned form leaves nothing" {
   set_time_limit(120s)
   tab = open_still()

@@ -1,10 +1,10 @@
 // Naming someone's inviters in the form.
 import json
 import test_tabs { BrowserTab, css, role }
-import ./rules/choirs { march, roster_of }
+import ./rules/choirs { march, member, roster_of }
 import ./rules/roster { Member, Name, Roster }
 import ./rules/sheet
-import ./visits { fill_in, inviters_of, open_still, open_with, ranking, tally }
+import ./visits { fill_in, inviters_of, open_saved, open_still, open_with, ranking, tally }
 
 with test_tabs
 
@@ -163,4 +163,14 @@ test "Enter adds nobody when the field has no name, however it came to have none
     if not spaces.is_empty() and tab.is_visible("Save") { tab.click("Save") }
     expect inviters_of(tab, "Cy") == ["Ann"] + way.added and not tab.is_visible("Save")
   }
+}
+
+test "a saved inviter whose name has a no-break space is still found after an edit" {
+  set_time_limit(120s)
+  saved = roster_of([member("Ann Lee", 1, is_founder: true), member("Bo", 2, "Ann Lee")])
+  tab = open_saved(json.encode(saved).replace("n L", "n\u{a0}L").replace("n l", "n\u{a0}l"))
+  tab.click("Edit Bo")
+  tab.type("Joined on", "2025-03-03")
+  tab.click("Save")
+  expect tab.texts(css(".tally p")) == ["Mar 3, 2025", "2 in the ball"]
 }

@@ -1,5 +1,5 @@
 import test_tabs { css, wait }
-import ./visits { aftermath, open_still, ranking, tally }
+import ./visits { aftermath, open_still, open_with, ranking, tally }
 
 with test_tabs
 
@@ -92,4 +92,14 @@ test "a replay without someone doesn't gather those who melted" {
   expect tally(tab) == ["25 in the ball", "2 melted"]
   tab.type("Date", "24")
   expect tally(tab) == ["25 in the ball", "0 melted"]
+}
+
+test "two founders are ranked apart, and neither melts without the other" {
+  set_time_limit(120s)
+  tab = open_with(
+    "Ann,2026-01-06,,yes\nBo,2026-01-07,Ann,yes\nCy,2026-01-08,Bo\nDi,2026-01-09,Cy\nEd,2026-01-09,Ann"
+  )
+  expect ranking(tab) == ["Cy 1", "Bo 2", "Ann 1"] and tab.texts(css(".verdict .who")) == ["Cy"]
+  tab.click("Lift Ann")
+  expect aftermath(tab) == ["1 member melts: Ed."]
 }
