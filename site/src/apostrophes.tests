@@ -1,3 +1,4 @@
+// Names that differ only in their kind of apostrophe, in new records and in old ones.
 import test_tabs { BrowserTab, css }
 import ./visits {
   aftermath, fill_in, inviters_of, let_it_draw, lift, open_saved, open_still, open_with, refusals,

@@ -1,3 +1,4 @@
+// The sample, as a first visit finds it. The helpers for all the page tests are in visits.tests.
 import test_tabs { css, open_tab, wait }
 import ./visits { key_of, open_still }
 

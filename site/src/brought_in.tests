@@ -1,3 +1,4 @@
+// A profile's "Brought in" figure.
 import test_tabs { BrowserTab, css }
 import ./rules/choirs { chain_of }
 import ./visits {

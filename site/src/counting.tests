@@ -1,8 +1,10 @@
+// The choice between Still singing and Everyone, and each figure and list that goes by it. What's
+// the same under both is in leavers_shown.tests.
 import test_tabs { BrowserTab, css }
 import ./rules/choirs { with_leavers }
 import ./visits {
-  download, go_to, key_of, let_it_draw, open_phone, open_saved, open_still, open_with, ranking,
-  set_leaving_date, start_with, start_with_file, tally,
+  aftermath, download, go_to, key_of, let_it_draw, open_phone, open_saved, open_still, open_with,
+  ranking, set_leaving_date, stakes, start_with, start_with_file, tally,
 }
 
 with test_tabs
@@ -86,6 +88,57 @@ test "a founder who leaves keeps the crown, and an empty ranking says why" {
   expect key_of(tab) == ["via Bo 0", "via Cy 0"] and tab.count(css(".verdict")) == 0
   tab.type("Date", "0")
   expect key_of(tab).is_empty()
+}
+
+test "the list of who melts names those still singing, and counts the rest" {
+  set_time_limit(120s)
+  tab = open_with("{with_leavers}\nIda,2026-03-10,Ed; Gil,,")
+  tab.click("Find Bo")
+  expect stakes(tab) == ["Flo would melt without Bo.", "2 more have left."]
+  tab.click("Lift Bo out")
+  figures: List<Text> = ["5 in the ball", "4 still singing", "3 melted", "1 still singing"]
+  expect tally(tab) == figures
+  expect aftermath(tab)
+    == ["1 who's still singing melts: Flo.", "2 more have left.", "Saved by another route: Ida."]
+
+  tab.click("Everyone")
+  expect tally(tab) == figures and tab.is_visible("Without Bo")
+  expect aftermath(tab)
+    == ["3 members melt: Di (left), Ed (left) and Flo.", "Saved by another route: Ida."]
+}
+
+test "so does the list of who's saved, even if they've all left" {
+  set_time_limit(120s)
+  tab = open_with(
+    "{with_leavers}\nIda,2026-02-03,Ed; Gil,,2026-03-10\nJo,2026-02-03,Ida,,2026-03-03"
+  )
+  tab.click("Lift Bo")
+  expect aftermath(tab)[2..]
+    == ["Saved by another route: nobody who's still singing, but 2 who have left."]
+  go_to(tab, :mar_3)
+  expect aftermath(tab)[2..] == ["Saved by another route: Ida.", "1 more has left."]
+  tab.click("Everyone")
+  expect aftermath(tab)[1..] == ["Saved by another route: Ida and Jo (left)."]
+}
+
+test "the page never says that nobody melts when a leaver does" {
+  set_time_limit(120s)
+  tab = open_with(with_leavers)
+  set_leaving_date(tab, "Flo", "2026-01-27")
+  tab.click("Find Hal")
+  expect stakes(tab) == ["Nobody would melt without Hal."]
+  tab.click("Find Bo")
+  expect stakes(tab)
+    == ["Nobody who's still singing would melt without Bo, but 3 who have left would."]
+  tab.click("Lift Bo out")
+  expect aftermath(tab) == ["Nobody who's still singing melts, but 3 who have left do."]
+  expect tally(tab)[2..] == ["3 melted", "0 still singing"]
+
+  let_it_draw()
+  tab.click("Put Bo back")
+  tab.click("Undo")
+  expect tally(tab) == ["8 in the ball", "5 still singing"]
+  expect ranking(tab) == ["Cy 2", "Bo 1", "Di 1", "Ann 4"]
 }
 
 test "the choice keeps the date, the view, the lifts and the pick, and never changes the record" {

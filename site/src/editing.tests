@@ -1,3 +1,4 @@
+// Adding, correcting and deleting members, with Undo and in two tabs.
 import test_tabs { BrowserTab, css, role }
 import ./visits {
   fill_in, inviters_of, let_it_draw, open_saved, open_still, ranking, refusals, start_with, tally,

@@ -1,3 +1,4 @@
+// The largest choir in any test.
 import test_tabs { wait }
 import ./visits { open_still, ranking, start_with, tally }
 

@@ -1,3 +1,4 @@
+// Giving a leaving date in the form or a list, and the stop that it makes.
 import test_tabs { BrowserTab, css, role }
 import ./rules/choirs { with_leavers }
 import ./visits { fill_in, let_it_draw, open_still, open_with, refusals, set_leaving_date }

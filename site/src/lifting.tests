@@ -1,3 +1,4 @@
+// Who'd be most missed, and what a lift does to the ball.
 import test_tabs { css, wait }
 import ./visits { aftermath, open_still, open_with, ranking, tally }
 

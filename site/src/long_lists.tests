@@ -1,3 +1,4 @@
+// The panel's lists of more than twelve names, which open from their count.
 import test_tabs { BrowserTab, css, role }
 import ./rules/choirs { with_leavers }
 import ./visits { aftermath, fill_in, go_to, let_it_draw, lift, open_phone, open_with, start_with }

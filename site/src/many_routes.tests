@@ -1,3 +1,4 @@
+// The colors and the key of a choir that has many routes.
 import colors { Color }
 import test_tabs { BoundingBox, BrowserTab, css }
 import ./layout/geometry { Point }

@@ -1,3 +1,4 @@
+// Pointing at faces in the picture, picking them and dragging them.
 import test_tabs { BrowserTab, TestColor, css }
 import ./layout/geometry { Point }
 import ./visits {

@@ -1,3 +1,4 @@
+// Where those who have no route stand in the picture, and their caption.
 import test_tabs { BrowserTab, TestColor, css, wait }
 import ./layout/geometry { Point, polar }
 import ./layout/stage { Stage }

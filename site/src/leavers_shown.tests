@@ -1,8 +1,8 @@
+// How the tally and the lists show those who have left, whatever is being counted. What goes by
+// that choice is in counting.tests.
 import test_tabs { BrowserTab, css }
 import ./rules/choirs { with_leavers }
-import ./visits {
-  aftermath, go_to, let_it_draw, open_with, ranking, set_leaving_date, stakes, tally,
-}
+import ./visits { go_to, let_it_draw, open_with, set_leaving_date, tally }
 
 with test_tabs
 
@@ -60,57 +60,6 @@ test "on a phone, the taller tally keeps clear of the zoom buttons and the most 
     for other in [".zoom", ".verdict"] { expect not box.overlaps(tab.bounding_box(css(other))) }
     expect not tab.overflows_horizontally(css("html"))
   }
-}
-
-test "the list of who melts names those still singing, and counts the rest" {
-  set_time_limit(120s)
-  tab = open_with("{with_leavers}\nIda,2026-03-10,Ed; Gil,,")
-  tab.click("Find Bo")
-  expect stakes(tab) == ["Flo would melt without Bo.", "2 more have left."]
-  tab.click("Lift Bo out")
-  figures: List<Text> = ["5 in the ball", "4 still singing", "3 melted", "1 still singing"]
-  expect tally(tab) == figures
-  expect aftermath(tab)
-    == ["1 who's still singing melts: Flo.", "2 more have left.", "Saved by another route: Ida."]
-
-  tab.click("Everyone")
-  expect tally(tab) == figures and tab.is_visible("Without Bo")
-  expect aftermath(tab)
-    == ["3 members melt: Di (left), Ed (left) and Flo.", "Saved by another route: Ida."]
-}
-
-test "so does the list of who's saved, even if they've all left" {
-  set_time_limit(120s)
-  tab = open_with(
-    "{with_leavers}\nIda,2026-02-03,Ed; Gil,,2026-03-10\nJo,2026-02-03,Ida,,2026-03-03"
-  )
-  tab.click("Lift Bo")
-  expect aftermath(tab)[2..]
-    == ["Saved by another route: nobody who's still singing, but 2 who have left."]
-  go_to(tab, :mar_3)
-  expect aftermath(tab)[2..] == ["Saved by another route: Ida.", "1 more has left."]
-  tab.click("Everyone")
-  expect aftermath(tab)[1..] == ["Saved by another route: Ida and Jo (left)."]
-}
-
-test "the page never says that nobody melts when a leaver does" {
-  set_time_limit(120s)
-  tab = open_with(with_leavers)
-  set_leaving_date(tab, "Flo", "2026-01-27")
-  tab.click("Find Hal")
-  expect stakes(tab) == ["Nobody would melt without Hal."]
-  tab.click("Find Bo")
-  expect stakes(tab)
-    == ["Nobody who's still singing would melt without Bo, but 3 who have left would."]
-  tab.click("Lift Bo out")
-  expect aftermath(tab) == ["Nobody who's still singing melts, but 3 who have left do."]
-  expect tally(tab)[2..] == ["3 melted", "0 still singing"]
-
-  let_it_draw()
-  tab.click("Put Bo back")
-  tab.click("Undo")
-  expect tally(tab) == ["8 in the ball", "5 still singing"]
-  expect ranking(tab) == ["Cy 2", "Bo 1", "Di 1", "Ann 4"]
 }
 
 test "a leaver's mark takes no room from a long name in the ranking" {
