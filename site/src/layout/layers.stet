@@ -63,8 +63,8 @@ fn add_crescent(edit surface: List<F64>, angle: F64, spread: F64) -> Layer {
   Layer { edge: outer + inner.reversed(), middle }
 }
 
-// Gives everyone but the core an equal share of the way round. Those whom a person brought in
-// take the shares on either side of theirs.
+// Gives everyone but the core an equal share of the way round. Those whose first route passes
+// through a person take the shares on either side of theirs.
 fn angles_of(ball: Snowball, core: Size?) -> List<F64?> {
   order = order_round(ball).filter(it => it != core)
   var angles = List<F64?>.filled(ball.people.size, none)
@@ -76,18 +76,18 @@ fn angles_of(ball: Snowball, core: Size?) -> List<F64?> {
 }
 
 fn order_round(ball: Snowball) -> List<Size> {
-  var brought_in = List.filled(ball.people.size, List<Size>())
+  var sponsored = List.filled(ball.people.size, List<Size>())
   for person, sponsor in ball.first_routes.sponsors {
-    if sponsor is some(it) { brought_in[it].push(person) }
+    if sponsor is some(it) { sponsored[it].push(person) }
   }
 
   everyone(ball.people.size)
     .filter(it => ball.people[it].is_founder)
-    .flat_map(it => family(brought_in, it))
+    .flat_map(it => family(sponsored, it))
 }
 
-fn family(brought_in: [List<Size>], person: Size) -> List<Size> {
-  var families = brought_in[person].map(it => family(brought_in, it))
+fn family(sponsored: [List<Size>], person: Size) -> List<Size> {
+  var families = sponsored[person].map(it => family(sponsored, it))
   families.insert(families.size / 2, [person])
   families.flat_map(it => it)
 }

@@ -283,7 +283,7 @@ pub fn Snowball.is_rerouted(self, person: Size) -> Bool {
 }
 
 // Those among the first `joined` people whom this one invited, leaving out what's flagged.
-pub fn Snowball.invited_by(self, inviter: Size, joined: Size) -> List<Size> {
+pub fn Snowball.guests_of(self, inviter: Size, joined: Size) -> List<Size> {
   everyone(joined).filter(it => @inviters_of(it).has(inviter))
 }
 

@@ -27,8 +27,8 @@ test "someone who's saved by another route takes that branch's color" {
 
 test "a flagged invitation isn't counted for its sender" {
   ball = Snowball(choir(), [])
-  expect ball.invited_by(2, 7) == [3, 6] and ball.invited_by(2, 4) == [3]
-  expect ball.invited_by(6, 7) == []
+  expect ball.guests_of(2, 7) == [3, 6] and ball.guests_of(2, 4) == [3]
+  expect ball.guests_of(6, 7) == []
 }
 
 test "if a founder invited just one friend, the colors part where the routes do" {
@@ -203,7 +203,8 @@ fn Paper.guests(self, host: Size) -> List<Size> {
   })
 }
 
-// The ticket's sum, which only ends if it meets nobody twice.
+// One for each guest who counts, plus that guest's own sum. This counts someone once for each chain
+// that leads to them, and never ends if two people invited each other.
 fn Paper.sum(self, host: Size) -> Int {
   @guests(host).sum(it => @sum(it) + if @counted.has(it) { 1 } else { 0 })
 }

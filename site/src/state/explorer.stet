@@ -29,9 +29,9 @@ task follow_names {
   @followed = record.choir
 }
 
-live lifted = @lifted_names.filter_map(it => record.invitations.find(it))
+live lifted = @lifted_names.filter_map(it => record.network.find(it))
 
-pub live ball = Snowball(record.invitations.people, @lifted)
+pub live ball = Snowball(record.network.people, @lifted)
 pub live branches = everyone(@ball.people.size).map(it => @ball.branch(it))
 pub live packed = @ball.those(:packed, headcount.census.joined)
 pub live melted = @ball.those(:melted, headcount.census.joined)

@@ -6,7 +6,7 @@ import ./timeline
 
 pub var counting = Counting.still_singing
 
-pub live census = Census(record.invitations.people, timeline.date, @counting)
+pub live census = Census(record.network.people, timeline.date, @counting)
 
 // With no leaving dates there's no choice, and the page has no need to speak of one.
 pub live omits_leavers = record.has_leaving_dates and @counting == :still_singing

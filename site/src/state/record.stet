@@ -13,7 +13,7 @@ var history = History<Roster>.new(max_steps: undo_steps)
 live saved = storage.slot("choir", sample.choir(), on.outside_change: @history.clear())
 
 pub live choir = @saved.value
-pub live invitations = Network(@choir)
+pub live network = Network(@choir)
 pub live has_leaving_dates = @choir.members.any((_, it) => it.left is not none)
 pub live is_sample = @choir == sample.choir()
 pub live is_unreadable = @saved.is_unreadable

@@ -16,7 +16,7 @@ type Progress = top | past(date: Date, share: F64) | foot
 
 var progress = if prefers_stillness() { Progress.foot } else { Progress.top }
 
-pub live stops = stops_of(record.invitations.people)
+pub live stops = stops_of(record.network.people)
 pub live last_stop = max(@stops.size - 1, 0)
 
 // This counts stops.

@@ -10,9 +10,9 @@ pub view Flags() {
   people = explorer.ball.people
   loose = explorer.ball.those(:loose, people.size)
 
-  if record.invitations.flags.is_empty() { <p class="muted">"No invitation is flagged."</p> }
+  if record.network.flags.is_empty() { <p class="muted">"No invitation is flagged."</p> }
   <ul class="flags">
-    for number, flag in record.invitations.flags key number {
+    for number, flag in record.network.flags key number {
       <li><Icon name={icons.flag}/><span><Apart pieces={explained(people, flag)}/></span></li>
     }
   </ul>

@@ -36,7 +36,7 @@ pub view MemberForm(original: Member?, on.close) {
   var problem = ""
   var times_cleared = 0
 
-  live suggestions = suggestions_for(record.invitations, @search, @name, @inviters)
+  live suggestions = suggestions_for(record.network, @search, @name, @inviters)
 
   fn entered() -> Member? {
     if not are_in_order(try @joined, @left) { return none }
@@ -44,7 +44,7 @@ pub view MemberForm(original: Member?, on.close) {
       name: try read_name(@name),
       joined: try @joined,
       left: @left,
-      invited_by: names_to_save(record.invitations, @inviters),
+      invited_by: names_to_save(record.network, @inviters),
       is_founder: @is_founder,
     }
   }
@@ -113,7 +113,7 @@ pub view MemberForm(original: Member?, on.close) {
           chosen={@inviters.map(it => as_chip(it))}
           options={@suggestions.map(it => as_suggestion(it))}
           on.search={@search = value}
-          on.change={@inviters = chips_for(record.invitations, value.map(it => it.label))}
+          on.change={@inviters = chips_for(record.network, value.map(it => it.label))}
         />
       </div>
       <label>

@@ -25,7 +25,7 @@ fn delete(name: Str) {
 }
 
 fn find_in_ball(name: Str) {
-  selection.choose(record.invitations.find(name))
+  selection.choose(record.network.find(name))
   Window.scroll_into_view("story")
 }
 
@@ -86,8 +86,8 @@ pub view Members(on.pick: Text) {
 
 view Inviters(name: Str) {
   member = record.choir.find(name) else return
-  position = record.invitations.find(name)
-  flags = record.invitations.flags.filter(it => position == it.invited)
+  position = record.network.find(name)
+  flags = record.network.flags.filter(it => position == it.invited)
 
   <span class="row inviters" style.--gap="6px">
     if member.is_founder { <span class="badge warning">"Founder"</span> }

@@ -27,7 +27,7 @@ pub view Outline() {
     @nesting,
     selected: name_of(selection.chosen),
     selects_branches: true,
-    on.select: selection.choose(record.invitations.find(value)),
+    on.select: selection.choose(record.network.find(value)),
   )
 
   if explorer.packed.is_empty() {

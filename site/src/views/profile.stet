@@ -37,7 +37,7 @@ pub view Profile(person: Size) {
       <dt>"Invited by"</dt>
       <Contacts listing={:inviters} which={ball.inviters_of(person)}/>
       <dt>"Invited"</dt>
-      <Contacts listing={:invited} which={ball.invited_by(person, headcount.census.joined)}/>
+      <Contacts listing={:invited} which={ball.guests_of(person, headcount.census.joined)}/>
       if ball.brought_in(person, headcount.census) is some(count) {
         <dt>"Brought in"</dt>
         <dd>

@@ -54,7 +54,7 @@ view Rank(standing: Standing, percent: Int) {
     <small>
       if headcount.census.has_left(standing.person) { <span class="left">"(left)"</span>" " }
       <span>
-        "invited {explorer.ball.invited_by(standing.person, headcount.census.joined).size}"
+        "invited {explorer.ball.guests_of(standing.person, headcount.census.joined).size}"
       </span>
     </small>
     <span class="bar" style.width="{percent}%"></span>

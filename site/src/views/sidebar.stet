@@ -33,7 +33,7 @@ pub view Sidebar() {
         on.select={@topic = value}
       >
         view label(tab) {
-          if tab == :flags { "{tab.title} ({record.invitations.flags.size})" } else { {tab.title} }
+          if tab == :flags { "{tab.title} ({record.network.flags.size})" } else { {tab.title} }
         }
       </tabs.Tabs>
       <tabs.Panel id="lists" class="listing">
