@@ -96,7 +96,6 @@ pub fn Dependence.ranking(self, census: Census) -> List<Standing> {
     @cost(person, census) == 0 or result.has(Standing { person, cost: @cost(person, census) })
   }
 
-  claim every place in 1..result.size { result[place - 1].cost >= result[place].cost }
   claim is_costliest_first(result)
 
   var standings = List<Standing>()
