@@ -59,7 +59,7 @@ Where the brief is silent, the page decides as follows.
 - A record that was saved or downloaded with someone under several of those spellings opens with one member for them. That member has the earliest entry's date and spelling, everyone who invited any of them, and the crown if any had it. An invitation that this makes late, or one from a spelling to another, is kept and flagged. A file is taken for such a download if its first line is the same as one's, which had no Left, to the letter and the line ending. In any other list, the spellings have to agree on the date.
 - Names are compared without regard to case, and can't have a comma or a semicolon. Any run of spaces, of any kind, is read as one plain space.
 - Someone who's lifted or picked stays so when they're renamed. Deleting someone ends their lift, even if it's undone.
-- An edit keeps the date that was picked. If nobody joined or left that day any longer, the ball shows the date before, or else the first.
+- An edit keeps the date that was picked, unless that was the last. If nobody joined or left that day any longer, the ball shows the date before, or else the first.
 - A member's color comes from their shortest route, and a tie goes to the inviter who joined first. The colors part where the routes first fork.
 - A profile's route runs from left to right, founder first, whatever script its names are in. Each name reads in its own direction, and no mark is added to the record or a download. The roll's news, the flags and the panel's lists keep such names in order too.
 - Up to twelve routes each have a color that can be told from the others and from a founder's. Routes take their colors in order of joining, and from the thirteenth on the colors repeat.
@@ -97,16 +97,41 @@ A profile's "Brought in" is the number of people to whom a chain of invitations 
 
 ## Limits
 
+In reading a list:
+
+- Two people with one name and one joining date become one member, without a word.
+- Names that look the same may differ, as when one has a zero-width space, or `IŞIK` is typed for `Işık`.
+- The guessed founder can be a late walk-in, and the dialog doesn't say whom it will pick.
+- A record with no founder can gain one when its download is opened.
+- A file that isn't UTF-8 is refused and leaves the list blank, so Start would begin an empty choir.
+- A file whose lines end in CR alone is refused.
+- A name with quotation marks, such as `Robert "Bob" Smith`, stops the whole list unless its cell is quoted as CSV requires.
+- Inviters on separate lines of one cell become one name, which is flagged as not listed.
+- A real note of several lines is refused if it has a date. Put it on one line, or write the date another way.
+- A row can be lost between stray quotation marks that aren't ditto marks, if no date falls between them.
+
+In keeping the record:
+
+- A list that hasn't been started doesn't survive a reload. Nor does a half-filled form for a member, which Escape also closes without asking.
 - Someone who comes back has their leaving date cleared, so their gap isn't kept.
-- A copy of the page from before leaving dates opens a record that has them, but drops them if it saves an edit.
-- Routes are told apart by color, and in words in a profile. The colors repeat from the thirteenth route, and weren't chosen for color blindness.
-- A damaged record isn't offered for download. The page says that it can't be read, and shows the sample.
-- A list is refused for a real note of several lines, if that has a date like 2026-03-14. Put it on one line, or write the date another way. A row can still be lost between stray quotation marks that aren't ditto marks, if no such date falls between them.
-- A list that hasn't been started doesn't survive a reload, and a half-filled form for a member doesn't survive that or its closing.
+- A ball on the last date moves on when a later member is added.
+- A record that's swapped for one that differs by a single name is taken for a rename, so a lift or a pick passes to the newcomer.
+- A damaged record can't be got back from the page, which warns and shows the sample. The first edit ends the warning, and leaves the old text in the browser's storage as `choir.unread`.
+- A copy of the page from before leaving dates drops them if it saves an edit.
+
+In what's shown:
+
+- Nesting cuts names and numbers from about the fifteenth level, and sooner for long names.
+- Where two people invited each other on one day, "Brought in" credits each with the other's followers.
+- The roll's news still names an inviter who's lifted, if the newcomer has another route.
+- The table's search outlasts its choir, so a new one can seem to be empty.
+- The routes' colors weren't chosen for color blindness, though a profile gives a route in words.
 - The keyboard zooms the picture, but doesn't pan it.
+- On a phone, a swipe to scroll the page usually lifts someone if it starts on the ball.
 - Drops in a crowded puddle may overlap, and the "No route in" caption may touch them.
-- Zooming with Ctrl and the wheel has no test in a browser.
-- A whole record that's swapped for one that differs by a single name is taken for a rename, so a lift or a pick passes to the newcomer.
+- In a short window about 900 pixels wide, the Roll button covers the founder in Lumps.
+- In a window 320 pixels wide, the words under the most missed run into the ball.
+- A choir of 2,000 takes about three seconds to load or to lift from, and animates at 5 to 10 frames a second with no GPU.
 
 ## What's proved
 
@@ -205,7 +230,7 @@ On chosen examples:
 - That a profile shows "Brought in" in the right words, that it follows the date, lifts, choice and edits, that it fits a phone, and that reading it leaves the saved record, the ranking and the tally as they were.
 - That leavers are dark in Slice, Lumps and the puddle, and keep their color and crown.
 - That the picked date outlasts an edit, and that a list in the dialog is only discarded after a yes.
-- What the page shows. Page tests compare its figures and lists with answers worked out by hand, read colors back from the canvas, and drag with a mouse and a finger. The largest choir in a test has 511 members, which animated at 13 to 36 frames a second with no GPU. By hand, one of 2,000 took about three seconds to load or to lift from, and animated at 5 to 10.
+- What the page shows. Page tests compare its figures and lists with answers worked out by hand, read colors back from the canvas, and drag with a mouse and a finger. The largest choir in a test has 511 members, which animated at 13 to 36 frames a second with no GPU.
 
 But for how a long name is shortened and each "+N", the words of the lettering on the canvas were only looked at. So were the even spacing of the dates, the scenery, and leavers who are tiny, lifted, beside the ball or in Roll.
 
